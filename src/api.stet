@@ -1,0 +1,13 @@
+// What many routes read or reply with.
+import json { Json }
+import sql { Row }
+import server/owned
+
+pub type Name = Text where not it.is_blank() and it.char_count() <= 200
+
+// A list's `after` and `limit`, from the query string.
+pub type Paging = owned.Wanted<100>
+
+pub data Added { id: Int }
+pub Added is Json
+pub Added is Row

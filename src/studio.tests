@@ -1,0 +1,42 @@
+// Helpers for the scenes, which run the real server beside an empty database, on a simulated
+// network and clock.
+import json
+import keys { FakeKeys }
+import server/db { Schema }
+import server/scenarios { Reply, TestClient, as_user }
+import server/test_db
+import ./database
+import ./main
+
+const admin_token: Str = "the admin's token for tests"
+
+// The test database accepts any client, so its password is empty.
+pub fn fake_keys() -> FakeKeys {
+  FakeKeys.with_keys([("DATABASE_URL", "".bytes), ("ADMIN_TOKEN", admin_token.bytes)])
+}
+
+pub fn with_server(scene: fn()) { test_db.run(main.main, database.Migrations.steps, scene) }
+
+fn with_token(name: Str, token: Str) -> TestClient {
+  as_user(name).with_header("authorization", "Bearer {token}")
+}
+
+pub fn staff() -> TestClient { with_token("admin", admin_token) }
+
+// Expects a 201, and returns the new row's id.
+pub fn added(reply: Reply) -> Int {
+  expect reply.status() == 201
+  reply.int_at("id")
+}
+
+pub data Wedding { couple: TestClient, id: Int, path: Text }
+
+// Adds a couple's account, and an order for them.
+pub fn new_wedding(name: Str = "ann") -> Wedding {
+  account = json.object().put("name", name).put("role", "couple").finish()
+  couple_id = added(staff().post("/accounts", account))
+  token = staff().post("/accounts/{couple_id}/token", "").text_at("token")
+  order = json.object().put("couple_id", couple_id).put("title", "{name}'s wedding").finish()
+  id = added(staff().post("/orders", order))
+  Wedding { couple: with_token(name, token), id, path: "/orders/{id}" }
+}
