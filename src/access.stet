@@ -1,12 +1,16 @@
 // Who is calling, and which rows they may reach. A statement takes each table from one of these
 // functions, and the library adds the owner's condition, so a handler can't forget it.
 
+import error
 import json { Json }
 import keys
 import sql { Row }
 import server/auth
+import server/db { Tx }
 import server/http { MaybeStaff, Staff }
+import server/owned
 import server/tables
+import server/verbs
 
 // ## Callers
 
@@ -36,6 +40,56 @@ pub fn sign_in(request: http.SignInRequest, admin_token: keys.Key) -> auth.SignI
   })
 }
 
+// An order that the caller may reach. Only this module makes one, and a statement needs one to name
+// any of the order's tables. A change holds the order's lock from then on, so an order's changes
+// take turns, and what a handler has checked is still true when it commits.
+pub type Order { pub readonly id: Int, tenant: owned.TenantOf<Wedding> }
+
+pub type Wedding {}
+pub Wedding is auth.TenantKind { name = "order" }
+
+// Fails with 404 for an order that isn't among `visible`, as if it didn't exist.
+fn find_order(edit tx: Tx, visible: sql.Rows<Orders>, id: Int) -> Order {
+  found = error.found(tx.one<Int>("select id from {visible} where id = {id}"))
+  tenant = owned.any_tenant<Wedding>("{found}")
+  tx.lock(tenant)
+  Order { id: found, tenant }
+}
+
+data InOrder { order: Int }
+
+// Staff, or the couple whose order is in the path.
+pub check Viewer { pub order: Order }
+
+pub Viewer is verbs.Caller<Text> {
+  checks = ["sees order"]
+  fn admit(take by: MaybeStaff<Text>, given: InOrder, edit tx: Tx) -> Viewer {
+    Viewer { order: find_order(edit tx, visible_orders(by), given.order) }
+  }
+}
+
+// Staff, at work on the order in the path.
+pub check Studio { pub order: Order }
+
+pub Studio is verbs.Caller<Text> {
+  checks = ["staff"]
+  fn admit(take by: Staff<Text>, given: InOrder, edit tx: Tx) -> Studio {
+    Studio { order: find_order(edit tx, orders_for_staff(by).read_only(), given.order) }
+  }
+}
+
+// The couple whose order is in the path. Staff can't act for them, since what a couple asks for and
+// approves decides what they pay.
+pub check Couple { pub order: Order }
+
+pub Couple is verbs.Caller<Text> {
+  checks = ["sees order", "couple"]
+  fn admit(take by: MaybeStaff<Text>, given: InOrder, edit tx: Tx) -> Couple {
+    if by.staff is not none { fail error.forbidden("only the couple may do this") }
+    Couple { order: find_order(edit tx, visible_orders(by), given.order) }
+  }
+}
+
 // ## Tables
 
 pub type Accounts {}
@@ -47,10 +101,14 @@ Accounts is tables.OfMember {
 
 pub type Orders {}
 
-Orders is tables.OfMember {
+// Each order is a tenant, whose one member is its couple.
+Orders is tables.OfTenant {
+  Tenant = Wedding
   name = "wedding_order"
-  member_column = "couple_id"
+  tenant_column = "id"
 }
+
+Orders is tables.Admits { member_column = "couple_id" }
 
 pub fn accounts_for_staff(staff: Staff<Text>) -> sql.Writable<Accounts, sql.Everyone> {
   Accounts.whole().for_staff(staff)
@@ -63,5 +121,27 @@ pub fn orders_for_staff(staff: Staff<Text>) -> sql.Writable<Orders, sql.Everyone
 // Staff see every order, and a couple only their own.
 pub fn visible_orders(user: MaybeStaff<Text>) -> sql.Rows<Orders> {
   if user.staff is some(staff) { return orders_for_staff(staff).read_only() }
-  Orders.readable(user.caller.owner())
+  Orders.readable_in(Orders.tenants_of(user.caller.owner()))
 }
+
+// ## An order's tables
+
+pub type Photos {}
+
+Photos is tables.OfTenant {
+  Tenant = Wedding
+  name = "photo"
+  tenant_column = "order_id"
+}
+
+pub fn photos(order: Order) -> sql.Writable<Photos> { Photos.writable(order.tenant) }
+
+pub type Revisions {}
+
+Revisions is tables.OfTenant {
+  Tenant = Wedding
+  name = "revision"
+  tenant_column = "order_id"
+}
+
+pub fn revisions(order: Order) -> sql.Writable<Revisions> { Revisions.writable(order.tenant) }

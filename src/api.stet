@@ -4,6 +4,7 @@ import sql { Row }
 import server/owned
 
 pub type Name = Text where not it.is_blank() and it.char_count() <= 200
+pub type Note = Text where it.char_count() <= 2000
 
 // A list's `after` and `limit`, from the query string.
 pub type Paging = owned.Wanted<100>

@@ -1,5 +1,6 @@
 // The tables, and the rules that the database itself keeps.
 import server/db
+import server/db_rules
 import server/idempotency_sql
 
 pub type Migrations {}
@@ -33,5 +34,28 @@ pub Migrations is db.Schema {
         create index order_by_couple on wedding_order (couple_id, id)
         """,
     ),
+    db.step(
+      "create_photo",
+      """
+        create table photo (
+          id bigserial primary key,
+          order_id bigint not null references wedding_order,
+          name text not null,
+          unique (order_id, id));
+        create table revision (
+          order_id bigint not null,
+          photo_id bigint not null,
+          number bigint not null,
+          version bigint,
+          sha256 text,
+          note text not null,
+          at timestamptz not null,
+          primary key (order_id, photo_id, number),
+          unique (order_id, photo_id, version),
+          foreign key (order_id, photo_id) references photo (order_id, id),
+          check ((version is null) = (sha256 is null)))
+        """,
+    ),
+    db_rules.on_update("revision_is_final", "revision", "false"),
   ]
 }

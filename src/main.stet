@@ -12,10 +12,12 @@ import ./access { Role }
 import ./accounts
 import ./database
 import ./orders
+import ./photos
 
 fn add_routes(edit router: http.Router<Text>) {
   accounts.add_routes(edit router)
   orders.add_routes(edit router)
+  photos.add_routes(edit router)
   router.health("/healthz", () => true)
 }
 
@@ -34,9 +36,8 @@ pub fn main() {
   // Check the settings first, since a migration can't be undone.
   http_config.validate(host)
 
-  // Transactions behave as if they ran one at a time, across all copies of the server. So what a
-  // handler has checked is still true when it commits.
-  var opened = db.open_from_settings(db.all_serializable())
+  // Every change to an order holds its lock (see `access.Order`), so this level is enough.
+  var opened = db.open_from_settings(db.all_read_committed())
   opened.migrate<database.Migrations>()
 
   // Up to four cores serve requests. They share what's created above, and the database's

@@ -40,3 +40,21 @@ pub fn new_wedding(name: Str = "ann") -> Wedding {
   id = added(staff().post("/orders", order))
   Wedding { couple: with_token(name, token), id, path: "/orders/{id}" }
 }
+
+const digest: Str = "9f86d081884c7d659a2feaa0c55ad015a3bf4f1b2b0b822cd15d6c15b0f00a08"
+
+pub fn new_file() -> Text { json.object().put("sha256", digest).finish() }
+
+pub fn Wedding.add_photo(self, name: Str) -> Int {
+  body = json.object().put("name", name).put("sha256", digest).finish()
+  added(staff().post("{@path}/photos", body))
+}
+
+// Uploads a version, and returns its number.
+pub fn Wedding.retouch(self, photo_id: Int) -> Int {
+  staff().post("{@path}/photos/{photo_id}/versions", new_file()).int_at("newest_version")
+}
+
+pub fn Wedding.request(self, photo_id: Int) {
+  _ = added(@couple.post("{@path}/photos/{photo_id}/requests", `{"note":"Warmer, please"}`))
+}

@@ -1,0 +1,44 @@
+import keys
+import tasks
+import server/scenarios
+import ./studio { new_wedding, staff, with_server }
+
+with scenarios
+with Keys, keys.KeyChecks = studio.fake_keys()
+
+test "a photo's history has its versions and the couple's requests, in order" {
+  with_server(() => {
+    wedding = new_wedding()
+    kiss = wedding.add_photo("kiss")
+    wedding.request(kiss)
+    expect wedding.retouch(kiss) == 2
+
+    listed = wedding.couple.get("{wedding.path}/photos")
+    expect listed.int_at("items.0.revision") == 3 and listed.int_at("items.0.newest_version") == 2
+
+    shown = wedding.couple.get("{wedding.path}/photos/{kiss}")
+    expect shown.text_at("revisions.1.note") == "Warmer, please"
+    expect shown.int_at("revisions.2.version") == 2
+  })
+}
+
+test "only the couple asks for a change, and only staff upload" {
+  with_server(() => {
+    (wedding, other) = (new_wedding("ann"), new_wedding("bo"))
+    kiss = wedding.add_photo("kiss")
+    path = "{wedding.path}/photos/{kiss}"
+    expect staff().post("{path}/requests", `{"note":"x"}`).status() == 403
+    expect other.couple.post("{path}/requests", `{"note":"x"}`).status() == 404
+    expect other.couple.post("{other.path}/photos/{kiss}/requests", `{"note":"x"}`).status() == 404
+    expect wedding.couple.post("{path}/versions", studio.new_file()).status() == 403
+    expect staff().post("{path}/versions", `{"sha256":"abc"}`).status() == 400
+  })
+}
+
+test "versions that are uploaded at once get different numbers" {
+  with_server(() => {
+    wedding = new_wedding()
+    kiss = wedding.add_photo("kiss")
+    expect tasks.map_index(3, _ => wedding.retouch(kiss)).sorted() == [2, 3, 4]
+  })
+}
