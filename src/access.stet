@@ -145,3 +145,33 @@ Revisions is tables.OfTenant {
 }
 
 pub fn revisions(order: Order) -> sql.Writable<Revisions> { Revisions.writable(order.tenant) }
+
+pub type Products {}
+
+Products is tables.OfTenant {
+  Tenant = Wedding
+  name = "product"
+  tenant_column = "order_id"
+}
+
+pub fn products(order: Order) -> sql.Writable<Products> { Products.writable(order.tenant) }
+
+pub type Slots {}
+
+Slots is tables.OfTenant {
+  Tenant = Wedding
+  name = "slot"
+  tenant_column = "order_id"
+}
+
+pub fn slots(order: Order) -> sql.Writable<Slots> { Slots.writable(order.tenant) }
+
+pub type Items {}
+
+Items is tables.OfTenant {
+  Tenant = Wedding
+  name = "item"
+  tenant_column = "order_id"
+}
+
+pub fn items(order: Order) -> sql.Writable<Items> { Items.writable(order.tenant) }

@@ -5,6 +5,9 @@ import server/owned
 
 pub type Name = Text where not it.is_blank() and it.char_count() <= 200
 pub type Note = Text where it.char_count() <= 2000
+pub type Cents = Int where 0 <= it <= 100_000_000
+
+pub const max_images = 500  // in one product
 
 // A list's `after` and `limit`, from the query string.
 pub type Paging = owned.Wanted<100>

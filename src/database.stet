@@ -57,5 +57,45 @@ pub Migrations is db.Schema {
         """,
     ),
     db_rules.on_update("revision_is_final", "revision", "false"),
+    db.step(
+      "create_product",
+      """
+        create table product (
+          id bigserial primary key,
+          order_id bigint not null references wedding_order,
+          kind text not null,
+          family text not null,
+          quantity bigint not null check (quantity >= 1),
+          remake_cost_cents bigint not null check (remake_cost_cents >= 0),
+          unique (order_id, id));
+        create table slot (
+          order_id bigint not null,
+          product_id bigint not null,
+          position bigint not null,
+          photo_id bigint not null,
+          primary key (order_id, product_id, photo_id),
+          unique (order_id, product_id, position),
+          foreign key (order_id, product_id) references product (order_id, id),
+          foreign key (order_id, photo_id) references photo (order_id, id));
+        create table item (
+          id bigserial primary key,
+          order_id bigint not null,
+          product_id bigint not null,
+          copy_number bigint not null,
+          unique (order_id, id),
+          unique (order_id, product_id, copy_number),
+          foreign key (order_id, product_id) references product (order_id, id))
+        """,
+    ),
+    db_rules.always(
+      "one_item_for_each_copy",
+      "product",
+      """
+        quantity = (
+          select count(*) from item
+          where item.order_id = product.order_id and item.product_id = product.id)
+        """,
+    ),
+    db_rules.on_update("quantity_is_final", "product", "new.quantity = old.quantity"),
   ]
 }

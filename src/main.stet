@@ -13,11 +13,13 @@ import ./accounts
 import ./database
 import ./orders
 import ./photos
+import ./products
 
 fn add_routes(edit router: http.Router<Text>) {
   accounts.add_routes(edit router)
   orders.add_routes(edit router)
   photos.add_routes(edit router)
+  products.add_routes(edit router)
   router.health("/healthz", () => true)
 }
 

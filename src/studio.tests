@@ -58,3 +58,29 @@ pub fn Wedding.retouch(self, photo_id: Int) -> Int {
 pub fn Wedding.request(self, photo_id: Int) {
   _ = added(@couple.post("{@path}/photos/{photo_id}/requests", `{"note":"Warmer, please"}`))
 }
+
+pub const remake_cost = 12_000
+
+pub fn product_body(kind: Str, family: Str, photo_ids: [Int], quantity: Int) -> Text {
+  json.object()
+    .put("kind", kind)
+    .put("family", family)
+    .put("quantity", quantity)
+    .put("remake_cost_cents", remake_cost)
+    .put("photo_ids", photo_ids)
+    .finish()
+}
+
+pub data Ordered is json.Json { id: Int, item_ids: List<Int> }
+
+pub fn Wedding.add_product(
+  self,
+  kind: Str,
+  family: Str,
+  photo_ids: [Int],
+  quantity: Int = 1,
+) -> Ordered {
+  reply = staff().post("{@path}/products", product_body(kind, family, photo_ids, quantity))
+  expect reply.status() == 201
+  json.decode<Ordered>(reply.body)
+}

@@ -1,0 +1,83 @@
+// What an order is for: albums and prints, each for one family. Every copy of a product is an item.
+import error
+import json { Json }
+import sql { Row }
+import server/db { Tx }
+import server/http { Created }
+import server/row
+import server/verbs { Verbs }
+import ./access { Studio, Viewer }
+import ./api { Cents, Name, max_images }
+
+pub fn add_routes(edit router: http.Router<Text>) {
+  router.change("POST /orders/:order/products", add_product)
+  router.query("GET /orders/:order/products", list_products)
+}
+
+const max_items = 100  // in one order
+
+pub type Kind = main_album | parent_album | framed_print
+pub Kind is Json
+pub Kind is Row
+
+type Quantity = Int where 1 <= it <= max_items
+type Layout = List<Int> where 1 <= it.size <= max_images
+
+data NewProduct is Json {
+  kind: Kind,
+  family: Name,
+  quantity: Quantity,
+  remake_cost_cents: Cents,
+  photo_ids: Layout,
+}
+
+data AddedProduct is Json { id: Int, item_ids: List<Int> }
+data NewSlot is Row { product_id: Int, position: Int, photo_id: Int }
+
+fn add_product(studio: Studio, edit tx: Tx, new: NewProduct) -> Created<AddedProduct> {
+  order = studio.order
+  found = tx.all<Int>("select id from {access.photos(order)} where id = any({new.photo_ids})")
+  if found.size != new.photo_ids.size {
+    fail error.bad_request("photo_ids has to list this order's photos, once each")
+  }
+
+  ordered = tx.all<Int>("select quantity from {access.products(order)}").sum()
+  if ordered + new.quantity > max_items {
+    fail error.conflict("an order has at most {max_items} items", code: "over_quota")
+  }
+
+  id = row.required(tx.execute_one<Int>("""
+    insert into {access.products(order)} (kind, family, quantity, remake_cost_cents)
+    values ({new.kind}, {new.family}, {new.quantity}, {new.remake_cost_cents}) returning id
+    """))
+
+  slots = List.filled_by(new.photo_ids.size, at => {
+    NewSlot { product_id: id, position: at + 1, photo_id: new.photo_ids[at] }
+  })
+
+  _ = tx.insert_all(access.slots(order), slots)
+
+  var item_ids = List<Int>()
+  for copy_number in 1..=new.quantity {
+    item_ids.push(row.required(tx.execute_one<Int>("""
+      insert into {access.items(order)} (product_id, copy_number) values ({id}, {copy_number})
+      returning id
+      """)))
+  }
+
+  Created(AddedProduct { id, item_ids })
+}
+
+data Listed is Json, Row {
+  id: Int,
+  kind: Kind,
+  family: Text,
+  quantity: Int,
+  remake_cost_cents: Int,
+}
+
+data Products is Json { items: List<Listed> }
+
+fn list_products(viewer: Viewer, edit tx: Tx) -> Products {
+  Products { items: tx.all<Listed>("select * from {access.products(viewer.order)} order by id") }
+}
