@@ -1,0 +1,79 @@
+// What a couple has approved, and whose change each approval accepts.
+import json { Json }
+
+// An entry in a photo's history: a version from the studio, or a request from the couple.
+pub type Revision = uploaded(version: Int) | requested(at: Moment)
+
+// One exact version of one photo.
+pub data Image { photo_id: Int, version: Int }
+pub Image is Json
+
+pub data Approval {
+  version: Int,
+  revision: Size,     // How many entries the photo's history had then.
+  asked_at: Moment?,  // When the couple asked for this version. It's none if they didn't.
+}
+
+// A photo's place in one product, with its approvals there, oldest first.
+pub data Slot { photo_id: Int, revision: Size, approvals: List<Approval> }
+
+pub fn Slot.approved_version(self) -> Int? { @approvals.last()?.version }
+
+// A new version or a request unsettles a photo, until the couple approves some version again.
+pub fn Slot.is_settled(self) -> Bool {
+  @approvals.last() is some(latest) and latest.revision == @revision
+}
+
+pub type Refusal = no_such_version | newer_revision
+
+// The couple may pass over a newer version, or drop a request. But they have to show that they've
+// seen it, or an approval from a stale page would do that by accident.
+pub fn check_choice(history: [Revision], version: Int, seen_revision: Int?) {
+  claim succeeds
+    == (history.has(:uploaded(version))
+      and (history.last() == :uploaded(version) or seen_revision == history.size))
+
+  if not history.has(:uploaded(version)) { fail Refusal.no_such_version }
+  if history.last() != :uploaded(version) and seen_revision != history.size {
+    fail Refusal.newer_revision
+  }
+}
+
+// Returns the approval of `version` that follows `previous`.
+pub fn next(history: [Revision], previous: Approval?, version: Int, now: Moment) -> Approval {
+  claim result.version == version and result.revision == history.size
+
+  asked_at = match previous {
+    none => none
+    some(before) if before.version == version => before.asked_at
+    some(before) => when_asked(history[..before.revision], history[before.revision..], version, now)
+  }
+
+  Approval { version, revision: history.size, asked_at }
+}
+
+// When the couple asked to change to `version`, or none if the change is the studio's. `seen` is
+// the history up to their last approval, and `since` is the rest. A new version belongs to whoever
+// touched the photo first, however many rounds it then took.
+fn when_asked(seen: [Revision], since: [Revision], version: Int, now: Moment) -> Moment? {
+  // A retouch that the studio began is never put down to the couple.
+  claim if not seen.has(:uploaded(version)) and since.first() is some(:uploaded(_)) {
+    result is none
+  }
+
+  // A slow retouch, a slow approval or a second request never makes the change later than it was.
+  claim if since.first() is some(:requested(at)) { result == at }
+
+  // The time is that of something that the couple did.
+  claim if result is some(at) {
+    since.has(:requested(at)) or (at == now and seen.has(:uploaded(version)))
+  }
+
+  // Going back to a version that they had passed over is their own change.
+  claim if seen.has(:uploaded(version)) { result is not none }
+
+  if since.first() is some(:requested(at)) { return at }
+  if not seen.has(:uploaded(version)) { return none }
+  if since.first_where(entry => entry is :requested(_)) is some(:requested(at)) { return at }
+  now
+}

@@ -1,0 +1,47 @@
+fn at(second: Int) -> Moment { Moment.from_seconds(second) }
+
+// When the change from version 1, which was approved after `seen` entries, to `version` was asked
+// for. It's approved at 99 s.
+fn asked(history: [Revision], seen: Size, version: Int) -> Moment? {
+  next(history, Approval { version: 1, revision: seen, asked_at: none }, version, at(99)).asked_at
+}
+
+test "a retouch that nobody asked for is the studio's, even if the couple then refines it" {
+  expect asked([:uploaded(1), :uploaded(2)], 1, 2) is none
+  expect asked([:uploaded(1), :uploaded(2), :requested(at(5)), :uploaded(3)], 1, 3) is none
+}
+
+test "a change dates from the first request, however many rounds it takes" {
+  history: List<Revision> = [
+    :uploaded(1),
+    :requested(at(5)),
+    :uploaded(2),
+    :requested(at(50)),
+    :uploaded(3),
+  ]
+
+  expect asked(history, 1, 3) == at(5)
+}
+
+test "a request from before the last approval doesn't count" {
+  expect asked([:uploaded(1), :requested(at(5)), :uploaded(2)], 2, 2) is none
+}
+
+test "a change of mind dates from the approval, or from an earlier request" {
+  expect asked([:uploaded(1), :uploaded(2)], 2, 2) == at(99)
+  expect asked([:uploaded(1), :uploaded(2), :uploaded(3), :requested(at(7))], 2, 2) == at(7)
+}
+
+test "approving the same version again keeps its date" {
+  before = Approval { version: 1, revision: 1, asked_at: at(3) }
+  after = next([:uploaded(1), :requested(at(5))], before, 1, at(99))
+  expect after == Approval { version: 1, revision: 2, asked_at: at(3) }
+}
+
+test "passing over a newer entry needs its number" {
+  history: List<Revision> = [:uploaded(1), :uploaded(2)]
+  check_choice(history, 2, none)
+  check_choice(history, 1, 2)
+  expect check_choice(history, 1, 1) fails :newer_revision
+  expect check_choice(history, 3, 2) fails :no_such_version
+}
