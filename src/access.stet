@@ -175,3 +175,13 @@ Items is tables.OfTenant {
 }
 
 pub fn items(order: Order) -> sql.Writable<Items> { Items.writable(order.tenant) }
+
+pub type Approvals {}
+
+Approvals is tables.OfTenant {
+  Tenant = Wedding
+  name = "approval"
+  tenant_column = "order_id"
+}
+
+pub fn approvals(order: Order) -> sql.Writable<Approvals> { Approvals.writable(order.tenant) }

@@ -97,5 +97,25 @@ pub Migrations is db.Schema {
         """,
     ),
     db_rules.on_update("quantity_is_final", "product", "new.quantity = old.quantity"),
+    db.step(
+      "create_approval",
+      """
+        create table approval (
+          id bigserial primary key,
+          order_id bigint not null,
+          product_id bigint not null,
+          photo_id bigint not null,
+          version bigint not null,
+          revision bigint not null,
+          asked_at timestamptz,
+          at timestamptz not null,
+          foreign key (order_id, product_id, photo_id)
+            references slot (order_id, product_id, photo_id),
+          foreign key (order_id, photo_id, version)
+            references revision (order_id, photo_id, version));
+        create index approval_by_slot on approval (order_id, product_id, photo_id, id)
+        """,
+    ),
+    db_rules.on_update("approval_is_final", "approval", "false"),
   ]
 }

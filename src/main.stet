@@ -10,6 +10,7 @@ import server/db { Db }
 import server/http
 import ./access { Role }
 import ./accounts
+import ./approvals
 import ./database
 import ./orders
 import ./photos
@@ -20,6 +21,7 @@ fn add_routes(edit router: http.Router<Text>) {
   orders.add_routes(edit router)
   photos.add_routes(edit router)
   products.add_routes(edit router)
+  approvals.add_routes(edit router)
   router.health("/healthz", () => true)
 }
 

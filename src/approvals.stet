@@ -1,0 +1,134 @@
+// The couple approves exact versions, for every product that has those photos or for just some.
+import error
+import json { Json }
+import sql { Row }
+import server/db { Tx }
+import server/http
+import server/verbs { Verbs }
+import ./access { Couple, Order, Viewer }
+import ./api { max_images }
+import ./records
+import ./rules/approval { Revision }
+
+pub fn add_routes(edit router: http.Router<Text>) {
+  router.change("POST /orders/:order/approvals", approve)
+  router.query("GET /orders/:order/products/:id/approvals", show_approvals)
+}
+
+const max_approvals = 10_000  // for one product, counting those that were replaced
+
+data Choice { photo_id: Int, version: Int, seen_revision: Int? = none }
+type Choices = List<Choice> where 1 <= it.size <= max_images
+data NewApprovals { images: Choices, product_ids: List<Int>? = none }
+
+// A null isn't taken for "every product".
+NewApprovals is Json { null_is_none = false }
+
+data Approved is Json { recorded: Int }
+
+fn approve(couple: Couple, edit tx: Tx, new: NewApprovals) -> Approved {
+  order = couple.order
+  versions = Map.of(new.images, choice => (choice.photo_id, choice.version))
+  if versions.size != new.images.size { fail error.bad_request("a photo is listed twice") }
+
+  product_ids = chosen_products(edit tx, order, new.product_ids)
+  used = Set.of(
+    tx.all<Int>(
+      "select distinct photo_id from {access.slots(order)} where product_id = any({product_ids})"
+    )
+  )
+
+  histories = records.histories(edit tx, order, versions.keys())
+  for choice in new.images {
+    if not used.has(choice.photo_id) {
+      fail error.bad_request("photo {choice.photo_id} isn't in any of those products")
+    }
+
+    check_choice(histories[choice.photo_id], choice)
+  }
+
+  var recorded = 0
+  for id in product_ids {
+    recorded += approve_in(edit tx, order, id, versions, histories)
+  }
+
+  Approved { recorded }
+}
+
+fn chosen_products(edit tx: Tx, order: Order, wanted: List<Int>?) -> List<Int> {
+  ids = tx.all<Int>("select id from {access.products(order)} order by id")
+  chosen = wanted else return ids
+  if not chosen.all(id => ids.has(id)) {
+    fail error.bad_request("product_ids has to list this order's products")
+  }
+
+  ids.filter(id => chosen.has(id))
+}
+
+fn check_choice(history: [Revision], choice: Choice) {
+  approval.check_choice(history, choice.version, choice.seen_revision) catch refusal {
+    fail match refusal {
+      :no_such_version =>
+        error.bad_request("photo {choice.photo_id} has no version {choice.version}")
+      :newer_revision => error.conflict(
+        "photo {choice.photo_id} has a newer version or request, so send seen_revision {history.size}",
+        code: "newer_revision",
+      )
+    }
+  }
+}
+
+data NewRow is Row {
+  product_id: Int,
+  photo_id: Int,
+  version: Int,
+  revision: Int,
+  asked_at: Moment?,
+  at: Moment,
+}
+
+// Returns how many approvals it saved. One that changes nothing isn't saved.
+fn approve_in(
+  edit tx: Tx,
+  order: Order,
+  product_id: Int,
+  versions: Map<Int, Int>,
+  histories: Map<Int, List<Revision>>,
+) -> Int {
+  (slots, now) = (records.slots(edit tx, order, product_id), Clock.now())
+  var rows = List<NewRow>()
+  for slot in slots {
+    version = versions.get(slot.photo_id) else continue
+    next = approval.next(histories[slot.photo_id], slot.approvals.last(), version, now)
+    if slot.approvals.last() == next { continue }
+    rows.push(NewRow {
+      product_id,
+      photo_id: slot.photo_id,
+      version,
+      revision: next.revision,
+      asked_at: next.asked_at,
+      at: now,
+    })
+  }
+
+  if slots.sum(slot => slot.approvals.size) + rows.size > max_approvals {
+    fail error.conflict("a product has at most {max_approvals} approvals", code: "over_quota")
+  }
+
+  tx.insert_all(access.approvals(order), rows)
+}
+
+data SlotView { photo_id: Int, approved_version: Int?, revision: Int, awaits_approval: Bool }
+data Approvals is Json { items: List<SlotView> }
+
+fn show_approvals(viewer: Viewer, edit tx: Tx, id: Int) -> Approvals {
+  _ = error.found(tx.one<Int>("select id from {access.products(viewer.order)} where id = {id}"))
+  Approvals {
+    items: records.slots(edit tx, viewer.order, id).map(slot => SlotView {
+      photo_id: slot.photo_id,
+      approved_version: slot.approved_version(),
+      revision: slot.revision,
+      awaits_approval: not slot.is_settled(),
+    }),
+  }
+}

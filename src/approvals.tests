@@ -1,0 +1,69 @@
+import keys
+import server/scenarios { Reply }
+import ./studio { Wedding, new_wedding, staff, with_server }
+
+with scenarios
+with Keys, keys.KeyChecks = studio.fake_keys()
+
+fn post(wedding: Wedding, body: Str) -> Reply {
+  wedding.couple.post("{wedding.path}/approvals", body)
+}
+
+fn first_slot(wedding: Wedding, product_id: Int) -> Text {
+  wedding.couple.get("{wedding.path}/products/{product_id}/approvals").json_at("items.0")
+}
+
+// Photo 1 is in products 1 and 2, and photo 2 is in neither.
+fn with_two_products(scene: fn(Wedding)) {
+  with_server(() => {
+    wedding = new_wedding()
+    (kiss, _) = (wedding.add_photo("kiss"), wedding.add_photo("cake"))
+    for kind in ["main_album", "framed_print"] { _ = wedding.add_product(kind, "Couple", [kiss]) }
+    scene(wedding)
+  })
+}
+
+test "an approval covers each product with that photo, unless it names some" {
+  with_two_products(wedding => {
+    expect first_slot(wedding, 1) == `{"photo_id":1,"revision":1,"awaits_approval":true}`
+    body = `{"images":[{"photo_id":1,"version":1}]}`
+    expect post(wedding, body).int_at("recorded") == 2
+    expect post(wedding, body).int_at("recorded") == 0
+
+    _ = wedding.retouch(1)
+    _ = post(wedding, `{"images":[{"photo_id":1,"version":2}],"product_ids":[2]}`)
+    expect first_slot(wedding, 1)
+      .contains(`"approved_version":1,"revision":2,"awaits_approval":true`)
+    expect first_slot(wedding, 2)
+      .contains(`"approved_version":2,"revision":2,"awaits_approval":false`)
+  })
+}
+
+test "an approval from a stale page doesn't pass over a retouch" {
+  with_two_products(wedding => {
+    _ = wedding.retouch(1)
+    expect post(wedding, `{"images":[{"photo_id":1,"version":1}]}`).status() == 409
+    expect post(wedding, `{"images":[{"photo_id":1,"version":1,"seen_revision":2}]}`).status()
+      == 200
+  })
+}
+
+test "a bad approval saves nothing, and staff can't approve" {
+  with_two_products(wedding => {
+    body = `{"images":[{"photo_id":1,"version":1}]}`
+    expect staff().post("{wedding.path}/approvals", body).status() == 403
+
+    bad_bodies = [
+      `{"images":[]}`,
+      `{"images":[{"photo_id":1,"version":2}]}`,
+      `{"images":[{"photo_id":1,"version":1},{"photo_id":1,"version":1}]}`,
+      `{"images":[{"photo_id":1,"version":1},{"photo_id":2,"version":1}]}`,
+      `{"images":[{"photo_id":1,"version":1}],"product_ids":[1,3]}`,
+      `{"images":[{"photo_id":1,"version":1}],"product_ids":[]}`,
+      `{"images":[{"photo_id":1,"version":1}],"product_ids":null}`,
+    ]
+
+    for bad in bad_bodies { expect post(wedding, bad).status() == 400 }
+    expect first_slot(wedding, 1).contains(`"awaits_approval":true`)
+  })
+}
