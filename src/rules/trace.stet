@@ -1,0 +1,169 @@
+// Compares what was approved, what was sent and what arrived. Each mismatch is traced to the step
+// where it appeared, and that decides who pays.
+import json { Json }
+import sql { Row }
+import ./approval { Approval, Image, Slot }
+
+pub type Payer = couple | studio | lab
+pub Payer is Json
+pub Payer is Row
+
+pub type Step = retouching | approval | production | shipping | handling
+pub Step is Json
+
+pub table Cause      | step: Step  | payer: Payer {
+  studio_retouch     | :retouching | :studio
+  early_change       | :approval   | :studio
+  late_change        | :approval   | :couple
+  wrong_version      | :production | :lab
+  missing_image      | :production | :lab
+  extra_image        | :production | :lab
+  out_of_order       | :production | :lab
+  print_flaw         | :production | :lab
+  damaged_in_transit | :shipping   | :lab
+  lost_in_transit    | :shipping   | :lab
+  damaged_at_studio  | :handling   | :studio
+}
+
+pub Cause is Json
+
+// What staff can find wrong with an item, apart from which images it has.
+pub table Defect     | cause: Cause {
+  print_flaw         | :print_flaw
+  damaged_in_transit | :damaged_in_transit
+  lost_in_transit    | :lost_in_transit
+  damaged_at_studio  | :damaged_at_studio
+}
+
+pub Defect is Json
+pub Defect is Row
+
+pub data Inspection { images: List<Image>, defects: List<Defect> }
+
+// One try at making one item, from when it's sent to the lab.
+pub data Job {
+  id: Int,
+  sent: List<Image>,
+  began_at: Moment? = none,
+  inspection: Inspection? = none,
+  is_delivered: Bool = false,
+}
+
+// The last three fields are the photo's versions.
+pub data Mismatch {
+  cause: Cause,
+  photo_id: Int? = none,
+  approved: Int? = none,
+  sent: Int? = none,
+  arrived: Int? = none,
+}
+
+pub Mismatch is Json
+
+// Who pays to remake this job.
+pub fn payer(slots: [Slot], job: Job) -> Payer {
+  // The couple pays only if a version that they now approve isn't the one that was sent, and they
+  // asked for it after production began.
+  claim if result is :couple {
+    job.began_at is some(began) and any slot in slots {
+      slot.approvals.last() is some(latest)
+        and version_in(job.sent, slot.photo_id) != latest.version
+        and latest.asked_at is some(asked)
+        and asked > began
+    }
+  }
+
+  // They never pay for an item that was flawed, damaged or lost.
+  claim if result is :couple and job.inspection is some(found) { found.defects.is_empty() }
+
+  // The lab never pays for an item that nobody has inspected.
+  claim if result is :lab { job.inspection is not none }
+
+  found = mismatches(slots, job)
+  if found.any(mismatch => mismatch.cause.payer is :lab) { return :lab }
+  if found.any(mismatch => mismatch.cause.payer is :studio) { return :studio }
+  if found.is_empty() { :studio } else { :couple }
+}
+
+pub fn mismatches(slots: [Slot], job: Job) -> List<Mismatch> {
+  changes = slots.filter_map(slot => change_in(slot, job))
+  inspection = job.inspection else return changes
+  defects = inspection.defects.map(defect => Mismatch { cause: defect.cause })
+  if inspection.defects.has(:lost_in_transit) { return changes + defects }
+  changes + misprints(slots, job.sent, inspection.images) + defects
+}
+
+fn version_in(images: [Image], photo_id: Int) -> Int? {
+  images.first_where(image => image.photo_id == photo_id)?.version
+}
+
+// How the approved version has come to differ from the one that was sent. It's none if the lab has
+// printed the approved one anyway.
+fn change_in(slot: Slot, job: Job) -> Mismatch? {
+  approved = try slot.approved_version()
+  sent = version_in(job.sent, slot.photo_id)
+  arrived = if job.inspection is some(found) {
+    version_in(found.images, slot.photo_id)
+  } else {
+    none
+  }
+
+  if sent == approved or arrived == approved { return none }
+
+  last_match = slot.approvals.find_last_where(approval => sent == approval.version)
+    else panic("a job is only sent with approved versions")
+
+  cause = cause_of(slot.approvals[last_match + 1..], job.began_at)
+  Mismatch { cause, photo_id: slot.photo_id, approved, sent, arrived }
+}
+
+// `changes` are the approvals since the one that was sent. If any of them isn't the couple's late
+// change, the item had to be remade anyway.
+fn cause_of(changes: [Approval], began_at: Moment?) -> Cause {
+  claim (result is :late_change) == changes.all(change => {
+    change.asked_at is some(asked) and began_at is some(began) and asked > began
+  })
+
+  if changes.any(change => change.asked_at is none) { return :studio_retouch }
+  if changes.all(change => is_late(change, began_at)) { :late_change } else { :early_change }
+}
+
+// A tie goes the couple's way.
+fn is_late(change: Approval, began_at: Moment?) -> Bool {
+  change.asked_at is some(asked) and began_at is some(began) and asked > began
+}
+
+// How the images that arrived differ from those that were sent.
+fn misprints(slots: [Slot], sent: [Image], arrived: [Image]) -> List<Mismatch> {
+  claim result.all(mismatch => mismatch.cause.payer is :lab)
+
+  var found = slots.filter_map(slot => misprint_in(slot, sent, arrived))
+
+  // An image is extra if its photo wasn't sent, or has come already.
+  var expected = Set.of(sent.map(image => image.photo_id)), order = List<Int>()
+  for image in arrived {
+    if expected.has(image.photo_id) {
+      _ = expected.swap_remove(image.photo_id)
+      order.push(image.photo_id)
+    } else {
+      found.push(Mismatch { cause: :extra_image, photo_id: image.photo_id, arrived: image.version })
+    }
+  }
+
+  // `expected` is left with the missing photos, which don't put the others out of order.
+  if order != sent.map(image => image.photo_id).filter(id => not expected.has(id)) {
+    found.push(Mismatch { cause: :out_of_order })
+  }
+
+  found
+}
+
+fn misprint_in(slot: Slot, sent_images: [Image], arrived_images: [Image]) -> Mismatch? {
+  approved = slot.approved_version()
+  sent = version_in(sent_images, slot.photo_id)
+  arrived = version_in(arrived_images, slot.photo_id)
+  if arrived == sent or arrived == approved { return none }
+
+  cause: Cause = if arrived is none { :missing_image } else { :wrong_version }
+  Mismatch { cause, photo_id: slot.photo_id, approved, sent, arrived }
+}

@@ -1,0 +1,96 @@
+fn at(second: Int) -> Moment { Moment.from_seconds(second) }
+
+fn images(pairs: [(Int, Int)]) -> List<Image> {
+  pairs.map(((photo_id, version)) => Image { photo_id, version })
+}
+
+// Version 1 was approved first. Each change is a later version, and when the couple asked for it.
+fn slot(photo_id: Int, changes: [(Int, Moment?)] = []) -> Slot {
+  later = changes.map(((version, asked_at)) => Approval { version, revision: 1, asked_at })
+  Slot {
+    photo_id,
+    revision: 1,
+    approvals: [Approval { version: 1, revision: 1, asked_at: none }] + later,
+  }
+}
+
+// Photos 1 and 2 were sent at version 1, and production began at 10 s.
+fn job() -> Job {
+  Job { id: 1, sent: images([(1, 1), (2, 1)]), began_at: at(10) }
+}
+
+fn inspected(found: [(Int, Int)], take defects: List<Defect> = []) -> Job {
+  Job { ..job(), inspection: Inspection { images: images(found), defects } }
+}
+
+fn verdict(slots: [Slot], tried: Job) -> Text {
+  causes = mismatches(slots, tried).map(mismatch => mismatch.cause.name)
+  if causes.is_empty() { "fine" } else { "{payer(slots, tried).name}: {causes.join(" ")}" }
+}
+
+fn after_changes(changes: [(Int, Moment?)]) -> Text { verdict([slot(1, changes), slot(2)], job()) }
+
+test "a change is the couple's to pay for only if they asked after production began" {
+  expect after_changes([]) == "fine"
+  expect after_changes([(2, at(11))]) == "couple: late_change"
+  expect after_changes([(2, at(10))]) == "studio: early_change"
+  expect after_changes([(2, at(9))]) == "studio: early_change"
+  expect after_changes([(2, none)]) == "studio: studio_retouch"
+
+  not_begun = Job { ..job(), began_at: none }
+  expect verdict([slot(1, [(2, at(11))]), slot(2)], not_begun) == "studio: early_change"
+}
+
+test "a late change is free if the item had to be remade anyway" {
+  late = slot(1, [(2, at(11))])
+  expect after_changes([(2, none), (3, at(11))]) == "studio: studio_retouch"
+  expect after_changes([(2, at(9)), (3, at(11))]) == "studio: early_change"
+  expect verdict([late, slot(2, [(2, none)])], job()) == "studio: late_change studio_retouch"
+  expect verdict([late, slot(2)], inspected([(1, 1)])) == "lab: late_change missing_image"
+  expect verdict([late, slot(2)], inspected([(1, 1), (2, 1)])) == "couple: late_change"
+}
+
+test "a change that was undone doesn't count" {
+  expect after_changes([(2, none), (1, at(11))]) == "fine"
+  expect after_changes([(2, none), (1, at(11)), (3, at(12))]) == "couple: late_change"
+}
+
+test "what arrived is compared with what was sent" {
+  slots = [slot(1), slot(2)]
+  expect verdict(slots, inspected([(1, 1), (2, 1)])) == "fine"
+  expect verdict(slots, inspected([(1, 1), (2, 2)])) == "lab: wrong_version"
+  expect verdict(slots, inspected([(2, 1)])) == "lab: missing_image"
+  expect verdict(slots, inspected([(1, 1), (3, 1), (2, 1)])) == "lab: extra_image"
+  expect verdict(slots, inspected([(1, 1), (1, 1), (2, 1)])) == "lab: extra_image"
+  expect verdict(slots, inspected([(2, 1), (1, 1)])) == "lab: out_of_order"
+  expect verdict(slots, inspected([], [:lost_in_transit])) == "lab: lost_in_transit"
+  expect verdict(slots, inspected([(1, 1), (2, 1)], [:damaged_at_studio]))
+    == "studio: damaged_at_studio"
+}
+
+test "a misprint that the couple has come to approve is no mismatch" {
+  expect verdict([slot(1, [(2, none)]), slot(2)], inspected([(1, 2), (2, 1)])) == "fine"
+}
+
+test "a mismatch has the three versions" {
+  expect mismatches([slot(1, [(3, at(11))]), slot(2)], inspected([(1, 2), (2, 1)])) == [
+    Mismatch { cause: :late_change, photo_id: 1, approved: 3, sent: 1, arrived: 2 },
+    Mismatch { cause: :wrong_version, photo_id: 1, approved: 3, sent: 1, arrived: 2 },
+  ]
+}
+
+test "of all small arrivals, just the approved one has no mismatch" {
+  choices: List<List<(Int, Int)>> = [[], [(1, 1)], [(1, 2)], [(2, 1)], [(2, 2)], [(3, 1)]]
+  for approved in 1..=2 {
+    slots = [slot(1, [(approved, at(11))]), slot(2)]
+    for first in choices {
+      for second in choices {
+        for third in choices {
+          found = first + second + third
+          is_right = found == [(1, approved), (2, 1)]
+          expect mismatches(slots, inspected(found)).is_empty() == is_right
+        }
+      }
+    }
+  }
+}
