@@ -1,0 +1,130 @@
+// Where one ordered copy stands, and when it may go to the lab. Nothing here is stored: it follows
+// from the product's approvals and the item's current job, so a new approval reaches every item
+// that has that photo.
+import json { Json }
+import ./approval { Image, Slot }
+import ./trace { Job, Mismatch, Payer }
+
+pub type Stage = awaiting_approval | awaiting_production | awaiting_delivery | delivered
+pub Stage is Json
+
+pub table Status   | stage: Stage {
+  needs_approval   | :awaiting_approval
+  ready_to_send    | :awaiting_production
+  at_lab           | :awaiting_production
+  needs_recall     | :awaiting_production
+  in_production    | :awaiting_production
+  ready_to_remake  | :awaiting_production
+  ready_to_deliver | :awaiting_delivery
+  delivered        | :delivered
+}
+
+pub Status is Json
+
+// The images are the product's photos, in order, each at the version that the couple last approved.
+spec fn are_approved(images: [Image], slots: [Slot]) -> Bool {
+  images.size == slots.size and every at in 0..slots.size {
+    images[at].photo_id == slots[at].photo_id
+      and slots[at].approvals.last() is some(latest)
+      and images[at].version == latest.version
+  }
+}
+
+// The index of the first image that isn't the approved one, or that's missing or extra.
+fn first_unapproved(images: [Image], slots: [Slot]) -> Int? {
+  claim (result is none) == are_approved(images, slots)
+
+  for at, slot in slots {
+    invariant at <= images.size and are_approved(images[..at], slots[..at])
+
+    image = images.get(at) else return at
+    if image.photo_id != slot.photo_id or slot.approved_version() != image.version { return at }
+  }
+
+  if images.size > slots.size { slots.size } else { none }
+}
+
+// Whether what arrived, or until then what was sent, is what the couple has approved.
+fn is_right(slots: [Slot], job: Job) -> Bool {
+  found = job.inspection else return first_unapproved(job.sent, slots) is none
+  found.defects.is_empty() and first_unapproved(found.images, slots) is none
+}
+
+pub fn status(slots: [Slot], current: Job?) -> Status {
+  // An item can be handed over just when it has arrived undamaged, with the approved images.
+  claim (result is :ready_to_deliver | :delivered)
+    == (current is some(job)
+      and job.inspection is some(found)
+      and found.defects.is_empty()
+      and are_approved(found.images, slots))
+
+  is_settled = slots.all(slot => slot.is_settled())
+  job = current else return if is_settled { :ready_to_send } else { :needs_approval }
+  if not is_right(slots, job) {
+    if job.began_at is none { return :needs_recall }
+    return if is_settled { :ready_to_remake } else { :needs_approval }
+  }
+
+  if job.inspection is none {
+    return if job.began_at is none { :at_lab } else { :in_production }
+  }
+
+  if job.is_delivered { :delivered } else { :ready_to_deliver }
+}
+
+pub data Remake { replaces: Int, payer: Payer, mismatches: List<Mismatch> }
+
+// The remake that an item needs, even if that still awaits approval. A job that the lab hasn't
+// begun is recalled instead, which costs nothing.
+pub fn remake_due(slots: [Slot], current: Job?) -> Remake? {
+  job = try current
+  if job.began_at is none or is_right(slots, job) { return none }
+  Remake {
+    replaces: job.id,
+    payer: trace.payer(slots, job),
+    mismatches: trace.mismatches(slots, job),
+  }
+}
+
+// Leave to send an item to the lab. Only `dispatch` makes one, and a job is saved from nothing
+// else.
+pub check Dispatch { pub images: List<Image>, pub remake: Remake? }
+
+pub type Refusal = not_ready(Status) | unapproved_image(index: Int)
+
+pub fn dispatch(slots: [Slot], current: Job?, images: [Image]) -> Dispatch {
+  // Nothing goes without approval of its exact versions, or with a retouch or a request undecided.
+  claim if succeeds {
+    result.images == images and are_approved(result.images, slots)
+  }
+
+  claim if succeeds {
+    every slot in slots {
+      slot.approvals.last() is some(last) and last.revision == slot.revision
+    }
+  }
+
+  // A new item can always go once it's approved.
+  claim if current is none and are_approved(images, slots) and slots.all(s => s.is_settled()) {
+    succeeds
+  }
+
+  // An item that has a job only goes again in that job's place, and a first try is no remake.
+  claim if succeeds { result.remake?.replaces == current?.id }
+
+  // Nothing is remade before production has begun, or if it's just as it should be.
+  claim if succeeds and current is some(job) {
+    job.began_at is not none and match job.inspection {
+      some(found) => not found.defects.is_empty() or not are_approved(found.images, slots)
+      none => not are_approved(job.sent, slots)
+    }
+  }
+
+  // The payer is the one that `trace.payer`'s claims are about.
+  claim if succeeds and current is some(job) { result.remake?.payer == trace.payer(slots, job) }
+
+  standing = status(slots, current)
+  if standing is not :ready_to_send | :ready_to_remake { fail Refusal.not_ready(standing) }
+  if first_unapproved(images, slots) is some(index) { fail Refusal.unapproved_image(index) }
+  Dispatch { images: copy images, remake: remake_due(slots, current) }
+}
