@@ -56,6 +56,10 @@ fn find_order(edit tx: Tx, visible: sql.Rows<Orders>, id: Int) -> Order {
   Order { id: found, tenant }
 }
 
+pub fn order_for_staff(staff: Staff<Text>, edit tx: Tx, id: Int) -> Order {
+  find_order(edit tx, orders_for_staff(staff).read_only(), id)
+}
+
 data InOrder { order: Int }
 
 // Staff, or the couple whose order is in the path.
@@ -74,7 +78,7 @@ pub check Studio { pub order: Order }
 pub Studio is verbs.Caller<Text> {
   checks = ["staff"]
   fn admit(take by: Staff<Text>, given: InOrder, edit tx: Tx) -> Studio {
-    Studio { order: find_order(edit tx, orders_for_staff(by).read_only(), given.order) }
+    Studio { order: order_for_staff(by, edit tx, given.order) }
   }
 }
 
@@ -185,3 +189,29 @@ Approvals is tables.OfTenant {
 }
 
 pub fn approvals(order: Order) -> sql.Writable<Approvals> { Approvals.writable(order.tenant) }
+
+pub type Jobs {}
+
+Jobs is tables.OfTenant {
+  Tenant = Wedding
+  name = "job"
+  tenant_column = "order_id"
+}
+
+pub fn jobs(order: Order) -> sql.Writable<Jobs> { Jobs.writable(order.tenant) }
+
+// ## Across orders
+
+pub type Batches {}
+Batches is tables.Unowned { name = "batch" }
+
+pub fn batches(staff: Staff<Text>) -> sql.Writable<Batches, sql.Everyone> {
+  Batches.whole().for_staff(staff)
+}
+
+// These are only for reading, since a change has to hold its order's lock.
+pub fn all_items(staff: Staff<Text>) -> sql.Rows<Items> {
+  Items.whole().for_staff(staff).read_only()
+}
+
+pub fn all_jobs(staff: Staff<Text>) -> sql.Rows<Jobs> { Jobs.whole().for_staff(staff).read_only() }

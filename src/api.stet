@@ -1,13 +1,17 @@
 // What many routes read or reply with.
+import error
 import json { Json }
 import sql { Row }
 import server/owned
+import ./rules/approval { Image }
+import ./rules/item { Status }
 
 pub type Name = Text where not it.is_blank() and it.char_count() <= 200
 pub type Note = Text where it.char_count() <= 2000
 pub type Cents = Int where 0 <= it <= 100_000_000
 
 pub const max_images = 500  // in one product
+pub type Images = List<Image> where it.size <= max_images
 
 // A list's `after` and `limit`, from the query string.
 pub type Paging = owned.Wanted<100>
@@ -15,3 +19,8 @@ pub type Paging = owned.Wanted<100>
 pub data Added { id: Int }
 pub Added is Json
 pub Added is Row
+
+// Refuses a step that doesn't suit where the item stands. The status is the error's code.
+pub fn wrong_status(item_id: Int, status: Status) -> error.Error {
+  error.conflict("the status of item {item_id} is {status}", code: "{status}")
+}

@@ -117,5 +117,49 @@ pub Migrations is db.Schema {
         """,
     ),
     db_rules.on_update("approval_is_final", "approval", "false"),
+    db.step(
+      "create_job",
+      """
+        create table batch (
+          id bigserial primary key,
+          lab text not null,
+          sent_at timestamptz not null);
+        create table job (
+          id bigserial primary key,
+          order_id bigint not null,
+          item_id bigint not null,
+          batch_id bigint not null references batch,
+          images jsonb not null,
+          state text not null default 'current' check (state in ('current', 'replaced', 'recalled')),
+          began_at timestamptz,
+          unique (order_id, id),
+          foreign key (order_id, item_id) references item (order_id, id));
+        create unique index one_current_job on job (order_id, item_id) where state = 'current';
+        create index job_by_item on job (order_id, item_id);
+        create index job_by_batch on job (batch_id)
+        """,
+    ),
+    db_rules.on_insert(
+      "job_is_approved",
+      "job",
+      """
+        new.images = (
+          select jsonb_agg(
+            jsonb_build_object('photo_id', slot.photo_id, 'version', (
+              select approval.version from approval
+              where approval.order_id = slot.order_id
+                and approval.product_id = slot.product_id
+                and approval.photo_id = slot.photo_id
+              order by approval.id desc limit 1))
+            order by slot.position)
+          from item join slot on slot.order_id = item.order_id and slot.product_id = item.product_id
+          where item.order_id = new.order_id and item.id = new.item_id)
+        """,
+    ),
+    db_rules.on_update(
+      "sent_is_final",
+      "job",
+      "new.images = old.images and new.item_id = old.item_id",
+    ),
   ]
 }

@@ -11,6 +11,7 @@ import server/http
 import ./access { Role }
 import ./accounts
 import ./approvals
+import ./batches
 import ./database
 import ./orders
 import ./photos
@@ -22,6 +23,7 @@ fn add_routes(edit router: http.Router<Text>) {
   photos.add_routes(edit router)
   products.add_routes(edit router)
   approvals.add_routes(edit router)
+  batches.add_routes(edit router)
   router.health("/healthz", () => true)
 }
 

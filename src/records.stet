@@ -1,8 +1,12 @@
 // Loads an order's rows as the values that the rules work on.
+import error
+import json { AsText, Json }
 import sql { Row }
 import server/db { Tx }
 import ./access { Order }
-import ./rules/approval { Approval, Revision, Slot }
+import ./products { Kind }
+import ./rules/approval { Approval, Image, Revision, Slot }
+import ./rules/trace { Job }
 
 data RevisionRow is Row { photo_id: Int, version: Int?, at: Moment }
 
@@ -54,4 +58,57 @@ pub fn slots(edit tx: Tx, order: Order, product_id: Int) -> List<Slot> {
     revision: row.revision else panic("a photo is added with its first version"),
     approvals: approvals.get(row.photo_id) else [],
   })
+}
+
+// Of an item's jobs, at most one is current.
+pub type JobState = current | replaced | recalled
+pub JobState is Json
+pub JobState is Row
+
+pub data Item { id: Int, copy_number: Int, job: Job? }
+
+pub data Product {
+  id: Int,
+  kind: Kind,
+  family: Text,
+  remake_cost_cents: Int,
+  slots: List<Slot>,
+  items: List<Item>,
+}
+
+data ProductRow is Row { id: Int, kind: Kind, family: Text, remake_cost_cents: Int }
+data ItemRow is Row { id: Int, copy_number: Int }
+
+// Fails with 404 if the order has no such product.
+pub fn product(edit tx: Tx, order: Order, id: Int) -> Product {
+  found = error.found(tx.find<ProductRow>(access.products(order), id))
+  items = tx.all<ItemRow>(
+    "select * from {access.items(order)} where product_id = {id} order by copy_number"
+  )
+
+  jobs = current_jobs(edit tx, order, items.map(item => item.id))
+  Product {
+    id,
+    kind: found.kind,
+    family: found.family,
+    remake_cost_cents: found.remake_cost_cents,
+    slots: slots(edit tx, order, id),
+    items: items.map(item => {
+      Item { id: item.id, copy_number: item.copy_number, job: jobs.get(item.id) }
+    }),
+  }
+}
+
+data JobRow is Row { id: Int, item_id: Int, images: AsText<List<Image>>, began_at: Moment? }
+
+// By item id.
+fn current_jobs(edit tx: Tx, order: Order, item_ids: [Int]) -> Map<Int, Job> {
+  rows = tx.all<JobRow>(
+    "select * from {access.jobs(order)} where item_id = any({item_ids}) and state = 'current'"
+  )
+
+  Map.of(
+    rows,
+    row => (row.item_id, Job { id: row.id, sent: row.images.value, began_at: row.began_at }),
+  )
 }

@@ -84,3 +84,32 @@ pub fn Wedding.add_product(
   expect reply.status() == 201
   json.decode<Ordered>(reply.body)
 }
+
+// Each pair is a photo's id and a version.
+pub fn images(pairs: [(Int, Int)]) -> Text {
+  objects = pairs.map(((photo_id, version)) => {
+    json.object().put("photo_id", photo_id).put("version", version).finish()
+  })
+
+  "[{objects.join(",")}]"
+}
+
+pub fn Wedding.approve(self, pairs: [(Int, Int)]) {
+  expect @couple.post("{@path}/approvals", "\{\"images\":{images(pairs)}\}").status() == 200
+}
+
+// Sends a batch whose items all have the same images.
+pub fn send(item_ids: [Int], pairs: [(Int, Int)], client: TestClient = staff()) -> Reply {
+  lines = item_ids.map(id => "\{\"item_id\":{id},\"images\":{images(pairs)}\}")
+  client.post("/batches", "\{\"lab\":\"Acme\",\"items\":[{lines.join(",")}]\}")
+}
+
+// Runs a scene in which item 1 is a print of photo 1, whose first version is approved.
+pub fn with_print(scene: fn(Wedding)) {
+  with_server(() => {
+    wedding = new_wedding()
+    _ = wedding.add_product("framed_print", "Couple", [wedding.add_photo("kiss")])
+    wedding.approve([(1, 1)])
+    scene(wedding)
+  })
+}
