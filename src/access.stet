@@ -200,6 +200,16 @@ Jobs is tables.OfTenant {
 
 pub fn jobs(order: Order) -> sql.Writable<Jobs> { Jobs.writable(order.tenant) }
 
+pub type Remakes {}
+
+Remakes is tables.OfTenant {
+  Tenant = Wedding
+  name = "remake"
+  tenant_column = "order_id"
+}
+
+pub fn remakes(order: Order) -> sql.Writable<Remakes> { Remakes.writable(order.tenant) }
+
 // ## Across orders
 
 pub type Batches {}

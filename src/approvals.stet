@@ -56,7 +56,7 @@ fn approve(couple: Couple, edit tx: Tx, new: NewApprovals) -> Approved {
 }
 
 fn chosen_products(edit tx: Tx, order: Order, wanted: List<Int>?) -> List<Int> {
-  ids = tx.all<Int>("select id from {access.products(order)} order by id")
+  ids = records.product_ids(edit tx, order)
   chosen = wanted else return ids
   if not chosen.all(id => ids.has(id)) {
     fail error.bad_request("product_ids has to list this order's products")

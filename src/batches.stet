@@ -20,6 +20,7 @@ pub fn add_routes(edit router: http.Router<Text>) {
   })
 
   router.read("GET /batches", list_batches)
+  router.change("POST /batches/:id/start", start_production)
 }
 
 const max_jobs = 100  // in one batch
@@ -59,7 +60,7 @@ fn send_batch(staff: Staff<Text>, edit tx: Tx, new: NewBatch) -> Created<Sent> {
         fail refused(each_item.id, refusal)
       }
 
-      id = save_job(edit tx, order, batch_id, each_item.id, dispatch)
+      id = save_job(edit tx, order, batch_id, each_item.id, dispatch, product.remake_cost_cents)
       jobs.push(SentJob { id, item_id: each_item.id })
     }
   }
@@ -78,11 +79,70 @@ fn refused(item_id: Int, refusal: item.Refusal) -> error.Error {
   }
 }
 
-fn save_job(edit tx: Tx, order: Order, batch_id: Int, item_id: Int, dispatch: Dispatch) -> Int {
-  row.required(tx.execute_one<Int>("""
-    insert into {access.jobs(order)} (batch_id, item_id, images)
+fn save_job(
+  edit tx: Tx,
+  order: Order,
+  batch_id: Int,
+  item_id: Int,
+  dispatch: Dispatch,
+  remake_cost_cents: Int,
+) -> Int {
+  jobs = access.jobs(order)
+  if dispatch.remake is some(remake) {
+    tx.must_change("update {jobs} set state = 'replaced' where id = {remake.replaces}")
+  }
+
+  id = row.required(tx.execute_one<Int>("""
+    insert into {jobs} (batch_id, item_id, images)
     values ({batch_id}, {item_id}, {AsText(copy dispatch.images)}) returning id
     """))
+
+  if dispatch.remake is some(remake) {
+    tx.execute("""
+      insert into {access.remakes(order)} (job_id, replaces_id, payer, cost_cents, mismatches)
+      values ({id}, {remake.replaces}, {remake.payer}, {remake_cost_cents},
+        {AsText(copy remake.mismatches)})
+      """)
+  }
+
+  id
+}
+
+data Start { began_at: Moment? = none, job_ids: List<Int>? = none }
+Start is Json { null_is_none = false }
+data Started is Json { began_at: Moment, job_ids: List<Int> }
+
+// Records that the lab has begun a batch's waiting jobs, or some of them. Staff may hear of that
+// later, so they can give the time.
+fn start_production(staff: Staff<Text>, edit tx: Tx, id: Int, start: Start) -> Started {
+  batch = error.found(tx.find<Batch>(access.batches(staff), id))
+  began_at = start.began_at else Clock.now()
+  if not (batch.sent_at <= began_at <= Clock.now()) {
+    fail error.bad_request("began_at has to be between the batch's sent_at and now")
+  }
+
+  order_ids = tx.all<Int>(
+    "select distinct order_id from {access.all_jobs(staff)} where batch_id = {id} order by order_id"
+  )
+
+  var job_ids = List<Int>()
+  for order_id in order_ids {
+    jobs = access.jobs(access.order_for_staff(staff, edit tx, order_id))
+    waiting = tx.all<Int>("""
+      select id from {jobs} where batch_id = {id} and state = 'current' and began_at is null
+      order by id
+      """)
+
+    chosen = waiting.filter(job_id => start.job_ids?.has(job_id) else true)
+    tx.execute("update {jobs} set began_at = {began_at} where id = any({chosen})")
+    job_ids.extend(chosen)
+  }
+
+  if job_ids.is_empty() or (start.job_ids is some(wanted) and wanted.size != job_ids.size) {
+    fail error.conflict("those jobs aren't waiting to begin in this batch", code: "not_waiting")
+  }
+
+  Started { began_at, job_ids }
 }
 
 data Batch is Json, Row { id: Int, lab: Text, sent_at: Moment }

@@ -50,3 +50,17 @@ test "when staff send an item at once, it only goes once" {
     expect tasks.map_index(3, _ => send([1], [(1, 1)]).status()).sorted() == [201, 409, 409]
   })
 }
+
+test "production begins once for each job, between its sending and now" {
+  with_print(wedding => {
+    _ = wedding.add_product("framed_print", "Lee", [1])
+    wedding.approve([(1, 1)])
+    path = "/batches/{studio.added(send([1, 2], [(1, 1)]))}/start"
+    expect staff().post(path, `{"began_at":"2020-01-01T00:00:00Z"}`).status() == 400
+    expect staff().post(path, `{"began_at":"2099-01-01T00:00:00Z"}`).status() == 400
+    expect staff().post(path, `{"job_ids":[2,3]}`).status() == 409
+    expect staff().post(path, `{"job_ids":[2]}`).json_at("job_ids") == "[2]"
+    expect staff().post(path, `{}`).json_at("job_ids") == "[1]"
+    expect staff().post(path, `{}`).status() == 409
+  })
+}

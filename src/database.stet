@@ -161,5 +161,34 @@ pub Migrations is db.Schema {
       "job",
       "new.images = old.images and new.item_id = old.item_id",
     ),
+    db.step(
+      "create_remake",
+      """
+        create table remake (
+          order_id bigint not null,
+          job_id bigint not null,
+          replaces_id bigint not null,
+          payer text not null check (payer in ('couple', 'studio', 'lab')),
+          cost_cents bigint not null,
+          mismatches jsonb not null,
+          primary key (order_id, job_id),
+          constraint replaced_once unique (order_id, replaces_id),
+          foreign key (order_id, job_id) references job (order_id, id),
+          foreign key (order_id, replaces_id) references job (order_id, id))
+        """,
+    ),
+    db_rules.on_insert(
+      "couple_pays_only_if_late",
+      "remake",
+      """
+        new.payer <> 'couple' or exists (
+          select 1 from job original
+          join item on item.order_id = original.order_id and item.id = original.item_id
+          join approval on approval.order_id = item.order_id and approval.product_id = item.product_id
+          where original.order_id = new.order_id
+            and original.id = new.replaces_id
+            and approval.asked_at > original.began_at)
+        """,
+    ),
   ]
 }

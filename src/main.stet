@@ -16,6 +16,7 @@ import ./database
 import ./orders
 import ./photos
 import ./products
+import ./remakes
 
 fn add_routes(edit router: http.Router<Text>) {
   accounts.add_routes(edit router)
@@ -24,6 +25,7 @@ fn add_routes(edit router: http.Router<Text>) {
   products.add_routes(edit router)
   approvals.add_routes(edit router)
   batches.add_routes(edit router)
+  remakes.add_routes(edit router)
   router.health("/healthz", () => true)
 }
 

@@ -79,6 +79,10 @@ pub data Product {
 data ProductRow is Row { id: Int, kind: Kind, family: Text, remake_cost_cents: Int }
 data ItemRow is Row { id: Int, copy_number: Int }
 
+pub fn product_ids(edit tx: Tx, order: Order) -> List<Int> {
+  tx.all<Int>("select id from {access.products(order)} order by id")
+}
+
 // Fails with 404 if the order has no such product.
 pub fn product(edit tx: Tx, order: Order, id: Int) -> Product {
   found = error.found(tx.find<ProductRow>(access.products(order), id))

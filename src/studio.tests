@@ -3,7 +3,7 @@
 import json
 import keys { FakeKeys }
 import server/db { Schema }
-import server/scenarios { Reply, TestClient, as_user }
+import server/scenarios { Reply, TestClient, as_user, wait }
 import server/test_db
 import ./database
 import ./main
@@ -112,4 +112,17 @@ pub fn with_print(scene: fn(Wedding)) {
     wedding.approve([(1, 1)])
     scene(wedding)
   })
+}
+
+// Records that the lab has begun a batch. What comes before or after is at another time.
+pub fn begin(batch_id: Int) {
+  wait(1s)
+  expect staff().post("/batches/{batch_id}/start", "\{\}").status() == 200
+  wait(1s)
+}
+
+// What the couple, the studio and the lab have been charged.
+pub fn Wedding.costs(self) -> (Int, Int, Int) {
+  reply = @couple.get("{@path}/costs")
+  (reply.int_at("couple_cents"), reply.int_at("studio_cents"), reply.int_at("lab_cents"))
 }

@@ -1,0 +1,88 @@
+import keys
+import tasks
+import server/scenarios { wait }
+import ./studio { Wedding, added, begin, new_wedding, send, staff, with_print, with_server }
+
+with scenarios
+with Keys, keys.KeyChecks = studio.fake_keys()
+
+// Each item that needs a remake, with its payer.
+fn due(wedding: Wedding) -> Text {
+  reply = wedding.couple.get("{wedding.path}/remakes/due")
+  lines = List.filled_by(reply.int_at("items.size"), i => {
+    "{reply.int_at("items.{i}.item_id")}:{reply.text_at("items.{i}.payer")}"
+  })
+
+  lines.join(" ")
+}
+
+test "a change to a shared photo reaches just the items that have it, each by its own start" {
+  with_server(() => {
+    wedding = new_wedding()
+    (kiss, cake) = (wedding.add_photo("kiss"), wedding.add_photo("cake"))
+    _ = wedding.add_product("main_album", "Couple", [kiss, cake])
+    _ = wedding.add_product("parent_album", "Lee", [kiss], quantity: 2)
+    _ = wedding.add_product("framed_print", "Couple", [cake])
+    wedding.approve([(kiss, 1), (cake, 1)])
+    begin(added(send([1], [(kiss, 1), (cake, 1)])))
+    begin(added(send([4], [(cake, 1)])))
+    parents = added(send([2, 3], [(kiss, 1)]))
+
+    wedding.request(kiss)
+    begin(parents)
+    wedding.approve([(kiss, wedding.retouch(kiss))])
+    expect due(wedding) == "1:couple 2:studio 3:studio"
+    expect wedding.costs() == (0, 0, 0)
+
+    _ = added(send([1], [(kiss, 2), (cake, 1)]))
+    _ = added(send([2, 3], [(kiss, 2)]))
+    expect due(wedding) == "" and wedding.costs() == (12_000, 24_000, 0)
+
+    sent = wedding.couple.get("{wedding.path}/remakes")
+    expect sent.int_at("items.size") == 3 and sent.int_at("items.0.replaces_job_id") == 1
+    expect sent.json_at("items.0.mismatches")
+      == `[{"step":"approval","cause":"late_change","photo_id":1,"approved":2,"sent":1}]`
+  })
+}
+
+test "the studio pays for its own retouch, though the couple approves it late" {
+  with_print(wedding => {
+    begin(added(send([1], [(1, 1)])))
+    wedding.approve([(1, wedding.retouch(1))])
+    expect due(wedding) == "1:studio"
+  })
+}
+
+test "what counts is when production began, and not when staff recorded that" {
+  with_print(wedding => {
+    batch = added(send([1], [(1, 1)]))
+    sent_at = staff().get("/batches/{batch}").json_at("sent_at")
+    wait(1m)
+    wedding.request(1)
+    wedding.approve([(1, wedding.retouch(1))])
+    expect due(wedding) == ""
+    expect staff().post("/batches/{batch}/start", "\{\"began_at\":{sent_at}\}").status() == 200
+    expect due(wedding) == "1:couple"
+  })
+}
+
+test "a change that's undone before the remake is sent costs nothing" {
+  with_print(wedding => {
+    begin(added(send([1], [(1, 1)])))
+    wedding.request(1)
+    wedding.approve([(1, wedding.retouch(1))])
+    back = `{"images":[{"photo_id":1,"version":1,"seen_revision":3}]}`
+    expect wedding.couple.post("{wedding.path}/approvals", back).status() == 200
+    expect due(wedding) == "" and send([1], [(1, 1)]).text_at("code") == "in_production"
+  })
+}
+
+test "a remake that staff send at once is made and charged once" {
+  with_print(wedding => {
+    begin(added(send([1], [(1, 1)])))
+    wedding.request(1)
+    wedding.approve([(1, wedding.retouch(1))])
+    expect tasks.map_index(3, _ => send([1], [(1, 2)]).status()).sorted() == [201, 409, 409]
+    expect wedding.costs() == (12_000, 0, 0)
+  })
+}
