@@ -190,5 +190,17 @@ pub Migrations is db.Schema {
             and approval.asked_at > original.began_at)
         """,
     ),
+    db.step(
+      "add_inspection",
+      """
+        alter table job
+          add column arrived jsonb,
+          add column defects text[] not null default array[]::text[],
+          add column delivered_at timestamptz,
+          add check (state = 'current' or (state = 'replaced') = (began_at is not null)),
+          add check (arrived is null or began_at is not null),
+          add check (delivered_at is null or arrived is not null)
+        """,
+    ),
   ]
 }

@@ -13,6 +13,7 @@ import ./accounts
 import ./approvals
 import ./batches
 import ./database
+import ./jobs
 import ./orders
 import ./photos
 import ./products
@@ -26,6 +27,7 @@ fn add_routes(edit router: http.Router<Text>) {
   approvals.add_routes(edit router)
   batches.add_routes(edit router)
   remakes.add_routes(edit router)
+  jobs.add_routes(edit router)
   router.health("/healthz", () => true)
 }
 

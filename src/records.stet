@@ -6,7 +6,7 @@ import server/db { Tx }
 import ./access { Order }
 import ./products { Kind }
 import ./rules/approval { Approval, Image, Revision, Slot }
-import ./rules/trace { Job }
+import ./rules/trace { Defect, Inspection, Job }
 
 data RevisionRow is Row { photo_id: Int, version: Int?, at: Moment }
 
@@ -103,16 +103,31 @@ pub fn product(edit tx: Tx, order: Order, id: Int) -> Product {
   }
 }
 
-data JobRow is Row { id: Int, item_id: Int, images: AsText<List<Image>>, began_at: Moment? }
+data JobRow is Row {
+  id: Int,
+  item_id: Int,
+  images: AsText<List<Image>>,
+  began_at: Moment?,
+  arrived: AsText<List<Image>>?,
+  defects: List<Defect>,
+  delivered_at: Moment?,
+}
+
+fn JobRow.job(self) -> Job {
+  Job {
+    id: @id,
+    sent: @images.value,
+    began_at: @began_at,
+    inspection: @arrived.map(arrived => Inspection { images: arrived.value, defects: @defects }),
+    is_delivered: @delivered_at is not none,
+  }
+}
 
 // By item id.
-fn current_jobs(edit tx: Tx, order: Order, item_ids: [Int]) -> Map<Int, Job> {
+pub fn current_jobs(edit tx: Tx, order: Order, item_ids: [Int]) -> Map<Int, Job> {
   rows = tx.all<JobRow>(
     "select * from {access.jobs(order)} where item_id = any({item_ids}) and state = 'current'"
   )
 
-  Map.of(
-    rows,
-    row => (row.item_id, Job { id: row.id, sent: row.images.value, began_at: row.began_at }),
-  )
+  Map.of(rows, row => (row.item_id, row.job()))
 }

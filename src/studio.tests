@@ -126,3 +126,17 @@ pub fn Wedding.costs(self) -> (Int, Int, Int) {
   reply = @couple.get("{@path}/costs")
   (reply.int_at("couple_cents"), reply.int_at("studio_cents"), reply.int_at("lab_cents"))
 }
+
+pub fn Wedding.inspect(self, job_id: Int, pairs: [(Int, Int)], defects: [Str] = []) -> Reply {
+  names = defects.map(defect => json.quote(defect)).join(",")
+  body = "\{\"images\":{images(pairs)},\"defects\":[{names}]\}"
+  staff().post("{@path}/jobs/{job_id}/inspection", body)
+}
+
+pub fn Wedding.deliver(self, job_id: Int) -> Reply {
+  staff().post("{@path}/jobs/{job_id}/delivery", "")
+}
+
+pub fn Wedding.recall(self, job_id: Int) -> Reply {
+  staff().post("{@path}/jobs/{job_id}/recall", "")
+}

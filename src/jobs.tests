@@ -1,0 +1,72 @@
+import keys
+import tasks
+import server/scenarios
+import ./studio { added, begin, send, with_print }
+
+with scenarios
+with Keys, keys.KeyChecks = studio.fake_keys()
+
+test "an item is delivered once, after it has passed inspection" {
+  with_print(wedding => {
+    batch = added(send([1], [(1, 1)]))
+    expect wedding.inspect(1, [(1, 1)]).text_at("code") == "not_begun"
+    begin(batch)
+    expect wedding.deliver(1).text_at("code") == "in_production"
+    expect wedding.inspect(1, [(1, 2)]).status() == 400
+    expect wedding.inspect(1, [(1, 1)], ["lost_in_transit"]).status() == 400
+    expect wedding.inspect(1, [(1, 1)]).text_at("status") == "ready_to_deliver"
+    expect tasks.map_index(2, _ => wedding.deliver(1).status()).sorted() == [204, 409]
+  })
+}
+
+test "the lab pays for its misprint, and the remake takes the original's place" {
+  with_print(wedding => {
+    wedding.approve([(1, wedding.retouch(1))])
+    begin(added(send([1], [(1, 2)])))
+    expect wedding.inspect(1, [(1, 1)]).json_at("mismatches")
+      == `[{"step":"production","cause":"wrong_version","photo_id":1,"approved":2,"sent":2,"arrived":1}]`
+
+    expect wedding.deliver(1).text_at("code") == "ready_to_remake"
+    begin(added(send([1], [(1, 2)])))
+    expect wedding.inspect(1, [(1, 2)]).text_at("code") == "replaced"
+    expect wedding.deliver(1).text_at("code") == "replaced"
+
+    expect wedding.inspect(2, [(1, 2)]).status() == 200 and wedding.deliver(2).status() == 204
+    expect wedding.costs() == (0, 0, 12_000)
+  })
+}
+
+test "a flaw that's found after delivery is remade too" {
+  with_print(wedding => {
+    begin(added(send([1], [(1, 1)])))
+    expect wedding.inspect(1, [(1, 1)]).status() == 200 and wedding.deliver(1).status() == 204
+    expect wedding.inspect(1, [(1, 1)], ["print_flaw"]).text_at("status") == "ready_to_remake"
+  })
+}
+
+test "a change before production begins is recalled and sent again for free" {
+  with_print(wedding => {
+    _ = added(send([1], [(1, 1)]))
+    wedding.request(1)
+    wedding.approve([(1, wedding.retouch(1))])
+    expect send([1], [(1, 2)]).text_at("code") == "needs_recall"
+    expect wedding.recall(1).status() == 204 and wedding.recall(1).text_at("code") == "recalled"
+
+    begin(added(send([1], [(1, 2)])))
+    expect wedding.recall(2).text_at("code") == "already_begun"
+    expect wedding.costs() == (0, 0, 0)
+  })
+}
+
+test "a remake that's recalled and sent again is charged once" {
+  with_print(wedding => {
+    begin(added(send([1], [(1, 1)])))
+    wedding.request(1)
+    wedding.approve([(1, wedding.retouch(1))])
+    _ = added(send([1], [(1, 2)]))
+    expect wedding.recall(2).status() == 204 and wedding.costs() == (0, 0, 0)
+
+    _ = added(send([1], [(1, 2)]))
+    expect wedding.costs() == (12_000, 0, 0)
+  })
+}
