@@ -17,6 +17,7 @@ import ./jobs
 import ./orders
 import ./photos
 import ./products
+import ./progress
 import ./remakes
 
 fn add_routes(edit router: http.Router<Text>) {
@@ -28,6 +29,7 @@ fn add_routes(edit router: http.Router<Text>) {
   batches.add_routes(edit router)
   remakes.add_routes(edit router)
   jobs.add_routes(edit router)
+  progress.add_routes(edit router)
   router.health("/healthz", () => true)
 }
 

@@ -1,0 +1,125 @@
+// Shows what each family is waiting for, and one item's whole trail.
+import error
+import json { Json }
+import sql { Row }
+import server/db { Page, Tx }
+import server/http { Staff }
+import server/owned
+import server/verbs { Verbs }
+import ./access { Order, Viewer }
+import ./api { Finding }
+import ./products { Kind }
+import ./records { JobState }
+import ./rules/approval { Image }
+import ./rules/item { Status }
+import ./rules/trace { Defect }
+
+pub fn add_routes(edit router: http.Router<Text>) {
+  router.query("GET /orders/:order/families", show_families)
+  router.query("GET /orders/:order/items/:id", show_item)
+  router.query("GET /board", show_board)
+}
+
+data Entry {
+  item_id: Int,
+  product_id: Int,
+  kind: Kind,
+  copy_number: Int,
+  status: Status,
+  job_id: Int?,
+}
+
+data Family {
+  name: Text,
+  awaiting_approval: List<Entry> = [],
+  awaiting_production: List<Entry> = [],
+  awaiting_delivery: List<Entry> = [],
+  delivered: List<Entry> = [],
+}
+
+fn Family.add(edit self, take entry: Entry) {
+  match entry.status.stage {
+    :awaiting_approval => @awaiting_approval.push(entry)
+    :awaiting_production => @awaiting_production.push(entry)
+    :awaiting_delivery => @awaiting_delivery.push(entry)
+    :delivered => @delivered.push(entry)
+  }
+}
+
+fn families(edit tx: Tx, order: Order) -> List<Family> {
+  var by_name = Map<Text, Family>()
+  for id in records.product_ids(edit tx, order) {
+    product = records.product(edit tx, order, id)
+    edit family = by_name.get_or_insert(product.family, Family { name: product.family })
+    for each_item in product.items {
+      family.add(Entry {
+        item_id: each_item.id,
+        product_id: id,
+        kind: product.kind,
+        copy_number: each_item.copy_number,
+        status: item.status(product.slots, each_item.job),
+        job_id: each_item.job?.id,
+      })
+    }
+  }
+
+  by_name.values()
+}
+
+data Families is Json { items: List<Family> }
+
+fn show_families(viewer: Viewer, edit tx: Tx) -> Families {
+  Families { items: families(edit tx, viewer.order) }
+}
+
+data OrderRow is Row { id: Int, title: Text }
+data BoardOrder is Json { id: Int, title: Text, families: List<Family> }
+
+// Every order's families, newest first. Its pages are short, since it loads each order whole.
+fn show_board(staff: Staff<Text>, edit tx: Tx, paging: owned.Wanted<10>) -> Page<BoardOrder> {
+  page = tx.page<OrderRow>(access.orders_for_staff(staff), "id desc", paging.page())
+  var items = List<BoardOrder>()
+  for row in page.items {
+    order = access.order_for_staff(staff, edit tx, row.id)
+    items.push(BoardOrder { id: row.id, title: row.title, families: families(edit tx, order) })
+  }
+
+  Page { items, next: page.next }
+}
+
+data JobEntry is Json, Row { id: Int, state: JobState, began_at: Moment?, delivered_at: Moment? }
+
+// `sent`, `arrived`, `defects` and `mismatches` are about the current job.
+data Trail is Json {
+  id: Int,
+  product_id: Int,
+  status: Status,
+  approved: List<Image>,
+  sent: List<Image>?,
+  arrived: List<Image>?,
+  defects: List<Defect>?,
+  mismatches: List<Finding>,
+  jobs: List<JobEntry>,
+}
+
+fn show_item(viewer: Viewer, edit tx: Tx, id: Int) -> Trail {
+  order = viewer.order
+  product_id =
+    error.found(tx.one<Int>("select product_id from {access.items(order)} where id = {id}"))
+  slots = records.slots(edit tx, order, product_id)
+  current_jobs = records.current_jobs(edit tx, order, [id])
+  job = current_jobs.get(id)
+  Trail {
+    id,
+    product_id,
+    status: item.status(slots, job),
+    approved: slots.filter_map(slot => {
+      Image { photo_id: slot.photo_id, version: try slot.approved_version() }
+    }),
+    sent: job?.sent,
+    arrived: job?.inspection?.images,
+    defects: job?.inspection?.defects,
+    mismatches: if job is some(found) { api.findings(trace.mismatches(slots, found)) } else { [] },
+    jobs: tx.all<JobEntry>("select * from {access.jobs(order)} where item_id = {id} order by id"),
+  }
+}
