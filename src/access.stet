@@ -156,6 +156,7 @@ Products is tables.OfTenant {
   Tenant = Wedding
   name = "product"
   tenant_column = "order_id"
+  shown_if = "canceled_at is null"
 }
 
 pub fn products(order: Order) -> sql.Writable<Products> { Products.writable(order.tenant) }
@@ -166,6 +167,7 @@ Slots is tables.OfTenant {
   Tenant = Wedding
   name = "slot"
   tenant_column = "order_id"
+  outlives = ["product_id"]
 }
 
 pub fn slots(order: Order) -> sql.Writable<Slots> { Slots.writable(order.tenant) }
@@ -176,6 +178,7 @@ Items is tables.OfTenant {
   Tenant = Wedding
   name = "item"
   tenant_column = "order_id"
+  shown_with = [tables.by<Products>("product_id")]
 }
 
 pub fn items(order: Order) -> sql.Writable<Items> { Items.writable(order.tenant) }
@@ -196,6 +199,7 @@ Jobs is tables.OfTenant {
   Tenant = Wedding
   name = "job"
   tenant_column = "order_id"
+  outlives = ["item_id"]  // A batch still lists a recalled job, if its product is then canceled.
 }
 
 pub fn jobs(order: Order) -> sql.Writable<Jobs> { Jobs.writable(order.tenant) }

@@ -202,5 +202,6 @@ pub Migrations is db.Schema {
           add check (delivered_at is null or arrived is not null)
         """,
     ),
+    db.step("add_cancellation", "alter table product add column canceled_at timestamptz"),
   ]
 }

@@ -8,10 +8,12 @@ import server/row
 import server/verbs { Verbs }
 import ./access { Studio, Viewer }
 import ./api { Cents, Name, max_images }
+import ./records
 
 pub fn add_routes(edit router: http.Router<Text>) {
   router.change("POST /orders/:order/products", add_product)
   router.query("GET /orders/:order/products", list_products)
+  router.change("DELETE /orders/:order/products/:id", cancel_product)
 }
 
 const max_items = 100  // in one order
@@ -80,4 +82,15 @@ data Products is Json { items: List<Listed> }
 
 fn list_products(viewer: Viewer, edit tx: Tx) -> Products {
   Products { items: tx.all<Listed>("select * from {access.products(viewer.order)} order by id") }
+}
+
+// A product can't be edited, so this is how to correct one before it has gone to the lab.
+fn cancel_product(studio: Studio, edit tx: Tx, id: Int) {
+  if records.product(edit tx, studio.order, id).items.any(item => item.job is not none) {
+    fail error.conflict("product {id} has gone to the lab", code: "already_sent")
+  }
+
+  tx.must_change(
+    "update {access.products(studio.order)} set canceled_at = {Clock.now()} where id = {id}"
+  )
 }

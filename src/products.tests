@@ -1,6 +1,6 @@
 import keys
 import server/scenarios
-import ./studio { new_wedding, product_body, staff, with_server }
+import ./studio { added, new_wedding, product_body, send, staff, with_print, with_server }
 
 with scenarios
 with Keys, keys.KeyChecks = studio.fake_keys()
@@ -35,5 +35,19 @@ test "an order has at most 100 items" {
     _ = wedding.add_product("framed_print", "Couple", [kiss], quantity: 100)
     body = product_body("framed_print", "Couple", [kiss], 1)
     expect staff().post("{wedding.path}/products", body).status() == 409
+  })
+}
+
+test "a product can be canceled unless it's with the lab, and is then gone" {
+  with_print(wedding => {
+    path = "{wedding.path}/products/1"
+    _ = added(send([1], [(1, 1)]))
+    expect staff().delete(path).text_at("code") == "already_sent"
+
+    _ = wedding.recall(1)
+    expect staff().delete(path).status() == 204 and staff().delete(path).status() == 404
+    expect send([1], [(1, 1)]).status() == 400
+    expect wedding.couple.get("{wedding.path}/items/1").status() == 404
+    expect wedding.couple.get("{wedding.path}/families").int_at("items.size") == 0
   })
 }
