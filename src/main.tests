@@ -1,5 +1,8 @@
-import server/scenarios { anonymous }
-import ./studio { new_wedding, staff, with_server }
+import tasks
+import server/access_test { Customer }
+import server/scenarios { anonymous, kill, start }
+import server/test_db
+import ./studio { added, begin, new_wedding, send, staff, with_print, with_server }
 
 with scenarios
 with Keys, KeyChecks = studio.fake_keys()
@@ -12,4 +15,70 @@ test "only staff hand out tokens, and a new token ends the last one" {
     expect staff().post("/accounts/2/token", "").status() == 201
     expect ann.get("/orders").status() == 401
   })
+}
+
+test "a remake is sent and charged once, whatever fails while staff retry" {
+  set_time_limit(5m)
+  with_print(wedding => {
+    begin(added(send([1], [(1, 1)])))
+    wedding.request(1)
+    wedding.approve([(1, wedding.retouch(1))])
+
+    client = staff().with_header("idempotency-key", "k")
+    _ = simulate(() => send([1], [(1, 2)], client))
+    kill()
+    start([])
+    expect send([1], [(1, 2)], client).status() == 201
+    expect wedding.costs() == (12_000, 0, 0)
+    expect staff().get("{wedding.path}/items/1").int_at("jobs.size") == 2
+  })
+}
+
+test "a recall and a start that race never both succeed" {
+  with_print(wedding => {
+    _ = added(send([1], [(1, 1)]))
+    statuses = tasks.map_index(2, i => {
+      if i == 0 {
+        wedding.recall(1).status()
+      } else {
+        staff().post("/batches/1/start", `{}`).status()
+      }
+    })
+
+    expect statuses == [204, 409] or statuses == [409, 200]
+  })
+}
+
+// Takes an order as far as one remake that's sent and one that's due, so each route has rows to
+// show.
+fn set_up_couple(name: Str) -> Customer {
+  wedding = new_wedding(name)
+  kiss = wedding.add_photo("{name}'s kiss")
+  items = wedding.add_product("parent_album", "{name}'s parents", [kiss], quantity: 2).item_ids
+  wedding.approve([(kiss, 1)])
+  begin(added(send(items, [(kiss, 1)])))
+  wedding.request(kiss)
+  wedding.approve([(kiss, wedding.retouch(kiss))])
+  _ = added(send(items[..1], [(kiss, 2)]))
+  Customer {
+    people: [wedding.couple],
+    staff: [staff()],
+    staff_only: [
+      "/accounts/*",
+      "/batches/*",
+      "/board",
+      "POST /orders",
+      "POST /orders/:order/photos",
+      "POST /orders/:order/photos/:id/versions",
+      "POST /orders/:order/products",
+      "DELETE /orders/:order/products/:id",
+      "/orders/:order/jobs/*",
+    ],
+  }
+}
+
+// This finds each route by itself, and fails if one couple can see or change another's data.
+test "each route keeps couples apart" {
+  set_time_limit(5m)
+  access_test.run(with_server, set_up_couple, read_rows: test_db.rows)
 }

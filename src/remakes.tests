@@ -83,6 +83,6 @@ test "a remake that staff send at once is made and charged once" {
     wedding.request(1)
     wedding.approve([(1, wedding.retouch(1))])
     expect tasks.map_index(3, _ => send([1], [(1, 2)]).status()).sorted() == [201, 409, 409]
-    expect wedding.costs() == (12_000, 0, 0)
+    expect wedding.costs() == (12_000, 0, 0) and new_wedding("bo").costs() == (0, 0, 0)
   })
 }

@@ -71,7 +71,7 @@ pub fn product_body(kind: Str, family: Str, photo_ids: [Int], quantity: Int) -> 
     .finish()
 }
 
-pub data Ordered is json.Json { id: Int, item_ids: List<Int> }
+pub data Ordered { id: Int, item_ids: List<Int> }
 
 pub fn Wedding.add_product(
   self,
@@ -81,8 +81,11 @@ pub fn Wedding.add_product(
   quantity: Int = 1,
 ) -> Ordered {
   reply = staff().post("{@path}/products", product_body(kind, family, photo_ids, quantity))
-  expect reply.status() == 201
-  json.decode<Ordered>(reply.body)
+  id = added(reply)
+  Ordered {
+    id,
+    item_ids: List.filled_by(reply.int_at("item_ids.size"), i => reply.int_at("item_ids.{i}")),
+  }
 }
 
 // Each pair is a photo's id and a version.
