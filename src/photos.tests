@@ -42,3 +42,17 @@ test "versions that are uploaded at once get different numbers" {
     expect tasks.map_index(3, _ => wedding.retouch(kiss)).sorted() == [2, 3, 4]
   })
 }
+
+test "a couple's requests run out without using up the studio's versions" {
+  set_time_limit(2m)
+  with_server(() => {
+    wedding = new_wedding()
+    kiss = wedding.add_photo("kiss")
+    for _ in 0..max_requests { wedding.request(kiss) }
+    path = "{wedding.path}/photos/{kiss}"
+    expect wedding.couple.post("{path}/requests", `{"note":"x"}`).text_at("code") == "over_quota"
+
+    for version in 2..=max_versions { expect wedding.retouch(kiss) == version }
+    expect staff().post("{path}/versions", studio.new_file()).text_at("code") == "over_quota"
+  })
+}

@@ -1,0 +1,110 @@
+#!/usr/bin/env python3
+"""Takes the largest order, 100 albums of 500 photos, through the built server and a full remake."""
+import json
+import os
+import subprocess
+import time
+import urllib.error
+import urllib.request
+from concurrent.futures import ThreadPoolExecutor
+
+STAFF = "the admin's token for this script"
+PHOTOS, ALBUMS, COST = 500, 100, 100_000_000
+DIGEST = "ab" * 32
+
+
+def call(method, path, body=None, token=STAFF):
+    request = urllib.request.Request(
+        os.environ["URL"] + path,
+        method=method,
+        data=None if body is None else json.dumps(body).encode(),
+        headers={"authorization": f"Bearer {token}", "content-type": "application/json"},
+    )
+    began = time.monotonic()
+    try:
+        with urllib.request.urlopen(request, timeout=60) as reply:
+            text = reply.read()
+    except urllib.error.HTTPError as error:
+        raise SystemExit(f"{method} {path}: {error.code} {error.read()}")
+    if time.monotonic() - began > 0.2:
+        print(f"{method} {path}: {time.monotonic() - began:.1f} s, {len(text)} bytes")
+    return json.loads(text) if text else None
+
+
+def wait_until_up():
+    for _ in range(300):
+        try:
+            return urllib.request.urlopen(os.environ["URL"] + "/healthz", timeout=5).close()
+        except OSError:
+            time.sleep(0.1)
+    raise SystemExit("the server didn't start")
+
+
+def run():
+    couple_id = call("POST", "/accounts", {"name": "Ann and Bo", "role": "couple"})["id"]
+    couple = call("POST", f"/accounts/{couple_id}/token")["token"]
+    order = "/orders/%d" % call("POST", "/orders", {"couple_id": couple_id, "title": "Big"})["id"]
+    photo = {"name": "photo", "sha256": DIGEST}
+    photos = [call("POST", f"{order}/photos", photo)["id"] for _ in range(PHOTOS)]
+    album = {
+        "kind": "parent_album",
+        "family": "Lee",
+        "quantity": 1,
+        "remake_cost_cents": COST,
+        "photo_ids": photos,
+    }
+    items = [call("POST", f"{order}/products", album)["item_ids"][0] for _ in range(ALBUMS)]
+
+    def images(version):
+        return [{"photo_id": id, "version": version} for id in photos]
+
+    def approve(version):
+        reply = call("POST", f"{order}/approvals", {"images": images(version)}, couple)
+        assert reply == {"recorded": PHOTOS * ALBUMS}
+
+    def produce(version):
+        lines = [{"item_id": id, "images": images(version)} for id in items]
+        batch = call("POST", "/batches", {"lab": "Acme", "items": lines})
+        sent_at = call("GET", f"/batches/{batch['id']}")["sent_at"]
+        call("POST", f"/batches/{batch['id']}/start", {"began_at": sent_at})
+        return [job["id"] for job in batch["jobs"]]
+
+    def change(id):
+        call("POST", f"{order}/photos/{id}/requests", {"note": "Warmer"}, couple)
+        call("POST", f"{order}/photos/{id}/versions", {"sha256": DIGEST})
+
+    approve(1)
+    produce(1)
+    with ThreadPoolExecutor(8) as pool:
+        list(pool.map(change, photos))
+    approve(2)
+    due = call("GET", f"{order}/remakes/due", token=couple)["items"]
+    assert [(each["payer"], len(each["mismatches"])) for each in due] == [("couple", PHOTOS)] * ALBUMS
+
+    jobs = produce(2)
+    assert len(call("GET", f"{order}/remakes", token=couple)["items"]) == ALBUMS
+    assert call("GET", f"{order}/costs")["couple_cents"] == COST * ALBUMS
+
+    wrong = call("POST", f"{order}/jobs/{jobs[0]}/inspection", {"images": images(1) * 2})
+    assert len(wrong["mismatches"]) == 2 * PHOTOS
+    call("POST", f"{order}/jobs/{jobs[1]}/inspection", {"images": images(2)})
+    call("POST", f"{order}/jobs/{jobs[1]}/delivery")
+    family = call("GET", "/board")["items"][0]["families"][0]
+    assert (len(family["awaiting_production"]), len(family["delivered"])) == (ALBUMS - 1, 1)
+
+
+server = subprocess.Popen(
+    [os.environ["PROGRAM"]],
+    env={**os.environ, "ADMIN_TOKEN": STAFF},
+    stdout=subprocess.DEVNULL,
+    stderr=open("server.log", "w"),
+)
+try:
+    wait_until_up()
+    run()
+except BaseException:
+    print("".join(open("server.log").readlines()[-20:]))
+    raise
+finally:
+    server.terminate()
+    server.wait()
