@@ -13,8 +13,12 @@ import ./rules/item { Status }
 import ./rules/trace { Mismatch, Payer }
 
 pub fn add_routes(edit router: http.Router<Text>) {
-  router.query("GET /orders/:order/remakes/due", list_due)
-  router.query("GET /orders/:order/remakes", list_sent)
+  // The largest of these replies lists over 100,000 mismatches.
+  router.with(http.Options { cpu: 2s }, group => {
+    group.query("GET /orders/:order/remakes/due", list_due)
+    group.query("GET /orders/:order/remakes", list_sent)
+  })
+
   router.query("GET /orders/:order/costs", show_costs)
 }
 
