@@ -43,6 +43,21 @@ pub fn check_choice(history: [Revision], version: Int, seen_revision: Int?) {
 pub fn next(history: [Revision], previous: Approval?, version: Int, now: Moment) -> Approval {
   claim result.version == version and result.revision == history.size
 
+  // What first happened after the last approval decides whose change this is.
+  claim if previous is some(before) and before.version != version {
+    match history.get(before.revision) {
+      some(:requested(at)) => result.asked_at == at
+      some(:uploaded(_)) =>
+        history[..before.revision].has(:uploaded(version)) or result.asked_at is none
+      none => true
+    }
+  }
+
+  // Approving the same version again doesn't make it a later change.
+  claim if previous is some(before) and before.version == version {
+    result.asked_at == before.asked_at
+  }
+
   asked_at = match previous {
     none => none
     some(before) if before.version == version => before.asked_at
