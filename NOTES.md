@@ -12,3 +12,18 @@
 3. A remake replaces its original. We never get more copies than we ordered, and no remake is charged twice.
 4. What's delivered is what the couple approved, and it has passed inspection.
 5. Only the couple approves or asks for a change, and no couple sees or changes another's order.
+
+## Other rules
+- Approval is for a photo in a product, so a product that's added later needs its own.
+- A new version or a request holds back each unsent item with that photo, until the couple approves some version of it again. It doesn't stop a job that's already at the lab, or its delivery.
+- A new version belongs to whoever first touched the photo after its last approval: the couple by a request, or the studio by an upload. Going back to a version that the couple had passed over is their own change.
+- A change at the very moment that production began isn't late. Nor is any change to a job whose start hasn't been recorded.
+- A job that's out of date before the lab begins it is recalled and sent again, which is no remake and costs nothing.
+- A remake's payer and cost are fixed when it's sent, so a change that's undone before then is free. Recalling the remake drops its charge, and brings back the original.
+- A remake is for one copy. A job that was replaced can't be inspected or delivered, so a flaw that's found in it afterward doesn't change who paid.
+- A job's start has to be recorded before its inspection. It can't be changed, and lies between the batch's sending and now.
+- A later inspection replaces an earlier one, even after delivery. A delivered item that needs a remake no longer counts as delivered.
+- If the lab prints a version that it wasn't sent, and the couple approves that one, nothing is remade.
+- An inspection only lists the order's own images. A stranger's picture is recorded as a `print_flaw`.
+- A product's photos, quantity and cost can't be edited, and it has each photo once. Families are told apart by the exact spelling of their names.
+- The limits are 100 items in an order or a batch, 500 photos and 10,000 approvals in a product, 200 versions and 200 requests for a photo, and 100,000,000 cents for a remake.

@@ -1,3 +1,90 @@
 # Wedding Album Remakes
 
 A photography studio's HTTP service, on Postgres. It compares what a couple approved, what the lab was sent and what arrived, and decides what to remake and who pays.
+
+An *order* has *photos*, which keep gaining *versions*, and *products*, which share those photos. Each copy of a product is an *item*. Sending an item to the lab in a *batch* makes a *job*. Sending it again makes a *remake*, which takes that job's place. The service keeps each version's SHA-256, and not its file.
+
+## Running it
+Build it with `stet build`. It needs Postgres 14 or later, and makes its own tables.
+
+    export ADMIN_TOKEN=$(openssl rand -hex 16)
+    DATABASE_URL=postgres://USER:PASSWORD@localhost/albums tmp/main &
+
+It listens on 127.0.0.1:8080, unless you set HOST or PORT. `ADMIN_TOKEN` is the first staff token. On an empty database, this orders a print, which the couple changes after the lab has begun it:
+
+```sh
+call() { curl -s "127.0.0.1:8080$2" -H "Authorization: Bearer $1" ${3:+--json "$3"}; echo; }
+staff=$ADMIN_TOKEN
+
+call $staff /accounts '{"name": "Ann and Bo", "role": "couple"}'
+couple=$(call $staff /accounts/2/token '{}' | cut -d '"' -f 4)
+call $staff /orders '{"couple_id": 2, "title": "Ann and Bo, June"}'
+call $staff /orders/1/photos '{"name": "First dance", "sha256": "'$(openssl rand -hex 32)'"}'
+call $staff /orders/1/products '{"kind": "framed_print", "family": "The Lees",
+  "quantity": 1, "remake_cost_cents": 9000, "photo_ids": [1]}'
+
+call $couple /orders/1/approvals '{"images": [{"photo_id": 1, "version": 1}]}'
+call $staff /batches '{"lab": "Acme", "items": [{"item_id": 1, "images": [{"photo_id": 1, "version": 1}]}]}'
+call $staff /batches/1/start '{}'
+
+call $couple /orders/1/photos/1/requests '{"note": "Warmer, please"}'
+call $staff /orders/1/photos/1/versions '{"sha256": "'$(openssl rand -hex 32)'"}'
+call $couple /orders/1/approvals '{"images": [{"photo_id": 1, "version": 2}]}'
+call $couple /orders/1/remakes/due    # item 1, for a late_change, which the couple pays for
+```
+
+## Routes
+`…` stands for `/orders/:order`, and `?` marks a field that may be left out. An image is `{photo_id, version}`. "Both" means staff and the order's own couple.
+
+| Route | Who | What it takes or shows |
+|-|-|-|
+| `POST /accounts` | Staff | `name`, and `role`, which is `couple` or `staff` |
+| `POST /accounts/:id/token` | Staff | Gives a new token, and ends the last one |
+| `POST /orders` | Staff | `couple_id`, `title` |
+| `POST …/photos` | Staff | `name`, and the `sha256` of version 1 |
+| `POST …/photos/:id/versions` | Staff | `sha256`, `note?` |
+| `POST …/photos/:id/requests` | Couple | Asks for a change, in a `note` |
+| `POST …/products` | Staff | `kind` (`main_album`, `parent_album` or `framed_print`), `family`, `quantity`, `remake_cost_cents` for one copy, and `photo_ids` in page order |
+| `DELETE …/products/:id` | Staff | Cancels a product that hasn't gone to the lab, or was recalled |
+| `POST …/approvals` | Couple | `images`, for each product that has them, or just for `product_ids?`. To pass over a newer version or drop a request, give that image the photo's `revision` as `seen_revision` |
+| `POST /batches` | Staff | `lab`, and `items`, each with an `item_id` and the `images` that its files have. If one is refused, none goes |
+| `POST /batches/:id/start` | Staff | The lab began its waiting jobs, or just `job_ids?`, now or at `began_at?` |
+| `POST …/jobs/:id/recall` | Staff | The lab pulled the job before beginning it |
+| `POST …/jobs/:id/inspection` | Staff | The `images` that arrived, in order, and any `defects?`: `print_flaw`, `damaged_in_transit`, `lost_in_transit` or `damaged_at_studio` |
+| `POST …/jobs/:id/delivery` | Staff | The family has it |
+| `GET …/families` | Both | Each family's items: awaiting approval, production or delivery, or delivered |
+| `GET /board` | Staff | The same, for every order (paged) |
+| `GET …/items/:id` | Both | What was approved, sent and arrived, and each mismatch |
+| `GET …/remakes/due` | Both | What needs remaking, why, and who would pay |
+| `GET …/remakes`, `…/costs` | Both | The remakes that were sent (paged), and each party's total |
+| `GET /orders`, `…/photos`, `…/photos/:id` | Both | The orders and photos (paged), and one photo's history |
+| `GET …/products`, `…/products/:id/approvals` | Both | The products, and which of one's photos await approval |
+| `GET /batches`, `/batches/:id` | Staff | The batches (paged), and what one had in it |
+
+A paged list takes `limit`, and the last page's `next` as `after`. A write that's repeated with the same `Idempotency-Key` header is done once. A refusal is `{"error": …}`, and a 409 has a `code` too.
+
+## Who pays
+| Step | Cause | Pays |
+|-|-|-|
+| retouching | `studio_retouch`: the studio began a change, and it was approved after sending | Studio |
+| approval | `early_change`: the couple asked before production began, and the old version was made anyway | Studio |
+| approval | `late_change`: the couple asked after production began | Couple |
+| production | `wrong_version`, `missing_image`, `extra_image`, `out_of_order`, `print_flaw` | Lab |
+| shipping | `damaged_in_transit`, `lost_in_transit` | Lab |
+| handling | `damaged_at_studio` | Studio |
+
+With several causes, the lab pays if one is its own, and otherwise the studio if one is. A mistake in sending can't become a mismatch, since the batch is refused. NOTES.md has the finer rules.
+
+## What's proved, and what's tested
+**Proved,** of the decisions in src/rules/, for any input on which they return:
+- An item is cleared for the lab only with exactly the versions that the couple last approved, in order, and with no retouch or request undecided. A new item that meets this is always cleared.
+- The couple is named as payer only if a version that they now approve isn't the one that was sent, and it's dated after production began. They're never named for an item with a recorded defect.
+- A change that began with the couple's request is dated from that request. A new version that the studio began gets no such date.
+- An item that has a job is cleared again only as that job's replacement, only once production has begun, and only if the job is wrong.
+- An item counts as ready to deliver, or delivered, just when it has arrived with no defects and with the approved images.
+
+**Checked by the database at each write:** a job's images are the approved ones, an item has at most one current job, a job is replaced and charged for at most once, a product has one item for each copy ordered, and the couple is only charged if that product has a change dated after the original began.
+
+**Only tested:** loading and saving the rows that those decisions use, which cause and step a mismatch gets, who pays among several causes, that the couple does pay for a late change, the totals, the lists, and who may call each route. The tests include a plain model on random histories, races, crashes, and the largest order on the built server.
+
+**Taken on trust:** what staff enter, including what the files hold and when the lab began. Staff also hand out the couples' tokens.
