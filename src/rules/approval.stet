@@ -24,6 +24,15 @@ pub fn Slot.is_settled(self) -> Bool {
   @approvals.last() is some(latest) and latest.revision == @revision
 }
 
+// The images are the product's photos, in order, each at the version that the couple last approved.
+pub spec fn are_approved(images: [Image], slots: [Slot]) -> Bool {
+  images.size == slots.size and every at in 0..slots.size {
+    images[at].photo_id == slots[at].photo_id
+      and slots[at].approvals.last() is some(latest)
+      and images[at].version == latest.version
+  }
+}
+
 pub type Refusal = no_such_version | newer_revision
 
 // The couple may pass over a newer version, or drop a request. But they have to show that they've

@@ -2,8 +2,8 @@
 // from the product's approvals and the item's current job, so a new approval reaches every item
 // that has that photo.
 import json { Json }
-import ./approval { Image, Slot }
-import ./trace { Job, Mismatch, Payer }
+import ./approval { Image, Slot, are_approved }
+import ./trace { Job, Mismatch, Payer, is_as_approved, were_sent_for }
 
 pub type Stage = awaiting_approval | awaiting_production | awaiting_delivery | delivered
 pub Stage is Json
@@ -20,15 +20,6 @@ pub table Status   | stage: Stage {
 }
 
 pub Status is Json
-
-// The images are the product's photos, in order, each at the version that the couple last approved.
-spec fn are_approved(images: [Image], slots: [Slot]) -> Bool {
-  images.size == slots.size and every at in 0..slots.size {
-    images[at].photo_id == slots[at].photo_id
-      and slots[at].approvals.last() is some(latest)
-      and images[at].version == latest.version
-  }
-}
 
 // The index of the first image that isn't the approved one, or that's missing or extra.
 fn first_unapproved(images: [Image], slots: [Slot]) -> Int? {
@@ -77,6 +68,15 @@ pub data Remake { replaces: Int, payer: Payer, mismatches: List<Mismatch> }
 // The remake that an item needs, even if that still awaits approval. A job that the lab hasn't
 // begun is recalled instead, which costs nothing.
 pub fn remake_due(slots: [Slot], current: Job?) -> Remake? {
+  // A remake is due just when the lab has begun a job that isn't as approved.
+  claim (result is not none)
+    == (current is some(job) and job.began_at is not none and not is_as_approved(slots, job))
+
+  // It always has a cause.
+  claim if result is some(remake) and current is some(job) and were_sent_for(job.sent, slots) {
+    not remake.mismatches.is_empty()
+  }
+
   job = try current
   if job.began_at is none or is_right(slots, job) { return none }
   Remake {
@@ -107,6 +107,11 @@ pub fn dispatch(slots: [Slot], current: Job?, images: [Image]) -> Dispatch {
   // A new item can always go once it's approved.
   claim if current is none and are_approved(images, slots) and slots.all(s => s.is_settled()) {
     succeeds
+  }
+
+  // So can a remake that's due.
+  claim if current is some(job) and job.began_at is not none and not is_as_approved(slots, job) {
+    if are_approved(images, slots) and slots.all(s => s.is_settled()) { succeeds }
   }
 
   // An item that has a job only goes again in that job's place, and a first try is no remake.

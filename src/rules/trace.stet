@@ -2,7 +2,7 @@
 // where it appeared, and that decides who pays.
 import json { Json }
 import sql { Row }
-import ./approval { Approval, Image, Slot }
+import ./approval { Approval, Image, Slot, are_approved }
 
 pub type Payer = couple | studio | lab
 pub Payer is Json
@@ -60,6 +60,42 @@ pub data Mismatch {
 
 pub Mismatch is Json
 
+// The images could have been sent for this product: they have each of its photos once, in order, at
+// a version that was approved at some time. The database only stores such jobs.
+pub spec fn were_sent_for(sent: [Image], slots: [Slot]) -> Bool {
+  sent.size == slots.size and has_no_repeats(sent) and every at in 0..slots.size {
+    sent[at].photo_id == slots[at].photo_id
+      and any approval in slots[at].approvals { approval.version == sent[at].version }
+  }
+}
+
+// It arrived with no defects and with the approved images, or else it was sent with those and
+// hasn't been inspected.
+pub spec fn is_as_approved(slots: [Slot], job: Job) -> Bool {
+  match job.inspection {
+    some(found) => found.defects.is_empty() and are_approved(found.images, slots)
+    none => are_approved(job.sent, slots)
+  }
+}
+
+spec fn have_same_photos(a: [Image], b: [Image]) -> Bool {
+  a.size == b.size and every at in 0..a.size { a[at].photo_id == b[at].photo_id }
+}
+
+spec fn has_no_repeats(images: [Image]) -> Bool {
+  every at in 0..images.size {
+    every other in 0..at { images[other].photo_id != images[at].photo_id }
+  }
+}
+
+// The lab printed each photo in its place, as it was sent or as it's now approved.
+spec fn is_printed_well(slots: [Slot], sent: [Image], arrived: [Image]) -> Bool {
+  sent.size == slots.size and have_same_photos(arrived, sent) and every at in 0..slots.size {
+    arrived[at].version == sent[at].version
+      or slots[at].approvals.last()?.version == arrived[at].version
+  }
+}
+
 // Who pays to remake this job.
 pub fn payer(slots: [Slot], job: Job) -> Payer {
   // The couple pays only if a version that they now approve isn't the one that was sent, and they
@@ -86,6 +122,9 @@ pub fn payer(slots: [Slot], job: Job) -> Payer {
 }
 
 pub fn mismatches(slots: [Slot], job: Job) -> List<Mismatch> {
+  // Whatever is wrong with an item has a cause, and an item that's right has none.
+  claim if were_sent_for(job.sent, slots) { result.is_empty() == is_as_approved(slots, job) }
+
   changes = slots.filter_map(slot => change_in(slot, job))
   inspection = job.inspection else return changes
   defects = inspection.defects.map(defect => Mismatch { cause: defect.cause })
@@ -94,6 +133,11 @@ pub fn mismatches(slots: [Slot], job: Job) -> List<Mismatch> {
 }
 
 fn version_in(images: [Image], photo_id: Int) -> Int? {
+  claim (result is none) == every image in images { image.photo_id != photo_id }
+  claim every at in 0..images.size {
+    if has_no_repeats(images) and images[at].photo_id == photo_id { result == images[at].version }
+  }
+
   images.first_where(image => image.photo_id == photo_id)?.version
 }
 
@@ -136,12 +180,36 @@ fn is_late(change: Approval, began_at: Moment?) -> Bool {
 // How the images that arrived differ from those that were sent.
 fn misprints(slots: [Slot], sent: [Image], arrived: [Image]) -> List<Mismatch> {
   claim result.all(mismatch => mismatch.cause.payer is :lab)
+  claim if were_sent_for(sent, slots) { result.is_empty() == is_printed_well(slots, sent, arrived) }
 
-  var found = slots.filter_map(slot => misprint_in(slot, sent, arrived))
+  slots.filter_map(slot => misprint_in(slot, sent, arrived)) + misplaced(sent, arrived)
+}
+
+// The images that shouldn't be there, and whether the rest are out of order.
+fn misplaced(sent: [Image], arrived: [Image]) -> List<Mismatch> {
+  claim result.all(mismatch => mismatch.cause.payer is :lab)
+  claim if has_no_repeats(sent) and have_same_photos(arrived, sent) { result.is_empty() }
+  claim if result.is_empty() and every image in sent {
+    any other in arrived { other.photo_id == image.photo_id }
+  } {
+    have_same_photos(arrived, sent)
+  }
+
+  var found = List<Mismatch>()
 
   // An image is extra if its photo wasn't sent, or has come already.
   var expected = Set.of(sent.map(image => image.photo_id)), order = List<Int>()
-  for image in arrived {
+  for at, image in arrived {
+    invariant found.all(mismatch => mismatch.cause.payer is :lab)
+    invariant every done in 0..at { not expected.has(arrived[done].photo_id) }
+    invariant if found.is_empty() {
+      order.size == at and every done in 0..at { order[done] == arrived[done].photo_id }
+    }
+
+    invariant if has_no_repeats(sent) and have_same_photos(arrived, sent) {
+      found.is_empty() and every later in at..sent.size { expected.has(sent[later].photo_id) }
+    }
+
     if expected.has(image.photo_id) {
       _ = expected.swap_remove(image.photo_id)
       order.push(image.photo_id)
