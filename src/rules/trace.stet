@@ -96,6 +96,48 @@ spec fn is_printed_well(slots: [Slot], sent: [Image], arrived: [Image]) -> Bool 
   }
 }
 
+// The couple now approves a version of this photo that wasn't sent, and didn't arrive either.
+spec fn is_outdated(slot: Slot, job: Job) -> Bool {
+  slot.approvals.last() is some(latest)
+    and not job.sent.has(Image { photo_id: slot.photo_id, version: latest.version })
+    and not (job.inspection is some(found)
+      and found.images.has(Image { photo_id: slot.photo_id, version: latest.version }))
+}
+
+// Since the couple last approved the version that was sent, they have only approved changes that
+// they asked for after production began.
+spec fn has_only_late_changes(slot: Slot, job: Job) -> Bool {
+  every at in 0..slot.approvals.size {
+    was_undone = any later in at..slot.approvals.size {
+      job.sent.has(Image { photo_id: slot.photo_id, version: slot.approvals[later].version })
+    }
+
+    was_undone
+      or (slot.approvals[at].asked_at is some(asked)
+        and job.began_at is some(began)
+        and asked > began)
+  }
+}
+
+// The item was misprinted, flawed, or damaged or lost on its way.
+spec fn is_labs_fault(slots: [Slot], job: Job) -> Bool {
+  job.inspection is some(found)
+    and (not is_printed_well(slots, job.sent, found.images)
+      or any defect in found.defects { defect is not :damaged_at_studio })
+}
+
+// The couple's late changes are a reason to remake the item, and there's no other.
+pub spec fn is_couples_doing(slots: [Slot], job: Job) -> Bool {
+  is_well_made = match job.inspection {
+    some(found) => found.defects.is_empty() and is_printed_well(slots, job.sent, found.images)
+    none => true
+  }
+
+  is_well_made and (any slot in slots { is_outdated(slot, job) }) and every slot in slots {
+    if is_outdated(slot, job) { has_only_late_changes(slot, job) }
+  }
+}
+
 // Who pays to remake this job.
 pub fn payer(slots: [Slot], job: Job) -> Payer {
   // The couple pays only if a version that they now approve isn't the one that was sent, and they
@@ -108,6 +150,11 @@ pub fn payer(slots: [Slot], job: Job) -> Payer {
         and asked > began
     }
   }
+
+  // They pay just when their late changes are the only cause. The lab pays just when it's at fault,
+  // whatever else is wrong, and that leaves the rest to the studio.
+  claim if were_sent_for(job.sent, slots) { (result is :couple) == is_couples_doing(slots, job) }
+  claim if were_sent_for(job.sent, slots) { (result is :lab) == is_labs_fault(slots, job) }
 
   // They never pay for an item that was flawed, damaged or lost.
   claim if result is :couple and job.inspection is some(found) { found.defects.is_empty() }
@@ -124,6 +171,22 @@ pub fn payer(slots: [Slot], job: Job) -> Payer {
 pub fn mismatches(slots: [Slot], job: Job) -> List<Mismatch> {
   // Whatever is wrong with an item has a cause, and an item that's right has none.
   claim if were_sent_for(job.sent, slots) { result.is_empty() == is_as_approved(slots, job) }
+
+  // A defect is never put down to the couple.
+  claim if job.inspection is some(found) and not found.defects.is_empty() {
+    result.any(mismatch => mismatch.cause.payer is not :couple)
+  }
+
+  // The lab is blamed just for its own faults.
+  claim if were_sent_for(job.sent, slots) {
+    result.any(mismatch => mismatch.cause.payer is :lab) == is_labs_fault(slots, job)
+  }
+
+  // Late changes are all that's listed just when nothing else is wrong.
+  claim if were_sent_for(job.sent, slots) {
+    (not result.is_empty() and result.all(mismatch => mismatch.cause.payer is :couple))
+      == is_couples_doing(slots, job)
+  }
 
   changes = slots.filter_map(slot => change_in(slot, job))
   inspection = job.inspection else return changes
@@ -144,6 +207,15 @@ fn version_in(images: [Image], photo_id: Int) -> Int? {
 // How the approved version has come to differ from the one that was sent. It's none if the lab has
 // printed the approved one anyway.
 fn change_in(slot: Slot, job: Job) -> Mismatch? {
+  claim if result is some(change) { change.cause.payer is not :lab }
+  claim if has_no_repeats(job.sent) and has_no_repeats(job.inspection?.images else []) {
+    (result is not none) == is_outdated(slot, job)
+  }
+
+  claim if has_no_repeats(job.sent) and result is some(change) {
+    (change.cause.payer is :couple) == has_only_late_changes(slot, job)
+  }
+
   approved = try slot.approved_version()
   sent = version_in(job.sent, slot.photo_id)
   arrived = if job.inspection is some(found) {

@@ -50,6 +50,22 @@ test "a late change is free if the item had to be remade anyway" {
   expect verdict([late, slot(2)], inspected([(1, 1), (2, 1)])) == "couple: late_change"
 }
 
+test "the lab pays for its own fault, whatever else is wrong" {
+  slots = [slot(1, [(2, at(11))]), slot(2, [(2, none)])]
+  expect verdict(slots, inspected([(1, 1), (2, 1)], [:print_flaw, :damaged_at_studio]))
+    == "lab: late_change studio_retouch print_flaw damaged_at_studio"
+}
+
+test "dates that are far off or out of order don't shift a cost to the couple" {
+  far_off = at(200_000_000_000)
+  expect after_changes([(2, far_off)]) == "couple: late_change"
+  expect after_changes([(2, far_off), (3, at(9))]) == "studio: early_change"
+  expect verdict([slot(1, [(2, at(11))]), slot(2)], Job { ..job(), began_at: far_off })
+    == "studio: early_change"
+
+  expect payer([], Job { id: 1, sent: [], began_at: at(10) }) == :studio
+}
+
 test "a change that was undone doesn't count" {
   expect after_changes([(2, none), (1, at(11))]) == "fine"
   expect after_changes([(2, none), (1, at(11)), (3, at(12))]) == "couple: late_change"
