@@ -8,12 +8,18 @@ import ./studio { added, begin, send, with_print }
 with scenarios
 with Keys, keys.KeyChecks = studio.fake_keys()
 
-fn is_refused(statement: Sql) -> Bool {
+// Sends the statements in one transaction. Returns "saved", or else the name of the rule or the
+// constraint that refused them, so that a slip in a statement can't pass for a refusal.
+fn outcome(statements: [Sql]) -> Text {
   with db.Pool = db.new_pool(), db.Db = test_db.of_scene() {
-    _ = db.execute(db.unchecked(statement)) catch _ { return true }
+    db.transaction(tx => {
+      for statement in statements { tx.execute(db.unchecked(copy statement)) }
+    }) catch e {
+      return "{e.detail()}".cut_last(' ').1?.trim_suffix(")") else "no reason"
+    }
   }
 
-  false
+  "saved"
 }
 
 fn new_job(version: Int, state: Str) -> Sql {
@@ -35,14 +41,16 @@ test "the database refuses an unapproved job, a second copy and an unfair charge
   with_print(wedding => {
     begin(added(send([1], [(1, 1)])))
     _ = wedding.retouch(1)
-    expect is_refused(new_job(2, "recalled")) and not is_refused(new_job(1, "recalled"))
-    expect is_refused(new_job(1, "current"))
-    expect is_refused("insert into item (order_id, product_id, copy_number) values (1, 1, 2)")
-    expect is_refused("update job set images = '[]'")
-    expect is_refused("update approval set version = 2")
-    expect is_refused(new_remake("couple")) and not is_refused(new_remake("studio"))
+    expect outcome([new_job(2, "recalled")]) == "job_is_approved"
+    expect outcome([new_job(1, "recalled")]) == "saved"
+    expect outcome([new_job(1, "current")]) == "one_current_job"
+    expect outcome(["insert into item (order_id, product_id, copy_number) values (1, 1, 2)"])
+      == "one_item_for_each_copy"
 
-    expect not is_refused(new_job(1, "recalled"))
-    expect is_refused(new_remake("studio"))
+    expect outcome(["update job set images = '[]'"]) == "sent_is_final"
+    expect outcome(["update approval set version = 2"]) == "approval_is_final"
+    expect outcome([new_remake("couple")]) == "couple_pays_only_if_late"
+    expect outcome([new_remake("studio")]) == "saved"
+    expect outcome([new_job(1, "recalled"), new_remake("studio")]) == "replaced_once"
   })
 }
