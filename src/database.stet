@@ -203,5 +203,39 @@ pub Migrations is db.Schema {
         """,
     ),
     db.step("add_cancellation", "alter table product add column canceled_at timestamptz"),
+    // This compares three lists, page by page: what was sent, what was made of it, and what's
+    // approved now, which is what the remake has. Some page has to be out of date, and none may be
+    // misprinted. On each that's out of date, the approvals since the one that was sent are all
+    // late.
+    db_rules.on_insert(
+      "couple_pays_only_for_late_changes",
+      "remake",
+      """
+        new.payer <> 'couple' or (
+          select bool_or(page.wanted not in (page.sent, page.made)) and bool_and(case
+            when (page.made in (page.sent, page.wanted)) is not true then false
+            when page.wanted in (page.sent, page.made) then true
+            else (page.sent ->> 'version')::bigint is not distinct from (
+              select approval.version from approval
+              where approval.order_id = new.order_id
+                and approval.product_id = item.product_id
+                and approval.photo_id = (page.sent ->> 'photo_id')::bigint
+                and (approval.version = (page.sent ->> 'version')::bigint
+                  or (approval.asked_at > original.began_at) is not true)
+              order by approval.id desc limit 1)
+            end)
+          from job original
+          join item on item.order_id = original.order_id and item.id = original.item_id
+          join job remade on remade.order_id = new.order_id and remade.id = new.job_id
+          cross join lateral (
+            select jsonb_array_elements(original.images) as sent,
+              jsonb_array_elements(coalesce(original.arrived, original.images)) as made,
+              jsonb_array_elements(remade.images) as wanted) page
+          where original.order_id = new.order_id
+            and original.id = new.replaces_id
+            and cardinality(original.defects) = 0)
+        """,
+    ),
+    db_rules.drop("couple_pays_only_if_late"),
   ]
 }

@@ -101,6 +101,20 @@ pub fn Wedding.approve(self, pairs: [(Int, Int)]) {
   expect @couple.post("{@path}/approvals", "\{\"images\":{images(pairs)}\}").status() == 200
 }
 
+// The couple asks for a change, and approves the version that the studio makes.
+pub fn Wedding.change(self, photo_id: Int) {
+  @request(photo_id)
+  @approve([(photo_id, @retouch(photo_id))])
+}
+
+// The couple approves a version that needn't be the photo's latest.
+pub fn Wedding.go_back(self, photo_id: Int, version: Int) {
+  seen = @couple.get("{@path}/photos/{photo_id}").int_at("revisions.size")
+  choice =
+    json.object().put("photo_id", photo_id).put("version", version).put("seen_revision", seen)
+  expect @couple.post("{@path}/approvals", "\{\"images\":[{choice.finish()}]\}").status() == 200
+}
+
 // Sends a batch whose items all have the same images.
 pub fn send(item_ids: [Int], pairs: [(Int, Int)], client: TestClient = staff()) -> Reply {
   lines = item_ids.map(id => "\{\"item_id\":{id},\"images\":{images(pairs)}\}")
