@@ -237,5 +237,50 @@ pub Migrations is db.Schema {
         """,
     ),
     db_rules.drop("couple_pays_only_if_late"),
+    // With one_current_job, these two make an item's jobs that weren't recalled into one chain,
+    // which ends in its current job and has one charge for each link.
+    db_rules.always(
+      "remake_replaces_its_own_item",
+      "remake",
+      """
+        exists (
+          select 1 from job original, job remade
+          where original.order_id = remake.order_id and original.id = remake.replaces_id
+            and remade.order_id = remake.order_id and remade.id = remake.job_id
+            and remade.item_id = original.item_id and remade.id > original.id
+            and original.state = 'replaced' and remade.state <> 'recalled')
+        """,
+    ),
+    db_rules.always(
+      "replaced_job_has_a_remake",
+      "job",
+      """
+        state <> 'replaced' or exists (
+          select 1 from remake where remake.order_id = job.order_id and remake.replaces_id = job.id)
+        """,
+    ),
+    db_rules.on_insert("remake_has_a_cause", "remake", "jsonb_array_length(new.mismatches) > 0"),
+    db_rules.on_insert(
+      "remake_costs_the_agreed_price",
+      "remake",
+      """
+        new.cost_cents = (
+          select product.remake_cost_cents from job
+          join item on item.order_id = job.order_id and item.id = job.item_id
+          join product on product.order_id = item.order_id and product.id = item.product_id
+          where job.order_id = new.order_id and job.id = new.job_id)
+        """,
+    ),
+    db_rules.always(
+      "canceled_product_is_not_made",
+      "product",
+      """
+        canceled_at is null or not exists (
+          select 1 from item
+          join job on job.order_id = item.order_id and job.item_id = item.id
+          where item.order_id = product.order_id and item.product_id = product.id
+            and job.state = 'current')
+        """,
+    ),
   ]
 }

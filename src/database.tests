@@ -22,19 +22,32 @@ fn outcome(statements: [Sql]) -> Text {
   "saved"
 }
 
-fn new_job(version: Int, state: Str) -> Sql {
+fn new_job(pairs: [(Int, Int)], state: Str = "current", item_id: Int = 1) -> Sql {
   """
     insert into job (order_id, item_id, batch_id, state, images)
-    values (1, 1, 1, {state},
-      jsonb_build_array(jsonb_build_object('photo_id', 1, 'version', {version}::int)))
+    values (1, {item_id}, 1, {state}, {studio.images(pairs)}::text::jsonb)
     """
 }
 
-fn new_remake(payer: Str) -> Sql {
+fn set_state(job_id: Int, state: Str) -> Sql {
+  "update job set state = {state} where id = {job_id}"
+}
+
+// Makes the newest job a remake of job 1.
+fn new_remake(
+  payer: Str = "studio",
+  cost: Int = studio.remake_cost,
+  mismatches: Str = `[{"cause":"print_flaw"}]`,
+) -> Sql {
   """
     insert into remake (order_id, job_id, replaces_id, payer, cost_cents, mismatches)
-    select 1, max(id), 1, {payer}, 1, '[]' from job
+    select 1, max(id), 1, {payer}, {cost}, {mismatches}::text::jsonb from job
     """
+}
+
+// Remakes job 1 with these images, as a route would that asked none of src/rules/.
+fn forge_remake(pairs: [(Int, Int)], payer: Str) -> Text {
+  outcome([set_state(1, "replaced"), new_job(pairs), new_remake(payer)])
 }
 
 const unfair: Str = "couple_pays_only_for_late_changes"
@@ -43,17 +56,67 @@ test "the database refuses an unapproved job, a second copy and an unfair charge
   with_print(wedding => {
     begin(added(send([1], [(1, 1)])))
     _ = wedding.retouch(1)
-    expect outcome([new_job(2, "recalled")]) == "job_is_approved"
-    expect outcome([new_job(1, "recalled")]) == "saved"
-    expect outcome([new_job(1, "current")]) == "one_current_job"
+    expect outcome([new_job([(1, 2)], "recalled")]) == "job_is_approved"
+    expect outcome([new_job([(1, 1)], "recalled")]) == "saved"
+    expect outcome([new_job([(1, 1)])]) == "one_current_job"
     expect outcome(["insert into item (order_id, product_id, copy_number) values (1, 1, 2)"])
       == "one_item_for_each_copy"
 
     expect outcome(["update job set images = '[]'"]) == "sent_is_final"
     expect outcome(["update approval set version = 2"]) == "approval_is_final"
-    expect outcome([new_remake("couple")]) == unfair
-    expect outcome([new_remake("studio")]) == "saved"
-    expect outcome([new_job(1, "recalled"), new_remake("studio")]) == "replaced_once"
+    expect forge_remake([(1, 1)], "couple") == unfair
+    expect forge_remake([(1, 1)], "studio") == "saved"
+    expect outcome([new_job([(1, 1)], "recalled"), new_remake()]) == "replaced_once"
+  })
+}
+
+test "the database only lets a remake take the place of its own item's job" {
+  with_print(wedding => {
+    _ = wedding.add_product("framed_print", "Lee", [1])
+    wedding.approve([(1, 1)])
+    begin(added(send([1], [(1, 1)])))
+    (replace, again) = (set_state(1, "replaced"), new_job([(1, 1)]))
+    wrong: List<List<Sql>> = [
+      [replace, new_job([(1, 1)], item_id: 2), new_remake()],
+      [replace, new_job([(1, 1)], "recalled"), new_remake()],
+      [replace, new_remake()],
+    ]
+
+    for statements in wrong { expect outcome(statements) == "remake_replaces_its_own_item" }
+    expect outcome([replace, again]) == "replaced_job_has_a_remake"
+    expect outcome([replace, again, new_remake(mismatches: "[]")]) == "remake_has_a_cause"
+    expect outcome([replace, again, new_remake(cost: 12_001)]) == "remake_costs_the_agreed_price"
+    expect outcome([replace, again, new_remake()]) == "saved"
+  })
+}
+
+// Takes item 1 as far as a remake for the couple's late change, which is job 2 and hasn't begun.
+fn with_remake(scene: fn(Wedding)) {
+  with_print(wedding => {
+    begin(added(send([1], [(1, 1)])))
+    wedding.change(1)
+    _ = added(send([1], [(1, 2)]))
+    scene(wedding)
+  })
+}
+
+test "the database only recalls a remake if its charge goes and the original comes back" {
+  with_remake(_ => {
+    (recall, restore) = (set_state(2, "recalled"), set_state(1, "current"))
+    expect outcome([recall]) == "remake_replaces_its_own_item"
+    expect outcome([recall, restore]) == "remake_replaces_its_own_item"
+    expect outcome([recall, "delete from remake"]) == "replaced_job_has_a_remake"
+    expect outcome([recall, "delete from remake", restore]) == "saved"
+  })
+}
+
+test "the database keeps a canceled product from the lab" {
+  with_print(wedding => {
+    _ = added(send([1], [(1, 1)]))
+    cancel: Sql = "update product set canceled_at = now()"
+    expect outcome([cancel]) == "canceled_product_is_not_made"
+    expect wedding.recall(1).status() == 204 and outcome([cancel]) == "saved"
+    expect outcome([new_job([(1, 1)])]) == "canceled_product_is_not_made"
   })
 }
 
@@ -67,18 +130,6 @@ fn with_album(scene: fn(Wedding)) {
     _ = added(send([1], [(1, 1), (2, 1)]))
     scene(wedding)
   })
-}
-
-// Remakes job 1 with these images, as a route would that asked none of src/rules/.
-fn forge_remake(pairs: [(Int, Int)], payer: Str) -> Text {
-  outcome([
-    "update job set state = 'replaced' where id = 1",
-    """
-      insert into job (order_id, item_id, batch_id, images)
-      values (1, 1, 1, {studio.images(pairs)}::text::jsonb)
-      """,
-    new_remake(payer),
-  ])
 }
 
 test "the database doesn't charge the couple for a late change that they undid" {
