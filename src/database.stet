@@ -282,5 +282,52 @@ pub Migrations is db.Schema {
             and job.state = 'current')
         """,
     ),
+    // The rules above check a row as it's added. These keep it, and all that it was checked
+    // against, from changing afterward.
+    db_rules.on_update("charge_is_final", "remake", "false"),
+    db_rules.on_delete(
+      "charge_only_goes_with_a_recall",
+      "remake",
+      """
+        exists (
+          select 1 from job
+          where job.order_id = old.order_id and job.id = old.job_id and job.state = 'recalled')
+        """,
+    ),
+    db_rules.on_update(
+      "start_is_final",
+      "job",
+      "old.began_at is null or new.began_at = old.began_at",
+    ),
+    // All that can happen to one is that it comes back, when its remake is recalled.
+    db_rules.on_update(
+      "ended_job_is_final",
+      "job",
+      """
+        old.state = 'current' or (old.state = 'replaced' and new.state = 'current'
+          and new.arrived is not distinct from old.arrived and new.defects = old.defects)
+        """,
+    ),
+    db_rules.on_update(
+      "price_is_final",
+      "product",
+      "new.remake_cost_cents = old.remake_cost_cents",
+    ),
+    db_rules.on_update("item_is_final", "item", "false"),
+    db_rules.on_update("slot_is_final", "slot", "false"),
+    db_rules.on_insert(
+      "sent_product_gains_no_photo",
+      "slot",
+      """
+        not exists (
+          select 1 from item
+          join job on job.order_id = item.order_id and job.item_id = item.id
+          where item.order_id = new.order_id and item.product_id = new.product_id)
+        """,
+    ),
+    db_rules.on_delete("slot_is_kept", "slot", "false"),
+    db_rules.on_delete("revision_is_kept", "revision", "false"),
+    db_rules.on_delete("approval_is_kept", "approval", "false"),
+    db_rules.on_delete("job_is_kept", "job", "false"),
   ]
 }

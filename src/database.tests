@@ -110,6 +110,48 @@ test "the database only recalls a remake if its charge goes and the original com
   })
 }
 
+test "the database never lets a charge change, or what it rests on" {
+  with_remake(wedding => {
+    _ = wedding.add_photo("cake")
+    _ = wedding.add_product("framed_print", "Lee", [2])
+    refused: List<(Sql, Str)> = [
+      ("update remake set payer = 'studio'", "charge_is_final"),
+      ("update remake set cost_cents = 1", "charge_is_final"),
+      ("update job set began_at = began_at - interval '1 ms' where id = 1", "start_is_final"),
+      ("update job set arrived = images where id = 1", "ended_job_is_final"),
+      ("update product set remake_cost_cents = 1", "price_is_final"),
+      ("update item set copy_number = 2", "item_is_final"),
+      ("update slot set position = 2", "slot_is_final"),
+      ("insert into slot values (1, 1, 2, 2)", "sent_product_gains_no_photo"),
+      ("delete from slot where product_id = 2", "slot_is_kept"),
+      ("update revision set at = now()", "revision_is_final"),
+      ("delete from revision where version is null", "revision_is_kept"),
+      ("update approval set asked_at = now()", "approval_is_final"),
+      ("delete from approval where version = 2", "approval_is_kept"),
+    ]
+
+    for (statement, rule) in refused { expect outcome([copy statement]) == rule }
+    expect outcome(["delete from remake", new_remake("lab")]) == "charge_only_goes_with_a_recall"
+    expect outcome([
+      "update product set quantity = 2 where id = 1",
+      "insert into item (order_id, product_id, copy_number) values (1, 1, 2)",
+    ]) == "quantity_is_final"
+  })
+}
+
+test "the database keeps each job, with the start that it was first given" {
+  with_print(wedding => {
+    _ = added(send([1], [(1, 1)]))
+    expect wedding.recall(1).status() == 204
+    expect outcome([set_state(1, "current")]) == "ended_job_is_final"
+
+    begin(added(send([1], [(1, 1)])))
+    expect outcome(["update job set began_at = now() where id = 2"]) == "start_is_final"
+    expect outcome(["update job set began_at = null where id = 2"]) == "start_is_final"
+    expect outcome(["delete from job where id = 2"]) == "job_is_kept"
+  })
+}
+
 test "the database keeps a canceled product from the lab" {
   with_print(wedding => {
     _ = added(send([1], [(1, 1)]))
