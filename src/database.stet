@@ -329,5 +329,25 @@ pub Migrations is db.Schema {
     db_rules.on_delete("revision_is_kept", "revision", "false"),
     db_rules.on_delete("approval_is_kept", "approval", "false"),
     db_rules.on_delete("job_is_kept", "job", "false"),
+    db_rules.on_insert("job_is_added_unbegun", "job", "new.began_at is null"),
+    db_rules.on_update(
+      "delivery_is_as_approved",
+      "job",
+      """
+        new.delivered_at is not distinct from old.delivered_at or (
+          old.delivered_at is null and new.state = 'current' and cardinality(new.defects) = 0
+          and new.arrived = (
+            select jsonb_agg(
+              jsonb_build_object('photo_id', slot.photo_id, 'version', (
+                select approval.version from approval
+                where approval.order_id = slot.order_id
+                  and approval.product_id = slot.product_id
+                  and approval.photo_id = slot.photo_id
+                order by approval.id desc limit 1))
+              order by slot.position)
+            from item join slot on slot.order_id = item.order_id and slot.product_id = item.product_id
+            where item.order_id = new.order_id and item.id = new.item_id))
+        """,
+    ),
   ]
 }

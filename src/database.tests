@@ -237,3 +237,38 @@ test "the database doesn't charge the couple for an album that was badly made" {
     expect forge_remake([(1, 2), (2, 1)], "couple") == "saved"
   })
 }
+
+test "the database only lets a job be delivered once, and if it passed with the approved images" {
+  with_album(wedding => {
+    deliver: Sql = "update job set delivered_at = now()"
+    (first, second) = ([(1, 1), (2, 1)], [(1, 2), (2, 1)])
+    begin(1)
+    expect outcome([deliver]) == "job_check2"  // It hasn't been inspected.
+
+    expect wedding.inspect(1, first, ["print_flaw"]).status() == 200
+    expect outcome([deliver]) == "delivery_is_as_approved"
+    expect wedding.inspect(1, first.reversed()).status() == 200
+    expect outcome([deliver]) == "delivery_is_as_approved"
+
+    expect wedding.inspect(1, first).status() == 200
+    wedding.change(1)
+    expect outcome([deliver]) == "delivery_is_as_approved"
+
+    expect wedding.inspect(1, second).status() == 200
+    expect outcome([deliver]) == "saved"
+    expect outcome(["update job set delivered_at = null"]) == "delivery_is_as_approved"
+  })
+}
+
+test "the database doesn't take a job that's delivered from the start" {
+  with_print(wedding => {
+    _ = added(send([1], [(1, 1)]))
+    expect wedding.recall(1).status() == 204
+    delivered: Sql = """
+      insert into job (order_id, item_id, batch_id, images, began_at, arrived, delivered_at)
+      select 1, 1, 1, images, now(), '[]', now() from job
+      """
+
+    expect outcome([delivered]) == "job_is_added_unbegun"
+  })
+}

@@ -102,7 +102,9 @@ fn deliver(studio: Studio, edit tx: Tx, id: Int) {
     fail api.wrong_status(found.item_id, found.status())
   }
 
-  tx.must_change(
-    "update {access.jobs(studio.order)} set delivered_at = {Clock.now()} where id = {id}"
-  )
+  mark_delivered(edit tx, studio.order, id)
+}
+
+fn mark_delivered(edit tx: Tx, order: Order, id: Int) {
+  tx.must_change("update {access.jobs(order)} set delivered_at = {Clock.now()} where id = {id}")
 }

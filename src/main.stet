@@ -19,6 +19,22 @@ import ./photos
 import ./products
 import ./progress
 import ./remakes
+import ./rules/approval { are_approved }
+
+// ## What every route keeps to
+// These cover routes that are added later too. They're about the values that a transaction loads
+// and saves, and database.stet has the rules about the rows themselves.
+
+// A job is only marked delivered if it passed inspection, with the images that are approved.
+claim before jobs.mark_delivered(_, order, id) inside db.change {
+  any jobs.current(_, from, job_id) returned found {
+    from.id == order.id
+      and job_id == id
+      and found.job.inspection is some(arrived)
+      and arrived.defects.is_empty()
+      and are_approved(arrived.images, found.slots)
+  }
+}
 
 fn add_routes(edit router: http.Router<Text>) {
   accounts.add_routes(edit router)
