@@ -191,7 +191,12 @@ Approvals is tables.OfTenant {
   tenant_column = "order_id"
 }
 
-pub fn approvals(order: Order) -> sql.Writable<Approvals> { Approvals.writable(order.tenant) }
+pub fn approvals(order: Order) -> sql.Rows<Approvals> { Approvals.readable(order.tenant) }
+
+// Only the order's own couple can add one.
+pub fn new_approvals(couple: Couple) -> sql.Writable<Approvals> {
+  Approvals.writable(couple.order.tenant)
+}
 
 pub type Jobs {}
 

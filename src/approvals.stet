@@ -8,7 +8,7 @@ import server/verbs { Verbs }
 import ./access { Couple, Order, Viewer }
 import ./api { max_images }
 import ./records
-import ./rules/approval { Revision }
+import ./rules/approval { Revision, Slot, is_dated }
 
 pub fn add_routes(edit router: http.Router<Text>) {
   router.change("POST /orders/:order/approvals", approve)
@@ -27,6 +27,15 @@ NewApprovals is Json { null_is_none = false }
 data Approved is Json { recorded: Int }
 
 fn approve(couple: Couple, edit tx: Tx, new: NewApprovals) -> Approved {
+  // Only the versions that the couple named are saved.
+  claim before save(_, _, rows) {
+    every row in rows {
+      any choice in new.images {
+        choice.photo_id == row.photo_id and choice.version == row.version
+      }
+    }
+  }
+
   order = couple.order
   versions = Map.of(new.images, choice => (choice.photo_id, choice.version))
   if versions.size != new.images.size { fail error.bad_request("a photo is listed twice") }
@@ -49,7 +58,7 @@ fn approve(couple: Couple, edit tx: Tx, new: NewApprovals) -> Approved {
 
   var recorded = 0
   for id in product_ids {
-    recorded += approve_in(edit tx, order, id, versions, histories)
+    recorded += approve_in(edit tx, couple, id, versions, histories)
   }
 
   Approved { recorded }
@@ -78,7 +87,7 @@ fn check_choice(history: [Revision], choice: Choice) {
   }
 }
 
-data NewRow is Row {
+pub data NewRow is Row {
   product_id: Int,
   photo_id: Int,
   version: Int,
@@ -87,17 +96,36 @@ data NewRow is Row {
   at: Moment,
 }
 
+// The row is for one of this product's photos, and is dated from that photo's history and its last
+// approval there.
+pub spec fn is_true_to(
+  row: NewRow,
+  product_id: Int,
+  slots: [Slot],
+  histories: Map<Int, List<Revision>>,
+) -> Bool {
+  row.product_id == product_id
+    and histories.get(row.photo_id) is some(history)
+    and row.revision == history.size
+    and any slot in slots {
+      slot.photo_id == row.photo_id
+        and is_dated(row.asked_at, history, slot.approvals.last(), row.version, row.at)
+    }
+}
+
 // Returns how many approvals it saved. One that changes nothing isn't saved.
 fn approve_in(
   edit tx: Tx,
-  order: Order,
+  couple: Couple,
   product_id: Int,
   versions: Map<Int, Int>,
   histories: Map<Int, List<Revision>>,
 ) -> Int {
-  (slots, now) = (records.slots(edit tx, order, product_id), Clock.now())
+  (slots, now) = (records.slots(edit tx, couple.order, product_id), Clock.now())
   var rows = List<NewRow>()
   for slot in slots {
+    invariant every row in rows { is_true_to(row, product_id, slots, histories) }
+
     version = versions.get(slot.photo_id) else continue
     next = approval.next(histories[slot.photo_id], slot.approvals.last(), version, now)
     if slot.approvals.last() == next { continue }
@@ -115,7 +143,11 @@ fn approve_in(
     fail error.conflict("a product has at most {max_approvals} approvals", code: "over_quota")
   }
 
-  tx.insert_all(access.approvals(order), rows)
+  save(edit tx, couple, rows)
+}
+
+fn save(edit tx: Tx, couple: Couple, rows: [NewRow]) -> Int {
+  tx.insert_all(access.new_approvals(couple), rows)
 }
 
 data SlotView { photo_id: Int, approved_version: Int?, revision: Int, awaits_approval: Bool }

@@ -18,12 +18,27 @@ import ./orders
 import ./photos
 import ./products
 import ./progress
+import ./records
 import ./remakes
 import ./rules/approval { are_approved }
 
 // ## What every route keeps to
 // These cover routes that are added later too. They're about the values that a transaction loads
 // and saves, and database.stet has the rules about the rows themselves.
+
+// Each approval that's saved has the date of the couple's own first request, going by that photo's
+// history and its last approval in that product.
+claim before approvals.save(_, couple, rows) inside db.change {
+  any records.histories(_, order, _) returned histories {
+    order.id == couple.order.id and any records.slots(_, from, product_id) returned slots {
+      from.id == order.id
+        and every row in rows { approvals.is_true_to(row, product_id, slots, histories) }
+    }
+  }
+}
+
+claim never uses access.new_approvals except [approvals.save]
+claim never uses approvals.save except [approvals.approve]
 
 // A job is only marked delivered if it passed inspection, with the images that are approved.
 claim before jobs.mark_delivered(_, order, id) inside db.change {

@@ -48,9 +48,38 @@ pub fn check_choice(history: [Revision], version: Int, seen_revision: Int?) {
   }
 }
 
+// Whether `asked_at` is the right date for an approval of `version`, given at `now`. A first
+// approval is no change, and a repeated one keeps its date. A new version that the studio began has
+// none. Any other change dates from the couple's first request since their last approval, or from
+// now if they made none.
+pub spec fn is_dated(
+  asked_at: Moment?,
+  history: [Revision],
+  previous: Approval?,
+  version: Int,
+  now: Moment,
+) -> Bool {
+  before = previous else return asked_at is none
+  if before.version == version { return asked_at == before.asked_at }
+  if before.revision > history.size { return false }
+
+  (seen, since) = (history[..before.revision], history[before.revision..])
+  if not seen.has(:uploaded(version)) and since.first() is not some(:requested(_)) {
+    return asked_at is none
+  }
+
+  if every entry in since { entry is :uploaded(_) } { return asked_at == now }
+  any first in 0..since.size {
+    since[first] is :requested(at)
+      and asked_at == at
+      and every earlier in 0..first { since[earlier] is :uploaded(_) }
+  }
+}
+
 // Returns the approval of `version` that follows `previous`.
 pub fn next(history: [Revision], previous: Approval?, version: Int, now: Moment) -> Approval {
   claim result.version == version and result.revision == history.size
+  claim is_dated(result.asked_at, history, previous, version, now)
 
   // What first happened after the last approval decides whose change this is.
   claim if previous is some(before) and before.version != version {
