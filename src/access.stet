@@ -89,6 +89,8 @@ pub check Couple { pub order: Order }
 pub Couple is verbs.Caller<Text> {
   checks = ["sees order", "couple"]
   fn admit(take by: MaybeStaff<Text>, given: InOrder, edit tx: Tx) -> Couple {
+    claim if succeeds { by.staff is none }
+
     if by.staff is not none { fail error.forbidden("only the couple may do this") }
     Couple { order: find_order(edit tx, visible_orders(by), given.order) }
   }
@@ -148,7 +150,16 @@ Revisions is tables.OfTenant {
   tenant_column = "order_id"
 }
 
-pub fn revisions(order: Order) -> sql.Writable<Revisions> { Revisions.writable(order.tenant) }
+pub fn revisions(order: Order) -> sql.Rows<Revisions> { Revisions.readable(order.tenant) }
+
+// Staff can only add a version, and the couple only a request, since that decides who pays.
+pub fn new_versions(studio: Studio) -> sql.Writable<Revisions> {
+  Revisions.writable(studio.order.tenant).restrict_to("version is not null")
+}
+
+pub fn new_requests(couple: Couple) -> sql.Writable<Revisions> {
+  Revisions.writable(couple.order.tenant).restrict_to("version is null")
+}
 
 pub type Products {}
 
@@ -189,6 +200,7 @@ Approvals is tables.OfTenant {
   Tenant = Wedding
   name = "approval"
   tenant_column = "order_id"
+  mentions = ["photo_id"]
 }
 
 pub fn approvals(order: Order) -> sql.Rows<Approvals> { Approvals.readable(order.tenant) }

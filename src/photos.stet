@@ -36,7 +36,7 @@ fn add_photo(studio: Studio, edit tx: Tx, new: NewPhoto) -> Created<Added> {
 
   _ = upload(
     edit tx,
-    order,
+    studio,
     Counts { id: added.id, revision: 0, newest_version: 0 },
     new.sha256,
     "",
@@ -80,13 +80,13 @@ fn add_version(studio: Studio, edit tx: Tx, id: Int, new: NewVersion) -> Created
     fail error.conflict("a photo has at most {max_versions} versions", code: "over_quota")
   }
 
-  Created(upload(edit tx, studio.order, photo, new.sha256, new.note))
+  Created(upload(edit tx, studio, photo, new.sha256, new.note))
 }
 
-fn upload(edit tx: Tx, order: Order, photo: Counts, sha256: Str, note: Str) -> Counts {
+fn upload(edit tx: Tx, studio: Studio, photo: Counts, sha256: Str, note: Str) -> Counts {
   (revision, version) = (photo.revision + 1, photo.newest_version + 1)
   tx.execute("""
-    insert into {access.revisions(order)} (photo_id, number, version, sha256, note, at)
+    insert into {access.new_versions(studio)} (photo_id, number, version, sha256, note, at)
     values ({photo.id}, {revision}, {version}, {sha256}, {note}, {Clock.now()})
     """)
 
@@ -104,7 +104,7 @@ fn request_change(couple: Couple, edit tx: Tx, id: Int, new: NewRequest) -> Crea
 
   revision = photo.revision + 1
   tx.execute("""
-    insert into {access.revisions(couple.order)} (photo_id, number, note, at)
+    insert into {access.new_requests(couple)} (photo_id, number, note, at)
     values ({id}, {revision}, {new.note}, {Clock.now()})
     """)
 
