@@ -1,49 +1,76 @@
 // Runs random histories on the server and on a plain model, which calls none of the server's code.
-// Item 1 is an album of photos 1 and 2, and items 2 and 3 are prints of photo 1.
+// Photos 1 to 3 are one order's, and photo 4 is another's. Products come and go as a history runs.
+import json
 import keys
 import random
 import server/scenarios { wait }
-import ./studio { Wedding, new_wedding, send, staff, with_server }
+import ./studio { Wedding, new_wedding, staff, with_server }
 
 with scenarios
 with Keys, keys.KeyChecks = studio.fake_keys()
 
-// Who began a change. Time is the number of the step.
-type Origin = studio | couple(Int)
+// ## The model
+// Each photo, product and item is at its id less one, and each order at its place in `weddings`.
+// Time is the number of the step.
 
-data Photo {
-  newest: Int = 1,
-  revision: Int = 1,
-  approved: Int = 1,
-  newest_when_approved: Int = 1,
+type Images = List<(Int, Int)>  // Each is a photo's id and a version.
+
+data Photo { order: Int, newest: Int = 1, revision: Int = 1 }
+
+// Who began a change.
+type Origin = studio | couple
+
+// A photo in one product.
+data Page {
+  photo: Int,
+  approved: Int? = none,
+  newest_when_approved: Int = 0,
   first_touch: Origin? = none,  // since the last approval
   first_request: Int? = none,   // since the last approval
 }
 
+data Product { order: Int, pages: List<Page>, cost: Int, is_canceled: Bool = false }
+
+// A version that was approved in the place of the one that was sent. The studio's wasn't asked for.
+data Change { photo: Int, asked: Int? }
+
 data Try {
   id: Int,
   batch_id: Int,
-  sent: List<(Int, Int)>,
+  sent: Images,
   payer: Text?,
   began: Int? = none,
   defect: Text? = none,
   is_inspected: Bool = false,
   is_delivered: Bool = false,
-  // Photos that differ for a reason that isn't the couple's to pay.
-  free_changes: Set<Int> = Set(),
+  changes: List<Change> = [],
 }
 
-// Each item has its tries, of which the last is current.
-data Model { photos: List<Photo>, items: List<List<Try>>, now: Int = 0 }
+// Of its tries, the last is current.
+data Item { id: Int, product_id: Int, tries: List<Try> = [] }
 
-fn Model.wanted(self, item: Int) -> List<(Int, Int)> {
-  ids: List<Int> = if item == 0 { [1, 2] } else { [1] }
-  ids.map(id => (id, @photos[id - 1].approved))
+data Model {
+  weddings: List<Wedding>,
+  photos: List<Photo> = [],
+  products: List<Product> = [],
+  items: List<Item> = [],
+  now: Int = 0,
 }
 
-fn Model.status(self, item: Int) -> Text {
-  is_open = @wanted(item).any(((id, _)) => @photos[id - 1].first_touch is not none)
-  last = @items[item].last() else return if is_open { "needs_approval" } else { "ready_to_send" }
+fn Model.product(self, item: Item) -> read Product { @products[item.product_id - 1] }
+
+fn Model.items_in(self, order: Int) -> List<Item> {
+  @items.filter(item => @product(item).order == order and not @product(item).is_canceled)
+}
+
+// A photo that was never approved is wanted at its first version.
+fn Model.wanted(self, item: Item) -> Images {
+  @product(item).pages.map(page => (page.photo, page.approved else 1))
+}
+
+fn Model.status(self, item: Item) -> Text {
+  is_open = @product(item).pages.any(page => page.approved is none or page.first_touch is not none)
+  last = item.tries.last() else return if is_open { "needs_approval" } else { "ready_to_send" }
   is_good = last.sent == @wanted(item) and last.defect is none
   if last.began is none {
     return if is_good { "at_lab" } else { "needs_recall" }
@@ -57,89 +84,144 @@ fn Model.status(self, item: Int) -> Text {
   if last.is_inspected { "ready_to_deliver" } else { "in_production" }
 }
 
-fn Model.charged(self, payer: Str) -> Int {
-  studio.remake_cost * @items.sum(tries => tries.count(each_try => each_try.payer == payer))
+fn Try.is_late(self, change: Change) -> Bool {
+  change.asked is some(asked) and @began is some(began) and asked > began
 }
 
-fn Model.request(edit self, wedding: Wedding, id: Int) {
-  wedding.request(id)
-  edit photo = @photos[id - 1]
-  photo.revision += 1
-  if photo.first_touch is none { photo.first_touch = :couple(@now) }
-  if photo.first_request is none { photo.first_request = @now }
-}
-
-fn Model.retouch(edit self, wedding: Wedding, id: Int) {
-  edit photo = @photos[id - 1]
-  photo.newest = wedding.retouch(id)
-  photo.revision += 1
-  if photo.first_touch is none { photo.first_touch = :studio }
-}
-
-fn Model.approve(edit self, wedding: Wedding, id: Int, version: Int) {
-  photo = copy @photos[id - 1]
-  choice = "\"photo_id\":{id},\"version\":{version},\"seen_revision\":{photo.revision}"
-  reply = wedding.couple.post("{wedding.path}/approvals", "\{\"images\":[\{{choice}\}]\}")
-  expect reply.status() == 200
-
-  @photos[id - 1] = Photo {
-    newest: photo.newest,
-    revision: photo.revision,
-    approved: version,
-    newest_when_approved: photo.newest,
+fn Try.next_payer(self) -> Text {
+  if @defect is some(defect) {
+    return if defect == "damaged_at_studio" { "studio" } else { "lab" }
   }
 
-  if version == photo.approved { return }
-  is_new = version > photo.newest_when_approved
-  is_studios = is_new and photo.first_touch is some(:studio)
-  asked = photo.first_request else @now
-  for edit tries in @items {
-    for edit each_try in tries {
-      if each_try.sent.has((id, version)) {
-        _ = each_try.free_changes.swap_remove(id)
-      } else if each_try.sent.any(((sent_id, _)) => sent_id == id) {
-        is_late = each_try.began is some(began) and asked > began
-        if is_studios or not is_late { _ = each_try.free_changes.add(id) }
+  if @changes.all(change => @is_late(change)) { "couple" } else { "studio" }
+}
+
+fn Model.charged(self, order: Int, payer: Str) -> Int {
+  @items_in(order).sum(item => {
+    @product(item).cost * item.tries.count(each_try => each_try.payer == payer)
+  })
+}
+
+// ## Steps, which are taken on both
+
+fn Model.add_product(edit self, order: Int, photo_ids: [Int], quantity: Int) {
+  cost = 1000 + @products.size
+  body = studio.product_body("parent_album", "Lee", photo_ids, quantity, cost)
+  product_id = studio.added(staff().post("{@weddings[order].path}/products", body))
+  @products.push(Product { order, pages: photo_ids.map(photo => Page { photo }), cost })
+  for _ in 0..quantity { @items.push(Item { id: @items.size + 1, product_id }) }
+}
+
+fn Model.cancel(edit self, product_id: Int) {
+  is_sent = @items.any(item => item.product_id == product_id and not item.tries.is_empty())
+  edit product = @products[product_id - 1]
+  reply = staff().delete("{@weddings[product.order].path}/products/{product_id}")
+  expect reply.status() == if product.is_canceled { 404 } else if is_sent { 409 } else { 204 }
+  if not is_sent { product.is_canceled = true }
+}
+
+fn Model.touch(edit self, id: Int, by: Origin) {
+  edit photo = @photos[id - 1]
+  photo.revision += 1
+  match by {
+    :couple => @weddings[photo.order].request(id)
+    :studio => photo.newest = @weddings[photo.order].retouch(id)
+  }
+
+  for edit product in @products {
+    for edit page in product.pages {
+      if page.photo != id { continue }
+      if page.first_touch is none { page.first_touch = by }
+      if by is :couple and page.first_request is none { page.first_request = @now }
+    }
+  }
+}
+
+// Approves these images of one order, for the products in `only`, or else for all of them.
+fn Model.approve(edit self, images: Images, only: List<Int>? = none) {
+  order = @photos[images[0].0 - 1].order
+  choices = images.map(((id, version)) => {
+    seen = @photos[id - 1].revision
+    json.object().put("photo_id", id).put("version", version).put("seen_revision", seen).finish()
+  })
+
+  scope = if only is some(ids) { ",\"product_ids\":{json.encode(ids)}" } else { "" }
+  wedding = @weddings[order]
+  reply =
+    wedding.couple.post("{wedding.path}/approvals", "\{\"images\":[{choices.join(",")}]{scope}\}")
+
+  ours = List
+    .filled_by(@products.size, at => at + 1)
+    .filter(id => @products[id - 1].order == order and not @products[id - 1].is_canceled)
+
+  chosen = copy only else copy ours
+  is_valid = chosen.all(id => ours.has(id)) and images.all(((photo, _)) => {
+    chosen.any(id => @products[id - 1].pages.any(page => page.photo == photo))
+  })
+
+  expect reply.status() == if is_valid { 200 } else { 400 }
+  if not is_valid { return }
+  for product_id in chosen {
+    for (photo, version) in images { @accept(product_id, photo, version) }
+  }
+}
+
+fn Model.accept(edit self, product_id: Int, photo: Int, version: Int) {
+  edit page = @products[product_id - 1].pages.first_where(each => each.photo == photo) else return
+  before = replace(edit page, Page {
+    photo,
+    approved: version,
+    newest_when_approved: @photos[photo - 1].newest,
+  })
+
+  if before.approved == version { return }
+  is_studios = version > before.newest_when_approved and before.first_touch is some(:studio)
+  asked: Int? = if is_studios { none } else { before.first_request else @now }
+  for edit item in @items {
+    if item.product_id != product_id { continue }
+    for edit each_try in item.tries {
+      each_try.changes.push(Change { photo, asked })
+      if each_try.sent.has((photo, version)) {
+        each_try.changes.retain(change => change.photo != photo)
       }
     }
   }
 }
 
-fn Model.send(edit self, item: Int) {
-  reply = send([item + 1], @wanted(item))
+fn Model.send(edit self, item_id: Int) {
+  item = copy @items[item_id - 1]
+  sent = @wanted(item)
+  reply = studio.send([item_id], sent)
+  if @product(item).is_canceled {
+    expect reply.status() == 400
+    return
+  }
+
   may_go = @status(item) is "ready_to_send" | "ready_to_remake"
   expect reply.status() == if may_go { 201 } else { 409 }
   if not may_go { return }
 
-  payer: Text? = @items[item].last().map(original => {
-    if original.defect is some(defect) {
-      if defect == "damaged_at_studio" { "studio" } else { "lab" }
-    } else {
-      if original.free_changes.is_empty() { "couple" } else { "studio" }
-    }
-  })
-
-  sent = @wanted(item)
-  @items[item].push(Try {
+  @items[item_id - 1].tries.push(Try {
     id: reply.int_at("jobs.0.id"),
     batch_id: reply.int_at("id"),
     sent,
-    payer,
+    payer: item.tries.last()?.next_payer(),
   })
 }
 
 type JobStep = begin | recall | pass | flaw | drop | deliver
 
-fn Model.work(edit self, wedding: Wedding, item: Int, step: JobStep) {
-  (status, now) = (@status(item), @now)
-  edit tries = @items[item]
+fn Model.work(edit self, item_id: Int, step: JobStep) {
+  status = @status(@items[item_id - 1])
+  wedding = copy @weddings[@product(@items[item_id - 1]).order]
+  edit tries = @items[item_id - 1].tries
   edit last = tries.last() else return
   has_begun = last.began is not none
   match step {
     :begin => {
       reply = staff().post("/batches/{last.batch_id}/start", `{}`)
       expect reply.status() == if has_begun { 409 } else { 200 }
-      if not has_begun { last.began = now }
+      if not has_begun { last.began = @now }
     }
     :recall => {
       expect wedding.recall(last.id).status() == if has_begun { 409 } else { 204 }
@@ -166,47 +248,74 @@ fn Model.work(edit self, wedding: Wedding, item: Int, step: JobStep) {
   }
 }
 
+// ## Random histories
+
+const max_items = 7  // that aren't canceled, since each is looked at after every step
+
 // The odds favor steps that move an item on, so that most runs reach several remakes.
-fn Model.step(edit self, wedding: Wedding, edit rng: random.Rng) {
-  (photo, item) = (1 + rng.below(2), rng.below(3))
-  newest = @photos[photo - 1].newest
-  match rng.below(30) {
-    0 => @request(wedding, photo)
-    1 => @retouch(wedding, photo)
+fn Model.step(edit self, edit rng: random.Rng) {
+  (photo, item_id) = (1 + rng.below(@photos.size), 1 + rng.below(@items.size))
+  (newest, product_id) = (@photos[photo - 1].newest, @items[item_id - 1].product_id)
+  only: List<Int>? = if rng.below(3) == 0 { [product_id] } else { none }
+  match rng.below(36) {
+    0 => @touch(photo, :couple)
+    1 => @touch(photo, :studio)
     2..=5 => {
-      if rng.below(4) > 0 { @request(wedding, photo) }
-      @retouch(wedding, photo)
-      @approve(wedding, photo, newest + 1)
+      if rng.below(4) > 0 { @touch(photo, :couple) }
+      @touch(photo, :studio)
+      @approve([(photo, newest + 1)], only)
     }
-    6..=7 => @approve(wedding, photo, 1 + rng.below(newest))
-    8..=15 => @send(item)
-    16..=23 => @work(wedding, item, :begin)
-    else => @work(wedding, item, JobStep.all[1 + rng.below(5)])
+    6..=7 => @approve([(photo, 1 + rng.below(newest))], only)
+    8..=11 => {
+      pages = @products[product_id - 1].pages
+      @approve(pages.map(page => (page.photo, @photos[page.photo - 1].newest)), only)
+    }
+    12 => if @items_in(0).size + @items_in(1).size < max_items {
+      layout: List<Int> = if photo == 4 { [4] } else { [photo, 1 + photo % 3] }
+      @add_product(@photos[photo - 1].order, layout, quantity: 1)
+    }
+    13 => @cancel(product_id)
+    14..=21 => @send(item_id)
+    22..=29 => @work(item_id, :begin)
+    else => @work(item_id, JobStep.all[1 + rng.below(5)])
   }
+}
+
+fn Model.compare(self, order: Int) {
+  wedding = @weddings[order]
+  for item in @items_in(order) {
+    expect wedding.couple.get("{wedding.path}/items/{item.id}").text_at("status") == @status(item)
+  }
+
+  expect wedding.costs()
+    == (@charged(order, "couple"), @charged(order, "studio"), @charged(order, "lab"))
+}
+
+fn new_model() -> Model {
+  var model = Model { weddings: [new_wedding("ann"), new_wedding("bo")] }
+  for order in [0, 0, 0, 1] {
+    _ = model.weddings[order].add_photo("photo")
+    model.photos.push(Photo { order })
+  }
+
+  model.add_product(0, [2, 1, 3], quantity: 1)
+  model.add_product(0, [1], quantity: 2)
+  model.add_product(1, [4], quantity: 1)
+  model.approve([(1, 1), (2, 1), (3, 1)])
+  model.approve([(4, 1)])
+  model
 }
 
 test "the server agrees with a plain model about each status and charge" {
   set_time_limit(5m)
   var rng = random.new(each(0..12))
   with_server(() => {
-    wedding = new_wedding()
-    (kiss, cake) = (wedding.add_photo("kiss"), wedding.add_photo("cake"))
-    _ = wedding.add_product("main_album", "Couple", [kiss, cake])
-    _ = wedding.add_product("framed_print", "Lee", [kiss], quantity: 2)
-    wedding.approve([(kiss, 1), (cake, 1)])
-
-    var model = Model { photos: [Photo {}, Photo {}], items: [[], [], []] }
-    for now in 0..80 {
+    var model = new_model()
+    for now in 1..=120 {
       model.now = now
       wait(1s)
-      model.step(wedding, edit rng)
-      for item in 0..3 {
-        shown = wedding.couple.get("{wedding.path}/items/{item + 1}")
-        expect shown.text_at("status") == model.status(item)
-      }
-
-      charged = (model.charged("couple"), model.charged("studio"), model.charged("lab"))
-      expect wedding.costs() == charged
+      model.step(edit rng)
+      for order in 0..2 { model.compare(order) }
     }
   })
 }

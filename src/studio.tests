@@ -61,12 +61,18 @@ pub fn Wedding.request(self, photo_id: Int) {
 
 pub const remake_cost = 12_000
 
-pub fn product_body(kind: Str, family: Str, photo_ids: [Int], quantity: Int) -> Text {
+pub fn product_body(
+  kind: Str,
+  family: Str,
+  photo_ids: [Int],
+  quantity: Int,
+  cost: Int = remake_cost,
+) -> Text {
   json.object()
     .put("kind", kind)
     .put("family", family)
     .put("quantity", quantity)
-    .put("remake_cost_cents", remake_cost)
+    .put("remake_cost_cents", cost)
     .put("photo_ids", photo_ids)
     .finish()
 }
