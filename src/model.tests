@@ -3,6 +3,7 @@
 import json
 import keys
 import random
+import time
 import server/scenarios { wait }
 import ./studio { Wedding, new_wedding, staff, with_server }
 
@@ -11,7 +12,7 @@ with Keys, keys.KeyChecks = studio.fake_keys()
 
 // ## The model
 // Each photo, product and item is at its id less one, and each order at its place in `weddings`.
-// Time is the number of the step.
+// Step n is taken at time 2n, and the moment just before it is time 2n - 1.
 
 type Images = List<(Int, Int)>  // Each is a photo's id and a version.
 
@@ -54,6 +55,8 @@ data Model {
   photos: List<Photo> = [],
   products: List<Product> = [],
   items: List<Item> = [],
+  batches_sent: Map<Int, Int> = Map(),  // when, by id
+  marks: List<Moment> = [],             // the moment just before each step
   now: Int = 0,
 }
 
@@ -188,28 +191,71 @@ fn Model.accept(edit self, product_id: Int, photo: Int, version: Int) {
   }
 }
 
-fn Model.send(edit self, item_id: Int) {
-  item = copy @items[item_id - 1]
-  sent = @wanted(item)
-  reply = studio.send([item_id], sent)
-  if @product(item).is_canceled {
+fn Model.may_go(self, item: Item) -> Bool {
+  not @product(item).is_canceled and @status(item) is "ready_to_send" | "ready_to_remake"
+}
+
+// Sends an item in one batch with `others`, which may all go. If `is_stale`, its last image is a
+// version that isn't the approved one.
+fn Model.send(edit self, item_id: Int, others: [Int], is_stale: Bool) {
+  item_ids = others.filter(id => id != item_id) + [item_id]
+  lines = item_ids.map(id => {
+    var images = @wanted(@items[id - 1])
+    if is_stale and id == item_id { images[images.size - 1].1 -= 1 }
+    (id, images)
+  })
+
+  reply = studio.send_each(lines)
+  item = @items[item_id - 1]
+  may_go = @may_go(item) and not is_stale
+  expect reply.status() == if may_go { 201 } else if @product(item).is_canceled { 400 } else { 409 }
+  if not may_go { return }
+
+  batch_id = reply.int_at("id")
+  @batches_sent[batch_id] = @now
+  expect reply.int_at("jobs.size") == lines.size
+  job_ids = Map.of(List.filled_by(lines.size, at => at), at => {
+    (reply.int_at("jobs.{at}.item_id"), reply.int_at("jobs.{at}.id"))
+  })
+
+  for (id, sent) in lines {
+    edit tries = @items[id - 1].tries
+    tries.push(Try { id: job_ids[id], batch_id, sent, payer: tries.last()?.next_payer() })
+  }
+}
+
+// Records that the lab has begun the batch of this item's job, or `just` that job. It began now, or
+// else before the step that was `steps_back`, where 0 is this one.
+fn Model.begin(edit self, item_id: Int, just: Bool, steps_back: Int?) {
+  job = copy @items[item_id - 1].tries.last() else return
+  var body = json.object(), began = @now
+  if just { body = body.put("job_ids", [job.id]) }
+  if steps_back is some(back) and back < @marks.size {
+    body = body.put("began_at", time.format(@marks[@marks.size - 1 - back]))
+    began = @now - 2 * back - 1
+  }
+
+  reply = staff().post("/batches/{job.batch_id}/start", body.finish())
+  if began < @batches_sent[job.batch_id] {
     expect reply.status() == 400
     return
   }
 
-  may_go = @status(item) is "ready_to_send" | "ready_to_remake"
-  expect reply.status() == if may_go { 201 } else { 409 }
-  if not may_go { return }
+  var begun = List<Int>()
+  for edit item in @items {
+    edit last = item.tries.last() else continue
+    if last.batch_id == job.batch_id and last.began is none and (last.id == job.id or not just) {
+      last.began = began
+      begun.push(last.id)
+    }
+  }
 
-  @items[item_id - 1].tries.push(Try {
-    id: reply.int_at("jobs.0.id"),
-    batch_id: reply.int_at("id"),
-    sent,
-    payer: item.tries.last()?.next_payer(),
-  })
+  expect reply.status() == if begun.is_empty() { 409 } else { 200 }
+  if begun.is_empty() { return }
+  expect json.decode<List<Int>>(reply.json_at("job_ids")).sorted() == begun.sorted()
 }
 
-type JobStep = begin | recall | pass | flaw | drop | deliver
+type JobStep = recall | pass | flaw | drop | deliver
 
 fn Model.work(edit self, item_id: Int, step: JobStep) {
   status = @status(@items[item_id - 1])
@@ -218,11 +264,6 @@ fn Model.work(edit self, item_id: Int, step: JobStep) {
   edit last = tries.last() else return
   has_begun = last.began is not none
   match step {
-    :begin => {
-      reply = staff().post("/batches/{last.batch_id}/start", `{}`)
-      expect reply.status() == if has_begun { 409 } else { 200 }
-      if not has_begun { last.began = @now }
-    }
     :recall => {
       expect wedding.recall(last.id).status() == if has_begun { 409 } else { 204 }
       if not has_begun { _ = tries.pop() }
@@ -275,9 +316,15 @@ fn Model.step(edit self, edit rng: random.Rng) {
       @add_product(@photos[photo - 1].order, layout, quantity: 1)
     }
     13 => @cancel(product_id)
-    14..=21 => @send(item_id)
-    22..=29 => @work(item_id, :begin)
-    else => @work(item_id, JobStep.all[1 + rng.below(5)])
+    14..=21 => {
+      others = @items.filter(item => @may_go(item) and rng.below(3) == 0).map(item => item.id)
+      @send(item_id, others, is_stale: rng.below(8) == 0)
+    }
+    22..=29 => {
+      steps_back: Int? = if rng.below(2) == 0 { rng.below(12) } else { none }
+      @begin(item_id, just: rng.below(2) == 0, steps_back)
+    }
+    else => @work(item_id, JobStep.all[rng.below(5)])
   }
 }
 
@@ -311,8 +358,10 @@ test "the server agrees with a plain model about each status and charge" {
   var rng = random.new(each(0..12))
   with_server(() => {
     var model = new_model()
-    for now in 1..=120 {
-      model.now = now
+    for step in 1..=120 {
+      model.now = 2 * step
+      wait(1s)
+      model.marks.push(Clock.now())
       wait(1s)
       model.step(edit rng)
       for order in 0..2 { model.compare(order) }

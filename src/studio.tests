@@ -121,10 +121,15 @@ pub fn Wedding.go_back(self, photo_id: Int, version: Int) {
   expect @couple.post("{@path}/approvals", "\{\"images\":[{choice.finish()}]\}").status() == 200
 }
 
+// Sends a batch of these items, each with its own images.
+pub fn send_each(items: [(Int, List<(Int, Int)>)], client: TestClient = staff()) -> Reply {
+  lines = items.map(((id, pairs)) => "\{\"item_id\":{id},\"images\":{images(pairs)}\}")
+  client.post("/batches", "\{\"lab\":\"Acme\",\"items\":[{lines.join(",")}]\}")
+}
+
 // Sends a batch whose items all have the same images.
 pub fn send(item_ids: [Int], pairs: [(Int, Int)], client: TestClient = staff()) -> Reply {
-  lines = item_ids.map(id => "\{\"item_id\":{id},\"images\":{images(pairs)}\}")
-  client.post("/batches", "\{\"lab\":\"Acme\",\"items\":[{lines.join(",")}]\}")
+  send_each(item_ids.map(id => (id, copy pairs)), client)
 }
 
 // Runs a scene in which item 1 is a print of photo 1, whose first version is approved.
