@@ -1,6 +1,6 @@
 // Runs random histories on the server and on a plain model, which calls none of the server's code.
 // Photos 1 to 3 are one order's, and photo 4 is another's. Products come and go as a history runs.
-import json
+import json { Json }
 import keys
 import random
 import time
@@ -35,14 +35,18 @@ data Product { order: Int, pages: List<Page>, cost: Int, is_canceled: Bool = fal
 // A version that was approved in the place of the one that was sent. The studio's wasn't asked for.
 data Change { photo: Int, asked: Int? }
 
+// A remake that's due or was sent. Each cause is its step, its name and any photo, and they're
+// sorted.
+data Bill { item_id: Int, payer: Text, cost: Int, causes: List<Text> }
+
 data Try {
   id: Int,
   batch_id: Int,
   sent: Images,
-  payer: Text?,
+  bill: Bill?,  // if it's a remake
   began: Int? = none,
-  defect: Text? = none,
-  is_inspected: Bool = false,
+  arrived: Images? = none,
+  defects: List<Text> = [],
   is_delivered: Bool = false,
   changes: List<Change> = [],
 }
@@ -74,7 +78,7 @@ fn Model.wanted(self, item: Item) -> Images {
 fn Model.status(self, item: Item) -> Text {
   is_open = @product(item).pages.any(page => page.approved is none or page.first_touch is not none)
   last = item.tries.last() else return if is_open { "needs_approval" } else { "ready_to_send" }
-  is_good = last.sent == @wanted(item) and last.defect is none
+  is_good = (last.arrived else last.sent) == @wanted(item) and last.defects.is_empty()
   if last.began is none {
     return if is_good { "at_lab" } else { "needs_recall" }
   }
@@ -83,26 +87,71 @@ fn Model.status(self, item: Item) -> Text {
     return if is_open { "needs_approval" } else { "ready_to_remake" }
   }
 
-  if last.is_delivered and last.is_inspected { return "delivered" }
-  if last.is_inspected { "ready_to_deliver" } else { "in_production" }
+  if last.arrived is none { return "in_production" }
+  if last.is_delivered { "delivered" } else { "ready_to_deliver" }
 }
 
 fn Try.is_late(self, change: Change) -> Bool {
   change.asked is some(asked) and @began is some(began) and asked > began
 }
 
-fn Try.next_payer(self) -> Text {
-  if @defect is some(defect) {
-    return if defect == "damaged_at_studio" { "studio" } else { "lab" }
-  }
-
-  if @changes.all(change => @is_late(change)) { "couple" } else { "studio" }
+fn Try.change_causes(self, wanted: Images) -> List<Text> {
+  wanted.filter_map(((photo, version)) => {
+    changes = @changes.filter(change => change.photo == photo)
+    printed = @arrived?.first_where(image => image.0 == photo)
+    if changes.is_empty() or printed == (photo, version) { return none }
+    if changes.any(change => change.asked is none) { return "retouching studio_retouch {photo}" }
+    if changes.all(change => @is_late(change)) { return "approval late_change {photo}" }
+    "approval early_change {photo}"
+  })
 }
 
-fn Model.charged(self, order: Int, payer: Str) -> Int {
-  @items_in(order).sum(item => {
-    @product(item).cost * item.tries.count(each_try => each_try.payer == payer)
-  })
+fn Try.misprints(self, wanted: Images) -> List<Text> {
+  arrived = @arrived else return []
+  if @defects.has("lost_in_transit") { return [] }
+
+  var causes = List<Text>(), pages = List<Int>()
+  for image in arrived {
+    page = wanted.find_where(each => each.0 == image.0)
+    if page is some(number) and not pages.has(number) {
+      pages.push(number)
+      if not (@sent + wanted).has(image) { causes.push("production wrong_version {image.0}") }
+    } else {
+      causes.push("production extra_image {image.0}")
+    }
+  }
+
+  for number, (photo, _) in wanted {
+    if not pages.has(number) { causes.push("production missing_image {photo}") }
+  }
+
+  if not pages.is_sorted() { causes.push("production out_of_order") }
+  causes
+}
+
+table step_of(defect: Str) -> Str {
+  "print_flaw"        => "production"
+  "damaged_at_studio" => "handling"
+  else                => "shipping"
+}
+
+fn Model.due(self, item: Item) -> Bill? {
+  last = try item.tries.last()
+  causes = last.change_causes(@wanted(item))
+    + last.misprints(@wanted(item))
+    + last.defects.map(defect => "{step_of(defect)} {defect}")
+
+  if last.began is none or causes.is_empty() { return none }
+  is_labs = causes.any(cause => cause.starts_with("production") or cause.starts_with("shipping"))
+  is_couples = causes.all(cause => cause.contains("late_change"))
+  payer = if is_labs { "lab" } else if is_couples { "couple" } else { "studio" }
+  Bill { item_id: item.id, payer, cost: @product(item).cost, causes: causes.sorted() }
+}
+
+// In the order in which they were sent.
+fn Model.remakes(self, order: Int) -> List<Bill> {
+  tries = @items_in(order).flat_map(item => copy item.tries)
+  tries.sorted_by(each_try => each_try.id).filter_map(each_try => copy each_try.bill)
 }
 
 // ## Steps, which are taken on both
@@ -219,8 +268,8 @@ fn Model.send(edit self, item_id: Int, others: [Int], is_stale: Bool) {
   })
 
   for (id, sent) in lines {
-    edit tries = @items[id - 1].tries
-    tries.push(Try { id: job_ids[id], batch_id, sent, payer: tries.last()?.next_payer() })
+    bill = @due(@items[id - 1])
+    @items[id - 1].tries.push(Try { id: job_ids[id], batch_id, sent, bill })
   }
 }
 
@@ -255,45 +304,104 @@ fn Model.begin(edit self, item_id: Int, just: Bool, steps_back: Int?) {
   expect json.decode<List<Int>>(reply.json_at("job_ids")).sorted() == begun.sorted()
 }
 
-type JobStep = recall | pass | flaw | drop | deliver
+fn Model.wedding_of(self, item: Item) -> read Wedding { @weddings[@product(item).order] }
 
-fn Model.work(edit self, item_id: Int, step: JobStep) {
-  status = @status(@items[item_id - 1])
-  wedding = copy @weddings[@product(@items[item_id - 1]).order]
-  edit tries = @items[item_id - 1].tries
-  edit last = tries.last() else return
-  has_begun = last.began is not none
-  match step {
-    :recall => {
-      expect wedding.recall(last.id).status() == if has_begun { 409 } else { 204 }
-      if not has_begun { _ = tries.pop() }
-    }
-    :pass | :flaw | :drop => {
-      defects: List<Str> = match step {
-        :flaw => ["print_flaw"]
-        :drop => ["damaged_at_studio"]
-        else => []
-      }
+fn Model.recall(edit self, item_id: Int) {
+  item = @items[item_id - 1]
+  last = item.tries.last() else return
+  is_waiting = last.began is none
+  expect @wedding_of(item).recall(last.id).status() == if is_waiting { 204 } else { 409 }
+  if is_waiting { _ = @items[item_id - 1].tries.pop() }
+}
 
-      reply = wedding.inspect(last.id, last.sent, defects)
-      expect reply.status() == if has_begun { 200 } else { 409 }
-      if not has_begun { return }
-      last.is_inspected = true
-      last.defect = defects.first().map(defect => copy defect)
-    }
-    :deliver => {
-      is_ready = status == "ready_to_deliver"
-      expect wedding.deliver(last.id).status() == if is_ready { 204 } else { 409 }
-      if is_ready { last.is_delivered = true }
-    }
+fn Model.inspect(edit self, item_id: Int, arrived: Images, defects: [Str]) {
+  wedding = copy @wedding_of(@items[item_id - 1])
+  edit last = @items[item_id - 1].tries.last() else return
+  reply = wedding.inspect(last.id, arrived, defects)
+  expect reply.status() == if last.began is none { 409 } else { 200 }
+  if last.began is none { return }
+  last.arrived = arrived
+  last.defects = defects.map(defect => copy defect)
+}
+
+fn Model.deliver(edit self, item_id: Int) {
+  item = @items[item_id - 1]
+  last = item.tries.last() else return
+  is_ready = @status(item) == "ready_to_deliver"
+  expect @wedding_of(item).deliver(last.id).status() == if is_ready { 204 } else { 409 }
+  if is_ready {
+    @items[item_id - 1].tries[item.tries.size - 1].is_delivered = true
   }
 }
 
 // ## Random histories
 
-const max_items = 7  // that aren't canceled, since each is looked at after every step
+const max_items = 6  // that aren't canceled, since each is looked at after every step
 
-// The odds favor steps that move an item on, so that most runs reach several remakes.
+// Usually what was sent, and otherwise that with a mistake or two.
+fn Model.inspect_at_random(edit self, item_id: Int, edit rng: random.Rng) {
+  item = copy @items[item_id - 1]
+  var arrived = copy item.tries.last()?.sent else return
+  var defects = List<Str>()
+  photos = List
+    .filled_by(@photos.size, at => at + 1)
+    .filter(id => @photos[id - 1].order == @product(item).order)
+
+  for _ in 0..[0, 0, 1, 1, 2][rng.below(5)] {
+    (page, stray) = (rng.below(max(arrived.size, 1)), photos[rng.below(photos.size)])
+    match rng.below(9) {
+      0 => arrived = @wanted(item)
+      1..=2 => if edit arrived.get(page) is some(image) {
+        image.1 = 1 + rng.below(@photos[image.0 - 1].newest)
+      }
+      3 => if not arrived.is_empty() { arrived.remove(page) }
+      4 => arrived.insert(page, (stray, 1 + rng.below(@photos[stray - 1].newest)))
+      5 => arrived.reverse()
+      6 => defects.push_unique("damaged_at_studio")
+      else =>
+        defects.push_unique(["print_flaw", "damaged_in_transit", "lost_in_transit"][rng.below(3)])
+    }
+  }
+
+  if defects.has("lost_in_transit") { arrived.clear() }
+  @inspect(item_id, arrived, defects)
+}
+
+fn Model.approve_newest(edit self, product_id: Int, only: List<Int>?) {
+  pages = @products[product_id - 1].pages
+  @approve(pages.map(page => (page.photo, @photos[page.photo - 1].newest)), only)
+}
+
+type Move = approve | send | begin | recall | inspect | deliver
+
+table usual_move(status: Str) -> Move {
+  "needs_approval"                     => :approve
+  "ready_to_send" or "ready_to_remake" => :send
+  "at_lab"                             => :begin
+  "needs_recall"                       => :recall
+  "ready_to_deliver"                   => :deliver
+  else                                 => :inspect
+}
+
+fn Model.move(edit self, item_id: Int, move: Move, edit rng: random.Rng) {
+  product_id = @items[item_id - 1].product_id
+  match move {
+    :approve => @approve_newest(product_id, if rng.below(2) == 0 { [product_id] } else { none })
+    :send => {
+      others = @items.filter(item => @may_go(item) and rng.below(2) == 0).map(item => item.id)
+      @send(item_id, others, is_stale: rng.below(8) == 0)
+    }
+    :begin => {
+      steps_back: Int? = if rng.below(2) == 0 { rng.below(8) } else { none }
+      @begin(item_id, just: rng.below(3) == 0, steps_back)
+    }
+    :recall => @recall(item_id)
+    :inspect => @inspect_at_random(item_id, edit rng)
+    :deliver => @deliver(item_id)
+  }
+}
+
+// The odds favor steps that move an item on, so that every run reaches several remakes.
 fn Model.step(edit self, edit rng: random.Rng) {
   (photo, item_id) = (1 + rng.below(@photos.size), 1 + rng.below(@items.size))
   (newest, product_id) = (@photos[photo - 1].newest, @items[item_id - 1].product_id)
@@ -301,41 +409,55 @@ fn Model.step(edit self, edit rng: random.Rng) {
   match rng.below(36) {
     0 => @touch(photo, :couple)
     1 => @touch(photo, :studio)
-    2..=5 => {
+    2..=6 => {
       if rng.below(4) > 0 { @touch(photo, :couple) }
       @touch(photo, :studio)
       @approve([(photo, newest + 1)], only)
     }
-    6..=7 => @approve([(photo, 1 + rng.below(newest))], only)
-    8..=11 => {
-      pages = @products[product_id - 1].pages
-      @approve(pages.map(page => (page.photo, @photos[page.photo - 1].newest)), only)
-    }
-    12 => if @items_in(0).size + @items_in(1).size < max_items {
+    7..=8 => @approve([(photo, 1 + rng.below(newest))], only)
+    9 => if @items_in(0).size + @items_in(1).size < max_items {
       layout: List<Int> = if photo == 4 { [4] } else { [photo, 1 + photo % 3] }
       @add_product(@photos[photo - 1].order, layout, quantity: 1)
     }
-    13 => @cancel(product_id)
-    14..=21 => {
-      others = @items.filter(item => @may_go(item) and rng.below(3) == 0).map(item => item.id)
-      @send(item_id, others, is_stale: rng.below(8) == 0)
-    }
-    22..=29 => {
-      steps_back: Int? = if rng.below(2) == 0 { rng.below(12) } else { none }
-      @begin(item_id, just: rng.below(2) == 0, steps_back)
-    }
-    else => @work(item_id, JobStep.all[rng.below(5)])
+    10 => @cancel(if rng.below(2) == 0 { product_id } else { @products.size })
+    11..=16 => @move(item_id, Move.all[rng.below(Move.all.size)], edit rng)
+    else => @move(item_id, usual_move(@status(@items[item_id - 1])), edit rng)
   }
 }
 
+data ShownMismatch { step: Text, cause: Text, photo_id: Int? = none }
+data ShownBill { item_id: Int, payer: Text, cost_cents: Int, mismatches: List<ShownMismatch> }
+data ShownBills is Json { items: List<ShownBill> }
+
+fn bills_at(wedding: Wedding, path: Str) -> List<Bill> {
+  json.decode<ShownBills>(wedding.couple.get("{wedding.path}/{path}").body).items.map(shown => {
+    causes = shown.mismatches.map(each => {
+      "{each.step} {each.cause}{each.photo_id.map(id => " {id}") else ""}"
+    })
+
+    Bill {
+      item_id: shown.item_id,
+      payer: shown.payer,
+      cost: shown.cost_cents,
+      causes: causes.sorted(),
+    }
+  })
+}
+
+fn total(bills: [Bill], payer: Str) -> Int {
+  bills.filter(bill => bill.payer == payer).sum(bill => bill.cost)
+}
+
 fn Model.compare(self, order: Int) {
-  wedding = @weddings[order]
-  for item in @items_in(order) {
+  (wedding, items) = (@weddings[order], @items_in(order))
+  for item in items {
     expect wedding.couple.get("{wedding.path}/items/{item.id}").text_at("status") == @status(item)
   }
 
-  expect wedding.costs()
-    == (@charged(order, "couple"), @charged(order, "studio"), @charged(order, "lab"))
+  sent = @remakes(order)
+  expect bills_at(wedding, "remakes/due") == items.filter_map(item => @due(item))
+  expect bills_at(wedding, "remakes?limit=100") == sent
+  expect wedding.costs() == (total(sent, "couple"), total(sent, "studio"), total(sent, "lab"))
 }
 
 fn new_model() -> Model {
@@ -353,7 +475,7 @@ fn new_model() -> Model {
   model
 }
 
-test "the server agrees with a plain model about each status and charge" {
+test "the server agrees with a plain model about each status, cause and charge" {
   set_time_limit(5m)
   var rng = random.new(each(0..12))
   with_server(() => {
