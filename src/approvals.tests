@@ -1,5 +1,7 @@
 import keys
+import server/db
 import server/scenarios { Reply }
+import server/test_db
 import ./studio { Wedding, new_wedding, staff, with_server }
 
 with scenarios
@@ -65,5 +67,39 @@ test "a bad approval saves nothing, and staff can't approve" {
 
     for bad in bad_bodies { expect post(wedding, bad).status() == 400 }
     expect first_slot(wedding, 1).contains(`"awaits_approval":true`)
+  })
+}
+
+// Saves each of a product's approvals this many more times.
+fn repeat_approvals(product_id: Int, times: Int) {
+  with db.Pool = db.new_pool(), db.Db = test_db.of_scene() {
+    _ = db.execute(db.unchecked("""
+      insert into approval (order_id, product_id, photo_id, version, revision, at)
+      select order_id, product_id, photo_id, version, revision, at
+      from approval, generate_series(1, {times}::int) where product_id = {product_id}
+      """))
+  }
+}
+
+test "a product takes 10,000 approvals, and one more is refused for every product" {
+  with_two_products(wedding => {
+    wedding.approve([(1, 1)])
+    repeat_approvals(2, times: 9998)
+    second = `{"images":[{"photo_id":1,"version":2}]}`
+    expect wedding.retouch(1) == 2 and post(wedding, second).int_at("recorded") == 2
+
+    // A full product can still be sent, and a repeat that saves nothing isn't refused.
+    expect post(wedding, second).int_at("recorded") == 0
+    expect studio.send([2], [(1, 2)]).status() == 201
+
+    expect wedding.retouch(1) == 3
+    expect post(wedding, `{"images":[{"photo_id":1,"version":3}]}`).text_at("code") == "over_quota"
+    for id in [1, 2] {
+      expect first_slot(wedding, id).contains(`"approved_version":2`)
+    }
+
+    expect post(wedding, `{"images":[{"photo_id":1,"version":3}],"product_ids":[1]}`)
+        .int_at("recorded")
+      == 1
   })
 }

@@ -1,5 +1,8 @@
 #!/usr/bin/env python3
-"""Takes the largest order, 100 albums of 500 photos, through the built server and a full remake."""
+"""Takes the largest order, 100 albums of 500 photos, through the built server and a full remake.
+
+Then it fills one album with approvals, and remakes that again.
+"""
 import json
 import os
 import subprocess
@@ -13,7 +16,7 @@ PHOTOS, ALBUMS, COST = 500, 100, 100_000_000
 DIGEST = "ab" * 32
 
 
-def call(method, path, body=None, token=STAFF):
+def call(method, path, body=None, token=STAFF, refusal=None):
     request = urllib.request.Request(
         os.environ["URL"] + path,
         method=method,
@@ -25,7 +28,11 @@ def call(method, path, body=None, token=STAFF):
         with urllib.request.urlopen(request, timeout=60) as reply:
             text = reply.read()
     except urllib.error.HTTPError as error:
-        raise SystemExit(f"{method} {path}: {error.code} {error.read()}")
+        text = error.read()
+        if refusal and error.code == 409 and json.loads(text)["code"] == refusal:
+            return None
+        raise SystemExit(f"{method} {path}: {error.code} {text}")
+    assert refusal is None, f"{method} {path} wasn't refused"
     if time.monotonic() - began > 0.2:
         print(f"{method} {path}: {time.monotonic() - began:.1f} s, {len(text)} bytes")
     return json.loads(text) if text else None
@@ -53,7 +60,8 @@ def run():
         "remake_cost_cents": COST,
         "photo_ids": photos,
     }
-    items = [call("POST", f"{order}/products", album)["item_ids"][0] for _ in range(ALBUMS)]
+    products = [call("POST", f"{order}/products", album) for _ in range(ALBUMS)]
+    items = [product["item_ids"][0] for product in products]
 
     def images(version):
         return [{"photo_id": id, "version": version} for id in photos]
@@ -91,6 +99,24 @@ def run():
     call("POST", f"{order}/jobs/{jobs[1]}/delivery")
     family = call("GET", "/board")["items"][0]["families"][0]
     assert (len(family["awaiting_production"]), len(family["delivered"])) == (ALBUMS - 1, 1)
+
+    def change_mind(chosen, refusal=None):
+        seen = [{**image, "seen_revision": 3} for image in chosen]
+        body = {"images": seen, "product_ids": [products[-1]["id"]]}
+        call("POST", f"{order}/approvals", body, couple, refusal)
+
+    # The last album has 1,000 approvals. These make 9,999, which leaves room for one more.
+    for version in [1, 2] * 8:
+        change_mind(images(version))
+    change_mind(images(1))
+    change_mind(images(2)[1:])
+    change_mind(images(2)[:2] + images(1)[2:3], refusal="over_quota")
+    change_mind(images(1)[1:2])
+    change_mind(images(2)[:1], refusal="over_quota")
+
+    wanted = images(1)[:2] + images(2)[2:]
+    call("POST", "/batches", {"lab": "Acme", "items": [{"item_id": items[-1], "images": wanted}]})
+    assert call("GET", f"{order}/costs")["couple_cents"] == COST * (ALBUMS + 1)
 
 
 server = subprocess.Popen(
