@@ -52,8 +52,14 @@ fn send_batch(staff: Staff<Text>, edit tx: Tx, new: NewBatch) -> Created<Sent> {
 
   var jobs = List<SentJob>()
   for place in places {
-    order = access.order_for_staff(staff, edit tx, place.order_id)
-    product = records.product(edit tx, order, place.product_id)
+    Place { order_id, product_id } = place
+    order = access.order_for_staff(staff, edit tx, order_id)
+
+    // If it was canceled while this waited for the lock, its items are refused below.
+    product = records.product(edit tx, order, product_id) catch error.Error { status: 404, .. } {
+      continue
+    }
+
     for each_item in product.items {
       images = lines.get(each_item.id) else continue
       dispatch = item.dispatch(product.slots, each_item.job, images) catch refusal {

@@ -1,0 +1,90 @@
+// Staff and the couple act on one order at the same time. Each race has to end as if one of them
+// had gone first, in every order of the server's tasks that the simulation tries.
+import keys
+import tasks
+import server/scenarios
+import ./studio { Wedding, added, begin, new_wedding, send, staff, with_print }
+
+with scenarios
+with Keys, keys.KeyChecks = studio.fake_keys()
+
+// Makes calls 0 and 1 at once, with either in the lead, and returns their statuses.
+fn race(call: concurrent fn(Int) -> Int) -> List<Int> {
+  lead = each(0, 1)
+  statuses = simulate(only: [], () => tasks.map_index(2, i => call((i + lead) % 2)))
+  if lead == 0 { statuses } else { statuses.reversed() }
+}
+
+fn status_of_print(wedding: Wedding) -> Text {
+  wedding.couple.get("{wedding.path}/items/1").text_at("status")
+}
+
+fn approve_second(wedding: Wedding) -> Int {
+  body = `{"images":[{"photo_id":1,"version":2,"seen_revision":2}]}`
+  wedding.couple.post("{wedding.path}/approvals", body).status()
+}
+
+test "a product is never both canceled and sent" {
+  with_print(wedding => {
+    statuses = race(i => {
+      if i == 0 {
+        send([1], [(1, 1)]).status()
+      } else {
+        staff().delete("{wedding.path}/products/1").status()
+      }
+    })
+
+    expect statuses == [201, 409] or statuses == [400, 204]
+  })
+}
+
+test "a batch that races a new approval is refused, or has to be recalled" {
+  with_print(wedding => {
+    wedding.go_back(1, wedding.retouch(1) - 1)
+    statuses =
+      race(i => if i == 0 { send([1], [(1, 1)]).status() } else { approve_second(wedding) })
+    expect (statuses == [201, 200] and status_of_print(wedding) == "needs_recall")
+      or (statuses == [409, 200] and status_of_print(wedding) == "ready_to_send")
+  })
+}
+
+test "a delivery that races a new approval is only recorded if it came first" {
+  with_print(wedding => {
+    begin(added(send([1], [(1, 1)])))
+    expect wedding.inspect(1, [(1, 1)]).status() == 200 and wedding.retouch(1) == 2
+    statuses = race(i => if i == 0 { wedding.deliver(1).status() } else { approve_second(wedding) })
+    expect statuses == [204, 200] or statuses == [409, 200]
+
+    trail = wedding.couple.get("{wedding.path}/items/1")
+    expect trail.contains("delivered_at") == (statuses[0] == 204)
+    expect trail.text_at("status") == "ready_to_remake"
+  })
+}
+
+test "a flaw that's found as a remake is sent is either the lab's to pay for, or too late" {
+  with_print(wedding => {
+    begin(added(send([1], [(1, 1)])))
+    wedding.change(1)
+    statuses = race(i => {
+      if i == 0 {
+        send([1], [(1, 2)]).status()
+      } else {
+        wedding.inspect(1, [(1, 1)], ["print_flaw"]).status()
+      }
+    })
+
+    expect (statuses == [201, 200] and wedding.costs() == (0, 0, 12_000))
+      or (statuses == [201, 409] and wedding.costs() == (12_000, 0, 0))
+  })
+}
+
+test "of two batches that have the same two orders' items, just one goes" {
+  with_print(_ => {
+    other = new_wedding("bo")
+    _ = other.add_product("framed_print", "Couple", [other.add_photo("cake")])
+    other.approve([(2, 1)])
+    lines: List<(Int, List<(Int, Int)>)> = [(1, [(1, 1)]), (2, [(2, 1)])]
+    statuses = race(i => studio.send_each(if i == 0 { lines } else { lines.reversed() }).status())
+    expect statuses.sorted() == [201, 409]
+  })
+}
