@@ -1,8 +1,9 @@
 import tasks
 import server/access_test { Customer }
-import server/scenarios { anonymous, kill, start }
+import server/scenarios { Reply, anonymous, kill, start }
 import server/test_db
-import ./studio { added, begin, new_wedding, send, staff, with_print, with_server }
+import server/two_worlds
+import ./studio { Wedding, added, begin, new_wedding, send, staff, with_print, with_server }
 
 with scenarios
 with Keys, KeyChecks = studio.fake_keys()
@@ -50,16 +51,22 @@ test "a recall and a start that race never both succeed" {
 }
 
 // Takes an order as far as one remake that's sent and one that's due, so each route has rows to
-// show.
-fn set_up_couple(name: Str) -> Customer {
-  wedding = new_wedding(name)
+// show. Returns the reply to the remake's batch.
+fn fill_order(wedding: Wedding, name: Str) -> Reply {
   kiss = wedding.add_photo("{name}'s kiss")
   items = wedding.add_product("parent_album", "{name}'s parents", [kiss], quantity: 2).item_ids
   wedding.approve([(kiss, 1)])
   begin(added(send(items, [(kiss, 1)])))
-  wedding.request(kiss)
-  wedding.approve([(kiss, wedding.retouch(kiss))])
-  _ = added(send(items[..1], [(kiss, 2)]))
+  wedding.change(kiss)
+
+  remake = send(items[..1], [(kiss, 2)])
+  expect remake.status() == 201
+  remake
+}
+
+fn set_up_couple(name: Str) -> Customer {
+  wedding = new_wedding(name)
+  _ = fill_order(wedding, name)
   Customer {
     people: [wedding.couple],
     staff: [staff()],
@@ -81,4 +88,27 @@ fn set_up_couple(name: Str) -> Customer {
 test "each route keeps couples apart" {
   set_time_limit(5m)
   access_test.run(with_server, set_up_couple, read_rows: test_db.rows)
+}
+
+// This also compares totals and refusals, which have no names in them for that test to find.
+test "nothing that a couple is sent depends on what's in another's order" {
+  set_time_limit(5m)
+  two_worlds.run(with_server, worlds => {
+    bo = new_wedding("bo")
+    _ = fill_order(bo, "bo")
+    ann = new_wedding("ann")
+    _ = worlds.secretly(
+      owner: ann.couple,
+      outsiders: [bo.couple, anonymous()],
+      () => fill_order(ann, "ann"),
+    )
+
+    // Ann has photo 2 and product 2.
+    tries = [
+      `{"images":[{"photo_id":2,"version":1}]}`,
+      `{"images":[{"photo_id":1,"version":2}],"product_ids":[2]}`,
+    ]
+
+    for body in tries { _ = bo.couple.post("{bo.path}/approvals", body) }
+  })
 }
