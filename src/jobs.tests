@@ -44,6 +44,15 @@ test "a flaw that's found after delivery is remade too" {
   })
 }
 
+test "a later inspection clears a defect that was recorded by mistake" {
+  with_print(wedding => {
+    begin(added(send([1], [(1, 1)])))
+    expect wedding.inspect(1, [], ["lost_in_transit"]).text_at("status") == "ready_to_remake"
+    expect wedding.inspect(1, [(1, 1)]).int_at("mismatches.size") == 0
+    expect wedding.deliver(1).status() == 204 and wedding.costs() == (0, 0, 0)
+  })
+}
+
 test "a change before production begins is recalled and sent again for free" {
   with_print(wedding => {
     _ = added(send([1], [(1, 1)]))

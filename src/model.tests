@@ -30,7 +30,7 @@ data Page {
   first_request: Int? = none,   // since the last approval
 }
 
-data Product { order: Int, pages: List<Page>, cost: Int, is_canceled: Bool = false }
+data Product { order: Int, family: Text, pages: List<Page>, cost: Int, is_canceled: Bool = false }
 
 // A version that was approved in the place of the one that was sent. The studio's wasn't asked for.
 data Change { photo: Int, asked: Int? }
@@ -89,6 +89,13 @@ fn Model.status(self, item: Item) -> Text {
 
   if last.arrived is none { return "in_production" }
   if last.is_delivered { "delivered" } else { "ready_to_deliver" }
+}
+
+table list_for(status: Str) -> Str {
+  "needs_approval"   => "awaiting_approval"
+  "ready_to_deliver" => "awaiting_delivery"
+  "delivered"        => "delivered"
+  else               => "awaiting_production"
 }
 
 fn Try.is_late(self, change: Change) -> Bool {
@@ -157,10 +164,10 @@ fn Model.remakes(self, order: Int) -> List<Bill> {
 // ## Steps, which are taken on both
 
 fn Model.add_product(edit self, order: Int, photo_ids: [Int], quantity: Int) {
-  cost = 1000 + @products.size
-  body = studio.product_body("parent_album", "Lee", photo_ids, quantity, cost)
+  (cost, family) = (1000 + @products.size, ["Lee", "Roy"][@products.size % 2])
+  body = studio.product_body("parent_album", family, photo_ids, quantity, cost)
   product_id = studio.added(staff().post("{@weddings[order].path}/products", body))
-  @products.push(Product { order, pages: photo_ids.map(photo => Page { photo }), cost })
+  @products.push(Product { order, family, pages: photo_ids.map(photo => Page { photo }), cost })
   for _ in 0..quantity { @items.push(Item { id: @items.size + 1, product_id }) }
 }
 
@@ -444,6 +451,21 @@ fn bills_at(wedding: Wedding, path: Str) -> List<Bill> {
   })
 }
 
+// Each item's id, with the family and the list that it's shown in, by id.
+fn listed(wedding: Wedding) -> List<(Int, Text)> {
+  shown = json.parse(wedding.couple.get("{wedding.path}/families").body)
+  var found = List<(Int, Text)>()
+  for family in shown.at("items").items() {
+    for list in ["awaiting_approval", "awaiting_production", "awaiting_delivery", "delivered"] {
+      for entry in family.at(list).items() {
+        found.push((entry.at("item_id").int(), "{family.at("name").text()} {list}"))
+      }
+    }
+  }
+
+  found.sorted()
+}
+
 fn total(bills: [Bill], payer: Str) -> Int {
   bills.filter(bill => bill.payer == payer).sum(bill => bill.cost)
 }
@@ -453,6 +475,9 @@ fn Model.compare(self, order: Int) {
   for item in items {
     expect wedding.couple.get("{wedding.path}/items/{item.id}").text_at("status") == @status(item)
   }
+
+  expect listed(wedding)
+    == items.map(item => (item.id, "{@product(item).family} {list_for(@status(item))}"))
 
   sent = @remakes(order)
   expect bills_at(wedding, "remakes/due") == items.filter_map(item => @due(item))

@@ -66,6 +66,19 @@ test "what counts is when production began, and not when staff recorded that" {
   })
 }
 
+test "a request at the very moment that production began isn't late" {
+  with_print(wedding => {
+    batch = added(send([1], [(1, 1)]))
+    wait(1500us)
+    wedding.request(1)
+    asked_at = wedding.couple.get("{wedding.path}/photos/1").json_at("revisions.1.at")
+    wait(1m)
+    wedding.approve([(1, wedding.retouch(1))])
+    expect staff().post("/batches/{batch}/start", "\{\"began_at\":{asked_at}\}").status() == 200
+    expect due(wedding) == "1:studio"
+  })
+}
+
 test "a change that's undone before the remake is sent costs nothing" {
   with_print(wedding => {
     begin(added(send([1], [(1, 1)])))
