@@ -26,4 +26,6 @@
 - If the lab prints a version that it wasn't sent, and the couple approves that one, nothing is remade.
 - An inspection only lists the order's own images. A stranger's picture is recorded as a `print_flaw`.
 - A product's photos, quantity and cost can't be edited, and it has each photo once. Families are told apart by the exact spelling of their names.
+- An approval that would take any product past its limit is refused for all of them, so the others then have to be named in `product_ids`.
+- Ids are numbered across all orders, so a couple can tell from the gaps how busy the studio is.
 - The limits are 100 items in an order or a batch, 500 photos and 10,000 approvals in a product, 200 versions and 200 requests for a photo, and 100,000,000 cents for a remake.

@@ -76,15 +76,30 @@ A paged list takes `limit`, and the last page's `next` as `after`. A write that'
 With several causes, the lab pays if one is its own, and otherwise the studio if one is. A mistake in sending can't become a mismatch, since the batch is refused. NOTES.md has the finer rules.
 
 ## What's proved, and what's tested
-**Proved,** of the decisions in src/rules/, for any input on which they return:
-- An item is cleared for the lab only with exactly the versions that the couple last approved, in order, and with no retouch or request undecided. A new item that meets this is always cleared.
-- The couple is named as payer only if a version that they now approve isn't the one that was sent, and it's dated after production began. They're never named for an item with a recorded defect.
-- A change that began with the couple's request is dated from that request. A new version that the studio began gets no such date.
-- An item that has a job is cleared again only as that job's replacement, only once production has begun, and only if the job is wrong.
+**Proved of the decisions** in src/rules/, for any input on which they return:
+- An item is cleared for the lab only with exactly the versions that the couple last approved, in order, and with no retouch or request undecided. A new item or a due remake that meets this is always cleared.
+- A remake is due just when the lab has begun a job that isn't as approved. An item that has a job is only cleared again as that job's replacement.
+- An item has a mismatch just when something is wrong with it, so every remake has a cause.
+- The couple pays just when their late changes are the only cause: nothing was misprinted or damaged, some photo is out of date, and each change to such a photo that wasn't undone is dated after production began. The lab pays just when the item was misprinted, flawed, or damaged or lost in transit. The studio pays for the rest.
+- A change dates from the couple's first request since their last approval, or from the approval if they went back to a version without asking. A new version that the studio began gets no date.
 - An item counts as ready to deliver, or delivered, just when it has arrived with no defects and with the approved images.
 
-**Checked by the database at each write:** a job's images are the approved ones, an item has at most one current job, a job is replaced and charged for at most once, a product has one item for each copy ordered, and the couple is only charged if that product has a change dated after the original began.
+The proofs about mismatches and payers assume that a job has each of its product's photos once, in order, at a version that was approved at some time. The database checks that.
 
-**Only tested:** loading and saving the rows that those decisions use, which cause and step a mismatch gets, who pays among several causes, that the couple does pay for a late change, the totals, the lists, and who may call each route. The tests include a plain model on random histories, races, crashes, and the largest order on the built server.
+**Proved of the routes,** for the rows that they load in the same transaction (the top of src/main.stet):
+- Every approval that's saved has a version that the couple named, and is dated as above. Staff never count as the couple, and only the couple's route can add an approval.
+- A batch saves each job with its own product's approved versions, in the place of its own item's current job. It's given the product's price, and the couple as payer just as above.
+- The delivery route only marks a job that passed inspection, with the images that are approved.
+
+These proofs stop at the SQL. That a query finds the right rows, and that a statement writes what it's given, is tested or checked below.
+
+**Checked by the database at each commit,** whoever writes:
+- A job's images are the approved ones. A job is marked delivered once, and only if it's current and arrived with no defects and with the approved images.
+- A product has one item for each copy ordered, and an item has at most one current job, or none if its product is canceled.
+- A remake replaces an earlier job of the same item. Each replaced job has just one remake, which has a cause and costs the product's price.
+- The couple is only charged if their late changes are the only cause, going by the approvals' saved dates.
+- A job's images and start never change, nor a remake's payer and cost, nor a product's quantity and price, nor its photos once it has been sent. Versions, requests, approvals and jobs are never deleted, and a charge only when its remake is recalled.
+
+**Only tested:** loading and saving rows, that a valid request is accepted, the name and step that each mismatch gets, the totals, the lists, the limits, the order's lock, and which order a caller may reach. The tests include a plain model on random histories, races, crashes, two runs that differ only in another couple's order, and the largest order on the built server.
 
 **Taken on trust:** what staff enter, including what the files hold and when the lab began. Staff also hand out the couples' tokens.

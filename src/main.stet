@@ -24,8 +24,8 @@ import ./rules/approval { are_approved }
 import ./rules/trace { is_couples_doing, were_sent_for }
 
 // ## What every route keeps to
-// These cover routes that are added later too. They're about the values that a transaction loads
-// and saves, and database.stet has the rules about the rows themselves.
+// These cover each call of the function that saves, even from a route that's added later. They're
+// about the values that a transaction loads and saves. database.stet has the rules about the rows.
 
 // Each approval that's saved has the date of the couple's own first request, going by that photo's
 // history and its last approval in that product.
