@@ -53,6 +53,23 @@ test "the studio pays for its own retouch, though the couple approves it late" {
   })
 }
 
+test "the studio pays for its own retouch, after a request that was only met for another product" {
+  with_print(wedding => {
+    other = wedding.add_product("framed_print", "Lee", [1])
+    wedding.approve([(1, 1)])
+    begin(added(send([1, 2], [(1, 1)])))
+
+    wedding.request(1)
+    second = studio.images([(1, wedding.retouch(1))])
+    just_other = "\{\"images\":{second},\"product_ids\":[{other.id}]\}"
+    expect wedding.couple.post("{wedding.path}/approvals", just_other).status() == 200
+    expect due(wedding) == "2:couple"
+
+    wedding.approve([(1, wedding.retouch(1))])
+    expect due(wedding) == "1:studio 2:studio"
+  })
+}
+
 test "what counts is when production began, and not when staff recorded that" {
   with_print(wedding => {
     batch = added(send([1], [(1, 1)]))
