@@ -8,7 +8,7 @@ import server/verbs { Verbs }
 import ./access { Couple, Order, Viewer }
 import ./api { max_images }
 import ./records
-import ./rules/approval { Revision, Slot, is_dated }
+import ./rules/approval { History, Revision, Slot, is_dated }
 
 pub fn add_routes(edit router: http.Router<Text>) {
   router.change("POST /orders/:order/approvals", approve)
@@ -53,7 +53,7 @@ fn approve(couple: Couple, edit tx: Tx, new: NewApprovals) -> Approved {
       fail error.bad_request("photo {choice.photo_id} isn't in any of those products")
     }
 
-    check_choice(histories[choice.photo_id], choice)
+    check_choice(histories[choice.photo_id].entries, choice)
   }
 
   var recorded = 0
@@ -102,11 +102,11 @@ pub spec fn is_true_to(
   row: NewRow,
   product_id: Int,
   slots: [Slot],
-  histories: Map<Int, List<Revision>>,
+  histories: Map<Int, History>,
 ) -> Bool {
   row.product_id == product_id
     and histories.get(row.photo_id) is some(history)
-    and row.revision == history.size
+    and row.revision == history.entries.size
     and any slot in slots {
       slot.photo_id == row.photo_id
         and is_dated(row.asked_at, history, slot.approvals.last(), row.version, row.at)
@@ -119,7 +119,7 @@ fn approve_in(
   couple: Couple,
   product_id: Int,
   versions: Map<Int, Int>,
-  histories: Map<Int, List<Revision>>,
+  histories: Map<Int, History>,
 ) -> Int {
   (slots, now) = (records.slots(edit tx, couple.order, product_id), Clock.now())
   var rows = List<NewRow>()

@@ -16,7 +16,13 @@ with Keys, keys.KeyChecks = studio.fake_keys()
 
 type Images = List<(Int, Int)>  // Each is a photo's id and a version.
 
-data Photo { order: Int, newest: Int = 1, revision: Int = 1 }
+data Photo {
+  order: Int,
+  newest: Int = 1,
+  revision: Int = 1,
+  awaited: Int? = none,     // The couple is waiting for this version or a later one.
+  unasked: List<Int> = [],  // The versions that came while they were waiting for none.
+}
 
 // Who began a change.
 type Origin = studio | couple
@@ -183,8 +189,14 @@ fn Model.touch(edit self, id: Int, by: Origin) {
   edit photo = @photos[id - 1]
   photo.revision += 1
   match by {
-    :couple => @weddings[photo.order].request(id)
-    :studio => photo.newest = @weddings[photo.order].retouch(id)
+    :couple => {
+      @weddings[photo.order].request(id)
+      photo.awaited = photo.newest + 1
+    }
+    :studio => {
+      photo.newest = @weddings[photo.order].retouch(id)
+      if photo.awaited is none { photo.unasked.push(photo.newest) }
+    }
   }
 
   for edit product in @products {
@@ -233,8 +245,12 @@ fn Model.accept(edit self, product_id: Int, photo: Int, version: Int) {
     newest_when_approved: @photos[photo - 1].newest,
   })
 
+  edit shown = @photos[photo - 1]
+  if shown.awaited is some(awaited) and version >= awaited { shown.awaited = none }
   if before.approved == version { return }
-  is_studios = version > before.newest_when_approved and before.first_touch is some(:studio)
+  is_studios = (version > before.newest_when_approved and before.first_touch is some(:studio))
+    or shown.unasked.any(each => before.newest_when_approved < each <= version)
+
   asked: Int? = if is_studios { none } else { before.first_request else @now }
   for edit item in @items {
     if item.product_id != product_id { continue }

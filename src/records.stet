@@ -5,13 +5,13 @@ import sql { Row }
 import server/db { Tx }
 import ./access { Order }
 import ./products { Kind }
-import ./rules/approval { Approval, Image, Revision, Slot }
+import ./rules/approval { Approval, History, Image, Revision, Slot }
 import ./rules/trace { Defect, Inspection, Job }
 
 data RevisionRow is Row { photo_id: Int, version: Int?, at: Moment }
 
 // By photo id. An id that isn't one of the order's photos is left out.
-pub fn histories(edit tx: Tx, order: Order, photo_ids: [Int]) -> Map<Int, List<Revision>> {
+pub fn revisions(edit tx: Tx, order: Order, photo_ids: [Int]) -> Map<Int, List<Revision>> {
   rows = tx.all<RevisionRow>("""
     select * from {access.revisions(order)} where photo_id = any({photo_ids})
     order by photo_id, number
@@ -26,6 +26,28 @@ pub fn histories(edit tx: Tx, order: Order, photo_ids: [Int]) -> Map<Int, List<R
     }
 
     found.get_or_insert(row.photo_id, []).push(revision)
+  }
+
+  found
+}
+
+data FirstApproval is Row { photo_id: Int, version: Int, revision: Size }
+
+// Like `revisions`, with when each version was first approved. That counts a product that has since
+// been canceled.
+pub fn histories(edit tx: Tx, order: Order, photo_ids: [Int]) -> Map<Int, History> {
+  var found = Map<Int, History>()
+  for photo_id, entries in revisions(edit tx, order, photo_ids) {
+    found[photo_id] = History { entries, first_approved: Map() }
+  }
+
+  rows = tx.all<FirstApproval>("""
+    select photo_id, version, min(revision) as revision from {access.approvals(order)}
+    where photo_id = any({photo_ids}) group by photo_id, version
+    """)
+
+  for row in rows {
+    found[row.photo_id].first_approved[row.version] = row.revision
   }
 
   found

@@ -4,6 +4,10 @@ import json { Json }
 // An entry in a photo's history: a version from the studio, or a request from the couple.
 pub type Revision = uploaded(version: Int) | requested(at: Moment)
 
+// A photo's entries, oldest first. `first_approved` has each version that the couple has approved
+// for any product, with how many entries there were when they first did.
+pub data History { entries: List<Revision>, first_approved: Map<Int, Size> }
+
 // One exact version of one photo.
 pub data Image { photo_id: Int, version: Int }
 pub Image is Json
@@ -48,22 +52,44 @@ pub fn check_choice(history: [Revision], version: Int, seen_revision: Int?) {
   }
 }
 
+// The entry at this place is a version that nobody was waiting for: each earlier request had been
+// followed by a version that the couple had already approved, for one product or another.
+spec fn is_unasked(history: History, at: Int) -> Bool {
+  history.entries.get(at) is some(:uploaded(_)) and every request in 0..at {
+    if history.entries[request] is :requested(_) {
+      any answer in request..at {
+        history.entries[answer] is :uploaded(version)
+          and history.first_approved.get(version) is some(entries_then)
+          and entries_then <= at
+      }
+    }
+  }
+}
+
+// `version` is, or comes after, such a version that isn't among the first `seen` entries.
+spec fn has_unasked_work(history: History, seen: Size, version: Int) -> Bool {
+  any at in seen..history.entries.size {
+    is_unasked(history, at) and not history.entries[..at].has(:uploaded(version))
+  }
+}
+
 // Whether `asked_at` is the right date for an approval of `version`, given at `now`. A first
-// approval is no change, and a repeated one keeps its date. A new version that the studio began has
-// none. Any other change dates from the couple's first request since their last approval, or from
-// now if they made none.
+// approval is no change, and a repeated one keeps its date. A new version has none if the studio
+// began it, or if it has work that nobody asked for. Any other change dates from the couple's first
+// request since their last approval, or from now if they made none.
 pub spec fn is_dated(
   asked_at: Moment?,
-  history: [Revision],
+  history: History,
   previous: Approval?,
   version: Int,
   now: Moment,
 ) -> Bool {
   before = previous else return asked_at is none
   if before.version == version { return asked_at == before.asked_at }
-  if before.revision > history.size { return false }
+  if before.revision > history.entries.size { return false }
+  if has_unasked_work(history, before.revision, version) { return asked_at is none }
 
-  (seen, since) = (history[..before.revision], history[before.revision..])
+  (seen, since) = (history.entries[..before.revision], history.entries[before.revision..])
   if not seen.has(:uploaded(version)) and since.first() is not some(:requested(_)) {
     return asked_at is none
   }
@@ -77,16 +103,23 @@ pub spec fn is_dated(
 }
 
 // Returns the approval of `version` that follows `previous`.
-pub fn next(history: [Revision], previous: Approval?, version: Int, now: Moment) -> Approval {
-  claim result.version == version and result.revision == history.size
+pub fn next(history: History, previous: Approval?, version: Int, now: Moment) -> Approval {
+  claim result.version == version and result.revision == history.entries.size
   claim is_dated(result.asked_at, history, previous, version, now)
 
-  // What first happened after the last approval decides whose change this is.
+  // The couple is never made to answer for a retouch that they weren't waiting for, whichever
+  // products they approved the earlier versions for.
   claim if previous is some(before) and before.version != version {
-    match history.get(before.revision) {
-      some(:requested(at)) => result.asked_at == at
+    if has_unasked_work(history, before.revision, version) { result.asked_at is none }
+  }
+
+  // Otherwise, what first happened after the last approval decides whose change this is.
+  claim if previous is some(before) and before.version != version {
+    match history.entries.get(before.revision) {
+      some(:requested(at)) =>
+        result.asked_at == at or has_unasked_work(history, before.revision, version)
       some(:uploaded(_)) =>
-        history[..before.revision].has(:uploaded(version)) or result.asked_at is none
+        history.entries[..before.revision].has(:uploaded(version)) or result.asked_at is none
       none => true
     }
   }
@@ -96,13 +129,14 @@ pub fn next(history: [Revision], previous: Approval?, version: Int, now: Moment)
     result.asked_at == before.asked_at
   }
 
+  entries = history.entries
   asked_at = match previous {
     none => none
     some(before) if before.version == version => before.asked_at
-    some(before) => when_asked(history[..before.revision], history[before.revision..], version, now)
+    some(before) => when_asked(entries[..before.revision], entries[before.revision..], version, now)
   }
 
-  Approval { version, revision: history.size, asked_at }
+  Approval { version, revision: entries.size, asked_at }
 }
 
 // When the couple asked to change to `version`, or none if the change is the studio's. `seen` is
