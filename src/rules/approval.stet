@@ -52,18 +52,23 @@ pub fn check_choice(history: [Revision], version: Int, seen_revision: Int?) {
   }
 }
 
-// The entry at this place is a version that nobody was waiting for: each earlier request had been
-// followed by a version that the couple had already approved, for one product or another.
-spec fn is_unasked(history: History, at: Int) -> Bool {
-  history.entries.get(at) is some(:uploaded(_)) and every request in 0..at {
+// Among the first `count` entries, each request is followed by a version that the couple had
+// approved, for one product or another, by the time that there were `then` entries.
+spec fn were_met(history: History, count: Int, then: Int) -> Bool {
+  count <= history.entries.size and every request in 0..count {
     if history.entries[request] is :requested(_) {
-      any answer in request..at {
+      any answer in request..count {
         history.entries[answer] is :uploaded(version)
-          and history.first_approved.get(version) is some(entries_then)
-          and entries_then <= at
+          and history.first_approved.get(version) is some(size)
+          and size <= then
       }
     }
   }
+}
+
+// The entry at this place is a version that nobody was waiting for.
+spec fn is_unasked(history: History, at: Int) -> Bool {
+  history.entries.get(at) is some(:uploaded(_)) and were_met(history, at, at)
 }
 
 // `version` is, or comes after, such a version that isn't among the first `seen` entries.
@@ -133,10 +138,38 @@ pub fn next(history: History, previous: Approval?, version: Int, now: Moment) ->
   asked_at = match previous {
     none => none
     some(before) if before.version == version => before.asked_at
+    some(before) if follows_own_retouch(history, before.revision, version) => none
     some(before) => when_asked(entries[..before.revision], entries[before.revision..], version, now)
   }
 
   Approval { version, revision: entries.size, asked_at }
+}
+
+// Whether the studio retouched the photo with no request open, after the first `seen` entries and
+// no later than `version`. A request can be met in one product while another keeps its old version.
+fn follows_own_retouch(history: History, seen: Size, version: Int) -> Bool {
+  claim result == has_unasked_work(history, seen, version)
+
+  // How many entries there were when the latest request was met.
+  var met: Size? = 0
+  for at, entry in history.entries {
+    invariant not history.entries[..at].has(:uploaded(version))
+    invariant every done in seen..at { not is_unasked(history, done) }
+    invariant every then in at..history.entries.size {
+      (met is some(size) and size <= then) == were_met(history, at, then)
+    }
+
+    match entry {
+      :requested(_) => met = none
+      :uploaded(number) => {
+        if at >= seen and met is some(size) and size <= at { return true }
+        if number == version { return false }
+        if history.first_approved.get(number) is some(size) { met = min(size, met else size) }
+      }
+    }
+  }
+
+  false
 }
 
 // When the couple asked to change to `version`, or none if the change is the studio's. `seen` is
