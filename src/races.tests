@@ -2,7 +2,7 @@
 // had gone first, in every order of the server's tasks that the simulation tries.
 import keys
 import tasks
-import server/scenarios
+import server/scenarios { set_peer, wait }
 import ./studio { Wedding, added, begin, new_wedding, send, staff, with_print }
 
 with scenarios
@@ -86,5 +86,32 @@ test "of two batches that have the same two orders' items, just one goes" {
     lines: List<(Int, List<(Int, Int)>)> = [(1, [(1, 1)]), (2, [(2, 1)])]
     statuses = race(i => studio.send_each(if i == 0 { lines } else { lines.reversed() }).status())
     expect statuses.sorted() == [201, 409]
+  })
+}
+
+// Makes call 0 and then call 1, both while a long change holds the order's lock. That adds 90
+// items, each by a slow statement.
+fn while_busy(wedding: Wedding, call: concurrent fn(Int)) {
+  set_peer("sql", :slow(20ms))
+  _ = tasks.map_index(3, i => {
+    wait(500ms * i)
+    if i > 0 { return call(i - 1) }
+    _ = wedding.add_product("parent_album", "Lee", [1], quantity: 90)
+  })
+
+  set_peer("sql", :ok)
+}
+
+test "a request isn't made late by waiting for a busy order" {
+  with_print(wedding => {
+    _ = added(send([1], [(1, 1)]))
+    while_busy(wedding, i => {
+      if i == 0 { return wedding.request(1) }
+      expect staff().post("/batches/1/start", `{}`).status() == 200
+    })
+
+    wedding.approve([(1, wedding.retouch(1))])
+    _ = added(send([1], [(1, 2)]))
+    expect wedding.costs() == (0, 12_000, 0)
   })
 }
