@@ -8,3 +8,6 @@ limits src/main.stet
   // One file says which rows a statement can reach. Plain SQL can reach any (stet doc POSTGRES).
   only src/access may use server/tables
   nobody may use db.unchecked
+
+  // A change to an order is dated by `Order.reached_at`, since it may then wait for the lock.
+  only src/access, src/batches, deps/server may use Clock.now

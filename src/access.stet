@@ -42,18 +42,26 @@ pub fn sign_in(request: http.SignInRequest, admin_token: keys.Key) -> auth.SignI
 
 // An order that the caller may reach. Only this module makes one, and a statement needs one to name
 // any of the order's tables. A change holds the order's lock from then on, so an order's changes
-// take turns, and what a handler has checked is still true when it commits.
-pub type Order { pub readonly id: Int, tenant: owned.TenantOf<Wedding> }
+// take turns, and what a handler has checked is still true when it commits. `reached_at` is
+// from before the wait for that lock, so that a busy order can't make a couple's change late.
+pub type Order {
+  pub readonly id: Int,
+  pub readonly reached_at: Moment,
+  tenant: owned.TenantOf<Wedding>,
+}
 
 pub type Wedding {}
 pub Wedding is auth.TenantKind { name = "order" }
 
 // Fails with 404 for an order that isn't among `visible`, as if it didn't exist.
 fn find_order(edit tx: Tx, visible: sql.Rows<Orders>, id: Int) -> Order {
+  claim before Tx.lock(_, _) { Clock.now called }
+
+  reached_at = Clock.now()
   found = error.found(tx.one<Int>("select id from {visible} where id = {id}"))
   tenant = owned.any_tenant<Wedding>("{found}")
   tx.lock(tenant)
-  Order { id: found, tenant }
+  Order { id: found, reached_at, tenant }
 }
 
 pub fn order_for_staff(staff: Staff<Text>, edit tx: Tx, id: Int) -> Order {

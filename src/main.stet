@@ -28,12 +28,14 @@ import ./rules/trace { is_couples_doing, were_sent_for }
 // about the values that a transaction loads and saves. database.stet has the rules about the rows.
 
 // Each approval that's saved has the date of the couple's own first request, going by that photo's
-// history and its last approval in that product.
+// history and its last approval in that product. If they made none, it's the time of this call.
 claim before approvals.save(_, couple, rows) inside db.change {
   any records.histories(_, order, _) returned histories {
     order.id == couple.order.id and any records.slots(_, from, product_id) returned slots {
-      from.id == order.id
-        and every row in rows { approvals.is_true_to(row, product_id, slots, histories) }
+      from.id == order.id and every row in rows {
+        row.at == couple.order.reached_at
+          and approvals.is_true_to(row, product_id, slots, histories)
+      }
     }
   }
 }

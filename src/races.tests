@@ -115,3 +115,36 @@ test "a request isn't made late by waiting for a busy order" {
     expect wedding.costs() == (0, 12_000, 0)
   })
 }
+
+type Way = asking | going_back
+
+test "on a busy order, who pays goes by whether the couple or the start called first" {
+  (way, couples_turn) = (each(Way.all), each(0, 1))
+  with_print(wedding => {
+    wedding.approve([(1, wedding.retouch(1))])
+    _ = added(send([1], [(1, 2)]))
+    while_busy(wedding, i => {
+      if i != couples_turn {
+        expect staff().post("/batches/1/start", `{}`).status() == 200
+      } else if way is :asking {
+        wedding.request(1)
+      } else {
+        wedding.go_back(1, version: 1)
+      }
+    })
+
+    if way is :asking { wedding.approve([(1, wedding.retouch(1))]) }
+    payer = wedding.couple.get("{wedding.path}/remakes/due").text_at("items.0.payer")
+    expect payer == if couples_turn == 0 { "studio" } else { "couple" }
+  })
+}
+
+test "a couple can't date a request early by sending it slowly" {
+  with_print(wedding => {
+    batch = added(send([1], [(1, 1)]))
+    slow = Wedding { ..copy wedding, couple: wedding.couple.with_slow_body(10s) }
+    _ = tasks.map_index(2, i => if i == 0 { slow.request(1) } else { begin(batch) })
+    wedding.approve([(1, wedding.retouch(1))])
+    expect wedding.couple.get("{wedding.path}/remakes/due").text_at("items.0.payer") == "couple"
+  })
+}
