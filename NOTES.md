@@ -18,6 +18,7 @@
 - A new version or a request holds back each unsent item with that photo, until the couple approves some version of it again. It doesn't stop a job that's already at the lab, or its delivery.
 - A request is met once the couple approves a later version, for any product. A version that's uploaded with no request open is the studio's, as are those after it, in each product that has yet to decide on it.
 - Any other new version belongs to whoever first touched the photo after its last approval in that product: the couple by a request, or the studio by an upload. Going back to a version that the couple had passed over is their own change.
+- A call is dated when the server has all of it and takes it up, even if it then waits for another change to that order.
 - A change at the very moment that production began isn't late. Nor is any change to a job whose start hasn't been recorded.
 - A job that's out of date before the lab begins it is recalled and sent again, which is no remake and costs nothing.
 - A remake's payer and cost are fixed when it's sent, so a change that's undone before then is free. Recalling the remake drops its charge, and brings back the original.

@@ -55,6 +55,8 @@ pub Wedding is auth.TenantKind { name = "order" }
 
 // Fails with 404 for an order that isn't among `visible`, as if it didn't exist.
 fn find_order(edit tx: Tx, visible: sql.Rows<Orders>, id: Int) -> Order {
+  // The clock is read just once, and before the lock.
+  claim Clock.now.calls.size == 1
   claim before Tx.lock(_, _) { Clock.now called }
 
   reached_at = Clock.now()

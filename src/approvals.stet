@@ -121,10 +121,12 @@ fn approve_in(
   versions: Map<Int, Int>,
   histories: Map<Int, History>,
 ) -> Int {
-  (slots, now) = (records.slots(edit tx, couple.order, product_id), Clock.now())
+  (slots, now) = (records.slots(edit tx, couple.order, product_id), couple.order.reached_at)
   var rows = List<NewRow>()
   for slot in slots {
-    invariant every row in rows { is_true_to(row, product_id, slots, histories) }
+    invariant every row in rows {
+      row.at == now and is_true_to(row, product_id, slots, histories)
+    }
 
     version = versions.get(slot.photo_id) else continue
     next = approval.next(histories[slot.photo_id], slot.approvals.last(), version, now)

@@ -87,7 +87,7 @@ fn upload(edit tx: Tx, studio: Studio, photo: Counts, sha256: Str, note: Str) ->
   (revision, version) = (photo.revision + 1, photo.newest_version + 1)
   tx.execute("""
     insert into {access.new_versions(studio)} (photo_id, number, version, sha256, note, at)
-    values ({photo.id}, {revision}, {version}, {sha256}, {note}, {Clock.now()})
+    values ({photo.id}, {revision}, {version}, {sha256}, {note}, {studio.order.reached_at})
     """)
 
   Counts { id: photo.id, revision, newest_version: version }
@@ -105,7 +105,7 @@ fn request_change(couple: Couple, edit tx: Tx, id: Int, new: NewRequest) -> Crea
   revision = photo.revision + 1
   tx.execute("""
     insert into {access.new_requests(couple)} (photo_id, number, note, at)
-    values ({id}, {revision}, {new.note}, {Clock.now()})
+    values ({id}, {revision}, {new.note}, {couple.order.reached_at})
     """)
 
   Created(Counts { ..photo, revision })

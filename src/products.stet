@@ -86,11 +86,12 @@ fn list_products(viewer: Viewer, edit tx: Tx) -> Products {
 
 // A product can't be edited, so this is how to correct one before it has gone to the lab.
 fn cancel_product(studio: Studio, edit tx: Tx, id: Int) {
-  if records.product(edit tx, studio.order, id).items.any(item => item.job is not none) {
+  order = studio.order
+  if records.product(edit tx, order, id).items.any(item => item.job is not none) {
     fail error.conflict("product {id} has gone to the lab", code: "already_sent")
   }
 
   tx.must_change(
-    "update {access.products(studio.order)} set canceled_at = {Clock.now()} where id = {id}"
+    "update {access.products(order)} set canceled_at = {order.reached_at} where id = {id}"
   )
 }
