@@ -5,6 +5,11 @@
 - **Who pays when a remake has several causes?** Here one party pays it all: the lab if it's at fault, or else the studio. The couple pays only if their late changes are the only cause.
 - **When did the couple's change "come"?** Here it's when they first asked for it, and not when the retouch was finished or approved, so a slow retouch can't put the cost on them.
 - **What is a "family"?** Here it's the household that a product is for, such as the couple or one set of parents. Parents have no accounts: the couple and the studio see every family of an order.
+- **Which versions answer a request?** Here nobody says, so it goes by their order. A request that's only a question makes the studio's next retouch the couple's to pay for. The studio pays if the couple drops a request and then takes the retouch, or approves one answer before a second is uploaded. Staff could instead name the request that each version answers.
+- **Is the same file a new version?** Here it is. If the studio undoes a late change by uploading the first file again, the couple pays for a remake that's just like the original. An upload could instead be refused if the photo has that SHA-256 already.
+- **Should a request stop a job that the lab hasn't begun?** Here it stays `at_lab` with no warning, and the studio pays if it's then made. It could instead be shown as needing a recall.
+- **When does the lab stop being at fault?** Here it pays for the couple's late change to a misprint that they had accepted, for an item that's marked lost after delivery, and for missing images in one that was `damaged_at_studio`. But it doesn't pay for a flaw that's found once the remake has been sent, so a couple may pay for an item that was flawed anyway.
+- **What becomes of a product that has used its 10,000 approvals?** Here the next version or request for one of its photos holds it back for good, even from a remake, and it can't be canceled once it's been sent.
 
 ## Rules that must always hold
 1. Nothing goes to the lab unless the couple has approved the exact image versions in it.

@@ -81,7 +81,7 @@ With several causes, the lab pays if one is its own, and otherwise the studio if
 - A remake is due just when the lab has begun a job that isn't as approved. An item that has a job is only cleared again as that job's replacement.
 - An item has a mismatch just when something is wrong with it, so every remake has a cause.
 - The couple pays just when their late changes are the only cause: nothing was misprinted or damaged, some photo is out of date, and each change to such a photo that wasn't undone is dated after production began. The lab pays just when the item was misprinted, flawed, or damaged or lost in transit. The studio pays for the rest.
-- A change dates from the couple's first request since their last approval, or from the approval if they went back to a version without asking. A new version that the studio began gets no date.
+- A change dates from the couple's first request since their last approval in that product, or from the approval if they went back to a version without asking. A new version gets no date, and so is never theirs to pay for, if the studio began it or retouched it with no request open. That holds even if their request was only met in another product.
 - An item counts as ready to deliver, or delivered, just when it has arrived with no defects and with the approved images.
 
 The proofs about mismatches and payers assume that a job has each of its product's photos once, in order, at a version that was approved at some time. The database checks that.
@@ -100,6 +100,6 @@ These proofs stop at the SQL. That a query finds the right rows, and that a stat
 - The couple is only charged if their late changes are the only cause, going by the approvals' saved dates.
 - A job's images and start never change, nor a remake's payer and cost, nor a product's quantity and price, nor its photos once it has been sent. Versions, requests, approvals and jobs are never deleted, and a charge only when its remake is recalled.
 
-**Only tested:** loading and saving rows, that a valid request is accepted, the name and step that each mismatch gets, the totals, the lists, the limits, the order's lock, and which order a caller may reach. The tests include a plain model on random histories, races, crashes, two runs that differ only in another couple's order, and the largest order on the built server.
+**Only tested:** loading and saving rows, that a busy order doesn't delay a change's date, that a valid request is accepted, the name and step that each mismatch gets, the totals, the lists, the limits, the order's lock, and which order a caller may reach. The tests include a plain model on random histories, races, crashes, two runs that differ only in another couple's order, and the largest order on the built server.
 
-**Taken on trust:** what staff enter, including what the files hold and when the lab began. Staff also hand out the couples' tokens.
+**Taken on trust:** what staff enter, including what the files hold and when the lab began. Staff also hand out the couples' tokens, so they could sign in as a couple.
