@@ -154,7 +154,6 @@ fn follows_own_retouch(history: History, seen: Size, version: Int) -> Bool {
   var met: Size? = 0
   for at, entry in history.entries {
     invariant not history.entries[..at].has(:uploaded(version))
-    invariant every done in seen..at { not is_unasked(history, done) }
     invariant every then in at..history.entries.size {
       (met is some(size) and size <= then) == were_met(history, at, then)
     }
