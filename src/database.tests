@@ -3,7 +3,7 @@ import keys
 import sql
 import server/scenarios { wait }
 import server/test_db
-import ./studio { Wedding, added, begin, new_wedding, send, with_print, with_server }
+import ./studio { Wedding, added, begin, send, with_album, with_print }
 
 with scenarios
 with Keys, keys.KeyChecks = studio.fake_keys()
@@ -159,18 +159,6 @@ test "the database keeps a canceled product from the lab" {
     expect outcome([cancel]) == "canceled_product_is_not_made"
     expect wedding.recall(1).status() == 204 and outcome([cancel]) == "saved"
     expect outcome([new_job([(1, 1)])]) == "canceled_product_is_not_made"
-  })
-}
-
-// Runs a scene in which item 1 is an album of photos 1 and 2. It has been sent as job 1 in batch 1,
-// with their first versions.
-fn with_album(scene: fn(Wedding)) {
-  with_server(() => {
-    wedding = new_wedding()
-    _ = wedding.add_product("main_album", "Couple", ["kiss", "cake"].map(n => wedding.add_photo(n)))
-    wedding.approve([(1, 1), (2, 1)])
-    _ = added(send([1], [(1, 1), (2, 1)]))
-    scene(wedding)
   })
 }
 

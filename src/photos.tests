@@ -30,7 +30,7 @@ test "only the couple asks for a change, and only staff upload" {
     expect staff().post("{path}/requests", `{"note":"x"}`).status() == 403
     expect other.couple.post("{path}/requests", `{"note":"x"}`).status() == 404
     expect other.couple.post("{other.path}/photos/{kiss}/requests", `{"note":"x"}`).status() == 404
-    expect wedding.couple.post("{path}/versions", studio.new_file()).status() == 403
+    expect wedding.upload(kiss, studio.new_file(), wedding.couple).status() == 403
     expect staff().post("{path}/versions", `{"sha256":"abc"}`).status() == 400
   })
 }
@@ -53,6 +53,6 @@ test "a couple's requests run out without using up the studio's versions" {
     expect wedding.couple.post("{path}/requests", `{"note":"x"}`).text_at("code") == "over_quota"
 
     for version in 2..=max_versions { expect wedding.retouch(kiss) == version }
-    expect staff().post("{path}/versions", studio.new_file()).text_at("code") == "over_quota"
+    expect wedding.upload(kiss, studio.new_file()).text_at("code") == "over_quota"
   })
 }

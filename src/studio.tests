@@ -1,5 +1,6 @@
 // Helpers for the scenes, which run the real server beside an empty database, on a simulated
 // network and clock.
+import codec
 import json
 import keys { FakeKeys }
 import server/db { Schema }
@@ -41,18 +42,21 @@ pub fn new_wedding(name: Str = "ann") -> Wedding {
   Wedding { couple: with_token(name, token), id, path: "/orders/{id}" }
 }
 
-const digest: Str = "9f86d081884c7d659a2feaa0c55ad015a3bf4f1b2b0b822cd15d6c15b0f00a08"
-
-pub fn new_file() -> Text { json.object().put("sha256", digest).finish() }
+// The SHA-256 of a file that no photo has yet.
+pub fn new_file() -> Text { codec.hex(Random.bytes(32)) }
 
 pub fn Wedding.add_photo(self, name: Str) -> Int {
-  body = json.object().put("name", name).put("sha256", digest).finish()
+  body = json.object().put("name", name).put("sha256", new_file()).finish()
   added(staff().post("{@path}/photos", body))
 }
 
-// Uploads a version, and returns its number.
+pub fn Wedding.upload(self, photo_id: Int, file: Str, client: TestClient = staff()) -> Reply {
+  client.post("{@path}/photos/{photo_id}/versions", json.object().put("sha256", file).finish())
+}
+
+// Uploads a new file, and returns its version's number.
 pub fn Wedding.retouch(self, photo_id: Int) -> Int {
-  staff().post("{@path}/photos/{photo_id}/versions", new_file()).int_at("newest_version")
+  @upload(photo_id, new_file()).int_at("newest_version")
 }
 
 pub fn Wedding.request(self, photo_id: Int) {
@@ -138,6 +142,18 @@ pub fn with_print(scene: fn(Wedding)) {
     wedding = new_wedding()
     _ = wedding.add_product("framed_print", "Couple", [wedding.add_photo("kiss")])
     wedding.approve([(1, 1)])
+    scene(wedding)
+  })
+}
+
+// Runs a scene in which item 1 is an album of photos 1 and 2. It has been sent as job 1 in batch 1,
+// with their first versions.
+pub fn with_album(scene: fn(Wedding)) {
+  with_server(() => {
+    wedding = new_wedding()
+    _ = wedding.add_product("main_album", "Couple", ["kiss", "cake"].map(n => wedding.add_photo(n)))
+    wedding.approve([(1, 1), (2, 1)])
+    _ = added(send([1], [(1, 1), (2, 1)]))
     scene(wedding)
   })
 }

@@ -13,7 +13,7 @@ from concurrent.futures import ThreadPoolExecutor
 
 STAFF = "the admin's token for this script"
 PHOTOS, ALBUMS, COST = 500, 100, 100_000_000
-DIGEST = "ab" * 32
+FIRST_FILE, SECOND_FILE = "ab" * 32, "cd" * 32
 
 
 def call(method, path, body=None, token=STAFF, refusal=None):
@@ -51,7 +51,7 @@ def run():
     couple_id = call("POST", "/accounts", {"name": "Ann and Bo", "role": "couple"})["id"]
     couple = call("POST", f"/accounts/{couple_id}/token")["token"]
     order = "/orders/%d" % call("POST", "/orders", {"couple_id": couple_id, "title": "Big"})["id"]
-    photo = {"name": "photo", "sha256": DIGEST}
+    photo = {"name": "photo", "sha256": FIRST_FILE}
     photos = [call("POST", f"{order}/photos", photo)["id"] for _ in range(PHOTOS)]
     album = {
         "kind": "parent_album",
@@ -79,7 +79,7 @@ def run():
 
     def change(id):
         call("POST", f"{order}/photos/{id}/requests", {"note": "Warmer"}, couple)
-        call("POST", f"{order}/photos/{id}/versions", {"sha256": DIGEST})
+        call("POST", f"{order}/photos/{id}/versions", {"sha256": SECOND_FILE})
 
     approve(1)
     produce(1)
