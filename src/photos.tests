@@ -1,7 +1,7 @@
 import keys
 import tasks
 import server/scenarios
-import ./studio { new_wedding, staff, with_server }
+import ./studio { new_wedding, staff, with_album, with_server }
 
 with scenarios
 with Keys, keys.KeyChecks = studio.fake_keys()
@@ -40,6 +40,20 @@ test "versions that are uploaded at once get different numbers" {
     wedding = new_wedding()
     kiss = wedding.add_photo("kiss")
     expect tasks.map_index(3, _ => wedding.retouch(kiss)).sorted() == [2, 3, 4]
+  })
+}
+
+test "two photos may share a file, and a repeated call isn't a second upload of it" {
+  with_album(wedding => {
+    (file, client) = (wedding.first_file(1), staff().with_header("idempotency-key", "k"))
+    for _ in 0..2 {
+      reply = wedding.upload(2, file, client)
+      expect reply.status() == 201 and reply.body == `{"id":2,"revision":2,"newest_version":2}`
+    }
+
+    refusal = wedding.upload(2, file)
+    expect refusal.status() == 409 and refusal.text_at("code") == "same_file"
+    expect refusal.text_at("error") == "photo 2 already has that file, as version 2"
   })
 }
 

@@ -15,10 +15,6 @@ fn race(call: concurrent fn(Int) -> Int) -> List<Int> {
   if lead == 0 { statuses } else { statuses.reversed() }
 }
 
-fn status_of_print(wedding: Wedding) -> Text {
-  wedding.couple.get("{wedding.path}/items/1").text_at("status")
-}
-
 fn approve_second(wedding: Wedding) -> Int {
   body = `{"images":[{"photo_id":1,"version":2,"seen_revision":2}]}`
   wedding.couple.post("{wedding.path}/approvals", body).status()
@@ -43,8 +39,8 @@ test "a batch that races a new approval is refused, or has to be recalled" {
     wedding.go_back(1, wedding.retouch(1) - 1)
     statuses =
       race(i => if i == 0 { send([1], [(1, 1)]).status() } else { approve_second(wedding) })
-    expect (statuses == [201, 200] and status_of_print(wedding) == "needs_recall")
-      or (statuses == [409, 200] and status_of_print(wedding) == "ready_to_send")
+    expect (statuses == [201, 200] and wedding.status(1) == "needs_recall")
+      or (statuses == [409, 200] and wedding.status(1) == "ready_to_send")
   })
 }
 

@@ -1,7 +1,9 @@
 import keys
 import tasks
 import server/scenarios { wait }
-import ./studio { Wedding, added, begin, new_wedding, send, staff, with_print, with_server }
+import ./studio {
+  Wedding, added, begin, new_wedding, send, staff, with_album, with_print, with_server,
+}
 
 with scenarios
 with Keys, keys.KeyChecks = studio.fake_keys()
@@ -104,6 +106,22 @@ test "a change that's undone before the remake is sent costs nothing" {
     back = `{"images":[{"photo_id":1,"version":1,"seen_revision":3}]}`
     expect wedding.couple.post("{wedding.path}/approvals", back).status() == 200
     expect due(wedding) == "" and send([1], [(1, 1)]).text_at("code") == "in_production"
+  })
+}
+
+test "a photo is put back by approving its first version, and not by uploading that file again" {
+  with_album(wedding => {
+    begin(1)
+    wedding.change(1)
+    wedding.request(1)
+    refusal = wedding.upload(1, wedding.first_file(1))
+    expect refusal.status() == 409 and refusal.text_at("code") == "same_file"
+    expect refusal.text_at("error") == "photo 1 already has that file, as version 1"
+    expect wedding.revision(1) == 4
+
+    wedding.go_back(1, version: 1)
+    expect wedding.status(1) == "in_production"
+    expect due(wedding) == "" and wedding.costs() == (0, 0, 0)
   })
 }
 

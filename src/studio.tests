@@ -59,6 +59,15 @@ pub fn Wedding.retouch(self, photo_id: Int) -> Int {
   @upload(photo_id, new_file()).int_at("newest_version")
 }
 
+// The SHA-256 that a photo was added with.
+pub fn Wedding.first_file(self, photo_id: Int) -> Text {
+  @couple.get("{@path}/photos/{photo_id}").text_at("revisions.0.sha256")
+}
+
+pub fn Wedding.revision(self, photo_id: Int) -> Int {
+  @couple.get("{@path}/photos/{photo_id}").int_at("revisions.size")
+}
+
 pub fn Wedding.request(self, photo_id: Int) {
   _ = added(@couple.post("{@path}/photos/{photo_id}/requests", `{"note":"Warmer, please"}`))
 }
@@ -119,7 +128,7 @@ pub fn Wedding.change(self, photo_id: Int) {
 
 // The couple approves a version that needn't be the photo's latest.
 pub fn Wedding.go_back(self, photo_id: Int, version: Int) {
-  seen = @couple.get("{@path}/photos/{photo_id}").int_at("revisions.size")
+  seen = @revision(photo_id)
   choice =
     json.object().put("photo_id", photo_id).put("version", version).put("seen_revision", seen)
   expect @couple.post("{@path}/approvals", "\{\"images\":[{choice.finish()}]\}").status() == 200
@@ -163,6 +172,10 @@ pub fn begin(batch_id: Int) {
   wait(1s)
   expect staff().post("/batches/{batch_id}/start", "\{\}").status() == 200
   wait(1s)
+}
+
+pub fn Wedding.status(self, item_id: Int) -> Text {
+  @couple.get("{@path}/items/{item_id}").text_at("status")
 }
 
 // What the couple, the studio and the lab have been charged.
