@@ -349,5 +349,16 @@ pub Migrations is db.Schema {
             where item.order_id = new.order_id and item.id = new.item_id))
         """,
     ),
+    // This isn't a unique index, since the duplicates that were saved before it stay.
+    db_rules.on_insert(
+      "version_is_a_new_file",
+      "revision",
+      """
+        not exists (
+          select 1 from revision other
+          where other.order_id = new.order_id and other.photo_id = new.photo_id
+            and other.sha256 = new.sha256 and other.number <> new.number)
+        """,
+    ),
   ]
 }

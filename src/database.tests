@@ -139,6 +139,22 @@ test "the database never lets a charge change, or what it rests on" {
   })
 }
 
+fn new_version(photo_id: Int, version: Int, file: Str) -> Sql {
+  """
+    insert into revision (order_id, photo_id, number, version, sha256, note, at)
+    values (1, {photo_id}, {version}, {version}, {file}, '', now())
+    """
+}
+
+test "the database doesn't give a photo a second version of one file" {
+  with_album(wedding => {
+    (first, other) = (wedding.first_file(1), studio.new_file())
+    expect outcome([new_version(1, 2, first)]) == "version_is_a_new_file"
+    expect outcome([new_version(1, 2, other), new_version(1, 3, other)]) == "version_is_a_new_file"
+    expect outcome([new_version(1, 2, other), new_version(2, 2, first)]) == "saved"
+  })
+}
+
 test "the database keeps each job, with the start that it was first given" {
   with_print(wedding => {
     _ = added(send([1], [(1, 1)]))

@@ -1,4 +1,5 @@
 import keys
+import random
 import tasks
 import server/scenarios
 import ./studio { new_wedding, staff, with_album, with_server }
@@ -54,6 +55,28 @@ test "two photos may share a file, and a repeated call isn't a second upload of 
     refusal = wedding.upload(2, file)
     expect refusal.status() == 409 and refusal.text_at("code") == "same_file"
     expect refusal.text_at("error") == "photo 2 already has that file, as version 2"
+  })
+}
+
+test "a photo takes just the files that it doesn't have, whatever came in between" {
+  var rng = random.new(each(0..3))
+  with_album(wedding => {
+    files = [wedding.first_file(1), wedding.first_file(2), studio.new_file(), studio.new_file()]
+
+    // Each photo's files, in the order of its versions.
+    var kept: List<List<Text>> = [[files[0]], [files[1]]]
+    for _ in 0..16 {
+      (id, file) = (1 + rng.below(2), files[rng.below(files.size)])
+      if rng.below(3) == 0 { wedding.request(id) }
+      (before, reply) = (wedding.revision(id), wedding.upload(id, file))
+      if kept[id - 1].find(file) is some(at) {
+        expect reply.text_at("code") == "same_file" and wedding.revision(id) == before
+        expect reply.text_at("error").ends_with("version {at + 1}")
+      } else {
+        kept[id - 1].push(file)
+        expect reply.int_at("newest_version") == kept[id - 1].size
+      }
+    }
   })
 }
 

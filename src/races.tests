@@ -85,6 +85,14 @@ test "of two batches that have the same two orders' items, just one goes" {
   })
 }
 
+test "of two uploads of one file at once, just one is saved" {
+  with_print(wedding => {
+    file = studio.new_file()
+    expect race(_ => wedding.upload(1, file).status()).sorted() == [201, 409]
+    expect wedding.revision(1) == 2
+  })
+}
+
 // Makes call 0 and then call 1, both while a long change holds the order's lock. That adds 90
 // items, each by a slow statement.
 fn while_busy(wedding: Wedding, call: concurrent fn(Int)) {
