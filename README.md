@@ -42,7 +42,7 @@ call $couple /orders/1/remakes/due    # item 1, for a late_change, which the cou
 | `POST /accounts/:id/token` | Staff | Gives a new token, and ends the last one |
 | `POST /orders` | Staff | `couple_id`, `title` |
 | `POST …/photos` | Staff | `name`, and the `sha256` of version 1 |
-| `POST …/photos/:id/versions` | Staff | `sha256`, `note?` |
+| `POST …/photos/:id/versions` | Staff | `sha256`, `note?`. A file that the photo already has gets 409 `same_file`, which names its earliest version, for the couple to approve |
 | `POST …/photos/:id/requests` | Couple | Asks for a change, in a `note` |
 | `POST …/products` | Staff | `kind` (`main_album`, `parent_album` or `framed_print`), `family`, `quantity`, `remake_cost_cents` for one copy, and `photo_ids` in page order |
 | `DELETE …/products/:id` | Staff | Cancels a product that hasn't gone to the lab, or was recalled |
@@ -95,6 +95,7 @@ These proofs stop at the SQL. That a query finds the right rows, and that a stat
 
 **Checked by the database at each commit,** whoever writes:
 - A job's images are the approved ones. A job is marked delivered once, and only if it's current and arrived with no defects and with the approved images.
+- A new version's file isn't one that its photo already has.
 - A product has one item for each copy ordered, and an item has at most one current job, or none if its product is canceled.
 - A remake replaces an earlier job of the same item. Each replaced job has just one remake, which has a cause and costs the product's price.
 - The couple is only charged if their late changes are the only cause, going by the approvals' saved dates.

@@ -76,6 +76,16 @@ data NewVersion is Json { sha256: Sha256, note: Note = "" }
 
 fn add_version(studio: Studio, edit tx: Tx, id: Int, new: NewVersion) -> Created<Counts> {
   photo = error.found(tx.find<Counts>(photos(studio.order), id))
+  earliest = tx.one<Int>("""
+    select version from {access.revisions(studio.order)}
+    where photo_id = {id} and sha256 = {new.sha256} and version is not null
+    order by version limit 1
+    """)
+
+  if earliest is some(version) {
+    fail error.conflict("photo {id} already has that file, as version {version}", code: "same_file")
+  }
+
   if photo.newest_version >= max_versions {
     fail error.conflict("a photo has at most {max_versions} versions", code: "over_quota")
   }

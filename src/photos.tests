@@ -2,7 +2,10 @@ import keys
 import random
 import tasks
 import server/scenarios
-import ./studio { new_wedding, staff, with_album, with_server }
+import server/test_db
+import ./database
+import ./main
+import ./studio { Wedding, new_wedding, staff, with_album, with_server }
 
 with scenarios
 with Keys, keys.KeyChecks = studio.fake_keys()
@@ -80,6 +83,27 @@ test "a photo takes just the files that it doesn't have, whatever came in betwee
   })
 }
 
+test "a file that was saved twice before that was refused stays, and its earliest version is named" {
+  old_steps = database.Migrations.steps[..39]  // those before version_is_a_new_file
+  file = "ab".repeat(32)
+  old_rows: List<Sql> = [
+    "insert into account (name, role) values ('ann', 'couple')",
+    "insert into wedding_order (couple_id, title) values (2, 'June')",
+    "insert into photo (order_id, name) values (1, 'kiss')",
+    """
+      insert into revision (order_id, photo_id, number, version, sha256, note, at)
+      select 1, 1, n, n, repeat(case when n = 1 then 'cd' else 'ab' end, 32), '', now()
+      from generate_series(3, 1, -1) n
+      """,
+  ]
+
+  test_db.run(main.main, old_steps, inserts: old_rows, scene: () => {
+    wedding = Wedding { couple: staff(), id: 1, path: "/orders/1" }
+    expect wedding.upload(1, file).text_at("error").ends_with("version 2")
+    expect wedding.revision(1) == 3 and wedding.retouch(1) == 4
+  })
+}
+
 test "a couple's requests run out without using up the studio's versions" {
   set_time_limit(2m)
   with_server(() => {
@@ -91,5 +115,6 @@ test "a couple's requests run out without using up the studio's versions" {
 
     for version in 2..=max_versions { expect wedding.retouch(kiss) == version }
     expect wedding.upload(kiss, studio.new_file()).text_at("code") == "over_quota"
+    expect wedding.upload(kiss, wedding.first_file(kiss)).text_at("code") == "same_file"
   })
 }
