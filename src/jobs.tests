@@ -1,7 +1,7 @@
 import keys
 import tasks
 import server/scenarios
-import ./studio { added, begin, send, with_print }
+import ./studio { added, begin, send, staff, with_album, with_print }
 
 with scenarios
 with Keys, keys.KeyChecks = studio.fake_keys()
@@ -64,6 +64,45 @@ test "a change before production begins is recalled and sent again for free" {
     begin(added(send([1], [(1, 2)])))
     expect wedding.recall(2).text_at("code") == "already_begun"
     expect wedding.costs() == (0, 0, 0)
+  })
+}
+
+test "a job that's waiting at the lab needs a recall while a photo awaits approval" {
+  with_album(wedding => {
+    wedding.request(1)
+    expect wedding.status(1) == "needs_recall"
+    families = wedding.couple.get("{wedding.path}/families")
+    expect families.text_at("items.0.awaiting_production.0.status") == "needs_recall"
+    expect staff().get("/board").json_at("items.0.families") == families.json_at("items")
+    expect wedding.couple.get("{wedding.path}/remakes/due").int_at("items.size") == 0
+
+    wedding.go_back(1, version: 1)
+    expect wedding.status(1) == "at_lab"
+    expect wedding.retouch(2) == 2 and wedding.status(1) == "needs_recall"
+    expect wedding.recall(1).status() == 204 and wedding.status(1) == "needs_approval"
+    expect wedding.costs() == (0, 0, 0)
+  })
+}
+
+test "a remake that's waiting at the lab needs a recall after a request too" {
+  with_print(wedding => {
+    begin(added(send([1], [(1, 1)])))
+    wedding.change(1)
+    _ = added(send([1], [(1, 2)]))
+    wedding.request(1)
+    expect wedding.status(1) == "needs_recall"
+  })
+}
+
+test "a job that needs a recall can still be begun, and the studio then pays" {
+  with_album(wedding => {
+    wedding.request(1)
+    begin(1)
+    expect wedding.status(1) == "in_production"
+    wedding.approve([(1, wedding.retouch(1))])
+    due = wedding.couple.get("{wedding.path}/remakes/due")
+    expect due.text_at("items.0.payer") == "studio" and due.int_at("items.0.mismatches.size") == 1
+    expect due.text_at("items.0.mismatches.0.cause") == "early_change"
   })
 }
 
