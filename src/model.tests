@@ -86,7 +86,7 @@ fn Model.status(self, item: Item) -> Text {
   last = item.tries.last() else return if is_open { "needs_approval" } else { "ready_to_send" }
   is_good = (last.arrived else last.sent) == @wanted(item) and last.defects.is_empty()
   if last.began is none {
-    return if is_good { "at_lab" } else { "needs_recall" }
+    return if is_good and not is_open { "at_lab" } else { "needs_recall" }
   }
 
   if not is_good {

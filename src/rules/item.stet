@@ -41,6 +41,13 @@ fn is_right(slots: [Slot], job: Job) -> Bool {
   found.defects.is_empty() and first_unapproved(found.images, slots) is none
 }
 
+// No photo has had a version or a request since its last approval.
+spec fn are_decided(slots: [Slot]) -> Bool {
+  every slot in slots {
+    slot.approvals.last() is some(last) and last.revision == slot.revision
+  }
+}
+
 pub fn status(slots: [Slot], current: Job?) -> Status {
   // An item can be handed over just when it has arrived undamaged, with the approved images.
   claim (result is :ready_to_deliver | :delivered)
@@ -48,6 +55,23 @@ pub fn status(slots: [Slot], current: Job?) -> Status {
       and job.inspection is some(found)
       and found.defects.is_empty()
       and are_approved(found.images, slots))
+
+  // The lab is only left to begin a job whose images are all approved, with none awaiting approval.
+  claim if result is :at_lab {
+    current is some(job) and are_approved(job.sent, slots) and are_decided(slots)
+  }
+
+  // Any other job that's waiting there has to be recalled, and one that has begun never is.
+  claim if current is some(job) and job.began_at is none and job.inspection is none {
+    result
+      == if are_approved(job.sent, slots) and are_decided(slots) {
+        Status.at_lab
+      } else {
+        Status.needs_recall
+      }
+  }
+
+  claim if result is :at_lab | :needs_recall { current is some(job) and job.began_at is none }
 
   is_settled = slots.all(slot => slot.is_settled())
   job = current else return if is_settled { :ready_to_send } else { :needs_approval }
@@ -98,11 +122,7 @@ pub fn dispatch(slots: [Slot], current: Job?, images: [Image]) -> Dispatch {
     result.images == images and are_approved(result.images, slots)
   }
 
-  claim if succeeds {
-    every slot in slots {
-      slot.approvals.last() is some(last) and last.revision == slot.revision
-    }
-  }
+  claim if succeeds { are_decided(slots) }
 
   // A new item can always go once it's approved.
   claim if current is none and are_approved(images, slots) and slots.all(s => s.is_settled()) {
