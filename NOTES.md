@@ -6,7 +6,6 @@
 - **When did the couple's change "come"?** Here it's when they first asked for it, and not when the retouch was finished or approved, so a slow retouch can't put the cost on them.
 - **What is a "family"?** Here it's the household that a product is for, such as the couple or one set of parents. Parents have no accounts: the couple and the studio see every family of an order.
 - **Which versions answer a request?** Here nobody says, so it goes by their order. A request that's only a question makes the studio's next retouch the couple's to pay for. The studio pays if the couple drops a request and then takes the retouch, or approves one answer before a second is uploaded. Staff could instead name the request that each version answers.
-- **Should a request stop a job that the lab hasn't begun?** Here it stays `at_lab` with no warning, and the studio pays if it's then made. It could instead be shown as needing a recall.
 - **When does the lab stop being at fault?** Here it pays for the couple's late change to a misprint that they had accepted, for an item that's marked lost after delivery, and for missing images in one that was `damaged_at_studio`. But it doesn't pay for a flaw that's found once the remake has been sent, so a couple may pay for an item that was flawed anyway.
 - **What becomes of a product that has used its 10,000 approvals?** Here the next version or request for one of its photos holds it back for good, even from a remake, and it can't be canceled once it's been sent.
 
@@ -17,11 +16,13 @@
 4. What's delivered is what the couple approved, and it has passed inspection.
 5. Only the couple approves or asks for a change, and no couple sees or changes another's order.
 6. A photo never gains a second version of the same file, even from two uploads at once.
+7. A job shows `at_lab` only while every image in it is approved and none awaits approval.
 
 ## Other rules
 - Approval is for a photo in a product, so a product that's added later needs its own.
 - Different photos may share a file. A photo that was saved with one file twice keeps both versions, and they count as different images, so the couple has to approve the one that was sent to be spared a remake.
-- A new version or a request holds back each unsent item with that photo, until the couple approves some version of it again. It doesn't stop a job that's already at the lab, or its delivery.
+- A new version or a request holds back each unsent item with that photo, until the couple approves some version of it again. It doesn't stop a job that the lab has begun, or its delivery.
+- A job whose start isn't recorded, even a remake's, shows `needs_recall` while any photo awaits approval in its product. It's `at_lab` again once none does and the approved versions are those sent. Its start can still be recorded.
 - A request is met once the couple approves a later version, for any product. A version that's uploaded with no request open is the studio's, as are those after it, in each product that has yet to decide on it.
 - Any other new version belongs to whoever first touched the photo after its last approval in that product: the couple by a request, or the studio by an upload. Going back to a version that the couple had passed over is their own change.
 - A call is dated when the server has all of it and takes it up, even if it then waits for another change to that order.

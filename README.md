@@ -78,6 +78,7 @@ With several causes, the lab pays if one is its own, and otherwise the studio if
 ## What's proved, and what's tested
 **Proved of the decisions** in src/rules/, for any input on which they return:
 - An item is cleared for the lab only with exactly the versions that the couple last approved, in order, and with no retouch or request undecided. A new item or a due remake that meets this is always cleared.
+- A job that's waiting at the lab shows `at_lab` just when its images are the approved ones and none awaits approval, and otherwise `needs_recall`. One that has begun shows neither.
 - A remake is due just when the lab has begun a job that isn't as approved. An item that has a job is only cleared again as that job's replacement.
 - An item has a mismatch just when something is wrong with it, so every remake has a cause.
 - The couple pays just when their late changes are the only cause: nothing was misprinted or damaged, some photo is out of date, and each change to such a photo that wasn't undone is dated after production began. The lab pays just when the item was misprinted, flawed, or damaged or lost in transit. The studio pays for the rest.

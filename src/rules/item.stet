@@ -81,7 +81,8 @@ pub fn status(slots: [Slot], current: Job?) -> Status {
   }
 
   if job.inspection is none {
-    return if job.began_at is none { :at_lab } else { :in_production }
+    if job.began_at is not none { return :in_production }
+    return if is_settled { :at_lab } else { :needs_recall }
   }
 
   if job.is_delivered { :delivered } else { :ready_to_deliver }

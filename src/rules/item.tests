@@ -32,8 +32,9 @@ fn statuses(slots: [Slot]) -> Text {
 expect status(print(0, 1), none) == :needs_approval
 expect statuses(print(1, 1)) == "ready_to_send at_lab in_production ready_to_deliver delivered"
 
-test "a retouch that's undecided only holds up what has yet to be sent" {
-  expect statuses(print(1, 2)) == "needs_approval at_lab in_production ready_to_deliver delivered"
+test "a retouch that's undecided only holds up what the lab has yet to begin" {
+  expect statuses(print(1, 2))
+    == "needs_approval needs_recall in_production ready_to_deliver delivered"
 }
 
 test "a new approval recalls what hasn't begun, and remakes the rest" {
