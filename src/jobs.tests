@@ -1,7 +1,8 @@
+import json
 import keys
 import tasks
 import server/scenarios
-import ./studio { added, begin, send, staff, with_album, with_print }
+import ./studio { Wedding, added, begin, send, staff, with_album, with_print }
 
 with scenarios
 with Keys, keys.KeyChecks = studio.fake_keys()
@@ -33,6 +34,41 @@ test "the lab pays for its misprint, and the remake takes the original's place" 
 
     expect wedding.inspect(2, [(1, 2)]).status() == 200 and wedding.deliver(2).status() == 204
     expect wedding.costs() == (0, 0, 12_000)
+  })
+}
+
+// Inspects an album's job, and returns who would pay, with each cause and any photo.
+fn verdict(wedding: Wedding, arrived: [(Int, Int)], defects: [Str]) -> Text {
+  reply = json.parse(wedding.inspect(1, arrived, defects).body)
+  var causes = List<Text>()
+  for found in reply.at("mismatches").items() {
+    causes.push(
+      "{found.at("cause").text()}{found.at("photo_id").opt_int().map(id => " {id}") else ""}"
+    )
+  }
+
+  payer = wedding.couple.get("{wedding.path}/remakes/due").text_at("items.0.payer")
+  "{payer}: {causes.join(", ")}"
+}
+
+test "the studio pays for an album that it ruined, however few of its images are left" {
+  with_album(wedding => {
+    begin(1)
+    expect verdict(wedding, [(1, 1)], []) == "lab: missing_image 2"
+    expect verdict(wedding, [], ["damaged_at_studio"]) == "studio: damaged_at_studio"
+    expect verdict(wedding, [(1, 1)], ["damaged_at_studio"]) == "studio: damaged_at_studio"
+
+    _ = added(send([1], [(1, 1), (2, 1)]))
+    expect wedding.costs() == (0, 12_000, 0)
+  })
+}
+
+test "the lab pays for a misprint in what's left of an album that the studio ruined" {
+  with_album(wedding => {
+    begin(1)
+    wedding.go_back(2, version: wedding.retouch(2) - 1)
+    expect verdict(wedding, [(2, 2)], ["damaged_at_studio"])
+      == "lab: wrong_version 2, damaged_at_studio"
   })
 }
 
