@@ -135,7 +135,8 @@ fn Try.misprints(self, wanted: Images) -> List<Text> {
   }
 
   for number, (photo, _) in wanted {
-    if not pages.has(number) { causes.push("production missing_image {photo}") }
+    if pages.has(number) or @defects.has("damaged_at_studio") { continue }
+    causes.push("production missing_image {photo}")
   }
 
   if not pages.is_sorted() { causes.push("production out_of_order") }
@@ -380,7 +381,10 @@ fn Model.inspect_at_random(edit self, item_id: Int, edit rng: random.Rng) {
       3 => if not arrived.is_empty() { arrived.remove(page) }
       4 => arrived.insert(page, (stray, 1 + rng.below(@photos[stray - 1].newest)))
       5 => arrived.reverse()
-      6 => defects.push_unique("damaged_at_studio")
+      6 => {
+        defects.push_unique("damaged_at_studio")
+        arrived.retain(_ => rng.below(3) > 0)
+      }
       else =>
         defects.push_unique(["print_flaw", "damaged_in_transit", "lost_in_transit"][rng.below(3)])
     }

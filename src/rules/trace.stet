@@ -96,6 +96,21 @@ spec fn is_printed_well(slots: [Slot], sent: [Image], arrived: [Image]) -> Bool 
   }
 }
 
+// The photos that arrived are those that were sent, in their order, though some may be left out.
+spec fn are_in_place(sent: [Image], arrived: [Image]) -> Bool {
+  arrived.map(image => image.photo_id)
+    == sent.map(image => image.photo_id).filter(id => any image in arrived { image.photo_id == id })
+}
+
+// Like `is_printed_well`, of just the images that are left.
+spec fn is_rest_printed_well(slots: [Slot], sent: [Image], arrived: [Image]) -> Bool {
+  are_in_place(sent, arrived) and every image in arrived {
+    sent.has(image) or any slot in slots {
+      slot.photo_id == image.photo_id and slot.approvals.last()?.version == image.version
+    }
+  }
+}
+
 // The couple now approves a version of this photo that wasn't sent, and didn't arrive either.
 spec fn is_outdated(slot: Slot, job: Job) -> Bool {
   slot.approvals.last() is some(latest)
@@ -119,11 +134,13 @@ spec fn has_only_late_changes(slot: Slot, job: Job) -> Bool {
   }
 }
 
-// The item was misprinted, flawed, or damaged or lost on its way.
+// The item was misprinted, flawed, or damaged or lost on its way. If the studio damaged it, the lab
+// only answers for the images that are left.
 spec fn is_labs_fault(slots: [Slot], job: Job) -> Bool {
-  job.inspection is some(found)
-    and (not is_printed_well(slots, job.sent, found.images)
-      or any defect in found.defects { defect is not :damaged_at_studio })
+  found = job.inspection else return false
+  if any defect in found.defects { defect is not :damaged_at_studio } { return true }
+  if found.defects.is_empty() { return not is_printed_well(slots, job.sent, found.images) }
+  not is_rest_printed_well(slots, job.sent, found.images)
 }
 
 // The couple's late changes are a reason to remake the item, and there's no other.
@@ -159,6 +176,15 @@ pub fn payer(slots: [Slot], job: Job) -> Payer {
   // They never pay for an item that was flawed, damaged or lost.
   claim if result is :couple and job.inspection is some(found) { found.defects.is_empty() }
 
+  // The studio pays for its own accident, whichever of the images that were sent it destroyed.
+  claim if were_sent_for(job.sent, slots) and job.inspection is some(found) {
+    if found.defects == [:damaged_at_studio]
+        and are_in_place(job.sent, found.images)
+        and every image in found.images { job.sent.has(image) } {
+      result is :studio
+    }
+  }
+
   // The lab never pays for an item that nobody has inspected.
   claim if result is :lab { job.inspection is not none }
 
@@ -180,6 +206,11 @@ pub fn mismatches(slots: [Slot], job: Job) -> List<Mismatch> {
   // The lab is blamed just for its own faults.
   claim if were_sent_for(job.sent, slots) {
     result.any(mismatch => mismatch.cause.payer is :lab) == is_labs_fault(slots, job)
+  }
+
+  // No image is reported missing from an item that the studio damaged.
+  claim if job.inspection is some(found) and found.defects.has(:damaged_at_studio) {
+    result.all(mismatch => mismatch.cause is not :missing_image)
   }
 
   // Late changes are all that's listed just when nothing else is wrong.
