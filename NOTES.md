@@ -6,7 +6,7 @@
 - **When did the couple's change "come"?** Here it's when they first asked for it, and not when the retouch was finished or approved, so a slow retouch can't put the cost on them.
 - **What is a "family"?** Here it's the household that a product is for, such as the couple or one set of parents. Parents have no accounts: the couple and the studio see every family of an order.
 - **Which versions answer a request?** Here nobody says, so it goes by their order. A request that's only a question makes the studio's next retouch the couple's to pay for. The studio pays if the couple drops a request and then takes the retouch, or approves one answer before a second is uploaded. Staff could instead name the request that each version answers.
-- **When does the lab stop being at fault?** Here it pays for the couple's late change to a misprint that they had accepted, for an item that's marked lost after delivery, and for missing images in one that was `damaged_at_studio`. But it doesn't pay for a flaw that's found once the remake has been sent, so a couple may pay for an item that was flawed anyway.
+- **When does the lab stop being at fault?** Here it pays for the couple's late change to a misprint that they had accepted, and for an item that's marked lost after delivery. But it doesn't pay for a flaw that's found once the remake has been sent, so a couple may pay for an item that was flawed anyway.
 - **What becomes of a product that has used its 10,000 approvals?** Here the next version or request for one of its photos holds it back for good, even from a remake, and it can't be canceled once it's been sent.
 
 ## Rules that must always hold
@@ -17,6 +17,7 @@
 5. Only the couple approves or asks for a change, and no couple sees or changes another's order.
 6. A photo never gains a second version of the same file, even from two uploads at once.
 7. A job shows `at_lab` only while every image in it is approved and none awaits approval.
+8. The lab never pays for an item whose only faults are damage at the studio and images missing from it.
 
 ## Other rules
 - Approval is for a photo in a product, so a product that's added later needs its own.

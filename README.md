@@ -75,6 +75,8 @@ A paged list takes `limit`, and the last page's `next` as `after`. A write that'
 
 With several causes, the lab pays if one is its own, and otherwise the studio if one is. A mistake in sending can't become a mismatch, since the batch is refused. NOTES.md has the finer rules.
 
+If an inspection has `damaged_at_studio`, the images that it doesn't list are taken as destroyed at the studio, and none is a `missing_image`. **So in such an item, a page that the lab left out goes unnoticed.** Every other fault of the lab still counts.
+
 ## What's proved, and what's tested
 **Proved of the decisions** in src/rules/, for any input on which they return:
 - An item is cleared for the lab only with exactly the versions that the couple last approved, in order, and with no retouch or request undecided. A new item or a due remake that meets this is always cleared.
@@ -82,6 +84,7 @@ With several causes, the lab pays if one is its own, and otherwise the studio if
 - A remake is due just when the lab has begun a job that isn't as approved. An item that has a job is only cleared again as that job's replacement.
 - An item has a mismatch just when something is wrong with it, so every remake has a cause.
 - The couple pays just when their late changes are the only cause: nothing was misprinted or damaged, some photo is out of date, and each change to such a photo that wasn't undone is dated after production began. The lab pays just when the item was misprinted, flawed, or damaged or lost in transit. The studio pays for the rest.
+- In an item that was damaged at the studio, no image is reported missing, and only the images that are left can be misprints. If they are as sent and in order, and there's no other defect, the studio pays.
 - A change dates from the couple's first request since their last approval in that product, or from the approval if they went back to a version without asking. A new version gets no date, and so is never theirs to pay for, if the studio began it or retouched it with no request open. That holds even if their request was only met in another product.
 - An item counts as ready to deliver, or delivered, just when it has arrived with no defects and with the approved images.
 

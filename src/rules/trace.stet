@@ -102,6 +102,17 @@ spec fn are_in_place(sent: [Image], arrived: [Image]) -> Bool {
     == sent.map(image => image.photo_id).filter(id => any image in arrived { image.photo_id == id })
 }
 
+// Each image that arrived is of a photo that was sent, and no photo came twice.
+spec fn has_no_extras(sent: [Image], arrived: [Image]) -> Bool {
+  has_no_repeats(arrived) and every image in arrived {
+    any other in sent { other.photo_id == image.photo_id }
+  }
+}
+
+proof fn in_place_has_no_extras(sent: [Image], arrived: [Image]) {
+  claim if has_no_repeats(sent) and are_in_place(sent, arrived) { has_no_extras(sent, arrived) }
+}
+
 // Like `is_printed_well`, of just the images that are left.
 spec fn is_rest_printed_well(slots: [Slot], sent: [Image], arrived: [Image]) -> Bool {
   are_in_place(sent, arrived) and every image in arrived {
@@ -223,7 +234,11 @@ pub fn mismatches(slots: [Slot], job: Job) -> List<Mismatch> {
   inspection = job.inspection else return changes
   defects = inspection.defects.map(defect => Mismatch { cause: defect.cause })
   if inspection.defects.has(:lost_in_transit) { return changes + defects }
-  changes + misprints(slots, job.sent, inspection.images) + defects
+
+  // An image that's gone from an item that the studio damaged is taken as destroyed there.
+  is_ruined = inspection.defects.has(:damaged_at_studio)
+  faults = misprints(slots, job.sent, inspection.images)
+  changes + faults.filter(fault => not (is_ruined and fault.cause is :missing_image)) + defects
 }
 
 fn version_in(images: [Image], photo_id: Int) -> Int? {
@@ -284,13 +299,20 @@ fn is_late(change: Approval, began_at: Moment?) -> Bool {
 fn misprints(slots: [Slot], sent: [Image], arrived: [Image]) -> List<Mismatch> {
   claim result.all(mismatch => mismatch.cause.payer is :lab)
   claim if were_sent_for(sent, slots) { result.is_empty() == is_printed_well(slots, sent, arrived) }
+  claim if were_sent_for(sent, slots) {
+    result.all(mismatch => mismatch.cause is :missing_image)
+      == is_rest_printed_well(slots, sent, arrived)
+  }
 
+  proof in_place_has_no_extras(sent, arrived)
   slots.filter_map(slot => misprint_in(slot, sent, arrived)) + misplaced(sent, arrived)
 }
 
 // The images that shouldn't be there, and whether the rest are out of order.
 fn misplaced(sent: [Image], arrived: [Image]) -> List<Mismatch> {
   claim result.all(mismatch => mismatch.cause.payer is :lab)
+  claim result.all(mismatch => mismatch.cause is not :missing_image)
+  claim if has_no_repeats(sent) { result.is_empty() == are_in_place(sent, arrived) }
   claim if has_no_repeats(sent) and have_same_photos(arrived, sent) { result.is_empty() }
   claim if result.is_empty() and every image in sent {
     any other in arrived { other.photo_id == image.photo_id }
@@ -304,7 +326,13 @@ fn misplaced(sent: [Image], arrived: [Image]) -> List<Mismatch> {
   var expected = Set.of(sent.map(image => image.photo_id)), order = List<Int>()
   for at, image in arrived {
     invariant found.all(mismatch => mismatch.cause.payer is :lab)
+    invariant found.all(mismatch => mismatch.cause is not :missing_image)
     invariant every done in 0..at { not expected.has(arrived[done].photo_id) }
+    invariant every other in sent {
+      expected.has(other.photo_id) or any done in 0..at { arrived[done].photo_id == other.photo_id }
+    }
+
+    invariant if has_no_extras(sent, arrived) { found.is_empty() }
     invariant if found.is_empty() {
       order.size == at and every done in 0..at { order[done] == arrived[done].photo_id }
     }
@@ -320,6 +348,13 @@ fn misplaced(sent: [Image], arrived: [Image]) -> List<Mismatch> {
       found.push(Mismatch { cause: :extra_image, photo_id: image.photo_id, arrived: image.version })
     }
   }
+
+  proof in_place_has_no_extras(sent, arrived)
+  proof filter_same(
+    sent.map(image => image.photo_id),
+    id => not expected.has(id),
+    id => any image in arrived { image.photo_id == id },
+  )
 
   // `expected` is left with the missing photos, which don't put the others out of order.
   if order != sent.map(image => image.photo_id).filter(id => not expected.has(id)) {

@@ -84,6 +84,20 @@ test "what arrived is compared with what was sent" {
     == "studio: damaged_at_studio"
 }
 
+test "damage at the studio only excuses the lab for images that are missing" {
+  (slots, ruined) = ([slot(1), slot(2)], Defect.damaged_at_studio)
+  expect verdict(slots, inspected([], [ruined])) == "studio: damaged_at_studio"
+  expect verdict(slots, inspected([(2, 1)], [ruined])) == "studio: damaged_at_studio"
+  expect verdict(slots, inspected([(3, 1)], [ruined])) == "lab: extra_image damaged_at_studio"
+  expect verdict(slots, inspected([(2, 1), (2, 1)], [ruined]))
+    == "lab: extra_image damaged_at_studio"
+  expect verdict(slots, inspected([(2, 1), (1, 1)], [ruined]))
+    == "lab: out_of_order damaged_at_studio"
+  expect verdict(slots, inspected([], [:print_flaw, ruined])) == "lab: print_flaw damaged_at_studio"
+  expect verdict([slot(1, [(2, at(11))]), slot(2)], inspected([], [ruined]))
+    == "studio: late_change damaged_at_studio"
+}
+
 test "a misprint that the couple has come to approve is no mismatch" {
   expect verdict([slot(1, [(2, none)]), slot(2)], inspected([(1, 2), (2, 1)])) == "fine"
 }
