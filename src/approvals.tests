@@ -1,14 +1,24 @@
+import json
 import keys
 import server/db
 import server/scenarios { Reply }
 import server/test_db
-import ./studio { Wedding, new_wedding, staff, with_server }
+import ./studio { Wedding, added, begin, new_wedding, send, staff, with_server }
 
 with scenarios
 with Keys, keys.KeyChecks = studio.fake_keys()
 
 fn post(wedding: Wedding, body: Str) -> Reply {
   wedding.couple.post("{wedding.path}/approvals", body)
+}
+
+// Approves these photos' versions for every product. Each photo has had `seen` revisions.
+fn choose(wedding: Wedding, pairs: [(Int, Int)], seen: Int) -> Reply {
+  choices = pairs.map(((id, version)) => {
+    json.object().put("photo_id", id).put("version", version).put("seen_revision", seen).finish()
+  })
+
+  post(wedding, "\{\"images\":[{choices.join(",")}]\}")
 }
 
 fn first_slot(wedding: Wedding, product_id: Int) -> Text {
@@ -90,7 +100,7 @@ test "a product takes 10,000 approvals, and one more is refused for every produc
 
     // A full product can still be sent, and a repeat that saves nothing isn't refused.
     expect post(wedding, second).int_at("recorded") == 0
-    expect studio.send([2], [(1, 2)]).status() == 201
+    expect send([2], [(1, 2)]).status() == 201
 
     expect wedding.retouch(1) == 3
     expect post(wedding, `{"images":[{"photo_id":1,"version":3}]}`).text_at("code") == "over_quota"
@@ -101,5 +111,32 @@ test "a product takes 10,000 approvals, and one more is refused for every produc
     expect post(wedding, `{"images":[{"photo_id":1,"version":3}],"product_ids":[1]}`)
         .int_at("recorded")
       == 1
+  })
+}
+
+test "a lost album is remade, though its product has used all of its approvals" {
+  set_time_limit(5m)
+  with_server(() => {
+    wedding = new_wedding()
+    photos = List.filled_by(500, _ => wedding.add_photo("page"))
+    for id in photos { _ = wedding.retouch(id) }
+    album = studio.product_body("main_album", "Couple", photos, quantity: 1, cost: 9000)
+    _ = added(staff().post("{wedding.path}/products", album))
+    for turn in 0..20 {
+      expect choose(wedding, photos.map(id => (id, 2 - turn % 2)), seen: 2).int_at("recorded")
+        == 500
+    }
+
+    firsts = photos.map(id => (id, 1))
+    begin(added(send([1], firsts)))
+    expect wedding.inspect(1, [], ["lost_in_transit"]).status() == 200
+    wedding.request(1)
+
+    refusal = choose(wedding, [(1, 2)], seen: 3)
+    expect refusal.status() == 409 and refusal.text_at("code") == "over_quota"
+    again = choose(wedding, [(1, 1)], seen: 3)
+    expect again.status() == 200 and again.int_at("recorded") == 1
+    expect wedding.status(1) == "ready_to_remake"
+    expect send([1], firsts).status() == 201 and wedding.costs() == (0, 0, 9000)
   })
 }
