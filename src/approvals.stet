@@ -113,7 +113,7 @@ pub spec fn is_true_to(
     }
 }
 
-// Returns how many approvals it saved. One that changes nothing isn't saved.
+// Returns how many approvals it saved.
 fn approve_in(
   edit tx: Tx,
   couple: Couple,
@@ -121,9 +121,47 @@ fn approve_in(
   versions: Map<Int, Int>,
   histories: Map<Int, History>,
 ) -> Int {
-  (slots, now) = (records.slots(edit tx, couple.order, product_id), couple.order.reached_at)
+  slots = records.slots(edit tx, couple.order, product_id)
+  save(edit tx, couple, new_rows(product_id, slots, versions, histories, couple.order.reached_at))
+}
+
+// The call names this photo, at another version than the one that's approved now, if any is.
+spec fn is_changed(slot: Slot, versions: Map<Int, Int>) -> Bool {
+  versions.get(slot.photo_id) is some(version) and slot.approvals.last()?.version != version
+}
+
+// The call names this photo, which has had a version or a request since its last approval.
+spec fn is_renewed(slot: Slot, versions: Map<Int, Int>, histories: Map<Int, History>) -> Bool {
+  versions.has(slot.photo_id)
+    and slot.approvals.last()?.revision != histories.get(slot.photo_id)?.entries.size
+}
+
+spec fn count_new(slots: [Slot], versions: Map<Int, Int>, histories: Map<Int, History>) -> Int {
+  slots.count(slot => is_changed(slot, versions) or is_renewed(slot, versions, histories))
+}
+
+// The approvals that a call adds to one product. One that changes nothing is left out.
+fn new_rows(
+  product_id: Int,
+  slots: [Slot],
+  versions: Map<Int, Int>,
+  histories: Map<Int, History>,
+  now: Moment,
+) -> List<NewRow> {
+  // The couple can always keep the versions that they have, however full the product is.
+  claim if every slot in slots { not is_changed(slot, versions) } { succeeds }
+
+  // Any other call is refused just when it would leave the product above its limit.
+  claim if any slot in slots { is_changed(slot, versions) } {
+    fails
+      == (slots.sum(slot => slot.approvals.size) + count_new(slots, versions, histories) > 10_000)
+  }
+
+  claim if succeeds { result.size == count_new(slots, versions, histories) }
+
   var rows = List<NewRow>()
-  for slot in slots {
+  for at, slot in slots {
+    invariant rows.size == count_new(slots[..at], versions, histories)
     invariant every row in rows {
       row.at == now and is_true_to(row, product_id, slots, histories)
     }
@@ -145,7 +183,7 @@ fn approve_in(
     fail error.conflict("a product has at most {max_approvals} approvals", code: "over_quota")
   }
 
-  save(edit tx, couple, rows)
+  rows
 }
 
 fn save(edit tx: Tx, couple: Couple, rows: [NewRow]) -> Int {

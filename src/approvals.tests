@@ -114,6 +114,31 @@ test "a product takes 10,000 approvals, and one more is refused for every produc
   })
 }
 
+test "each product's limit only stops a call that changes a version in it" {
+  with_two_products(wedding => {
+    _ = wedding.add_product("parent_album", "Lee", [1, 2])
+    wedding.approve([(1, 1), (2, 1)])
+    repeat_approvals(3, times: 4999)
+    for id in [1, 2] { _ = wedding.retouch(id) }
+    elsewhere = `{"images":[{"photo_id":1,"version":2}],"product_ids":[1]}`
+    expect post(wedding, elsewhere).int_at("recorded") == 1
+
+    // Product 3 is full. This keeps one version there, but changes the other.
+    expect choose(wedding, [(1, 1), (2, 2)], seen: 2).text_at("code") == "over_quota"
+    expect first_slot(wedding, 3).contains(`"awaits_approval":true`)
+
+    // This is only a change in product 1, and it takes product 3 above its limit.
+    expect choose(wedding, [(1, 1), (2, 1)], seen: 2).int_at("recorded") == 4
+    expect choose(wedding, [(1, 1), (2, 1)], seen: 2).int_at("recorded") == 0
+    expect choose(wedding, [(2, 2)], seen: 2).text_at("code") == "over_quota"
+
+    // Nor does product 3 stop a call that names none of its photos.
+    rings = wedding.add_photo("rings")
+    _ = wedding.add_product("framed_print", "Lee", [rings])
+    expect choose(wedding, [(rings, 1)], seen: 1).int_at("recorded") == 1
+  })
+}
+
 test "a lost album is remade, though its product has used all of its approvals" {
   set_time_limit(5m)
   with_server(() => {
