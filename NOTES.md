@@ -7,7 +7,6 @@
 - **What is a "family"?** Here it's the household that a product is for, such as the couple or one set of parents. Parents have no accounts: the couple and the studio see every family of an order.
 - **Which versions answer a request?** Here nobody says, so it goes by their order. A request that's only a question makes the studio's next retouch the couple's to pay for. The studio pays if the couple drops a request and then takes the retouch, or approves one answer before a second is uploaded. Staff could instead name the request that each version answers.
 - **When does the lab stop being at fault?** Here it pays for the couple's late change to a misprint that they had accepted, and for an item that's marked lost after delivery. But it doesn't pay for a flaw that's found once the remake has been sent, so a couple may pay for an item that was flawed anyway.
-- **What becomes of a product that has used its 10,000 approvals?** Here the next version or request for one of its photos holds it back for good, even from a remake, and it can't be canceled once it's been sent.
 
 ## Rules that must always hold
 1. Nothing goes to the lab unless the couple has approved the exact image versions in it.
@@ -36,6 +35,6 @@
 - If the lab prints a version that it wasn't sent, and the couple approves that one, nothing is remade.
 - An inspection only lists the order's own images. A stranger's picture is recorded as a `print_flaw`.
 - A product's photos, quantity and cost can't be edited, and it has each photo once. Families are told apart by the exact spelling of their names.
-- An approval that would take any product past its limit is refused for all of them, so the others then have to be named in `product_ids`.
+- A call that only approves again the versions that a product has approved now is never refused over that product's limit, though those approvals count toward it. Any other call that would leave a product above its limit is refused for all of them, so the others then have to be named in `product_ids`.
 - Ids are numbered across all orders, so a couple can tell from the gaps how busy the studio is.
 - The limits are 100 items in an order or a batch, 500 photos and 10,000 approvals in a product, 200 versions and 200 requests for a photo, and 100,000,000 cents for a remake.

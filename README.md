@@ -92,6 +92,7 @@ The proofs about mismatches and payers assume that a job has each of its product
 
 **Proved of the routes,** for the rows that they load in the same transaction (the top of src/main.stet):
 - Every approval that's saved has a version that the couple named, and is dated as above. Staff never count as the couple, and only the couple's route can add an approval.
+- The limit of 10,000 approvals refuses a call over a product just when the call would leave it above that, and approves some version there that isn't the one approved now.
 - A batch saves each job with its own product's approved versions, in the place of its own item's current job. It's given the product's price, and the couple as payer just as above.
 - The delivery route only marks a job that passed inspection, with the images that are approved.
 
@@ -105,6 +106,6 @@ These proofs stop at the SQL. That a query finds the right rows, and that a stat
 - The couple is only charged if their late changes are the only cause, going by the approvals' saved dates.
 - A job's images and start never change, nor a remake's payer and cost, nor a product's quantity and price, nor its photos once it has been sent. Versions, requests, approvals and jobs are never deleted, and a charge only when its remake is recalled.
 
-**Only tested:** loading and saving rows, that a busy order doesn't delay a change's date, that a valid request is accepted, the name and step that each mismatch gets, the totals, the lists, the limits, the order's lock, and which order a caller may reach. The tests include a plain model on random histories, races, crashes, two runs that differ only in another couple's order, and the largest order on the built server.
+**Only tested:** loading and saving rows, that a busy order doesn't delay a change's date, that a valid request is accepted, the name and step that each mismatch gets, the totals, the lists, the other limits, the order's lock, and which order a caller may reach. The tests include a plain model on random histories, races, crashes, two runs that differ only in another couple's order, and the largest order on the built server.
 
 **Taken on trust:** what staff enter, including what the files hold and when the lab began. Staff also hand out the couples' tokens, so they could sign in as a couple.

@@ -15,7 +15,8 @@ pub fn add_routes(edit router: http.Router<Text>) {
   router.query("GET /orders/:order/products/:id/approvals", show_approvals)
 }
 
-const max_approvals = 10_000  // for one product, counting those that were replaced
+// For one product, counting those that were replaced. Approving its versions again may go past it.
+const max_approvals = 10_000
 
 data Choice { photo_id: Int, version: Int, seen_revision: Int? = none }
 type Choices = List<Choice> where 1 <= it.size <= max_images
@@ -158,10 +159,16 @@ fn new_rows(
   }
 
   claim if succeeds { result.size == count_new(slots, versions, histories) }
+  claim if succeeds {
+    every row in result {
+      row.at == now and is_true_to(row, product_id, slots, histories)
+    }
+  }
 
-  var rows = List<NewRow>()
+  var rows = List<NewRow>(), has_change = false
   for at, slot in slots {
     invariant rows.size == count_new(slots[..at], versions, histories)
+    invariant has_change == any done in slots[..at] { is_changed(done, versions) }
     invariant every row in rows {
       row.at == now and is_true_to(row, product_id, slots, histories)
     }
@@ -169,6 +176,7 @@ fn new_rows(
     version = versions.get(slot.photo_id) else continue
     next = approval.next(histories[slot.photo_id], slot.approvals.last(), version, now)
     if slot.approvals.last() == next { continue }
+    if slot.approved_version() != version { has_change = true }
     rows.push(NewRow {
       product_id,
       photo_id: slot.photo_id,
@@ -179,7 +187,7 @@ fn new_rows(
     })
   }
 
-  if slots.sum(slot => slot.approvals.size) + rows.size > max_approvals {
+  if has_change and slots.sum(slot => slot.approvals.size) + rows.size > max_approvals {
     fail error.conflict("a product has at most {max_approvals} approvals", code: "over_quota")
   }
 
