@@ -1,12 +1,7 @@
 # Notes
 
 ## Open questions about the spec
-- **Who pays when the couple doesn't?** The spec only says when the couple may. Here the lab pays for what went wrong in production or shipping, and the studio pays for the rest.
-- **Who pays when a remake has several causes?** Here one party pays it all: the lab if it's at fault, or else the studio. The couple pays only if their late changes are the only cause.
-- **When did the couple's change "come"?** Here it's when they first asked for it, and not when the retouch was finished or approved, so a slow retouch can't put the cost on them.
-- **What is a "family"?** Here it's the household that a product is for, such as the couple or one set of parents. Parents have no accounts: the couple and the studio see every family of an order.
-- **Which versions answer a request?** Here nobody says, so it goes by their order. A request that's only a question makes the studio's next retouch the couple's to pay for. The studio pays if the couple drops a request and then takes the retouch, or approves one answer before a second is uploaded. Staff could instead name the request that each version answers.
-- **When does the lab stop being at fault?** Here it pays for the couple's late change to a misprint that they had accepted, and for an item that's marked lost after delivery. But it doesn't pay for a flaw that's found once the remake has been sent, so a couple may pay for an item that was flawed anyway.
+- **Who pays when the studio wants an earlier version back?** It can't upload that file again, so the couple has to approve the earlier version. Here that's their own change, so they pay if the lab had begun, even if the studio suggested it.
 
 ## Rules that must always hold
 1. Nothing goes to the lab unless the couple has approved the exact image versions in it.
@@ -19,10 +14,14 @@
 8. The lab never pays for an item whose only faults are damage at the studio and images missing from it.
 
 ## Other rules
+- The lab pays for what went wrong in production or shipping, and the studio for whatever else the couple doesn't. One party pays for a whole remake: the lab if it's at fault, or else the studio, and the couple only if their late changes are the only cause.
+- A couple's change came when they first asked for it, and not when the retouch was finished or approved.
+- A family is the household that a product is for, such as the couple or one set of parents. Parents have no accounts, and the couple and the studio see every family of an order.
 - Approval is for a photo in a product, so a product that's added later needs its own.
 - Different photos may share a file. A photo that was saved with one file twice keeps both versions, and they count as different images, so the couple has to approve the one that was sent to be spared a remake.
 - A new version or a request holds back each unsent item with that photo, until the couple approves some version of it again. It doesn't stop a job that the lab has begun, or its delivery.
 - A job whose start isn't recorded, even a remake's, shows `needs_recall` while any photo awaits approval in its product. It's `at_lab` again once none does and the approved versions are those sent. Its start can still be recorded.
+- Every request is a request for a change, and versions answer requests by their order. The studio pays if the couple drops a request and then takes the retouch, or approves one answer before a second is uploaded.
 - A request is met once the couple approves a later version, for any product. A version that's uploaded with no request open is the studio's, as are those after it, in each product that has yet to decide on it.
 - Any other new version belongs to whoever first touched the photo after its last approval in that product: the couple by a request, or the studio by an upload. Going back to a version that the couple had passed over is their own change.
 - A call is dated when the server has all of it and takes it up, even if it then waits for another change to that order.
@@ -31,10 +30,13 @@
 - A remake's payer and cost are fixed when it's sent, so a change that's undone before then is free. Recalling the remake drops its charge, and brings back the original.
 - A remake is for one copy. A job that was replaced can't be inspected or delivered, so a flaw that's found in it afterward doesn't change who paid.
 - A job's start has to be recorded before its inspection. It can't be changed, and lies between the batch's sending and now.
-- A later inspection replaces an earlier one, even after delivery. A delivered item that needs a remake no longer counts as delivered.
-- If the lab prints a version that it wasn't sent, and the couple approves that one, nothing is remade.
+- A later inspection replaces an earlier one, even after delivery. A delivered item that needs a remake no longer counts as delivered, and the lab pays for a loss that's recorded after delivery.
+- If the lab prints a version that it wasn't sent, and the couple approves that one, nothing is remade. If that item is remade later, even for their late change, the lab pays.
 - An inspection only lists the order's own images. A stranger's picture is recorded as a `print_flaw`.
 - A product's photos, quantity and cost can't be edited, and it has each photo once. Families are told apart by the exact spelling of their names.
 - A call that only approves again the versions that a product has approved now is never refused over that product's limit, though those approvals count toward it. Any other call that would leave a product above its limit is refused for all of them, so the others then have to be named in `product_ids`.
+- Staff are trusted with start times and with the couples' tokens.
+- An order's history is never deleted.
+- The database's checks stay, though they make large writes take longer.
 - Ids are numbered across all orders, so a couple can tell from the gaps how busy the studio is.
 - The limits are 100 items in an order or a batch, 500 photos and 10,000 approvals in a product, 200 versions and 200 requests for a photo, and 100,000,000 cents for a remake.

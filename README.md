@@ -75,6 +75,8 @@ A paged list takes `limit`, and the last page's `next` as `after`. A write that'
 
 With several causes, the lab pays if one is its own, and otherwise the studio if one is. A mistake in sending can't become a mismatch, since the batch is refused. NOTES.md has the finer rules.
 
+**Couples: every request counts as a request for a change.** If yours was only a question, drop it by approving the same version again, with the photo's `revision` as `seen_revision`. Until you do, your items with that photo are held back if the lab hasn't begun them, and the studio's next retouch counts as your change.
+
 If an inspection has `damaged_at_studio`, the images that it doesn't list are taken as destroyed at the studio, and none is a `missing_image`. **So in such an item, a page that the lab left out goes unnoticed.** Every other fault of the lab still counts.
 
 ## What's proved, and what's tested
