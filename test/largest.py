@@ -1,7 +1,7 @@
 #!/usr/bin/env python3
 """Takes the largest order, 100 albums of 500 photos, through the built server and a full remake.
 
-Then it fills one album with approvals, and remakes that again.
+Then it fills one album with approvals, remakes that again, and takes it past the limit.
 """
 import json
 import os
@@ -117,6 +117,22 @@ def run():
     wanted = images(1)[:2] + images(2)[2:]
     call("POST", "/batches", {"lab": "Acme", "items": [{"item_id": items[-1], "images": wanted}]})
     assert call("GET", f"{order}/costs")["couple_cents"] == COST * (ALBUMS + 1)
+
+    # A request about each photo holds that remake up. Dropping them takes it above its limit.
+    def last_status():
+        return call("GET", f"{order}/items/{items[-1]}")["status"]
+
+    for id in photos:
+        call("POST", f"{order}/photos/{id}/requests", {"note": "Who is that?"}, couple)
+    assert last_status() == "needs_recall"
+    kept = [{**image, "seen_revision": 4} for image in wanted]
+    body = {"images": kept, "product_ids": [products[-1]["id"]]}
+    assert call("POST", f"{order}/approvals", body, couple) == {"recorded": PHOTOS}
+    assert last_status() == "at_lab"
+
+    ruined = {"images": images(2)[::2], "defects": ["damaged_at_studio"]}
+    found = call("POST", f"{order}/jobs/{jobs[2]}/inspection", ruined)["mismatches"]
+    assert [each["cause"] for each in found] == ["damaged_at_studio"]
 
 
 server = subprocess.Popen(
