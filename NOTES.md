@@ -2,6 +2,7 @@
 
 ## Open questions about the spec
 - **Who pays when the studio wants an earlier version back?** It can't upload that file again, so the couple has to approve the earlier version. Here that's their own change, so they pay if the lab had begun, even if the studio suggested it.
+- **Is it all right that approving again can slow an order down?** Only the limits on versions and requests bound those approvals, to about 210,000 in a product. One such product takes 0.2 s a call. With 100 of them, a call that reads the whole order takes nearly the 30 s that a request is allowed, and so does its page of the board.
 
 ## Rules that must always hold
 1. Nothing goes to the lab unless the couple has approved the exact image versions in it.

@@ -80,7 +80,7 @@ With several causes, the lab pays if one is its own, and otherwise the studio if
 If an inspection has `damaged_at_studio`, the images that it doesn't list are taken as destroyed at the studio, and none is a `missing_image`. **So in such an item, a page that the lab left out goes unnoticed.** Every other fault of the lab still counts.
 
 ## What's proved, and what's tested
-**Proved of the decisions** in src/rules/, for any input on which they return:
+**Proved of the decisions** in src/rules/ and src/approvals.stet, for any input on which they return:
 - An item is cleared for the lab only with exactly the versions that the couple last approved, in order, and with no retouch or request undecided. A new item or a due remake that meets this is always cleared.
 - A job that's waiting at the lab shows `at_lab` just when its images are the approved ones and none awaits approval, and otherwise `needs_recall`. One that has begun shows neither.
 - A remake is due just when the lab has begun a job that isn't as approved. An item that has a job is only cleared again as that job's replacement.
@@ -88,13 +88,13 @@ If an inspection has `damaged_at_studio`, the images that it doesn't list are ta
 - The couple pays just when their late changes are the only cause: nothing was misprinted or damaged, some photo is out of date, and each change to such a photo that wasn't undone is dated after production began. The lab pays just when the item was misprinted, flawed, or damaged or lost in transit. The studio pays for the rest.
 - In an item that was damaged at the studio, no image is reported missing, and only the images that are left can be misprints. If they are as sent and in order, and there's no other defect, the studio pays.
 - A change dates from the couple's first request since their last approval in that product, or from the approval if they went back to a version without asking. A new version gets no date, and so is never theirs to pay for, if the studio began it or retouched it with no request open. That holds even if their request was only met in another product.
+- A product's new approvals are refused just when they would leave it above 10,000, and one of them isn't of the version that's approved now.
 - An item counts as ready to deliver, or delivered, just when it has arrived with no defects and with the approved images.
 
 The proofs about mismatches and payers assume that a job has each of its product's photos once, in order, at a version that was approved at some time. The database checks that.
 
 **Proved of the routes,** for the rows that they load in the same transaction (the top of src/main.stet):
 - Every approval that's saved has a version that the couple named, and is dated as above. Staff never count as the couple, and only the couple's route can add an approval.
-- The limit of 10,000 approvals refuses a call over a product just when the call would leave it above that, and approves some version there that isn't the one approved now.
 - A batch saves each job with its own product's approved versions, in the place of its own item's current job. It's given the product's price, and the couple as payer just as above.
 - The delivery route only marks a job that passed inspection, with the images that are approved.
 
@@ -108,6 +108,6 @@ These proofs stop at the SQL. That a query finds the right rows, and that a stat
 - The couple is only charged if their late changes are the only cause, going by the approvals' saved dates.
 - A job's images and start never change, nor a remake's payer and cost, nor a product's quantity and price, nor its photos once it has been sent. Versions, requests, approvals and jobs are never deleted, and a charge only when its remake is recalled.
 
-**Only tested:** loading and saving rows, that a busy order doesn't delay a change's date, that a valid request is accepted, the name and step that each mismatch gets, the totals, the lists, the other limits, the order's lock, and which order a caller may reach. The tests include a plain model on random histories, races, crashes, two runs that differ only in another couple's order, and the largest order on the built server.
+**Only tested:** loading and saving rows, that a busy order doesn't delay a change's date, that a valid request is accepted, the `same_file` refusal and the version that it names, the name and step that each mismatch gets, the totals, the lists, the other limits, the order's lock, and which order a caller may reach. The tests include a plain model on random histories, races, crashes, two runs that differ only in another couple's order, and the largest order on the built server.
 
 **Taken on trust:** what staff enter, including what the files hold and when the lab began. Staff also hand out the couples' tokens, so they could sign in as a couple.
