@@ -1,22 +1,26 @@
 # Notes
 
 ## Open questions about the spec
-- **Who pays when the studio wants an earlier version back?** It can't upload that file again, so the couple has to approve the earlier version. Here that's their own change, so they pay if the lab had begun, even if the studio suggested it.
-- **Is it all right that approving again can slow an order down?** Only the limits on versions and requests bound those approvals, to about 210,000 in a product. One such product takes 0.2 s a call. With 100 of them, a call that reads the whole order takes nearly the 30 s that a request is allowed, and so does its page of the board.
+- **Should the lab always pay once an accepted misprint is remade?** It does if the layout has changed, or that photo has. But if the layout is the one that was sent, and the couple's late change is to another photo, they pay, as they did before layouts could change.
+- **Should a couple be able to use up a product's layouts and approvals?** A product with 10,000 approvals can't have a new photo approved, so accepting one holds it back until the layout drops that photo. If both sides have also made their 50 proposals, it stays held back.
 
 ## Rules that must always hold
 1. Nothing goes to the lab unless the couple has approved the exact image versions in it.
 2. The couple pays for a remake only when their own change came after production began.
 3. A remake replaces its original. We never get more copies than we ordered, and no remake is charged twice.
 4. What's delivered is what the couple approved, and it has passed inspection.
-5. Only the couple approves or asks for a change, and no couple sees or changes another's order.
+5. Only the couple approves a version or asks for a retouch, and no couple sees or changes another's order.
 6. A photo never gains a second version of the same file, even from two uploads at once.
 7. A job shows `at_lab` only while every image in it is approved and none awaits approval.
 8. The lab never pays for an item whose only faults are damage at the studio and images missing from it.
+9. A layout changes only when the couple accepts it. Nothing is sent or delivered in any layout but the current one, and nothing is sent while a proposal is open.
+10. The lab never pays for an item that arrived just as it was sent, with no defect, however its layout has changed.
+11. The couple pays for a layout change only if they proposed it after production began, and it never adds a copy.
 
 ## Other rules
 - The lab pays for what went wrong in production or shipping, and the studio for whatever else the couple doesn't. One party pays for a whole remake: the lab if it's at fault, or else the studio, and the couple only if their late changes are the only cause.
 - A couple's change came when they first asked for it, and not when the retouch was finished or approved.
+- If the studio wants an earlier version back and the couple approves it, that's their own change, so they pay if the lab had begun. A fresh export of it is a new version, like any other.
 - A family is the household that a product is for, such as the couple or one set of parents. Parents have no accounts, and the couple and the studio see every family of an order.
 - Approval is for a photo in a product, so a product that's added later needs its own.
 - Different photos may share a file. A photo that was saved with one file twice keeps both versions, and they count as different images, so the couple has to approve the one that was sent to be spared a remake.
@@ -32,12 +36,19 @@
 - A remake is for one copy. A job that was replaced can't be inspected or delivered, so a flaw that's found in it afterward doesn't change who paid.
 - A job's start has to be recorded before its inspection. It can't be changed, and lies between the batch's sending and now.
 - A later inspection replaces an earlier one, even after delivery. A delivered item that needs a remake no longer counts as delivered, and the lab pays for a loss that's recorded after delivery.
-- If the lab prints a version that it wasn't sent, and the couple approves that one, nothing is remade. If that item is remade later, even for their late change, the lab pays.
+- If the lab prints a version that it wasn't sent, and the couple approves that one, nothing is remade. If it's remade later with that photo changed, or in another layout, the lab pays, even for their late change.
 - An inspection only lists the order's own images. A stranger's picture is recorded as a `print_flaw`.
-- A product's photos, quantity and cost can't be edited, and it has each photo once. Families are told apart by the exact spelling of their names.
+- An open proposal holds items back as an open request does, whoever made it. Its new photos can't be approved until it's accepted.
+- A photo that's new to a product needs its own approval. A removed one holds nothing back, and can't be approved there. One that returns keeps its last approval, but awaits another if it has had a version or a request since.
+- Layouts with the same photos in the same order count as one, so returning to a job's layout before its remake is sent is free. A layout change dates from its proposal, and not from its acceptance.
+- Version changes count only for photos in both the job and the current layout. The lab's faults are judged against what it was sent, but an item that arrived with exactly the approved images, in order, has no mismatch except its defects.
+- Staff get 403 for a decision that isn't theirs to make, even if that layout isn't open. Declined proposals count toward the limit.
+- A product's quantity and cost can't be edited, and a layout has each photo once. Families are told apart by the exact spelling of their names.
 - A call that only approves again the versions that a product has approved now is never refused over that product's limit, though those approvals count toward it. Any other call that would leave a product above its limit is refused for all of them, so the others then have to be named in `product_ids`.
+- A product's approvals of photos that it no longer has still count toward its limit.
+- Only the limits on versions and requests bound approving again, to about 210,000 approvals for a layout's photos. An order with 100 such products may take nearly the 30 s that a request is allowed.
 - Staff are trusted with start times and with the couples' tokens.
 - An order's history is never deleted.
 - The database's checks stay, though they make large writes take longer.
 - Ids are numbered across all orders, so a couple can tell from the gaps how busy the studio is.
-- The limits are 100 items in an order or a batch, 500 photos and 10,000 approvals in a product, 200 versions and 200 requests for a photo, and 100,000,000 cents for a remake.
+- The limits are 100 items in an order or a batch, 500 photos in a layout, 10,000 approvals in a product, 50 proposals for a product from the couple and 50 from the studio, 200 versions and 200 requests for a photo, and 100,000,000 cents for a remake.

@@ -77,6 +77,8 @@ With several causes, the lab pays if one is its own, and otherwise the studio if
 
 **Couples: every request counts as a request for a change.** If yours was only a question, drop it by approving the same version again, with the photo's `revision` as `seen_revision`. Until you do, your items with that photo are held back if the lab hasn't begun them, and the studio's next retouch counts as your change.
 
+**Staff: to bring back an earlier look at the studio's own cost, upload a fresh export of it.** The same file is refused, and if the couple approves the earlier version, that's their own change. Upload it while they have no request open, or it counts as the answer to that.
+
 If an inspection has `damaged_at_studio`, the images that it doesn't list are taken as destroyed at the studio, and none is a `missing_image`. **So in such an item, a page that the lab left out goes unnoticed.** Every other fault of the lab still counts.
 
 ## What's proved, and what's tested
