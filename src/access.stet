@@ -193,6 +193,22 @@ Slots is tables.OfTenant {
 
 pub fn slots(order: Order) -> sql.Writable<Slots> { Slots.writable(order.tenant) }
 
+pub type Layouts {}
+
+Layouts is tables.OfTenant {
+  Tenant = Wedding
+  name = "layout"
+  tenant_column = "order_id"
+  outlives = ["product_id"]
+}
+
+pub fn layouts(order: Order) -> sql.Rows<Layouts> { Layouts.readable(order.tenant) }
+
+// Staff only choose the layout that a product is added with.
+pub fn first_layouts(studio: Studio) -> sql.Writable<Layouts> {
+  Layouts.writable(studio.order.tenant).restrict_to("number = 1")
+}
+
 pub type Items {}
 
 Items is tables.OfTenant {

@@ -42,11 +42,10 @@ fn approve(couple: Couple, edit tx: Tx, new: NewApprovals) -> Approved {
   if versions.size != new.images.size { fail error.bad_request("a photo is listed twice") }
 
   product_ids = chosen_products(edit tx, order, new.product_ids)
-  used = Set.of(
-    tx.all<Int>(
-      "select distinct photo_id from {access.slots(order)} where product_id = any({product_ids})"
-    )
-  )
+  used = Set.of(tx.all<Int>("""
+    select distinct unnest(photo_ids) from {access.layouts(order)}
+    where product_id = any({product_ids}) and state = 'current'
+    """))
 
   histories = records.histories(edit tx, order, versions.keys())
   for choice in new.images {
@@ -202,7 +201,7 @@ data SlotView { photo_id: Int, approved_version: Int?, revision: Int, awaits_app
 data Approvals is Json { items: List<SlotView> }
 
 fn show_approvals(viewer: Viewer, edit tx: Tx, id: Int) -> Approvals {
-  _ = error.found(tx.one<Int>("select id from {access.products(viewer.order)} where id = {id}"))
+  records.check_product(edit tx, viewer.order, id)
   Approvals {
     items: records.slots(edit tx, viewer.order, id).map(slot => SlotView {
       photo_id: slot.photo_id,

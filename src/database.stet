@@ -360,5 +360,111 @@ pub Migrations is db.Schema {
             and other.sha256 = new.sha256 and other.number <> new.number)
         """,
     ),
+    // An older build takes a product's slots for its layout, so it must not start.
+    db.step(
+      "create_layout",
+      """
+        create table layout (
+          order_id bigint not null,
+          product_id bigint not null,
+          number bigint not null,
+          photo_ids bigint[] not null,
+          state text not null check (state in ('open', 'current', 'superseded', 'declined')),
+          proposed_by text check (proposed_by in ('couple', 'studio')),
+          at timestamptz,
+          primary key (order_id, product_id, number),
+          foreign key (order_id, product_id) references product (order_id, id),
+          check ((number = 1) = (proposed_by is null) and (number = 1) = (at is null)));
+        create unique index one_current_layout on layout (order_id, product_id)
+          where state = 'current';
+        create unique index one_open_layout on layout (order_id, product_id) where state = 'open';
+        insert into layout (order_id, product_id, number, photo_ids, state)
+          select order_id, product_id, 1, array_agg(photo_id order by position), 'current'
+          from slot group by order_id, product_id
+        """,
+    ).block_rollback(),
+    db_rules.always(
+      "product_has_a_layout",
+      "product",
+      """
+        exists (
+          select 1 from layout
+          where layout.order_id = product.order_id and layout.product_id = product.id
+            and layout.state = 'current')
+        """,
+    ),
+    db_rules.on_insert(
+      "layout_has_own_photos_once",
+      "layout",
+      """
+        cardinality(new.photo_ids) = (
+          select count(*) from photo
+          where photo.order_id = new.order_id and photo.id = any(new.photo_ids))
+        """,
+    ),
+    db_rules.on_insert(
+      "later_layout_is_added_open",
+      "layout",
+      "new.number = 1 or new.state = 'open'",
+    ),
+    // All that can happen to one is that it's decided, and then superseded.
+    db_rules.on_update(
+      "layout_is_final",
+      "layout",
+      """
+        (new.order_id, new.product_id, new.number, new.photo_ids, new.proposed_by, new.at)
+          is not distinct from
+          (old.order_id, old.product_id, old.number, old.photo_ids, old.proposed_by, old.at)
+        and (old.state, new.state)
+          in (('open', 'current'), ('open', 'declined'), ('current', 'superseded'))
+        """,
+    ),
+    db_rules.on_delete("layout_is_kept", "layout", "false"),
+    db_rules.on_insert(
+      "job_is_in_approved_layout",
+      "job",
+      """
+        new.images = (
+          select jsonb_agg(
+            jsonb_build_object('photo_id', page.photo_id, 'version', (
+              select approval.version from approval
+              where approval.order_id = layout.order_id
+                and approval.product_id = layout.product_id
+                and approval.photo_id = page.photo_id
+              order by approval.id desc limit 1))
+            order by page.position)
+          from item
+          join layout on layout.order_id = item.order_id and layout.product_id = item.product_id
+          cross join unnest(layout.photo_ids) with ordinality page (photo_id, position)
+          where item.order_id = new.order_id and item.id = new.item_id and layout.state = 'current')
+        """,
+    ),
+    db_rules.drop("job_is_approved"),
+    db_rules.on_update(
+      "delivery_is_in_approved_layout",
+      "job",
+      """
+        new.delivered_at is not distinct from old.delivered_at or (
+          old.delivered_at is null and new.state = 'current' and cardinality(new.defects) = 0
+          and new.arrived = (
+            select jsonb_agg(
+              jsonb_build_object('photo_id', page.photo_id, 'version', (
+                select approval.version from approval
+                where approval.order_id = layout.order_id
+                  and approval.product_id = layout.product_id
+                  and approval.photo_id = page.photo_id
+                order by approval.id desc limit 1))
+              order by page.position)
+            from item
+            join layout on layout.order_id = item.order_id and layout.product_id = item.product_id
+            cross join unnest(layout.photo_ids) with ordinality page (photo_id, position)
+            where item.order_id = new.order_id and item.id = new.item_id
+              and layout.state = 'current'))
+        """,
+    ),
+    db_rules.drop("delivery_is_as_approved"),
+    // A slot now only says that a product has, or has had, a photo. Its approvals refer to that.
+    // Nothing reads its position any more, so a later release can drop that column.
+    db.step("retire_slot_position", "alter table slot alter column position drop not null"),
   ]
 }

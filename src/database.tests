@@ -56,7 +56,7 @@ test "the database refuses an unapproved job, a second copy and an unfair charge
   with_print(wedding => {
     begin(added(send([1], [(1, 1)])))
     _ = wedding.retouch(1)
-    expect outcome([new_job([(1, 2)], "recalled")]) == "job_is_approved"
+    expect outcome([new_job([(1, 2)], "recalled")]) == "job_is_in_approved_layout"
     expect outcome([new_job([(1, 1)], "recalled")]) == "saved"
     expect outcome([new_job([(1, 1)])]) == "one_current_job"
     expect outcome(["insert into item (order_id, product_id, copy_number) values (1, 1, 2)"])
@@ -250,17 +250,17 @@ test "the database only lets a job be delivered once, and if it passed with the 
     expect outcome([deliver]) == "job_check2"  // It hasn't been inspected.
 
     expect wedding.inspect(1, first, ["print_flaw"]).status() == 200
-    expect outcome([deliver]) == "delivery_is_as_approved"
+    expect outcome([deliver]) == "delivery_is_in_approved_layout"
     expect wedding.inspect(1, first.reversed()).status() == 200
-    expect outcome([deliver]) == "delivery_is_as_approved"
+    expect outcome([deliver]) == "delivery_is_in_approved_layout"
 
     expect wedding.inspect(1, first).status() == 200
     wedding.change(1)
-    expect outcome([deliver]) == "delivery_is_as_approved"
+    expect outcome([deliver]) == "delivery_is_in_approved_layout"
 
     expect wedding.inspect(1, second).status() == 200
     expect outcome([deliver]) == "saved"
-    expect outcome(["update job set delivered_at = null"]) == "delivery_is_as_approved"
+    expect outcome(["update job set delivered_at = null"]) == "delivery_is_in_approved_layout"
   })
 }
 
@@ -274,5 +274,58 @@ test "the database doesn't take a job that's delivered from the start" {
       """
 
     expect outcome([delivered]) == "job_is_added_unbegun"
+  })
+}
+
+// The couple's proposal for product 1.
+fn new_layout(number: Int, photo_ids: [Int], state: Str = "open") -> Sql {
+  """
+    insert into layout (order_id, product_id, number, photo_ids, state, proposed_by, at)
+    values (1, 1, {number}, {photo_ids}::int8[], {state}, 'couple', now())
+    """
+}
+
+fn set_layout(number: Int, state: Str) -> Sql {
+  "update layout set state = {state} where number = {number}"
+}
+
+test "the database gives a product one layout at a time, and keeps the others as they were" {
+  with_album(_ => {
+    theirs = studio.new_wedding("bo").add_photo("rings")
+    expect outcome([new_layout(2, [1, 1])]) == "layout_has_own_photos_once"
+    expect outcome([new_layout(2, [1, theirs])]) == "layout_has_own_photos_once"
+    expect outcome([new_layout(2, [1], "superseded")]) == "later_layout_is_added_open"
+    expect outcome([new_layout(2, [1])]) == "saved"
+    refused: List<(Sql, Str)> = [
+      (new_layout(3, [2]), "one_open_layout"),
+      (set_layout(2, "current"), "one_current_layout"),
+      (set_layout(1, "superseded"), "product_has_a_layout"),
+      (set_layout(2, "superseded"), "layout_is_final"),
+      ("update layout set photo_ids = array[2] where number = 1", "layout_is_final"),
+      ("update layout set state = 'declined', at = 'epoch' where number = 2", "layout_is_final"),
+      ("delete from layout where number = 2", "layout_is_kept"),
+    ]
+
+    for (statement, rule) in refused { expect outcome([copy statement]) == rule }
+    expect outcome([set_layout(1, "superseded"), set_layout(2, "current")]) == "saved"
+    expect outcome([set_layout(2, "superseded"), set_layout(1, "current")]) == "layout_is_final"
+  })
+}
+
+test "the database only lets a job be sent or delivered in the current layout" {
+  with_album(wedding => {
+    deliver: Sql = "update job set delivered_at = now()"
+    (first, second) = ([(1, 1), (2, 1)], [(2, 1), (1, 1)])
+    begin(1)
+    expect wedding.inspect(1, first).status() == 200
+    expect outcome([new_layout(2, [2, 1]), set_layout(1, "superseded"), set_layout(2, "current")])
+      == "saved"
+
+    expect outcome([deliver]) == "delivery_is_in_approved_layout"
+    expect outcome(["update job set arrived = {studio.images(second)}::text::jsonb", deliver])
+      == "saved"
+
+    expect forge_remake(first, "studio") == "job_is_in_approved_layout"
+    expect forge_remake(second, "studio") == "saved"
   })
 }

@@ -14,6 +14,7 @@ import ./approvals
 import ./batches
 import ./database
 import ./jobs
+import ./layouts
 import ./orders
 import ./photos
 import ./products
@@ -78,6 +79,7 @@ fn add_routes(edit router: http.Router<Text>) {
   orders.add_routes(edit router)
   photos.add_routes(edit router)
   products.add_routes(edit router)
+  layouts.add_routes(edit router)
   approvals.add_routes(edit router)
   batches.add_routes(edit router)
   remakes.add_routes(edit router)

@@ -7,7 +7,8 @@ import server/http { Created }
 import server/row
 import server/verbs { Verbs }
 import ./access { Studio, Viewer }
-import ./api { Cents, Name, max_images }
+import ./api { Cents, Name }
+import ./layouts { PhotoIds }
 import ./records
 
 pub fn add_routes(edit router: http.Router<Text>) {
@@ -23,25 +24,20 @@ pub Kind is Json
 pub Kind is Row
 
 type Quantity = Int where 1 <= it <= max_items
-type Layout = List<Int> where 1 <= it.size <= max_images
 
 data NewProduct is Json {
   kind: Kind,
   family: Name,
   quantity: Quantity,
   remake_cost_cents: Cents,
-  photo_ids: Layout,
+  photo_ids: PhotoIds,
 }
 
 data AddedProduct is Json { id: Int, item_ids: List<Int> }
-data NewSlot is Row { product_id: Int, position: Int, photo_id: Int }
 
 fn add_product(studio: Studio, edit tx: Tx, new: NewProduct) -> Created<AddedProduct> {
   order = studio.order
-  found = tx.all<Int>("select id from {access.photos(order)} where id = any({new.photo_ids})")
-  if found.size != new.photo_ids.size {
-    fail error.bad_request("photo_ids has to list this order's photos, once each")
-  }
+  layouts.check_photos(edit tx, order, new.photo_ids)
 
   ordered = tx.all<Int>("select quantity from {access.products(order)}").sum()
   if ordered + new.quantity > max_items {
@@ -53,11 +49,7 @@ fn add_product(studio: Studio, edit tx: Tx, new: NewProduct) -> Created<AddedPro
     values ({new.kind}, {new.family}, {new.quantity}, {new.remake_cost_cents}) returning id
     """))
 
-  slots = List.filled_by(new.photo_ids.size, at => {
-    NewSlot { product_id: id, position: at + 1, photo_id: new.photo_ids[at] }
-  })
-
-  _ = tx.insert_all(access.slots(order), slots)
+  layouts.add_first(edit tx, studio, id, new.photo_ids)
 
   var item_ids = List<Int>()
   for copy_number in 1..=new.quantity {

@@ -56,7 +56,7 @@ pub fn histories(edit tx: Tx, order: Order, photo_ids: [Int]) -> Map<Int, Histor
 data SlotRow is Row { photo_id: Int, revision: Size? }
 data ApprovalRow is Row { photo_id: Int, version: Int, revision: Size, asked_at: Moment? }
 
-// A product's photos, in their order.
+// The photos of a product's current layout, in their order.
 pub fn slots(edit tx: Tx, order: Order, product_id: Int) -> List<Slot> {
   approval_rows = tx.all<ApprovalRow>(
     "select * from {access.approvals(order)} where product_id = {product_id} order by id"
@@ -69,10 +69,12 @@ pub fn slots(edit tx: Tx, order: Order, product_id: Int) -> List<Slot> {
   }
 
   rows = tx.all<SlotRow>("""
-    select slot.photo_id, (
+    select page.photo_id, (
       select max(revision.number) from {access.revisions(order)}
-      where revision.photo_id = slot.photo_id) as revision
-    from {access.slots(order)} where slot.product_id = {product_id} order by slot.position
+      where revision.photo_id = page.photo_id) as revision
+    from {access.layouts(order)}
+    cross join unnest(layout.photo_ids) with ordinality page (photo_id, position)
+    where layout.product_id = {product_id} and layout.state = 'current' order by page.position
     """)
 
   rows.map(row => Slot {
@@ -103,6 +105,11 @@ data ItemRow is Row { id: Int, copy_number: Int }
 
 pub fn product_ids(edit tx: Tx, order: Order) -> List<Int> {
   tx.all<Int>("select id from {access.products(order)} order by id")
+}
+
+// Fails with 404 if the order has no such product.
+pub fn check_product(edit tx: Tx, order: Order, id: Int) {
+  _ = error.found(tx.one<Int>("select id from {access.products(order)} where id = {id}"))
 }
 
 // Fails with 404 if the order has no such product.
