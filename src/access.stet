@@ -11,6 +11,7 @@ import server/http { MaybeStaff, Staff }
 import server/owned
 import server/tables
 import server/verbs
+import ./rules/layout { Party }
 
 // ## Callers
 
@@ -73,12 +74,15 @@ pub fn order_for_staff(staff: Staff<Text>, edit tx: Tx, id: Int) -> Order {
 data InOrder { order: Int }
 
 // Staff, or the couple whose order is in the path.
-pub check Viewer { pub order: Order }
+pub check Viewer { pub order: Order, pub readonly party: Party }
 
 pub Viewer is verbs.Caller<Text> {
   checks = ["sees order"]
   fn admit(take by: MaybeStaff<Text>, given: InOrder, edit tx: Tx) -> Viewer {
-    Viewer { order: find_order(edit tx, visible_orders(by), given.order) }
+    claim if succeeds { (result.party is :couple) == (by.staff is none) }
+
+    party: Party = if by.staff is none { :couple } else { :studio }
+    Viewer { order: find_order(edit tx, visible_orders(by), given.order), party }
   }
 }
 
@@ -207,6 +211,12 @@ pub fn layouts(order: Order) -> sql.Rows<Layouts> { Layouts.readable(order.tenan
 // Staff only choose the layout that a product is added with.
 pub fn first_layouts(studio: Studio) -> sql.Writable<Layouts> {
   Layouts.writable(studio.order.tenant).restrict_to("number = 1")
+}
+
+// Each side only proposes in its own name, since that decides who pays.
+pub fn new_proposals(viewer: Viewer) -> sql.Writable<Layouts> {
+  Layouts.writable(viewer.order.tenant)
+    .restrict_to("state = 'open' and proposed_by = {viewer.party}")
 }
 
 pub type Items {}

@@ -62,7 +62,7 @@ fn send_batch(staff: Staff<Text>, edit tx: Tx, new: NewBatch) -> Created<Sent> {
 
     for each_item in product.items {
       images = lines.get(each_item.id) else continue
-      dispatch = item.dispatch(product.slots, each_item.job, images) catch refusal {
+      dispatch = item.dispatch(product.design, each_item.job, images) catch refusal {
         fail refused(each_item.id, refusal)
       }
 

@@ -466,5 +466,15 @@ pub Migrations is db.Schema {
     // A slot now only says that a product has, or has had, a photo. Its approvals refer to that.
     // Nothing reads its position any more, so a later release can drop that column.
     db.step("retire_slot_position", "alter table slot alter column position drop not null"),
+    db_rules.on_insert(
+      "job_waits_for_a_decision",
+      "job",
+      """
+        not exists (
+          select 1 from item
+          join layout on layout.order_id = item.order_id and layout.product_id = item.product_id
+          where item.order_id = new.order_id and item.id = new.item_id and layout.state = 'open')
+        """,
+    ),
   ]
 }

@@ -329,3 +329,11 @@ test "the database only lets a job be sent or delivered in the current layout" {
     expect forge_remake(second, "studio") == "saved"
   })
 }
+
+test "the database doesn't let a job be sent while a proposal is open" {
+  with_album(wedding => {
+    expect wedding.recall(1).status() == 204 and outcome([new_layout(2, [1])]) == "saved"
+    expect outcome([new_job([(1, 1), (2, 1)])]) == "job_waits_for_a_decision"
+    expect outcome([set_layout(2, "declined"), new_job([(1, 1), (2, 1)])]) == "saved"
+  })
+}

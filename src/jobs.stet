@@ -9,8 +9,9 @@ import server/verbs { Verbs }
 import ./access { Order, Studio }
 import ./api { Finding }
 import ./records { JobState }
-import ./rules/approval { Image, Slot }
+import ./rules/approval { Image }
 import ./rules/item { Status }
+import ./rules/layout { Design }
 import ./rules/trace { Defect, Job }
 
 pub fn add_routes(edit router: http.Router<Text>) {
@@ -19,7 +20,7 @@ pub fn add_routes(edit router: http.Router<Text>) {
   router.change("POST /orders/:order/jobs/:id/delivery", deliver)
 }
 
-data Current { item_id: Int, slots: List<Slot>, job: Job }
+data Current { item_id: Int, design: Design, job: Job }
 data Place is Row { state: JobState, item_id: Int, product_id: Int }
 
 // Refuses a job that was replaced or recalled, so that it can't be delivered beside its remake.
@@ -31,10 +32,10 @@ fn current(edit tx: Tx, order: Order, id: Int) -> Current {
 
   if state is not :current { fail error.conflict("job {id} was {state}", code: "{state}") }
   jobs = records.current_jobs(edit tx, order, [item_id])
-  Current { item_id, slots: records.slots(edit tx, order, product_id), job: jobs[item_id] }
+  Current { item_id, design: records.design(edit tx, order, product_id), job: jobs[item_id] }
 }
 
-fn Current.status(self) -> Status { item.status(@slots, @job) }
+fn Current.status(self) -> Status { item.status(@design, @job) }
 
 // The lab has pulled a job before beginning it. If that was a remake, its charge is dropped, and
 // the original is the item's job again.
@@ -82,7 +83,7 @@ fn inspect(studio: Studio, edit tx: Tx, id: Int, new: NewInspection) -> Inspecte
   found = current(edit tx, order, id)
   Inspected {
     status: found.status(),
-    mismatches: api.findings(trace.mismatches(found.slots, found.job)),
+    mismatches: api.findings(trace.mismatches(found.design.slots, found.job)),
   }
 }
 

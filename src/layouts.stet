@@ -1,17 +1,18 @@
 // A layout is a product's photos in page order, for all of its copies. Layout 1 is the one that it
-// was added with.
+// was added with, and each later one is a proposal, from the couple or the studio.
 import error
 import json { Json }
 import sql { Row }
 import server/db { Tx }
-import server/http
+import server/http { Created }
 import server/verbs { Verbs }
 import ./access { Order, Studio, Viewer }
 import ./api { max_images }
-import ./records
+import ./records { Layout }
 
 pub fn add_routes(edit router: http.Router<Text>) {
   router.query("GET /orders/:order/products/:id/layouts", list_layouts)
+  router.change("POST /orders/:order/products/:id/layouts", propose)
 }
 
 pub type PhotoIds = List<Int> where 1 <= it.size <= max_images
@@ -42,19 +43,36 @@ fn add_slots(edit tx: Tx, order: Order, product_id: Int, photo_ids: [Int]) {
   )
 }
 
-// Of a product's layouts, one is current, and at most one is open.
-type State = open | current | superseded | declined
-State is Json
-State is Row
-
-data Layout is Json, Row { number: Int, photo_ids: List<Int>, state: State }
 data Layouts is Json { items: List<Layout> }
 
 fn list_layouts(viewer: Viewer, edit tx: Tx, id: Int) -> Layouts {
   records.check_product(edit tx, viewer.order, id)
-  Layouts {
-    items: tx.all<Layout>(
-      "select * from {access.layouts(viewer.order)} where product_id = {id} order by number"
-    ),
+  Layouts { items: records.layouts(edit tx, viewer.order, id) }
+}
+
+data Proposal is Json { photo_ids: PhotoIds }
+data Proposed is Json { number: Int }
+
+// The time is the server's, since it decides who pays for a remake.
+fn propose(viewer: Viewer, edit tx: Tx, id: Int, new: Proposal) -> Created<Proposed> {
+  order = viewer.order
+  records.check_product(edit tx, order, id)
+  check_photos(edit tx, order, new.photo_ids)
+
+  history = records.layouts(edit tx, order, id)
+  if history.first_where(layout => layout.state is :open) is some(open) {
+    fail error.conflict("layout {open.number} has yet to be decided", code: "proposal_open")
   }
+
+  if history.any(layout => layout.state is :current and layout.photo_ids == new.photo_ids) {
+    fail error.conflict("product {id} already has that layout", code: "same_layout")
+  }
+
+  number = history.size + 1
+  tx.execute("""
+    insert into {access.new_proposals(viewer)} (product_id, number, photo_ids, state, proposed_by, at)
+    values ({id}, {number}, {new.photo_ids}::int8[], 'open', {viewer.party}, {order.reached_at})
+    """)
+
+  Created(Proposed { number })
 }

@@ -1,9 +1,10 @@
 import keys
+import time
 import server/scenarios
 import server/test_db
 import ./database
 import ./main
-import ./studio { Wedding, added, begin, send, staff, with_album }
+import ./studio { Wedding, added, begin, new_wedding, send, staff, with_album }
 
 with scenarios
 with Keys, keys.KeyChecks = studio.fake_keys()
@@ -50,5 +51,51 @@ test "a product that was saved before there were layouts has its photos as layou
     begin(added(send([1], [(2, 1), (1, 1)])))
     expect wedding.inspect(1, [(2, 1), (1, 1)]).status() == 200
     expect wedding.deliver(1).status() == 204
+  })
+}
+
+test "a proposal is listed with who made it, and when" {
+  is_studios = each(false, true)
+  with_album(wedding => {
+    before = Clock.now()
+    proposed = wedding.propose([2], by: if is_studios { staff() } else { none })
+    expect proposed.status() == 201 and proposed.body == `{"number":2}`
+
+    listed = wedding.couple.get("{wedding.path}/products/1/layouts")
+    expect listed.json_at("items.1.photo_ids") == "[2]"
+      and listed.text_at("items.1.state") == "open"
+    expect listed.text_at("items.1.proposed_by") == if is_studios { "studio" } else { "couple" }
+    expect time.parse(listed.text_at("items.1.at")) is some(at)
+      and before - 1ms <= at <= Clock.now()
+  })
+}
+
+test "a proposal is checked as a new product is, and then against the product's other layouts" {
+  with_album(wedding => {
+    theirs = new_wedding("bo").add_photo("rings")
+    expect wedding.propose([1, 2]).text_at("code") == "same_layout"
+    expect wedding.propose([1], product_id: 2).status() == 404
+    expect wedding.propose([2, 1]).status() == 201
+
+    bad: List<List<Int>> = [[], [1, 1], [1, theirs], List.filled_by(501, at => at + 1)]
+    for photo_ids in bad { expect wedding.propose(photo_ids).status() == 400 }
+    expect wedding.propose([1, 2], by: staff()).text_at("code") == "proposal_open"
+  })
+}
+
+test "an open proposal holds back its own product's items, unless the lab has begun them" {
+  with_album(wedding => {
+    pages = [(1, 1), (2, 1)]
+    parents = wedding.add_product("parent_album", "Lee", [1, 2], quantity: 3)
+    wedding.approve(pages)
+    begin(added(send([2], pages)))
+    _ = added(send([3], pages))
+
+    expect wedding.propose([1], product_id: parents.id).status() == 201
+    expect [1, 2, 3, 4].map(id => wedding.status(id)).join(" ")
+      == "at_lab in_production needs_recall needs_approval"
+
+    expect send([4], pages).text_at("code") == "needs_approval"
+    expect wedding.inspect(2, pages).status() == 200 and wedding.deliver(2).status() == 204
   })
 }

@@ -22,6 +22,7 @@ import ./progress
 import ./records
 import ./remakes
 import ./rules/approval { are_approved }
+import ./rules/item { is_decided }
 import ./rules/trace { is_couples_doing, were_sent_for }
 
 // ## What every route keeps to
@@ -44,20 +45,20 @@ claim before approvals.save(_, couple, rows) inside db.change {
 claim never uses access.new_approvals except [approvals.save]
 claim never uses approvals.save except [approvals.approve]
 
-// A job is saved with the versions that are approved for its own product, and in the place of its
-// item's current job, if there's one. The couple is charged just if their late changes are the only
-// cause, and any charge is the product's price.
+// A job is saved with its own product's layout and approved versions, with nothing undecided, and
+// in the place of its item's current job, if there's one. The couple is charged just if their late
+// changes are the only cause, and any charge is the product's price.
 claim before batches.save_job(_, order, _, item_id, dispatch, cost_cents) inside db.change {
   any records.product(_, from, _) returned product {
     from.id == order.id
-      and are_approved(dispatch.images, product.slots)
-      and product.slots.all(slot => slot.is_settled())
+      and are_approved(dispatch.images, product.design.slots)
+      and is_decided(product.design)
       and cost_cents == product.remake_cost_cents
       and any item in product.items {
         item.id == item_id
           and dispatch.remake?.replaces == item.job?.id
-          and if item.job is some(original) and were_sent_for(original.sent, product.slots) {
-            (dispatch.remake?.payer == :couple) == is_couples_doing(product.slots, original)
+          and if item.job is some(original) and were_sent_for(original.sent, product.design.slots) {
+            (dispatch.remake?.payer == :couple) == is_couples_doing(product.design.slots, original)
           }
       }
   }
@@ -70,7 +71,7 @@ claim before jobs.mark_delivered(_, order, id) inside db.change {
       and job_id == id
       and found.job.inspection is some(arrived)
       and arrived.defects.is_empty()
-      and are_approved(arrived.images, found.slots)
+      and are_approved(arrived.images, found.design.slots)
   }
 }
 

@@ -57,7 +57,7 @@ fn families(edit tx: Tx, order: Order) -> List<Family> {
         product_id: id,
         kind: product.kind,
         copy_number: each_item.copy_number,
-        status: item.status(product.slots, each_item.job),
+        status: item.status(product.design, each_item.job),
         job_id: each_item.job?.id,
       })
     }
@@ -106,20 +106,24 @@ fn show_item(viewer: Viewer, edit tx: Tx, id: Int) -> Trail {
   order = viewer.order
   product_id =
     error.found(tx.one<Int>("select product_id from {access.items(order)} where id = {id}"))
-  slots = records.slots(edit tx, order, product_id)
+  design = records.design(edit tx, order, product_id)
   current_jobs = records.current_jobs(edit tx, order, [id])
   job = current_jobs.get(id)
   Trail {
     id,
     product_id,
-    status: item.status(slots, job),
-    approved: slots.filter_map(slot => {
+    status: item.status(design, job),
+    approved: design.slots.filter_map(slot => {
       Image { photo_id: slot.photo_id, version: try slot.approved_version() }
     }),
     sent: job?.sent,
     arrived: job?.inspection?.images,
     defects: job?.inspection?.defects,
-    mismatches: if job is some(found) { api.findings(trace.mismatches(slots, found)) } else { [] },
+    mismatches: if job is some(found) {
+      api.findings(trace.mismatches(design.slots, found))
+    } else {
+      []
+    },
     jobs: tx.all<JobEntry>("select * from {access.jobs(order)} where item_id = {id} order by id"),
   }
 }

@@ -6,6 +6,7 @@ import server/db { Tx }
 import ./access { Order }
 import ./products { Kind }
 import ./rules/approval { Approval, History, Image, Revision, Slot }
+import ./rules/layout { Design, Party }
 import ./rules/trace { Defect, Inspection, Job }
 
 data RevisionRow is Row { photo_id: Int, version: Int?, at: Moment }
@@ -84,6 +85,38 @@ pub fn slots(edit tx: Tx, order: Order, product_id: Int) -> List<Slot> {
   })
 }
 
+// Of a product's layouts, one is current, and at most one is open.
+pub type LayoutState = open | current | superseded | declined
+pub LayoutState is Json
+pub LayoutState is Row
+
+// `at` is when it was proposed, which layout 1 wasn't.
+pub data Layout {
+  number: Int,
+  photo_ids: List<Int>,
+  state: LayoutState,
+  proposed_by: Party?,
+  at: Moment?,
+}
+
+pub Layout is Json
+pub Layout is Row
+
+// Oldest first.
+pub fn layouts(edit tx: Tx, order: Order, product_id: Int) -> List<Layout> {
+  tx.all<Layout>(
+    "select * from {access.layouts(order)} where product_id = {product_id} order by number"
+  )
+}
+
+pub fn design(edit tx: Tx, order: Order, product_id: Int) -> Design {
+  history = layouts(edit tx, order, product_id)
+  Design {
+    slots: slots(edit tx, order, product_id),
+    has_open_proposal: history.any(layout => layout.state is :open),
+  }
+}
+
 // Of an item's jobs, at most one is current.
 pub type JobState = current | replaced | recalled
 pub JobState is Json
@@ -96,7 +129,7 @@ pub data Product {
   kind: Kind,
   family: Text,
   remake_cost_cents: Int,
-  slots: List<Slot>,
+  design: Design,
   items: List<Item>,
 }
 
@@ -125,7 +158,7 @@ pub fn product(edit tx: Tx, order: Order, id: Int) -> Product {
     kind: found.kind,
     family: found.family,
     remake_cost_cents: found.remake_cost_cents,
-    slots: slots(edit tx, order, id),
+    design: design(edit tx, order, id),
     items: items.map(item => {
       Item { id: item.id, copy_number: item.copy_number, job: jobs.get(item.id) }
     }),

@@ -40,13 +40,13 @@ fn list_due(viewer: Viewer, edit tx: Tx) -> DueList {
   for id in records.product_ids(edit tx, viewer.order) {
     product = records.product(edit tx, viewer.order, id)
     for each_item in product.items {
-      remake = item.remake_due(product.slots, each_item.job) else continue
+      remake = item.remake_due(product.design, each_item.job) else continue
       items.push(Due {
         item_id: each_item.id,
         product_id: id,
         kind: product.kind,
         family: product.family,
-        status: item.status(product.slots, each_item.job),
+        status: item.status(product.design, each_item.job),
         payer: remake.payer,
         cost_cents: product.remake_cost_cents,
         mismatches: api.findings(remake.mismatches),

@@ -197,3 +197,14 @@ pub fn Wedding.deliver(self, job_id: Int) -> Reply {
 pub fn Wedding.recall(self, job_id: Int) -> Reply {
   staff().post("{@path}/jobs/{job_id}/recall", "")
 }
+
+// The couple proposes a layout, unless it's `by` someone else.
+pub fn Wedding.propose(
+  self,
+  photo_ids: [Int],
+  by: TestClient? = none,
+  product_id: Int = 1,
+) -> Reply {
+  body = json.object().put("photo_ids", photo_ids).finish()
+  (by else @couple).post("{@path}/products/{product_id}/layouts", body)
+}

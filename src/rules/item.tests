@@ -7,12 +7,12 @@ fn version(number: Int) -> List<Image> { [Image { photo_id: 1, version: number }
 
 // A print of photo 1, which has `newest` versions. The first `approved` of them were approved in
 // turn, and the couple asked for each at 20 s.
-fn print(approved: Size, newest: Size) -> List<Slot> {
+fn print(approved: Size, newest: Size) -> Design {
   approvals = List.filled_by(approved, i => {
     Approval { version: i + 1, revision: i + 1, asked_at: at(20) }
   })
 
-  [Slot { photo_id: 1, revision: newest, approvals }]
+  Design { slots: [Slot { photo_id: 1, revision: newest, approvals }] }
 }
 
 fn sent() -> Job { Job { id: 7, sent: version(1) } }
@@ -24,9 +24,9 @@ fn arrived() -> Job {
 
 fn handed_over() -> Job { Job { ..arrived(), is_delivered: true } }
 
-fn statuses(slots: [Slot]) -> Text {
+fn statuses(design: Design) -> Text {
   jobs: List<Job?> = [none, sent(), begun(), arrived(), handed_over()]
-  jobs.map(job => status(slots, job).name).join(" ")
+  jobs.map(job => status(design, job).name).join(" ")
 }
 
 expect status(print(0, 1), none) == :needs_approval
@@ -35,6 +35,16 @@ expect statuses(print(1, 1)) == "ready_to_send at_lab in_production ready_to_del
 test "a retouch that's undecided only holds up what the lab has yet to begin" {
   expect statuses(print(1, 2))
     == "needs_approval needs_recall in_production ready_to_deliver delivered"
+}
+
+test "an open proposal holds up the same, and a remake that's due" {
+  expect statuses(Design { ..print(1, 1), has_open_proposal: true })
+    == "needs_approval needs_recall in_production ready_to_deliver delivered"
+
+  held = Design { ..print(2, 2), has_open_proposal: true }
+  expect statuses(held)
+    == "needs_approval needs_recall needs_approval needs_approval needs_approval"
+  expect dispatch(held, begun(), version(2)) fails :not_ready(:needs_approval)
 }
 
 test "a new approval recalls what hasn't begun, and remakes the rest" {

@@ -1,0 +1,16 @@
+// What a product is to have in it. The couple or the studio may propose another layout.
+import json { Json }
+import sql { Row }
+import ./approval { Slot }
+
+pub type Party = couple | studio
+pub Party is Json
+pub Party is Row
+
+// `slots` are the photos of the current layout, in page order.
+pub data Design { slots: List<Slot>, has_open_proposal: Bool = false }
+
+// Nothing is waiting for the couple to decide on it.
+pub fn Design.is_settled(self) -> Bool {
+  not @has_open_proposal and @slots.all(slot => slot.is_settled())
+}
