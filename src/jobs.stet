@@ -83,7 +83,7 @@ fn inspect(studio: Studio, edit tx: Tx, id: Int, new: NewInspection) -> Inspecte
   found = current(edit tx, order, id)
   Inspected {
     status: found.status(),
-    mismatches: api.findings(trace.mismatches(found.design.slots, found.job)),
+    mismatches: api.findings(trace.mismatches(found.design, found.job)),
   }
 }
 

@@ -58,7 +58,7 @@ claim before batches.save_job(_, order, _, item_id, dispatch, cost_cents) inside
         item.id == item_id
           and dispatch.remake?.replaces == item.job?.id
           and if item.job is some(original) and were_sent_for(original.sent, product.design.slots) {
-            (dispatch.remake?.payer == :couple) == is_couples_doing(product.design.slots, original)
+            (dispatch.remake?.payer == :couple) == is_couples_doing(product.design, original)
           }
       }
   }

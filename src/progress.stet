@@ -119,11 +119,7 @@ fn show_item(viewer: Viewer, edit tx: Tx, id: Int) -> Trail {
     sent: job?.sent,
     arrived: job?.inspection?.images,
     defects: job?.inspection?.defects,
-    mismatches: if job is some(found) {
-      api.findings(trace.mismatches(design.slots, found))
-    } else {
-      []
-    },
+    mismatches: if job is some(found) { api.findings(trace.mismatches(design, found)) } else { [] },
     jobs: tx.all<JobEntry>("select * from {access.jobs(order)} where item_id = {id} order by id"),
   }
 }

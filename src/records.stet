@@ -6,7 +6,7 @@ import server/db { Tx }
 import ./access { Order }
 import ./products { Kind }
 import ./rules/approval { Approval, History, Image, Revision, Slot }
-import ./rules/layout { Design, Party }
+import ./rules/layout { Change, Design, Party }
 import ./rules/trace { Defect, Inspection, Job }
 
 data RevisionRow is Row { photo_id: Int, version: Int?, at: Moment }
@@ -111,8 +111,14 @@ pub fn layouts(edit tx: Tx, order: Order, product_id: Int) -> List<Layout> {
 
 pub fn design(edit tx: Tx, order: Order, product_id: Int) -> Design {
   history = layouts(edit tx, order, product_id)
+  accepted = history.filter(layout => layout.state is :current | :superseded)
   Design {
     slots: slots(edit tx, order, product_id),
+    changes: List.filled_by(accepted.size - 1, at => Change {
+      replaced: accepted[at].photo_ids,
+      by: accepted[at + 1].proposed_by else panic("only layout 1 has no proposer"),
+      proposed_at: accepted[at + 1].at else panic("only layout 1 has no date"),
+    }),
     has_open_proposal: history.any(layout => layout.state is :open),
   }
 }

@@ -37,6 +37,20 @@ pub spec fn are_approved(images: [Image], slots: [Slot]) -> Bool {
   }
 }
 
+// The index of the first image that isn't the approved one, or that's missing or extra.
+pub fn first_unapproved(images: [Image], slots: [Slot]) -> Int? {
+  claim (result is none) == are_approved(images, slots)
+
+  for at, slot in slots {
+    invariant at <= images.size and are_approved(images[..at], slots[..at])
+
+    image = images.get(at) else return at
+    if image.photo_id != slot.photo_id or slot.approved_version() != image.version { return at }
+  }
+
+  if images.size > slots.size { slots.size } else { none }
+}
+
 pub type Refusal = no_such_version | newer_revision
 
 // The couple may pass over a newer version, or drop a request. But they have to show that they've

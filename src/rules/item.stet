@@ -2,7 +2,7 @@
 // from the product's layout and approvals and the item's current job, so a new approval reaches
 // every item that has that photo.
 import json { Json }
-import ./approval { Image, Slot, are_approved }
+import ./approval { Image, Slot, are_approved, first_unapproved }
 import ./layout { Design }
 import ./trace { Job, Mismatch, Payer, is_as_approved, were_sent_for }
 
@@ -21,20 +21,6 @@ pub table Status   | stage: Stage {
 }
 
 pub Status is Json
-
-// The index of the first image that isn't the approved one, or that's missing or extra.
-fn first_unapproved(images: [Image], slots: [Slot]) -> Int? {
-  claim (result is none) == are_approved(images, slots)
-
-  for at, slot in slots {
-    invariant at <= images.size and are_approved(images[..at], slots[..at])
-
-    image = images.get(at) else return at
-    if image.photo_id != slot.photo_id or slot.approved_version() != image.version { return at }
-  }
-
-  if images.size > slots.size { slots.size } else { none }
-}
 
 // Whether what arrived, or until then what was sent, is what the couple has approved.
 fn is_right(slots: [Slot], job: Job) -> Bool {
@@ -109,8 +95,8 @@ pub fn remake_due(design: Design, current: Job?) -> Remake? {
   if job.began_at is none or is_right(design.slots, job) { return none }
   Remake {
     replaces: job.id,
-    payer: trace.payer(design.slots, job),
-    mismatches: trace.mismatches(design.slots, job),
+    payer: trace.payer(design, job),
+    mismatches: trace.mismatches(design, job),
   }
 }
 
@@ -153,9 +139,7 @@ pub fn dispatch(design: Design, current: Job?, images: [Image]) -> Dispatch {
   }
 
   // The payer is the one that `trace.payer`'s claims are about.
-  claim if succeeds and current is some(job) {
-    result.remake?.payer == trace.payer(design.slots, job)
-  }
+  claim if succeeds and current is some(job) { result.remake?.payer == trace.payer(design, job) }
 
   standing = status(design, current)
   if standing is not :ready_to_send | :ready_to_remake { fail Refusal.not_ready(standing) }

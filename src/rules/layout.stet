@@ -7,8 +7,14 @@ pub type Party = couple | studio
 pub Party is Json
 pub Party is Row
 
-// `slots` are the photos of the current layout, in page order.
-pub data Design { slots: List<Slot>, has_open_proposal: Bool = false }
+// A proposal that the couple accepted. `replaced` is the layout that was current until then.
+pub data Change { replaced: List<Int>, by: Party, proposed_at: Moment }
+
+pub data Design {
+  slots: List<Slot>,           // The photos of the current layout, in page order.
+  changes: List<Change> = [],  // Oldest first.
+  has_open_proposal: Bool = false,
+}
 
 // Nothing is waiting for the couple to decide on it.
 pub fn Design.is_settled(self) -> Bool {

@@ -2,27 +2,31 @@
 // where it appeared, and that decides who pays.
 import json { Json }
 import sql { Row }
-import ./approval { Approval, Image, Slot, are_approved }
+import ./approval { Approval, Image, Slot, are_approved, first_unapproved }
+import ./layout { Design }
 
 pub type Payer = couple | studio | lab
 pub Payer is Json
 pub Payer is Row
 
-pub type Step = retouching | approval | production | shipping | handling
+pub type Step = retouching | approval | layout | production | shipping | handling
 pub Step is Json
 
-pub table Cause      | step: Step  | payer: Payer {
-  studio_retouch     | :retouching | :studio
-  early_change       | :approval   | :studio
-  late_change        | :approval   | :couple
-  wrong_version      | :production | :lab
-  missing_image      | :production | :lab
-  extra_image        | :production | :lab
-  out_of_order       | :production | :lab
-  print_flaw         | :production | :lab
-  damaged_in_transit | :shipping   | :lab
-  lost_in_transit    | :shipping   | :lab
-  damaged_at_studio  | :handling   | :studio
+pub table Cause        | step: Step  | payer: Payer {
+  studio_retouch       | :retouching | :studio
+  early_change         | :approval   | :studio
+  late_change          | :approval   | :couple
+  studio_layout_change | :layout     | :studio
+  early_layout_change  | :layout     | :studio
+  late_layout_change   | :layout     | :couple
+  wrong_version        | :production | :lab
+  missing_image        | :production | :lab
+  extra_image          | :production | :lab
+  out_of_order         | :production | :lab
+  print_flaw           | :production | :lab
+  damaged_in_transit   | :shipping   | :lab
+  lost_in_transit      | :shipping   | :lab
+  damaged_at_studio    | :handling   | :studio
 }
 
 pub Cause is Json
@@ -60,13 +64,22 @@ pub data Mismatch {
 
 pub Mismatch is Json
 
-// The images could have been sent for this product: they have each of its photos once, in order, at
-// a version that was approved at some time. The database only stores such jobs.
+// The images could have been sent for this product: they have no photo twice, and each that it
+// still has is at a version that was approved at some time. The database only stores such jobs.
 pub spec fn were_sent_for(sent: [Image], slots: [Slot]) -> Bool {
-  sent.size == slots.size and has_no_repeats(sent) and every at in 0..slots.size {
-    sent[at].photo_id == slots[at].photo_id
-      and any approval in slots[at].approvals { approval.version == sent[at].version }
+  has_no_repeats(sent) and every slot in slots {
+    every image in sent {
+      if image.photo_id == slot.photo_id {
+        any approval in slot.approvals { approval.version == image.version }
+      }
+    }
   }
+}
+
+// The images are of the current layout's photos, in its order.
+spec fn are_in_layout(images: [Image], slots: [Slot]) -> Bool {
+  images.size == slots.size
+    and every at in 0..slots.size { images[at].photo_id == slots[at].photo_id }
 }
 
 // It arrived with no defects and with the approved images, or else it was sent with those and
@@ -88,11 +101,12 @@ spec fn has_no_repeats(images: [Image]) -> Bool {
   }
 }
 
-// The lab printed each photo in its place, as it was sent or as it's now approved.
+// The lab printed each photo in its place, as it was sent. If the layout is still that one, it may
+// also be as it's now approved.
 spec fn is_printed_well(slots: [Slot], sent: [Image], arrived: [Image]) -> Bool {
-  sent.size == slots.size and have_same_photos(arrived, sent) and every at in 0..slots.size {
+  have_same_photos(arrived, sent) and every at in 0..sent.size {
     arrived[at].version == sent[at].version
-      or slots[at].approvals.last()?.version == arrived[at].version
+      or (are_in_layout(sent, slots) and slots[at].approvals.last()?.version == arrived[at].version)
   }
 }
 
@@ -116,15 +130,18 @@ proof fn in_place_has_no_extras(sent: [Image], arrived: [Image]) {
 // Like `is_printed_well`, of just the images that are left.
 spec fn is_rest_printed_well(slots: [Slot], sent: [Image], arrived: [Image]) -> Bool {
   are_in_place(sent, arrived) and every image in arrived {
-    sent.has(image) or any slot in slots {
-      slot.photo_id == image.photo_id and slot.approvals.last()?.version == image.version
-    }
+    sent.has(image)
+      or (are_in_layout(sent, slots) and any slot in slots {
+        slot.photo_id == image.photo_id and slot.approvals.last()?.version == image.version
+      })
   }
 }
 
-// The couple now approves a version of this photo that wasn't sent, and didn't arrive either.
+// The job has this photo, but the version that's now approved wasn't sent, and didn't arrive
+// either.
 spec fn is_outdated(slot: Slot, job: Job) -> Bool {
   slot.approvals.last() is some(latest)
+    and (any image in job.sent { image.photo_id == slot.photo_id })
     and not job.sent.has(Image { photo_id: slot.photo_id, version: latest.version })
     and not (job.inspection is some(found)
       and found.images.has(Image { photo_id: slot.photo_id, version: latest.version }))
@@ -145,33 +162,56 @@ spec fn has_only_late_changes(slot: Slot, job: Job) -> Bool {
   }
 }
 
+// Since the job's layout was last the current one, the couple has only accepted layouts that they
+// proposed after production began.
+spec fn has_only_late_layouts(design: Design, job: Job) -> Bool {
+  every at in 0..design.changes.size {
+    was_undone = any later in at + 1..design.changes.size {
+      design.changes[later].replaced == job.sent.map(image => image.photo_id)
+    }
+
+    was_undone
+      or (design.changes[at].by is :couple
+        and job.began_at is some(began)
+        and design.changes[at].proposed_at > began)
+  }
+}
+
 // The item was misprinted, flawed, or damaged or lost on its way. If the studio damaged it, the lab
-// only answers for the images that are left.
+// only answers for the images that are left. It's no misprint if it has just the approved images.
 spec fn is_labs_fault(slots: [Slot], job: Job) -> Bool {
   found = job.inspection else return false
   if any defect in found.defects { defect is not :damaged_at_studio } { return true }
+  if are_approved(found.images, slots) { return false }
   if found.defects.is_empty() { return not is_printed_well(slots, job.sent, found.images) }
   not is_rest_printed_well(slots, job.sent, found.images)
 }
 
 // The couple's late changes are a reason to remake the item, and there's no other.
-pub spec fn is_couples_doing(slots: [Slot], job: Job) -> Bool {
+pub spec fn is_couples_doing(design: Design, job: Job) -> Bool {
+  slots = design.slots
   is_well_made = match job.inspection {
     some(found) => found.defects.is_empty() and is_printed_well(slots, job.sent, found.images)
     none => true
   }
 
-  is_well_made and (any slot in slots { is_outdated(slot, job) }) and every slot in slots {
+  has_late_change = if are_in_layout(job.sent, slots) {
+    any slot in slots { is_outdated(slot, job) }
+  } else {
+    has_only_late_layouts(design, job)
+  }
+
+  is_well_made and has_late_change and every slot in slots {
     if is_outdated(slot, job) { has_only_late_changes(slot, job) }
   }
 }
 
 // Who pays to remake this job.
-pub fn payer(slots: [Slot], job: Job) -> Payer {
-  // The couple pays only if a version that they now approve isn't the one that was sent, and they
-  // asked for it after production began.
-  claim if result is :couple {
-    job.began_at is some(began) and any slot in slots {
+pub fn payer(design: Design, job: Job) -> Payer {
+  // The couple pays for a job in the current layout only if a version that they now approve isn't
+  // the one that was sent, and they asked for it after production began.
+  claim if result is :couple and are_in_layout(job.sent, design.slots) {
+    job.began_at is some(began) and any slot in design.slots {
       slot.approvals.last() is some(latest)
         and version_in(job.sent, slot.photo_id) != latest.version
         and latest.asked_at is some(asked)
@@ -179,16 +219,30 @@ pub fn payer(slots: [Slot], job: Job) -> Payer {
     }
   }
 
+  // They pay for one in another layout only if they proposed the current one after production
+  // began.
+  claim if result is :couple and not are_in_layout(job.sent, design.slots) {
+    job.began_at is some(began)
+      and design.changes.last() is some(latest)
+      and latest.by is :couple
+      and latest.proposed_at > began
+  }
+
   // They pay just when their late changes are the only cause. The lab pays just when it's at fault,
   // whatever else is wrong, and that leaves the rest to the studio.
-  claim if were_sent_for(job.sent, slots) { (result is :couple) == is_couples_doing(slots, job) }
-  claim if were_sent_for(job.sent, slots) { (result is :lab) == is_labs_fault(slots, job) }
+  claim if were_sent_for(job.sent, design.slots) {
+    (result is :couple) == is_couples_doing(design, job)
+  }
+
+  claim if were_sent_for(job.sent, design.slots) {
+    (result is :lab) == is_labs_fault(design.slots, job)
+  }
 
   // They never pay for an item that was flawed, damaged or lost.
   claim if result is :couple and job.inspection is some(found) { found.defects.is_empty() }
 
   // The studio pays for its own accident, whichever of the images that were sent it destroyed.
-  claim if were_sent_for(job.sent, slots) and job.inspection is some(found) {
+  claim if were_sent_for(job.sent, design.slots) and job.inspection is some(found) {
     if found.defects == [:damaged_at_studio]
         and are_in_place(job.sent, found.images)
         and every image in found.images { job.sent.has(image) } {
@@ -199,15 +253,22 @@ pub fn payer(slots: [Slot], job: Job) -> Payer {
   // The lab never pays for an item that nobody has inspected.
   claim if result is :lab { job.inspection is not none }
 
-  found = mismatches(slots, job)
+  // Nor for one that arrived just as it was sent, with no defect, however its layout has changed.
+  claim if were_sent_for(job.sent, design.slots) and job.inspection is some(found) {
+    if found.images == job.sent and found.defects.is_empty() { result is not :lab }
+  }
+
+  found = mismatches(design, job)
   if found.any(mismatch => mismatch.cause.payer is :lab) { return :lab }
   if found.any(mismatch => mismatch.cause.payer is :studio) { return :studio }
   if found.is_empty() { :studio } else { :couple }
 }
 
-pub fn mismatches(slots: [Slot], job: Job) -> List<Mismatch> {
+pub fn mismatches(design: Design, job: Job) -> List<Mismatch> {
   // Whatever is wrong with an item has a cause, and an item that's right has none.
-  claim if were_sent_for(job.sent, slots) { result.is_empty() == is_as_approved(slots, job) }
+  claim if were_sent_for(job.sent, design.slots) {
+    result.is_empty() == is_as_approved(design.slots, job)
+  }
 
   // A defect is never put down to the couple.
   claim if job.inspection is some(found) and not found.defects.is_empty() {
@@ -215,8 +276,8 @@ pub fn mismatches(slots: [Slot], job: Job) -> List<Mismatch> {
   }
 
   // The lab is blamed just for its own faults.
-  claim if were_sent_for(job.sent, slots) {
-    result.any(mismatch => mismatch.cause.payer is :lab) == is_labs_fault(slots, job)
+  claim if were_sent_for(job.sent, design.slots) {
+    result.any(mismatch => mismatch.cause.payer is :lab) == is_labs_fault(design.slots, job)
   }
 
   // No image is reported missing from an item that the studio damaged.
@@ -224,21 +285,60 @@ pub fn mismatches(slots: [Slot], job: Job) -> List<Mismatch> {
     result.all(mismatch => mismatch.cause is not :missing_image)
   }
 
-  // Late changes are all that's listed just when nothing else is wrong.
-  claim if were_sent_for(job.sent, slots) {
-    (not result.is_empty() and result.all(mismatch => mismatch.cause.payer is :couple))
-      == is_couples_doing(slots, job)
+  // An item that arrived with just the approved images has no mismatch but its defects.
+  claim if job.inspection is some(found) and are_approved(found.images, design.slots) {
+    result == found.defects.map(defect => Mismatch { cause: defect.cause })
   }
 
-  changes = slots.filter_map(slot => change_in(slot, job))
+  // Late changes are all that's listed just when nothing else is wrong.
+  claim if were_sent_for(job.sent, design.slots) {
+    (not result.is_empty() and result.all(mismatch => mismatch.cause.payer is :couple))
+      == is_couples_doing(design, job)
+  }
+
+  changes = design.slots.filter_map(slot => change_in(slot, job)) + layout_changes(design, job)
   inspection = job.inspection else return changes
   defects = inspection.defects.map(defect => Mismatch { cause: defect.cause })
+  if first_unapproved(inspection.images, design.slots) is none { return defects }
   if inspection.defects.has(:lost_in_transit) { return changes + defects }
 
   // An image that's gone from an item that the studio damaged is taken as destroyed there.
   is_ruined = inspection.defects.has(:damaged_at_studio)
-  faults = misprints(slots, job.sent, inspection.images)
+  faults = misprints(design.slots, job.sent, inspection.images)
   changes + faults.filter(fault => not (is_ruined and fault.cause is :missing_image)) + defects
+}
+
+fn has_layout(images: [Image], slots: [Slot]) -> Bool {
+  claim result == are_in_layout(images, slots)
+
+  images.map(image => image.photo_id) == slots.map(slot => slot.photo_id)
+}
+
+// One mismatch for a job that was sent with another layout, however many changes that took. If any
+// of them isn't the couple's late change, the item had to be remade anyway.
+fn layout_changes(design: Design, job: Job) -> List<Mismatch> {
+  claim result.size == if are_in_layout(job.sent, design.slots) { 0 } else { 1 }
+  claim every change in result {
+    change.cause.payer is not :lab
+      and (change.cause.payer is :couple) == has_only_late_layouts(design, job)
+  }
+
+  if has_layout(job.sent, design.slots) { return [] }
+
+  sent = job.sent.map(image => image.photo_id)
+  first = design.changes.find_last_where(change => change.replaced == sent)
+    else panic("a job is only sent in the layout that's current")
+
+  since = design.changes[first..]
+  cause: Cause = if since.any(change => change.by is :studio) {
+    :studio_layout_change
+  } else if since.all(change => is_late(change.proposed_at, job.began_at)) {
+    :late_layout_change
+  } else {
+    :early_layout_change
+  }
+
+  [Mismatch { cause }]
 }
 
 fn version_in(images: [Image], photo_id: Int) -> Int? {
@@ -251,7 +351,7 @@ fn version_in(images: [Image], photo_id: Int) -> Int? {
 }
 
 // How the approved version has come to differ from the one that was sent. It's none if the lab has
-// printed the approved one anyway.
+// printed the approved one anyway, or the job doesn't have this photo.
 fn change_in(slot: Slot, job: Job) -> Mismatch? {
   claim if result is some(change) { change.cause.payer is not :lab }
   claim if has_no_repeats(job.sent) and has_no_repeats(job.inspection?.images else []) {
@@ -263,7 +363,7 @@ fn change_in(slot: Slot, job: Job) -> Mismatch? {
   }
 
   approved = try slot.approved_version()
-  sent = version_in(job.sent, slot.photo_id)
+  sent = try version_in(job.sent, slot.photo_id)
   arrived = if job.inspection is some(found) {
     version_in(found.images, slot.photo_id)
   } else {
@@ -287,12 +387,16 @@ fn cause_of(changes: [Approval], began_at: Moment?) -> Cause {
   })
 
   if changes.any(change => change.asked_at is none) { return :studio_retouch }
-  if changes.all(change => is_late(change, began_at)) { :late_change } else { :early_change }
+  if changes.all(change => is_late(change.asked_at, began_at)) {
+    :late_change
+  } else {
+    :early_change
+  }
 }
 
 // A tie goes the couple's way.
-fn is_late(change: Approval, began_at: Moment?) -> Bool {
-  change.asked_at is some(asked) and began_at is some(began) and asked > began
+fn is_late(asked_at: Moment?, began_at: Moment?) -> Bool {
+  asked_at is some(asked) and began_at is some(began) and asked > began
 }
 
 // How the images that arrived differ from those that were sent.
@@ -305,7 +409,9 @@ fn misprints(slots: [Slot], sent: [Image], arrived: [Image]) -> List<Mismatch> {
   }
 
   proof in_place_has_no_extras(sent, arrived)
-  slots.filter_map(slot => misprint_in(slot, sent, arrived)) + misplaced(sent, arrived)
+  is_current = has_layout(sent, slots)
+  sent.filter_map(image => misprint_of(image, slots, arrived, is_current))
+    + misplaced(sent, arrived)
 }
 
 // The images that shouldn't be there, and whether the rest are out of order.
@@ -364,12 +470,15 @@ fn misplaced(sent: [Image], arrived: [Image]) -> List<Mismatch> {
   found
 }
 
-fn misprint_in(slot: Slot, sent_images: [Image], arrived_images: [Image]) -> Mismatch? {
-  approved = slot.approved_version()
-  sent = version_in(sent_images, slot.photo_id)
-  arrived = version_in(arrived_images, slot.photo_id)
-  if arrived == sent or arrived == approved { return none }
+// The couple can accept a wrong version by approving it, but that only excuses the lab while the
+// job's layout `is_current`.
+fn misprint_of(sent: Image, slots: [Slot], arrived_images: [Image], is_current: Bool) -> Mismatch? {
+  arrived = version_in(arrived_images, sent.photo_id)
+  if arrived == sent.version { return none }
+
+  approved = slots.first_where(slot => slot.photo_id == sent.photo_id)?.approved_version()
+  if is_current and arrived == approved { return none }
 
   cause: Cause = if arrived is none { :missing_image } else { :wrong_version }
-  Mismatch { cause, photo_id: slot.photo_id, approved, sent, arrived }
+  Mismatch { cause, photo_id: sent.photo_id, approved, sent: sent.version, arrived }
 }

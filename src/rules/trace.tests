@@ -1,3 +1,5 @@
+import ./layout { Change, Party }
+
 fn at(second: Int) -> Moment { Moment.from_seconds(second) }
 
 fn images(pairs: [(Int, Int)]) -> List<Image> {
@@ -23,9 +25,10 @@ fn inspected(found: [(Int, Int)], take defects: List<Defect> = []) -> Job {
   Job { ..job(), inspection: Inspection { images: images(found), defects } }
 }
 
-fn verdict(slots: [Slot], tried: Job) -> Text {
-  causes = mismatches(slots, tried).map(mismatch => mismatch.cause.name)
-  if causes.is_empty() { "fine" } else { "{payer(slots, tried).name}: {causes.join(" ")}" }
+fn verdict(slots: [Slot], tried: Job, changes: [Change] = []) -> Text {
+  design = Design { slots, changes }
+  causes = mismatches(design, tried).map(mismatch => mismatch.cause.name)
+  if causes.is_empty() { "fine" } else { "{payer(design, tried).name}: {causes.join(" ")}" }
 }
 
 fn after_changes(changes: [(Int, Moment?)]) -> Text { verdict([slot(1, changes), slot(2)], job()) }
@@ -63,7 +66,7 @@ test "dates that are far off or out of order don't shift a cost to the couple" {
   expect verdict([slot(1, [(2, at(11))]), slot(2)], Job { ..job(), began_at: far_off })
     == "studio: early_change"
 
-  expect payer([], Job { id: 1, sent: [], began_at: at(10) }) == :studio
+  expect payer(Design { slots: [] }, Job { id: 1, sent: [], began_at: at(10) }) == :studio
 }
 
 test "a change that was undone doesn't count" {
@@ -103,7 +106,8 @@ test "a misprint that the couple has come to approve is no mismatch" {
 }
 
 test "a mismatch has the three versions" {
-  expect mismatches([slot(1, [(3, at(11))]), slot(2)], inspected([(1, 2), (2, 1)])) == [
+  design = Design { slots: [slot(1, [(3, at(11))]), slot(2)] }
+  expect mismatches(design, inspected([(1, 2), (2, 1)])) == [
     Mismatch { cause: :late_change, photo_id: 1, approved: 3, sent: 1, arrived: 2 },
     Mismatch { cause: :wrong_version, photo_id: 1, approved: 3, sent: 1, arrived: 2 },
   ]
@@ -118,9 +122,79 @@ test "of all small arrivals, just the approved one has no mismatch" {
         for third in choices {
           found = first + second + third
           is_right = found == [(1, approved), (2, 1)]
-          expect mismatches(slots, inspected(found)).is_empty() == is_right
+          expect mismatches(Design { slots }, inspected(found)).is_empty() == is_right
         }
       }
     }
   }
+}
+
+// A proposal that was made at this second, and took the place of the layout `replaced`.
+fn left(replaced: [Int], by: Party, second: Int) -> Change {
+  Change { replaced, by, proposed_at: at(second) }
+}
+
+// The couple changed the job's layout after production began.
+fn after_late_layout(slots: [Slot], tried: Job) -> Text {
+  verdict(slots, tried, [left([1, 2], :couple, 11)])
+}
+
+test "a layout is the couple's to pay for only if they proposed it after production began" {
+  slots = [slot(2), slot(1)]
+  expect verdict(slots, job(), [left([1, 2], :couple, 11)]) == "couple: late_layout_change"
+  expect verdict(slots, job(), [left([1, 2], :couple, 10)]) == "studio: early_layout_change"
+  expect verdict(slots, job(), [left([1, 2], :studio, 11)]) == "studio: studio_layout_change"
+  expect after_late_layout(slots, Job { ..job(), began_at: none }) == "studio: early_layout_change"
+  expect after_late_layout(slots, Job { ..job(), began_at: at(200_000_000_000) })
+    == "studio: early_layout_change"
+}
+
+test "the layouts that count are those since the job's was last current" {
+  late = left([2], :couple, 12)
+  expect verdict([slot(1)], job(), [left([1, 2], :couple, 9), late])
+    == "studio: early_layout_change"
+  expect verdict([slot(1)], job(), [left([1, 2], :couple, 13), left([2], :couple, 9)])
+    == "studio: early_layout_change"
+
+  expect verdict([slot(1)], job(), [left([1, 2], :couple, 9), left([2], :studio, 12)])
+    == "studio: studio_layout_change"
+
+  undone = [left([1, 2], :studio, 9), late]
+  expect verdict([slot(1), slot(2)], job(), undone) == "fine"
+  expect verdict([slot(1)], job(), undone + [left([1, 2], :couple, 13)])
+    == "couple: late_layout_change"
+}
+
+test "a version change only counts for a photo that's in both the job and the layout" {
+  retouched: List<(Int, Moment?)> = [(2, none)]
+  unapproved = Slot { photo_id: 4, revision: 1, approvals: [] }
+  expect after_late_layout([slot(1), slot(3, retouched), unapproved], job())
+    == "couple: late_layout_change"
+
+  expect after_late_layout([slot(2, retouched)], job())
+    == "studio: studio_retouch late_layout_change"
+  expect after_late_layout([slot(2, [(2, at(11))])], job())
+    == "couple: late_change late_layout_change"
+}
+
+test "the lab answers for the layout that it was sent" {
+  slots = [slot(1), slot(3)]
+  expect after_late_layout(slots, inspected([(1, 1), (2, 1)])) == "couple: late_layout_change"
+  expect after_late_layout(slots, inspected([(1, 1)])) == "lab: late_layout_change missing_image"
+  expect after_late_layout(slots, inspected([(1, 1), (2, 1), (3, 1)]))
+    == "lab: late_layout_change extra_image"
+
+  expect after_late_layout(slots, inspected([(1, 1)], [:damaged_at_studio]))
+    == "studio: late_layout_change damaged_at_studio"
+
+  // That includes a wrong version that the couple has come to approve.
+  expect after_late_layout([slot(1, [(2, none)])], inspected([(1, 2), (2, 1)]))
+    == "lab: late_layout_change wrong_version"
+}
+
+test "an item that arrived in the new layout, as approved, only has its defects" {
+  expect after_late_layout([slot(2), slot(1)], inspected([(2, 1), (1, 1)])) == "fine"
+  expect after_late_layout([slot(3)], inspected([(3, 1)], [:print_flaw])) == "lab: print_flaw"
+  expect after_late_layout([slot(3)], inspected([(3, 1)], [:damaged_at_studio]))
+    == "studio: damaged_at_studio"
 }
