@@ -476,5 +476,67 @@ pub Migrations is db.Schema {
           where item.order_id = new.order_id and item.id = new.item_id and layout.state = 'open')
         """,
     ),
+    // Like couple_pays_only_for_late_changes, but it finds each page in the remake by its photo. In
+    // another layout no page need be out of date, and the item has to have been made just as sent.
+    db_rules.on_insert(
+      "couple_pays_only_for_late_versions",
+      "remake",
+      """
+        new.payer <> 'couple' or (
+          select pages.are_late and case
+            when jsonb_path_query_array(original.images, '$[*].photo_id')
+              = jsonb_path_query_array(remade.images, '$[*].photo_id') then pages.is_any_outdated
+            else coalesce(original.arrived, original.images) = original.images
+            end
+          from job original
+          join item on item.order_id = original.order_id and item.id = original.item_id
+          join job remade on remade.order_id = new.order_id and remade.id = new.job_id
+          cross join lateral (
+            select bool_or(wanted.image not in (page.sent, page.made)) as is_any_outdated,
+              bool_and(case
+                when (page.made in (page.sent, wanted.image)) is not true then false
+                when wanted.image is null or wanted.image in (page.sent, page.made) then true
+                else (page.sent ->> 'version')::bigint is not distinct from (
+                  select approval.version from approval
+                  where approval.order_id = new.order_id
+                    and approval.product_id = item.product_id
+                    and approval.photo_id = (page.sent ->> 'photo_id')::bigint
+                    and (approval.version = (page.sent ->> 'version')::bigint
+                      or (approval.asked_at > original.began_at) is not true)
+                  order by approval.id desc limit 1)
+                end) as are_late
+            from (
+              select jsonb_array_elements(original.images) as sent,
+                jsonb_array_elements(coalesce(original.arrived, original.images)) as made) page
+            left join jsonb_array_elements(remade.images) wanted (image)
+              on wanted.image -> 'photo_id' = page.sent -> 'photo_id') pages
+          where original.order_id = new.order_id
+            and original.id = new.replaces_id
+            and cardinality(original.defects) = 0)
+        """,
+    ),
+    // Going back through the accepted layouts, the original's comes before any that isn't the
+    // couple's late change.
+    db_rules.on_insert(
+      "couple_pays_only_for_late_layouts",
+      "remake",
+      """
+        new.payer <> 'couple' or (
+          select layout.photo_ids = sent.photo_ids
+          from job original
+          join item on item.order_id = original.order_id and item.id = original.item_id
+          join layout on layout.order_id = item.order_id and layout.product_id = item.product_id
+          cross join lateral (
+            select array_agg((page.image ->> 'photo_id')::bigint order by page.position) as photo_ids
+            from jsonb_array_elements(original.images) with ordinality page (image, position)) sent
+          where original.order_id = new.order_id
+            and original.id = new.replaces_id
+            and layout.state in ('current', 'superseded')
+            and (layout.photo_ids = sent.photo_ids
+              or (layout.proposed_by = 'couple' and layout.at > original.began_at) is not true)
+          order by layout.number desc limit 1)
+        """,
+    ),
+    db_rules.drop("couple_pays_only_for_late_changes"),
   ]
 }

@@ -50,7 +50,7 @@ fn forge_remake(pairs: [(Int, Int)], payer: Str) -> Text {
   outcome([set_state(1, "replaced"), new_job(pairs), new_remake(payer)])
 }
 
-const unfair: Str = "couple_pays_only_for_late_changes"
+const unfair: Str = "couple_pays_only_for_late_versions"
 
 test "the database refuses an unapproved job, a second copy and an unfair charge" {
   with_print(wedding => {
@@ -335,5 +335,71 @@ test "the database doesn't let a job be sent while a proposal is open" {
     expect wedding.recall(1).status() == 204 and outcome([new_layout(2, [1])]) == "saved"
     expect outcome([new_job([(1, 1), (2, 1)])]) == "job_waits_for_a_decision"
     expect outcome([set_layout(2, "declined"), new_job([(1, 1), (2, 1)])]) == "saved"
+  })
+}
+
+// Makes product 1's open proposal its current layout.
+fn accept_layout() {
+  expect outcome([
+    "update layout set state = 'superseded' where state = 'current'",
+    "update layout set state = 'current' where state = 'open'",
+  ]) == "saved"
+}
+
+type Proposed = by_studio | early | tied
+
+test "the database doesn't charge the couple for a layout that isn't their late change" {
+  first = each(Proposed.all)
+  with_album(wedding => {
+    if first is :by_studio { begin(1) }
+    _ = wedding.propose([2, 1], by: if first is :by_studio { studio.staff() } else { none })
+    if first is :early { begin(1) }
+    if first is :tied {
+      expect outcome(["update job set began_at = (select max(at) from layout)"]) == "saved"
+      wait(1s)
+    }
+
+    accept_layout()
+    expect forge_remake([(2, 1), (1, 1)], "couple") == "couple_pays_only_for_late_layouts"
+    _ = wedding.propose([2])
+    accept_layout()
+    expect forge_remake([(2, 1)], "couple") == "couple_pays_only_for_late_layouts"
+
+    // Once that's undone there's no cause, and then a late change is the only one.
+    _ = wedding.propose([1, 2])
+    accept_layout()
+    expect forge_remake([(1, 1), (2, 1)], "couple") == unfair
+    _ = wedding.propose([2])
+    accept_layout()
+    expect forge_remake([(2, 1)], "couple") == "saved"
+  })
+}
+
+test "the database doesn't charge the couple for a late layout if the album was wrong anyway" {
+  with_album(wedding => {
+    begin(1)
+    wedding.approve([(1, wedding.retouch(1))])
+    wedding.change(2)
+    _ = wedding.propose([2, 1])
+    accept_layout()
+    expect forge_remake([(2, 2), (1, 2)], "couple") == unfair
+
+    // This drops the photo that the studio retouched.
+    _ = wedding.propose([2])
+    accept_layout()
+    bad: List<List<(Int, Int)>> = [
+      [(2, 1)],
+      [(2, 2)],
+      [(1, 2), (2, 1)],
+      [(1, 1), (2, 2)],
+      [(2, 1), (1, 1)],
+    ]
+    for arrived in bad {
+      expect wedding.inspect(1, arrived).status() == 200
+      expect forge_remake([(2, 2)], "couple") == unfair
+    }
+
+    expect wedding.inspect(1, [(1, 1), (2, 1)]).status() == 200
+    expect forge_remake([(2, 2)], "couple") == "saved"
   })
 }
