@@ -110,6 +110,21 @@ pub Couple is verbs.Caller<Text> {
   }
 }
 
+// For what only the couple may do, on a route that staff may call too.
+pub fn as_couple(viewer: Viewer) -> Couple {
+  claim succeeds == (viewer.party is :couple)
+
+  if viewer.party is not :couple { fail error.forbidden("only the couple may do this") }
+  Couple { order: viewer.order }
+}
+
+// The couple may decline any proposal, and staff only the studio's.
+pub fn check_may_decline(viewer: Viewer, proposed_by: Party?) {
+  if viewer.party is :studio and proposed_by is not some(:studio) {
+    fail error.forbidden("staff may only decline the studio's proposals")
+  }
+}
+
 // ## Tables
 
 pub type Accounts {}
@@ -217,6 +232,16 @@ pub fn first_layouts(studio: Studio) -> sql.Writable<Layouts> {
 pub fn new_proposals(viewer: Viewer) -> sql.Writable<Layouts> {
   Layouts.writable(viewer.order.tenant)
     .restrict_to("state = 'open' and proposed_by = {viewer.party}")
+}
+
+pub fn proposals_to_decline(viewer: Viewer) -> sql.Writable<Layouts> {
+  Layouts.writable(viewer.order.tenant)
+    .restrict_to("state = 'open'", after_write: "state = 'declined'")
+}
+
+// Only the order's own couple can change which layout is current.
+pub fn layouts_to_change(couple: Couple) -> sql.Writable<Layouts> {
+  Layouts.writable(couple.order.tenant)
 }
 
 pub type Items {}

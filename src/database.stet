@@ -538,5 +538,16 @@ pub Migrations is db.Schema {
         """,
     ),
     db_rules.drop("couple_pays_only_for_late_changes"),
+    db_rules.on_insert(
+      "slot_is_for_the_current_layout",
+      "slot",
+      """
+        exists (
+          select 1 from layout
+          where layout.order_id = new.order_id and layout.product_id = new.product_id
+            and layout.state = 'current' and new.photo_id = any(layout.photo_ids))
+        """,
+    ),
+    db_rules.drop("sent_product_gains_no_photo"),
   ]
 }

@@ -122,7 +122,7 @@ test "the database never lets a charge change, or what it rests on" {
       ("update product set remake_cost_cents = 1", "price_is_final"),
       ("update item set copy_number = 2", "item_is_final"),
       ("update slot set position = 2", "slot_is_final"),
-      ("insert into slot values (1, 1, 2, 2)", "sent_product_gains_no_photo"),
+      ("insert into slot values (1, 1, 2, 2)", "slot_is_for_the_current_layout"),
       ("delete from slot where product_id = 2", "slot_is_kept"),
       ("update revision set at = now()", "revision_is_final"),
       ("delete from revision where version is null", "revision_is_kept"),

@@ -1,6 +1,7 @@
 import keys
+import sql
 import time
-import server/scenarios
+import server/scenarios { TestClient }
 import server/test_db
 import ./database
 import ./main
@@ -97,5 +98,77 @@ test "an open proposal holds back its own product's items, unless the lab has be
 
     expect send([4], pages).text_at("code") == "needs_approval"
     expect wedding.inspect(2, pages).status() == 200 and wedding.deliver(2).status() == 204
+  })
+}
+
+// The state of each of product 1's layouts.
+fn states(wedding: Wedding) -> Text {
+  listed = wedding.couple.get("{wedding.path}/products/1/layouts")
+  List.filled_by(listed.int_at("items.size"), at => listed.text_at("items.{at}.state")).join(" ")
+}
+
+test "the couple may decide any proposal, and staff may only decline the studio's" {
+  (is_studios, staff_decide, accept) = (each(false, true), each(false, true), each(false, true))
+  with_album(wedding => {
+    _ = wedding.propose([2, 1], by: if is_studios { staff() } else { none })
+    by: TestClient? = if staff_decide { staff() } else { none }
+    replies = [0, 1].map(_ => wedding.decide(2, accept, by))
+    if staff_decide and (accept or not is_studios) {
+      expect replies.all(reply => reply.status() == 403) and states(wedding) == "current open"
+    } else {
+      expect replies[0].status() == 204 and replies[1].text_at("code") == "not_open"
+      expect states(wedding) == if accept { "superseded current" } else { "current declined" }
+    }
+  })
+}
+
+test "a decision needs an answer, and a proposal of a product that's still ordered" {
+  with_album(wedding => {
+    expect wedding.decide(1, accept: false).text_at("code") == "not_open"
+    expect wedding.decide(1, accept: false, by: staff()).status() == 403
+    expect wedding.decide(2, accept: true).status() == 404
+
+    _ = wedding.propose([2, 1])
+    expect wedding.couple.post("{wedding.path}/products/1/layouts/2/decision", `{}`).status() == 400
+    expect wedding.recall(1).status() == 204
+    expect staff().delete("{wedding.path}/products/1").status() == 204
+    expect wedding.decide(2, accept: true).status() == 404 and wedding.propose([1]).status() == 404
+  })
+}
+
+test "a photo is only approved while it's in the layout, and keeps its approval if it returns" {
+  with_album(wedding => {
+    rings = wedding.add_photo("rings")
+    approve = `{"images":[{"photo_id":3,"version":1}]}`
+    expect wedding.recall(1).status() == 204 and wedding.propose([rings]).status() == 201
+    expect wedding.couple.post("{wedding.path}/approvals", approve).status() == 400
+    expect wedding.decide(2, accept: true).status() == 204 and wedding.status(1) == "needs_approval"
+
+    wedding.approve([(rings, 1)])
+    wedding.request(2)
+    expect wedding.status(1) == "ready_to_send"
+
+    wedding.change_to([1])
+    expect wedding.couple.post("{wedding.path}/approvals", approve).status() == 400
+    expect wedding.status(1) == "ready_to_send"
+    wedding.change_to([1, 2])
+    expect wedding.status(1) == "needs_approval"
+  })
+}
+
+test "the studio's proposals run out without using up the couple's" {
+  with_album(wedding => {
+    for number in 2..=51 {
+      expect wedding.propose([2, 1], by: staff()).int_at("number") == number
+      if number == 51 {
+        expect wedding.propose([1], by: staff()).text_at("code") == "proposal_open"
+      }
+
+      expect wedding.decide(number, accept: false, by: staff()).status() == 204
+    }
+
+    expect wedding.propose([1, 2], by: staff()).text_at("code") == "same_layout"
+    expect wedding.propose([2, 1], by: staff()).text_at("code") == "over_quota"
+    expect wedding.propose([2, 1]).int_at("number") == 52
   })
 }

@@ -45,6 +45,10 @@ claim before approvals.save(_, couple, rows) inside db.change {
 claim never uses access.new_approvals except [approvals.save]
 claim never uses approvals.save except [approvals.approve]
 
+// Only the couple's decision to accept can change a product's layout.
+claim never uses access.layouts_to_change except [layouts.accept]
+claim never uses layouts.accept except [layouts.decide]
+
 // A job is saved with its own product's layout and approved versions, with nothing undecided, and
 // in the place of its item's current job, if there's one. The couple is charged just if their late
 // changes are the only cause, and any charge is the product's price.

@@ -50,8 +50,8 @@ test "a recall and a start that race never both succeed" {
   })
 }
 
-// Takes an order as far as one remake that's sent and one that's due, so each route has rows to
-// show. Returns the reply to the remake's batch.
+// Takes an order as far as one remake that's sent, one that's due and an open proposal, so each
+// route has rows to show. Returns the reply to the remake's batch.
 fn fill_order(wedding: Wedding, name: Str) -> Reply {
   kiss = wedding.add_photo("{name}'s kiss")
   items = wedding.add_product("parent_album", "{name}'s parents", [kiss], quantity: 2).item_ids
@@ -61,6 +61,11 @@ fn fill_order(wedding: Wedding, name: Str) -> Reply {
 
   remake = send(items[..1], [(kiss, 2)])
   expect remake.status() == 201
+
+  cake = wedding.add_photo("{name}'s cake")
+  album = wedding.add_product("main_album", "{name}'s own", [cake])
+  wedding.change_to([kiss, cake], album.id)
+  expect wedding.propose([cake, kiss], product_id: album.id).status() == 201
   remake
 }
 
@@ -103,12 +108,15 @@ test "nothing that a couple is sent depends on what's in another's order" {
       () => fill_order(ann, "ann"),
     )
 
-    // Ann has photo 2 and product 2.
+    // Ann has photo 3 and product 3, and product 4 has her open proposal.
     tries = [
-      `{"images":[{"photo_id":2,"version":1}]}`,
-      `{"images":[{"photo_id":1,"version":2}],"product_ids":[2]}`,
+      `{"images":[{"photo_id":3,"version":1}]}`,
+      `{"images":[{"photo_id":1,"version":2}],"product_ids":[3]}`,
     ]
 
     for body in tries { _ = bo.couple.post("{bo.path}/approvals", body) }
+    _ = bo.propose([3])
+    _ = bo.propose([1], product_id: 4)
+    _ = bo.decide(3, accept: true, product_id: 4)
   })
 }

@@ -208,3 +208,21 @@ pub fn Wedding.propose(
   body = json.object().put("photo_ids", photo_ids).finish()
   (by else @couple).post("{@path}/products/{product_id}/layouts", body)
 }
+
+// The couple decides on a proposal, unless it's `by` someone else.
+pub fn Wedding.decide(
+  self,
+  number: Int,
+  accept: Bool,
+  by: TestClient? = none,
+  product_id: Int = 1,
+) -> Reply {
+  body = json.object().put("accept", accept).finish()
+  (by else @couple).post("{@path}/products/{product_id}/layouts/{number}/decision", body)
+}
+
+// The couple proposes a layout, and accepts it.
+pub fn Wedding.change_to(self, photo_ids: [Int], product_id: Int = 1) {
+  number = @propose(photo_ids, product_id: product_id).int_at("number")
+  expect @decide(number, accept: true, product_id: product_id).status() == 204
+}
