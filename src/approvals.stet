@@ -4,6 +4,7 @@ import json { Json }
 import sql { Row }
 import server/db { Tx }
 import server/http
+import server/row { required }
 import server/verbs { Verbs }
 import ./access { Couple, Order, Viewer }
 import ./api { max_images }
@@ -15,7 +16,8 @@ pub fn add_routes(edit router: http.Router<Text>) {
   router.query("GET /orders/:order/products/:id/approvals", show_approvals)
 }
 
-// For one product, counting those that were replaced. Approving its versions again may go past it.
+// For one product, counting those that were replaced, or whose photo was removed. Approving its
+// versions again may go past it.
 const max_approvals = 10_000
 
 data Choice { photo_id: Int, version: Int, seen_revision: Int? = none }
@@ -122,7 +124,14 @@ fn approve_in(
   histories: Map<Int, History>,
 ) -> Int {
   slots = records.slots(edit tx, couple.order, product_id)
-  save(edit tx, couple, new_rows(product_id, slots, versions, histories, couple.order.reached_at))
+  saved = required(
+    tx.one<Size>(
+      "select count(*) from {access.approvals(couple.order)} where product_id = {product_id}"
+    )
+  )
+
+  rows = new_rows(product_id, saved, slots, versions, histories, couple.order.reached_at)
+  save(edit tx, couple, rows)
 }
 
 // The call names this photo, at another version than the one that's approved now, if any is.
@@ -140,9 +149,11 @@ spec fn count_new(slots: [Slot], versions: Map<Int, Int>, histories: Map<Int, Hi
   slots.count(slot => is_changed(slot, versions) or is_renewed(slot, versions, histories))
 }
 
-// The approvals that a call adds to one product. One that changes nothing is left out.
+// The approvals that a call adds to one product, which has `saved` of them already. One that
+// changes nothing is left out.
 fn new_rows(
   product_id: Int,
+  saved: Size,
   slots: [Slot],
   versions: Map<Int, Int>,
   histories: Map<Int, History>,
@@ -153,8 +164,7 @@ fn new_rows(
 
   // Any other call is refused just when it would leave the product above its limit.
   claim if any slot in slots { is_changed(slot, versions) } {
-    fails
-      == (slots.sum(slot => slot.approvals.size) + count_new(slots, versions, histories) > 10_000)
+    fails == (saved + count_new(slots, versions, histories) > 10_000)
   }
 
   claim if succeeds { result.size == count_new(slots, versions, histories) }
@@ -186,7 +196,7 @@ fn new_rows(
     })
   }
 
-  if has_change and slots.sum(slot => slot.approvals.size) + rows.size > max_approvals {
+  if has_change and saved + rows.size > max_approvals {
     fail error.conflict("a product has at most {max_approvals} approvals", code: "over_quota")
   }
 

@@ -165,3 +165,14 @@ test "a lost album is remade, though its product has used all of its approvals" 
     expect send([1], firsts).status() == 201 and wedding.costs() == (0, 0, 9000)
   })
 }
+
+test "the approvals of a photo that was removed still count toward its product's limit" {
+  with_two_products(wedding => {
+    wedding.approve([(1, 1)])
+    repeat_approvals(2, times: 9998)
+    wedding.change_to([2], product_id: 2)
+    expect choose(wedding, [(2, 1)], seen: 1).int_at("recorded") == 1
+    expect choose(wedding, [(2, wedding.retouch(2))], seen: 2).text_at("code") == "over_quota"
+    expect choose(wedding, [(2, 1)], seen: 2).int_at("recorded") == 1
+  })
+}

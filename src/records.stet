@@ -59,16 +59,6 @@ data ApprovalRow is Row { photo_id: Int, version: Int, revision: Size, asked_at:
 
 // The photos of a product's current layout, in their order.
 pub fn slots(edit tx: Tx, order: Order, product_id: Int) -> List<Slot> {
-  approval_rows = tx.all<ApprovalRow>(
-    "select * from {access.approvals(order)} where product_id = {product_id} order by id"
-  )
-
-  var approvals = Map<Int, List<Approval>>()
-  for row in approval_rows {
-    approval = Approval { version: row.version, revision: row.revision, asked_at: row.asked_at }
-    approvals.get_or_insert(row.photo_id, []).push(approval)
-  }
-
   rows = tx.all<SlotRow>("""
     select page.photo_id, (
       select max(revision.number) from {access.revisions(order)}
@@ -77,6 +67,17 @@ pub fn slots(edit tx: Tx, order: Order, product_id: Int) -> List<Slot> {
     cross join unnest(layout.photo_ids) with ordinality page (photo_id, position)
     where layout.product_id = {product_id} and layout.state = 'current' order by page.position
     """)
+
+  approval_rows = tx.all<ApprovalRow>("""
+    select * from {access.approvals(order)}
+    where product_id = {product_id} and photo_id = any({rows.map(row => row.photo_id)}) order by id
+    """)
+
+  var approvals = Map<Int, List<Approval>>()
+  for row in approval_rows {
+    approval = Approval { version: row.version, revision: row.revision, asked_at: row.asked_at }
+    approvals.get_or_insert(row.photo_id, []).push(approval)
+  }
 
   rows.map(row => Slot {
     photo_id: row.photo_id,
