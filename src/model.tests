@@ -1,5 +1,6 @@
 // Runs random histories on the server and on a plain model, which calls none of the server's code.
-// Photos 1 to 3 are one order's, and photo 4 is another's. Products come and go as a history runs.
+// Photos 1 to 3 are one order's, and photo 4 is another's. Products come and go as a history runs,
+// and their layouts change.
 import json { Json }
 import keys
 import random
@@ -36,7 +37,18 @@ data Page {
   first_request: Int? = none,   // since the last approval
 }
 
-data Product { order: Int, family: Text, pages: List<Page>, cost: Int, is_canceled: Bool = false }
+data Proposal { photos: List<Int>, by: Origin, at: Int }
+
+data Product {
+  order: Int,
+  family: Text,
+  pages: List<Page>,
+  cost: Int,
+  is_canceled: Bool = false,
+  removed: List<Page> = [],
+  layout_count: Int = 1,
+  open: Proposal? = none,
+}
 
 // A version that was approved in the place of the one that was sent. The studio's wasn't asked for.
 data Change { photo: Int, asked: Int? }
@@ -55,6 +67,7 @@ data Try {
   defects: List<Text> = [],
   is_delivered: Bool = false,
   changes: List<Change> = [],
+  layouts: List<Proposal> = [],  // accepted since its own was last the current one
 }
 
 // Of its tries, the last is current.
@@ -81,10 +94,15 @@ fn Model.wanted(self, item: Item) -> Images {
   @product(item).pages.map(page => (page.photo, page.approved else 1))
 }
 
+fn Model.is_approved(self, item: Item, images: Images) -> Bool {
+  images == @wanted(item) and @product(item).pages.all(page => page.approved is not none)
+}
+
 fn Model.status(self, item: Item) -> Text {
-  is_open = @product(item).pages.any(page => page.approved is none or page.first_touch is not none)
+  is_open = @product(item).open is not none
+    or @product(item).pages.any(page => page.approved is none or page.first_touch is not none)
   last = item.tries.last() else return if is_open { "needs_approval" } else { "ready_to_send" }
-  is_good = (last.arrived else last.sent) == @wanted(item) and last.defects.is_empty()
+  is_good = @is_approved(item, last.arrived else last.sent) and last.defects.is_empty()
   if last.began is none {
     return if is_good and not is_open { "at_lab" } else { "needs_recall" }
   }
@@ -112,11 +130,22 @@ fn Try.change_causes(self, wanted: Images) -> List<Text> {
   wanted.filter_map(((photo, version)) => {
     changes = @changes.filter(change => change.photo == photo)
     printed = @arrived?.first_where(image => image.0 == photo)
+    if not @sent.any(image => image.0 == photo) { return none }
     if changes.is_empty() or printed == (photo, version) { return none }
     if changes.any(change => change.asked is none) { return "retouching studio_retouch {photo}" }
     if changes.all(change => @is_late(change)) { return "approval late_change {photo}" }
     "approval early_change {photo}"
   })
+}
+
+fn Try.layout_causes(self) -> List<Text> {
+  if @layouts.is_empty() { return [] }
+  if @layouts.any(each => each.by is :studio) { return ["layout studio_layout_change"] }
+  if @layouts.all(each => @began is some(began) and each.at > began) {
+    return ["layout late_layout_change"]
+  }
+
+  ["layout early_layout_change"]
 }
 
 fn Try.misprints(self, wanted: Images) -> List<Text> {
@@ -125,16 +154,19 @@ fn Try.misprints(self, wanted: Images) -> List<Text> {
 
   var causes = List<Text>(), pages = List<Int>()
   for image in arrived {
-    page = wanted.find_where(each => each.0 == image.0)
+    page = @sent.find_where(each => each.0 == image.0)
     if page is some(number) and not pages.has(number) {
       pages.push(number)
-      if not (@sent + wanted).has(image) { causes.push("production wrong_version {image.0}") }
+      is_excused = @layouts.is_empty() and wanted.has(image)
+      if not @sent.has(image) and not is_excused {
+        causes.push("production wrong_version {image.0}")
+      }
     } else {
       causes.push("production extra_image {image.0}")
     }
   }
 
-  for number, (photo, _) in wanted {
+  for number, (photo, _) in @sent {
     if pages.has(number) or @defects.has("damaged_at_studio") { continue }
     causes.push("production missing_image {photo}")
   }
@@ -151,13 +183,16 @@ table step_of(defect: Str) -> Str {
 
 fn Model.due(self, item: Item) -> Bill? {
   last = try item.tries.last()
-  causes = last.change_causes(@wanted(item))
-    + last.misprints(@wanted(item))
-    + last.defects.map(defect => "{step_of(defect)} {defect}")
+  var causes = last.defects.map(defect => "{step_of(defect)} {defect}")
+  if not (last.arrived is some(arrived) and @is_approved(item, arrived)) {
+    causes += last.change_causes(@wanted(item))
+      + last.layout_causes()
+      + last.misprints(@wanted(item))
+  }
 
   if last.began is none or causes.is_empty() { return none }
   is_labs = causes.any(cause => cause.starts_with("production") or cause.starts_with("shipping"))
-  is_couples = causes.all(cause => cause.contains("late_change"))
+  is_couples = causes.all(cause => cause.contains(" late_"))
   payer = if is_labs { "lab" } else if is_couples { "couple" } else { "studio" }
   Bill { item_id: item.id, payer, cost: @product(item).cost, causes: causes.sorted() }
 }
@@ -201,10 +236,66 @@ fn Model.touch(edit self, id: Int, by: Origin) {
   }
 
   for edit product in @products {
-    for edit page in product.pages {
-      if page.photo != id { continue }
-      if page.first_touch is none { page.first_touch = by }
-      if by is :couple and page.first_request is none { page.first_request = @now }
+    for edit page in product.pages { page.touch(id, by, @now) }
+    for edit page in product.removed { page.touch(id, by, @now) }
+  }
+}
+
+fn Page.touch(edit self, photo: Int, by: Origin, now: Int) {
+  if @photo != photo { return }
+  if @first_touch is none { @first_touch = by }
+  if by is :couple and @first_request is none { @first_request = now }
+}
+
+// Returns whether the proposal was taken. No history is long enough to reach the limit.
+fn Model.propose(edit self, product_id: Int, photos: [Int], by: Origin) -> Bool {
+  edit product = @products[product_id - 1]
+  reply =
+    @weddings[product.order].propose(photos, if by is :studio { staff() } else { none }, product_id)
+  if product.is_canceled {
+    expect reply.status() == 404
+  } else if product.open is not none {
+    expect reply.text_at("code") == "proposal_open"
+  } else if product.pages.map(page => page.photo) == photos {
+    expect reply.text_at("code") == "same_layout"
+  } else {
+    product.layout_count += 1
+    product.open = Proposal { photos, by, at: @now }
+    expect reply.int_at("number") == product.layout_count
+    return true
+  }
+
+  false
+}
+
+// Decides on the product's open proposal, if it has one.
+fn Model.decide(edit self, product_id: Int, accept: Bool, by: Origin) {
+  edit product = @products[product_id - 1]
+  proposal = copy product.open else return
+  reply = @weddings[product.order].decide(
+    product.layout_count,
+    accept,
+    if by is :studio { staff() } else { none },
+    product_id,
+  )
+
+  is_allowed = by is :couple or (proposal.by is :studio and not accept)
+  expect reply.status() == if product.is_canceled { 404 } else if is_allowed { 204 } else { 403 }
+  if product.is_canceled or not is_allowed { return }
+  product.open = none
+  if not accept { return }
+
+  known = product.pages + product.removed
+  product.removed = known.filter(page => not proposal.photos.has(page.photo))
+  product.pages = proposal.photos.map(photo => {
+    copy known.first_where(page => page.photo == photo) else Page { photo }
+  })
+
+  for edit item in @items {
+    if item.product_id != product_id { continue }
+    for edit each_try in item.tries {
+      each_try.layouts.push(proposal)
+      if each_try.sent.map(image => image.0) == proposal.photos { each_try.layouts.clear() }
     }
   }
 }
@@ -399,6 +490,31 @@ fn Model.approve_newest(edit self, product_id: Int, only: List<Int>?) {
   @approve(pages.map(page => (page.photo, @photos[page.photo - 1].newest)), only)
 }
 
+// Proposes any layout, or that of what was sent or arrived, and usually has it accepted at once.
+fn Model.propose_at_random(edit self, item_id: Int, edit rng: random.Rng) {
+  item = copy @items[item_id - 1]
+  var photos: List<Int> = if @product(item).order == 0 { [1, 2, 3] } else { [4] }
+  rng.shuffle(edit photos)
+  photos.truncate(1 + rng.below(photos.size))
+  if item.tries.last() is some(last) and rng.below(3) == 0 {
+    made = Set.of((last.arrived else last.sent).map(image => image.0)).keys()
+    if not made.is_empty() { photos = made }
+  }
+
+  by: Origin = if rng.below(3) == 0 { :studio } else { :couple }
+  if @propose(item.product_id, photos, by) and rng.below(3) > 0 {
+    @decide(item.product_id, accept: true, by: :couple)
+  }
+}
+
+fn Model.decide_at_random(edit self, product_id: Int, edit rng: random.Rng) {
+  @decide(
+    product_id,
+    accept: rng.below(3) > 0,
+    by: if rng.below(4) == 0 { :studio } else { :couple },
+  )
+}
+
 type Move = approve | send | begin | recall | inspect | deliver
 
 table usual_move(status: Str) -> Move {
@@ -413,6 +529,8 @@ table usual_move(status: Str) -> Move {
 fn Model.move(edit self, item_id: Int, move: Move, edit rng: random.Rng) {
   product_id = @items[item_id - 1].product_id
   match move {
+    :approve if @products[product_id - 1].open is not none =>
+      @decide_at_random(product_id, edit rng)
     :approve => @approve_newest(product_id, if rng.below(2) == 0 { [product_id] } else { none })
     :send => {
       others = @items.filter(item => @may_go(item) and rng.below(2) == 0).map(item => item.id)
@@ -433,7 +551,7 @@ fn Model.step(edit self, edit rng: random.Rng) {
   (photo, item_id) = (1 + rng.below(@photos.size), 1 + rng.below(@items.size))
   (newest, product_id) = (@photos[photo - 1].newest, @items[item_id - 1].product_id)
   only: List<Int>? = if rng.below(3) == 0 { [product_id] } else { none }
-  match rng.below(36) {
+  match rng.below(44) {
     0 => @touch(photo, :couple)
     1 => @touch(photo, :studio)
     2..=6 => {
@@ -448,6 +566,8 @@ fn Model.step(edit self, edit rng: random.Rng) {
     }
     10 => @cancel(if rng.below(2) == 0 { product_id } else { @products.size })
     11..=16 => @move(item_id, Move.all[rng.below(Move.all.size)], edit rng)
+    17..=21 => @propose_at_random(item_id, edit rng)
+    22 => @decide_at_random(product_id, edit rng)
     else => @move(item_id, usual_move(@status(@items[item_id - 1])), edit rng)
   }
 }
@@ -525,7 +645,7 @@ test "the server agrees with a plain model about each status, cause and charge" 
   var rng = random.new(each(0..12))
   with_server(() => {
     var model = new_model()
-    for step in 1..=120 {
+    for step in 1..=150 {
       model.now = 2 * step
       wait(1s)
       model.marks.push(Clock.now())
