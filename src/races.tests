@@ -3,7 +3,7 @@
 import keys
 import tasks
 import server/scenarios { set_peer, wait }
-import ./studio { Wedding, added, begin, new_wedding, send, staff, with_print }
+import ./studio { Wedding, added, begin, new_wedding, send, staff, with_album, with_print }
 
 with scenarios
 with Keys, keys.KeyChecks = studio.fake_keys()
@@ -93,6 +93,51 @@ test "of two uploads of one file at once, just one is saved" {
   })
 }
 
+test "of two proposals at once, just one is opened" {
+  with_album(wedding => {
+    statuses = race(i => wedding.propose([i + 1], by: if i == 0 { staff() } else { none }).status())
+    expect statuses.sorted() == [201, 409]
+  })
+}
+
+test "a proposal is never both accepted and withdrawn" {
+  with_album(wedding => {
+    _ = wedding.propose([2, 1], by: staff())
+    statuses =
+      race(i => wedding.decide(2, accept: i == 0, by: if i == 0 { none } else { staff() }).status())
+    expect (statuses == [204, 409] and wedding.status(1) == "needs_recall")
+      or (statuses == [409, 204] and wedding.status(1) == "at_lab")
+  })
+}
+
+test "a batch that races a proposal is refused, or has to be recalled" {
+  with_album(wedding => {
+    _ = wedding.recall(1)
+    statuses = race(i => {
+      if i == 0 { send([1], [(1, 1), (2, 1)]).status() } else { wedding.propose([1]).status() }
+    })
+
+    expect (statuses == [201, 201] and wedding.status(1) == "needs_recall")
+      or (statuses == [409, 201] and wedding.status(1) == "needs_approval")
+  })
+}
+
+test "a delivery that races a new layout is only recorded if it came first" {
+  with_album(wedding => {
+    begin(1)
+    expect wedding.inspect(1, [(1, 1), (2, 1)]).status() == 200
+      and wedding.propose([1]).status() == 201
+    statuses = race(i => {
+      if i == 0 { wedding.deliver(1).status() } else { wedding.decide(2, accept: true).status() }
+    })
+
+    expect statuses == [204, 204] or statuses == [409, 204]
+    trail = wedding.couple.get("{wedding.path}/items/1")
+    expect trail.contains("delivered_at") == (statuses[0] == 204)
+    expect trail.text_at("status") == "ready_to_remake"
+  })
+}
+
 // Makes call 0 and then call 1, both while a long change holds the order's lock. That adds 90
 // items, each by a slow statement.
 fn while_busy(wedding: Wedding, call: concurrent fn(Int)) {
@@ -140,6 +185,22 @@ test "on a busy order, who pays goes by whether the couple or the start called f
     if way is :asking { wedding.approve([(1, wedding.retouch(1))]) }
     payer = wedding.couple.get("{wedding.path}/remakes/due").text_at("items.0.payer")
     expect payer == if couples_turn == 0 { "studio" } else { "couple" }
+  })
+}
+
+test "on a busy order, who pays for a layout goes by whether it or the start came first" {
+  couples_turn = each(0, 1)
+  with_album(wedding => {
+    while_busy(wedding, i => {
+      if i == couples_turn {
+        expect wedding.propose([1]).status() == 201
+      } else {
+        expect staff().post("/batches/1/start", `{}`).status() == 200
+      }
+    })
+
+    expect wedding.decide(2, accept: true).status() == 204 and send([1], [(1, 1)]).status() == 201
+    expect wedding.costs() == if couples_turn == 0 { (0, 12_000, 0) } else { (12_000, 0, 0) }
   })
 }
 
