@@ -2,6 +2,7 @@
 """Takes the largest order, 100 albums of 500 photos, through the built server and a full remake.
 
 Then it fills one album with approvals, remakes that again, and takes it past the limit.
+Last, each album's layout is changed and remade, and one album takes every proposal that it can.
 """
 import json
 import os
@@ -133,6 +134,33 @@ def run():
     ruined = {"images": images(2)[::2], "defects": ["damaged_at_studio"]}
     found = call("POST", f"{order}/jobs/{jobs[2]}/inspection", ruined)["mismatches"]
     assert [each["cause"] for each in found] == ["damaged_at_studio"]
+
+    def change_layout(product, photo_ids, token):
+        path = f"{order}/products/{product['id']}/layouts"
+        number = call("POST", path, {"photo_ids": photo_ids}, token)["number"]
+        call("POST", f"{path}/{number}/decision", {"accept": True}, couple)
+
+    # The last album's remake hasn't begun. One other gets 100 proposals, and all end up reversed.
+    full = products[3]
+    for turn in range(1, 100):
+        change_layout(full, photos[turn:] + photos[:turn], STAFF if turn <= 50 else couple)
+    for product in products[:-1]:
+        change_layout(product, photos[::-1], couple)
+    path = f"{order}/products/{full['id']}/layouts"
+    for token in [couple, STAFF]:
+        call("POST", path, {"photo_ids": photos}, token, refusal="over_quota")
+    assert [len(each["photo_ids"]) for each in call("GET", path)["items"]] == [PHOTOS] * 101
+
+    payers = [each["payer"] for each in call("GET", f"{order}/remakes/due")["items"]]
+    assert payers == ["lab", "couple", "studio", "studio"] + ["couple"] * (ALBUMS - 5)
+
+    # The requests are still open in these albums.
+    kept = [{**image, "seen_revision": 4} for image in images(2)]
+    body = {"images": kept, "product_ids": [product["id"] for product in products[:-1]]}
+    call("POST", f"{order}/approvals", body, couple)
+    lines = [{"item_id": id, "images": images(2)[::-1]} for id in items[:-1]]
+    call("POST", "/batches", {"lab": "Acme", "items": lines})
+    assert call("GET", f"{order}/costs")["couple_cents"] == COST * (2 * ALBUMS - 3)
 
 
 server = subprocess.Popen(
