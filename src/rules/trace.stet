@@ -187,23 +187,28 @@ spec fn is_labs_fault(slots: [Slot], job: Job) -> Bool {
   not is_rest_printed_well(slots, job.sent, found.images)
 }
 
-// The couple's late changes are a reason to remake the item, and there's no other.
-pub spec fn is_couples_doing(design: Design, job: Job) -> Bool {
-  slots = design.slots
-  is_well_made = match job.inspection {
-    some(found) => found.defects.is_empty() and is_printed_well(slots, job.sent, found.images)
-    none => true
-  }
-
-  has_late_change = if are_in_layout(job.sent, slots) {
-    any slot in slots { is_outdated(slot, job) }
+// The job is out of date, in its layout or its versions, and only for the couple's late changes.
+spec fn has_late_changes_alone(design: Design, job: Job) -> Bool {
+  has_late_change = if are_in_layout(job.sent, design.slots) {
+    any slot in design.slots { is_outdated(slot, job) }
   } else {
     has_only_late_layouts(design, job)
   }
 
-  is_well_made and has_late_change and every slot in slots {
+  has_late_change and every slot in design.slots {
     if is_outdated(slot, job) { has_only_late_changes(slot, job) }
   }
+}
+
+// The couple's late changes are a reason to remake the item, and there's no other.
+pub spec fn is_couples_doing(design: Design, job: Job) -> Bool {
+  is_well_made = match job.inspection {
+    some(found) =>
+      found.defects.is_empty() and is_printed_well(design.slots, job.sent, found.images)
+    none => true
+  }
+
+  is_well_made and has_late_changes_alone(design, job)
 }
 
 // Who pays to remake this job.
@@ -296,7 +301,7 @@ pub fn mismatches(design: Design, job: Job) -> List<Mismatch> {
       == is_couples_doing(design, job)
   }
 
-  changes = design.slots.filter_map(slot => change_in(slot, job)) + layout_changes(design, job)
+  changes = changes_since_sending(design, job)
   inspection = job.inspection else return changes
   defects = inspection.defects.map(defect => Mismatch { cause: defect.cause })
   if first_unapproved(inspection.images, design.slots) is none { return defects }
@@ -306,6 +311,17 @@ pub fn mismatches(design: Design, job: Job) -> List<Mismatch> {
   is_ruined = inspection.defects.has(:damaged_at_studio)
   faults = misprints(design.slots, job.sent, inspection.images)
   changes + faults.filter(fault => not (is_ruined and fault.cause is :missing_image)) + defects
+}
+
+// How what the couple wants has come to differ from what was sent.
+fn changes_since_sending(design: Design, job: Job) -> List<Mismatch> {
+  claim result.all(change => change.cause.payer is not :lab)
+  claim if has_no_repeats(job.sent) and has_no_repeats(job.inspection?.images else []) {
+    (not result.is_empty() and result.all(change => change.cause.payer is :couple))
+      == has_late_changes_alone(design, job)
+  }
+
+  design.slots.filter_map(slot => change_in(slot, job)) + layout_changes(design, job)
 }
 
 fn has_layout(images: [Image], slots: [Slot]) -> Bool {
@@ -410,8 +426,16 @@ fn misprints(slots: [Slot], sent: [Image], arrived: [Image]) -> List<Mismatch> {
 
   proof in_place_has_no_extras(sent, arrived)
   is_current = has_layout(sent, slots)
-  sent.filter_map(image => misprint_of(image, slots, arrived, is_current))
-    + misplaced(sent, arrived)
+  prove if has_no_repeats(sent) and is_current {
+    every at in 0..slots.size {
+      approved_in(slots, sent[at].photo_id) == slots[at].approvals.last()?.version
+    }
+  }
+
+  faults = sent.filter_map(image => misprint_of(image, slots, arrived, is_current))
+  strays = misplaced(sent, arrived)
+  prove if not strays.is_empty() { (faults + strays)[faults.size].cause is not :missing_image }
+  faults + strays
 }
 
 // The images that shouldn't be there, and whether the rest are out of order.
@@ -470,13 +494,26 @@ fn misplaced(sent: [Image], arrived: [Image]) -> List<Mismatch> {
   found
 }
 
+// It's none for a photo that has left the layout.
+fn approved_in(slots: [Slot], photo_id: Int) -> Int? {
+  slots.first_where(slot => slot.photo_id == photo_id)?.approved_version()
+}
+
 // The couple can accept a wrong version by approving it, but that only excuses the lab while the
 // job's layout `is_current`.
 fn misprint_of(sent: Image, slots: [Slot], arrived_images: [Image], is_current: Bool) -> Mismatch? {
+  claim if has_no_repeats(arrived_images) {
+    (result is some(fault) and fault.cause is not :missing_image) == any image in arrived_images {
+      image.photo_id == sent.photo_id
+        and image.version != sent.version
+        and not (is_current and approved_in(slots, sent.photo_id) == image.version)
+    }
+  }
+
   arrived = version_in(arrived_images, sent.photo_id)
   if arrived == sent.version { return none }
 
-  approved = slots.first_where(slot => slot.photo_id == sent.photo_id)?.approved_version()
+  approved = approved_in(slots, sent.photo_id)
   if is_current and arrived == approved { return none }
 
   cause: Cause = if arrived is none { :missing_image } else { :wrong_version }
