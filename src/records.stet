@@ -54,13 +54,13 @@ pub fn histories(edit tx: Tx, order: Order, photo_ids: [Int]) -> Map<Int, Histor
   found
 }
 
-data SlotRow is Row { photo_id: Int, revision: Size? }
+data SlotRow is Row { layout_number: Int, photo_id: Int, revision: Size? }
 data ApprovalRow is Row { photo_id: Int, version: Int, revision: Size, asked_at: Moment? }
 
 // The photos of a product's current layout, in their order.
 pub fn slots(edit tx: Tx, order: Order, product_id: Int) -> List<Slot> {
   rows = tx.all<SlotRow>("""
-    select page.photo_id, (
+    select layout.number as layout_number, page.photo_id, (
       select max(revision.number) from {access.revisions(order)}
       where revision.photo_id = page.photo_id) as revision
     from {access.layouts(order)}
@@ -68,11 +68,13 @@ pub fn slots(edit tx: Tx, order: Order, product_id: Int) -> List<Slot> {
     where layout.product_id = {product_id} and layout.state = 'current' order by page.position
     """)
 
-  approval_rows = tx.all<ApprovalRow>("""
-    select * from {access.approvals(order)}
-    where product_id = {product_id} and photo_id = any({rows.map(row => row.photo_id)}) order by id
-    """)
+  // Leaving out the removed photos' approvals takes time, and layout 1 has no such photo.
+  var wanted = access.approvals(order).where("product_id = {product_id}")
+  if rows.any(row => row.layout_number > 1) {
+    wanted = wanted.where("photo_id = any({rows.map(row => row.photo_id)})")
+  }
 
+  approval_rows = tx.all<ApprovalRow>("select * from {wanted} order by id")
   var approvals = Map<Int, List<Approval>>()
   for row in approval_rows {
     approval = Approval { version: row.version, revision: row.revision, asked_at: row.asked_at }
