@@ -2,10 +2,10 @@
 
 A photography studio's HTTP service, on Postgres. It compares what a couple approved, what the lab was sent and what arrived, and decides what to remake and who pays.
 
-An *order* has *photos*, which keep gaining *versions*, and *products*, which share those photos. Each copy of a product is an *item*. Sending an item to the lab in a *batch* makes a *job*. Sending it again makes a *remake*, which takes that job's place. The service keeps each version's SHA-256, and not its file.
+An *order* has *photos*, which keep gaining *versions*, and *products*, which share those photos. A product's *layout* is its photos in page order, and each copy of it is an *item*. Sending an item to the lab in a *batch* makes a *job*. Sending it again makes a *remake*, which takes that job's place. The service keeps each version's SHA-256, and not its file.
 
 ## Running it
-Build it with `stet build`. It needs Postgres 14 or later, and makes its own tables.
+Build it with `stet build`. It needs Postgres 14 or later, and makes its own tables. To upgrade from a build that had no layouts, stop that one first. It won't start on that database again.
 
     export ADMIN_TOKEN=$(openssl rand -hex 16)
     DATABASE_URL=postgres://USER:PASSWORD@localhost/albums tmp/main &
@@ -44,8 +44,11 @@ call $couple /orders/1/remakes/due    # item 1, for a late_change, which the cou
 | `POST …/photos` | Staff | `name`, and the `sha256` of version 1 |
 | `POST …/photos/:id/versions` | Staff | `sha256`, `note?`. A file that the photo already has gets 409 `same_file`, which names its earliest version, for the couple to approve |
 | `POST …/photos/:id/requests` | Couple | Asks for a change, in a `note` |
-| `POST …/products` | Staff | `kind` (`main_album`, `parent_album` or `framed_print`), `family`, `quantity`, `remake_cost_cents` for one copy, and `photo_ids` in page order |
+| `POST …/products` | Staff | `kind` (`main_album`, `parent_album` or `framed_print`), `family`, `quantity`, `remake_cost_cents` for one copy, and `photo_ids` in page order, which are its layout 1 |
 | `DELETE …/products/:id` | Staff | Cancels a product that hasn't gone to the lab, or was recalled |
+| `POST …/products/:id/layouts` | Both | Proposes other `photo_ids`, and gives their `number`. It's refused with 409 `proposal_open`, `same_layout` or `over_quota`, in that order |
+| `POST …/products/:id/layouts/:number/decision` | Both | `accept`, true or false. Staff may only decline the studio's proposals. One that isn't open gets 409 `not_open` |
+| `GET …/products/:id/layouts` | Both | Each layout's `number`, `photo_ids` and `state` (`open`, `current`, `superseded` or `declined`), and after layout 1, `proposed_by` (`couple` or `studio`) and `at` |
 | `POST …/approvals` | Couple | `images`, for each product that has them, or just for `product_ids?`. To pass over a newer version or drop a request, give that image the photo's `revision` as `seen_revision` |
 | `POST /batches` | Staff | `lab`, and `items`, each with an `item_id` and the `images` that its files have. If one is refused, none goes |
 | `POST /batches/:id/start` | Staff | The lab began its waiting jobs, or just `job_ids?`, now or at `began_at?` |
@@ -69,11 +72,16 @@ A paged list takes `limit`, and the last page's `next` as `after`. A write that'
 | retouching | `studio_retouch`: the studio began a change, and it was approved after sending | Studio |
 | approval | `early_change`: the couple asked before production began, and the old version was made anyway | Studio |
 | approval | `late_change`: the couple asked after production began | Couple |
+| layout | `studio_layout_change`: the studio proposed one of the layouts that were accepted since the job's was last current | Studio |
+| layout | `early_layout_change`: the couple proposed them all, but not all after production began | Studio |
+| layout | `late_layout_change`: the couple proposed them all after production began | Couple |
 | production | `wrong_version`, `missing_image`, `extra_image`, `out_of_order`, `print_flaw` | Lab |
 | shipping | `damaged_in_transit`, `lost_in_transit` | Lab |
 | handling | `damaged_at_studio` | Studio |
 
 With several causes, the lab pays if one is its own, and otherwise the studio if one is. A mistake in sending can't become a mismatch, since the batch is refused. NOTES.md has the finer rules.
+
+A layout can change even after delivery. While a proposal is open, the product's unsent items and due remakes are held back, and its waiting jobs show `needs_recall`. Once it's accepted, each copy that the lab has begun is due a remake, unless it arrived undamaged and as now approved. Going back to a job's layout before its remake is sent is free.
 
 **Couples: every request counts as a request for a change.** If yours was only a question, drop it by approving the same version again, with the photo's `revision` as `seen_revision`. Until you do, your items with that photo are held back if the lab hasn't begun them, and the studio's next retouch counts as your change.
 
@@ -83,33 +91,37 @@ If an inspection has `damaged_at_studio`, the images that it doesn't list are ta
 
 ## What's proved, and what's tested
 **Proved of the decisions** in src/rules/ and src/approvals.stet, for any input on which they return:
-- An item is cleared for the lab only with exactly the versions that the couple last approved, in order, and with no retouch or request undecided. A new item or a due remake that meets this is always cleared.
-- A job that's waiting at the lab shows `at_lab` just when its images are the approved ones and none awaits approval, and otherwise `needs_recall`. One that has begun shows neither.
+- An item is cleared for the lab only with exactly the versions that the couple last approved, in the current layout, and with no retouch, request or proposal undecided. A new item or a due remake that meets this is always cleared.
+- A job that's waiting at the lab shows `at_lab` just when its images are the approved ones in the current layout, none awaits approval and no proposal is open, and otherwise `needs_recall`. One that has begun shows neither.
 - A remake is due just when the lab has begun a job that isn't as approved. An item that has a job is only cleared again as that job's replacement.
 - An item has a mismatch just when something is wrong with it, so every remake has a cause.
-- The couple pays just when their late changes are the only cause: nothing was misprinted or damaged, some photo is out of date, and each change to such a photo that wasn't undone is dated after production began. The lab pays just when the item was misprinted, flawed, or damaged or lost in transit. The studio pays for the rest.
+- The couple pays just when their late changes are the only cause: nothing was misprinted or damaged, the layout or some photo is out of date, and each change to those that wasn't undone is theirs, and dated after production began. A photo only counts if it's in both the job and the current layout. The lab pays just when the item was misprinted, flawed, or damaged or lost in transit. The studio pays for the rest.
+- The couple only pays for a job in another layout if they proposed the current one after production began. The lab never pays for an item that arrived just as it was sent, with no defect.
+- An item that arrived with exactly the approved images, in order, has no mismatch but its defects.
 - In an item that was damaged at the studio, no image is reported missing, and only the images that are left can be misprints. If they are as sent and in order, and there's no other defect, the studio pays.
 - A change dates from the couple's first request since their last approval in that product, or from the approval if they went back to a version without asking. A new version gets no date, and so is never theirs to pay for, if the studio began it or retouched it with no request open. That holds even if their request was only met in another product.
-- A product's new approvals are refused just when they would leave it above 10,000, and one of them isn't of the version that's approved now.
-- An item counts as ready to deliver, or delivered, just when it has arrived with no defects and with the approved images.
+- A product's new approvals are refused just when they would leave it above 10,000, and one of them isn't of the version that's approved now. Counting those that it has is only tested.
+- An item counts as ready to deliver, or delivered, just when it has arrived with no defects and with the approved images, in the current layout.
 
-The proofs about mismatches and payers assume that a job has each of its product's photos once, in order, at a version that was approved at some time. The database checks that.
+The proofs about mismatches and payers assume that a job has no photo twice, and has each that's still in the layout at a version that was approved at some time. The database checks that.
 
 **Proved of the routes,** for the rows that they load in the same transaction (the top of src/main.stet):
 - Every approval that's saved has a version that the couple named, and is dated as above. Staff never count as the couple, and only the couple's route can add an approval.
-- A batch saves each job with its own product's approved versions, in the place of its own item's current job. It's given the product's price, and the couple as payer just as above.
-- The delivery route only marks a job that passed inspection, with the images that are approved.
+- The function that makes a proposal the current layout is only called when the couple accepts.
+- A batch saves each job with its own product's layout and approved versions, with no proposal open, in the place of its own item's current job. It's given the product's price, and the couple as payer just as above.
+- The delivery route only marks a job that passed inspection, with the images that are approved, in the current layout.
 
 These proofs stop at the SQL. That a query finds the right rows, and that a statement writes what it's given, is tested or checked below.
 
 **Checked by the database at each commit,** whoever writes:
-- A job's images are the approved ones. A job is marked delivered once, and only if it's current and arrived with no defects and with the approved images.
+- A job's images are the approved ones, in the current layout, and no proposal is open when it's sent. A job is marked delivered once, and only if it's current and arrived with no defects and with the approved images, in that layout.
+- A product has one current layout, and at most one open proposal. A layout has its own order's photos, once each, and each after the first begins as a proposal.
 - A new version's file isn't one that its photo already has.
 - A product has one item for each copy ordered, and an item has at most one current job, or none if its product is canceled.
 - A remake replaces an earlier job of the same item. Each replaced job has just one remake, which has a cause and costs the product's price.
-- The couple is only charged if their late changes are the only cause, going by the approvals' saved dates.
-- A job's images and start never change, nor a remake's payer and cost, nor a product's quantity and price, nor its photos once it has been sent. Versions, requests, approvals and jobs are never deleted, and a charge only when its remake is recalled.
+- The couple is only charged if their late changes are the only cause, going by the saved dates of the approvals and the proposals.
+- A job's images and start never change, nor a remake's payer and cost, nor a product's quantity and price, nor a layout's photos, proposer and date. Versions, requests, approvals, layouts and jobs are never deleted, and a charge only when its remake is recalled.
 
-**Only tested:** loading and saving rows, that a busy order doesn't delay a change's date, that a valid request is accepted, the `same_file` refusal and the version that it names, the name and step that each mismatch gets, the totals, the lists, the other limits, the order's lock, and which order a caller may reach. The tests include a plain model on random histories, races, crashes, two runs that differ only in another couple's order, and the largest order on the built server.
+**Only tested:** loading and saving rows, including which layouts a product has had, who proposed them and when, the refusals of a proposal or a decline, that a busy order doesn't delay a change's date, that a valid request is accepted, the `same_file` refusal and the version that it names, the name and step that each mismatch gets, the totals, the lists, the other limits, the order's lock, and which order a caller may reach. The tests include a plain model on random histories, races, crashes, two runs that differ only in another couple's order, and the largest order on the built server.
 
 **Taken on trust:** what staff enter, including what the files hold and when the lab began. Staff also hand out the couples' tokens, so they could sign in as a couple.
