@@ -1,8 +1,7 @@
 # Notes
 
 ## Open questions about the spec
-- **Should the lab always pay once an accepted misprint is remade?** It does if the layout has changed, or that photo has. But if the layout is the one that was sent, and the couple's late change is to another photo, they pay, as they did before layouts could change.
-- **Should a couple be able to use up a product's layouts and approvals?** A product with 10,000 approvals can't have a new photo approved, so accepting one holds it back until the layout drops that photo. If both sides have also made their 50 proposals, it stays held back.
+- **Should a correction be able to refund the couple?** A remake that's been sent keeps its payer, but the couple only pays for a change that came after production began (rules 2 and 11). So a correction is refused if it would put the start at or after any change that they were charged for, even if another of those would still be late. The wrong time then stays, unless that remake can still be recalled. The other way is to take the correction, and move the charge to the studio.
 
 ## Rules that must always hold
 1. Nothing goes to the lab unless the couple has approved the exact image versions in it.
@@ -16,6 +15,8 @@
 9. A layout changes only when the couple accepts it. Nothing is sent or delivered in any layout but the current one, and nothing is sent while a proposal is open.
 10. The lab never pays for an item that arrived just as it was sent, with no defect, however its layout has changed.
 11. The couple pays for a layout change only if they proposed it after production began, and it never adds a copy.
+12. A correction changes the start of just the jobs that its answer lists, and a refused one changes nothing.
+13. A correction never gives a start to a job that had none, or takes one away.
 
 ## Other rules
 - The lab pays for what went wrong in production or shipping, and the studio for whatever else the couple doesn't. One party pays for a whole remake: the lab if it's at fault, or else the studio, and the couple only if their late changes are the only cause.
@@ -34,9 +35,11 @@
 - A job that's out of date before the lab begins it is recalled and sent again, which is no remake and costs nothing.
 - A remake's payer and cost are fixed when it's sent, so a change that's undone before then is free. Recalling the remake drops its charge, and brings back the original.
 - A remake is for one copy. A job that was replaced can't be inspected or delivered, so a flaw that's found in it afterward doesn't change who paid.
-- A job's start has to be recorded before its inspection. It can't be changed, and lies between the batch's sending and now.
+- A job's start has to be recorded before its inspection. It lies between the batch's sending and now, and staff can correct it any number of times, even after delivery or a remake. The old time isn't kept.
+- A remake that's due is judged by the corrected start. One that's been sent keeps its payer, cost and causes, so the studio's charge never passes to the couple.
+- A correction gets 409 `couple_charged` if a change that the couple was charged for would no longer be late. Those are the changes that stood when the remake was sent, going by the calls' dates, whatever was undone or changed afterward. `not_begun` comes first.
 - A later inspection replaces an earlier one, even after delivery. A delivered item that needs a remake no longer counts as delivered, and the lab pays for a loss that's recorded after delivery.
-- If the lab prints a version that it wasn't sent, and the couple approves that one, nothing is remade. If it's remade later with that photo changed, or in another layout, the lab pays, even for their late change.
+- If the lab prints a version that it wasn't sent, and the couple approves that one, nothing is remade. If it's remade later with that photo changed, or in another layout, the lab pays, even for their late change. The couple pays if their late change is to another photo, in the same layout.
 - An inspection only lists the order's own images. A stranger's picture is recorded as a `print_flaw`.
 - An open proposal holds items back as an open request does, whoever made it. Its new photos can't be approved until it's accepted.
 - A photo that's new to a product needs its own approval. A removed one holds nothing back, and can't be approved there. One that returns keeps its last approval, but awaits another if it has had a version or a request since.
@@ -46,6 +49,7 @@
 - A product's quantity and cost can't be edited, and a layout has each photo once. Families are told apart by the exact spelling of their names.
 - A call that only approves again the versions that a product has approved now is never refused over that product's limit, though those approvals count toward it. Any other call that would leave a product above its limit is refused for all of them, so the others then have to be named in `product_ids`.
 - A product's approvals of photos that it no longer has still count toward its limit.
+- A product that has used up its approvals and proposals may stay held back, since a photo that's new to it can be neither approved nor dropped.
 - Only the limits on versions and requests bound approving again, to about 210,000 approvals for a layout's photos. An order with 100 such products may take nearly the 30 s that a request is allowed.
 - Staff are trusted with start times and with the couples' tokens.
 - An order's history is never deleted.
