@@ -411,7 +411,7 @@ fn cause_of(changes: [Approval], began_at: Moment?) -> Cause {
 }
 
 // A tie goes the couple's way.
-fn is_late(asked_at: Moment?, began_at: Moment?) -> Bool {
+pub fn is_late(asked_at: Moment?, began_at: Moment?) -> Bool {
   asked_at is some(asked) and began_at is some(began) and asked > began
 }
 
