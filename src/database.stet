@@ -549,5 +549,80 @@ pub Migrations is db.Schema {
         """,
     ),
     db_rules.drop("sent_product_gains_no_photo"),
+    // A start can be corrected, so the next two rules keep what the couple's charges rest on. Each
+    // finds the last change from before the remake was sent, and goes back from there to what the
+    // original had. No late change after that may stop being late.
+    db_rules.on_update(
+      "charged_versions_stay_late",
+      "job",
+      """
+        (new.began_at > old.began_at) is not true or not exists (
+          select 1 from remake
+          join job remade on remade.order_id = remake.order_id and remade.id = remake.job_id
+          join batch on batch.id = remade.batch_id
+          join item on item.order_id = remade.order_id and item.id = remade.item_id
+          cross join jsonb_to_recordset(remake.mismatches) page (photo_id bigint, sent bigint)
+          cross join lateral (
+            select coalesce(max(id), 0) as id from approval
+            where order_id = item.order_id and product_id = item.product_id
+              and photo_id = page.photo_id and version = page.sent
+              and id < (
+                select max(id) from approval
+                where order_id = item.order_id and product_id = item.product_id
+                  and photo_id = page.photo_id and version <> page.sent
+                  and asked_at < batch.sent_at)) as_sent
+          where remake.order_id = new.order_id and remake.replaces_id = new.id
+            and remake.payer = 'couple'
+            and new.began_at >= (
+              select min(asked_at) from approval
+              where order_id = item.order_id and product_id = item.product_id
+                and photo_id = page.photo_id and version <> page.sent
+                and id > as_sent.id and asked_at > old.began_at))
+        """,
+    ),
+    db_rules.on_update(
+      "charged_layouts_stay_late",
+      "job",
+      """
+        (new.began_at > old.began_at) is not true or not exists (
+          select 1 from remake
+          join job remade on remade.order_id = remake.order_id and remade.id = remake.job_id
+          join batch on batch.id = remade.batch_id
+          join item on item.order_id = remade.order_id and item.id = remade.item_id
+          cross join lateral (
+            select array_agg((page.image ->> 'photo_id')::bigint order by page.position) as photo_ids
+            from jsonb_array_elements(new.images) with ordinality page (image, position)) sent
+          cross join lateral (
+            select coalesce(max(number), 0) as number from layout
+            where order_id = item.order_id and product_id = item.product_id
+              and state in ('current', 'superseded') and photo_ids = sent.photo_ids
+              and number < (
+                select max(number) from layout
+                where order_id = item.order_id and product_id = item.product_id
+                  and state in ('current', 'superseded') and photo_ids <> sent.photo_ids
+                  and at < batch.sent_at)) as_sent
+          where remake.order_id = new.order_id and remake.replaces_id = new.id
+            and remake.payer = 'couple'
+            and remake.mismatches @> jsonb_build_array(jsonb_build_object('cause', 'late_layout_change'))
+            and new.began_at >= (
+              select min(at) from layout
+              where order_id = item.order_id and product_id = item.product_id
+                and state in ('current', 'superseded') and photo_ids <> sent.photo_ids
+                and number > as_sent.number and at > old.began_at))
+        """,
+    ),
+    db_rules.on_update("start_is_kept", "job", "old.began_at is null or new.began_at is not null"),
+    db_rules.drop("start_is_final"),
+    // All that can happen to a replaced job is that its start is corrected, or that it comes back.
+    db_rules.on_update(
+      "ended_job_keeps_its_record",
+      "job",
+      """
+        old.state = 'current' or (old.state = 'replaced' and new.state <> 'recalled'
+          and new.batch_id = old.batch_id
+          and new.arrived is not distinct from old.arrived and new.defects = old.defects)
+        """,
+    ),
+    db_rules.drop("ended_job_is_final"),
   ]
 }

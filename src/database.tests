@@ -117,8 +117,10 @@ test "the database never lets a charge change, or what it rests on" {
     refused: List<(Sql, Str)> = [
       ("update remake set payer = 'studio'", "charge_is_final"),
       ("update remake set cost_cents = 1", "charge_is_final"),
-      ("update job set began_at = began_at - interval '1 ms' where id = 1", "start_is_final"),
-      ("update job set arrived = images where id = 1", "ended_job_is_final"),
+      ("update job set began_at = now() where id = 1", "charged_versions_stay_late"),
+      ("update job set arrived = images where id = 1", "ended_job_keeps_its_record"),
+      ("update job set defects = array['print_flaw'] where id = 1", "ended_job_keeps_its_record"),
+      ("update job set batch_id = 2 where id = 1", "ended_job_keeps_its_record"),
       ("update product set remake_cost_cents = 1", "price_is_final"),
       ("update item set copy_number = 2", "item_is_final"),
       ("update slot set position = 2", "slot_is_final"),
@@ -155,15 +157,15 @@ test "the database doesn't give a photo a second version of one file" {
   })
 }
 
-test "the database keeps each job, with the start that it was first given" {
+test "the database keeps each job, and lets its start be corrected but not removed" {
   with_print(wedding => {
     _ = added(send([1], [(1, 1)]))
     expect wedding.recall(1).status() == 204
-    expect outcome([set_state(1, "current")]) == "ended_job_is_final"
+    expect outcome([set_state(1, "current")]) == "ended_job_keeps_its_record"
 
     begin(added(send([1], [(1, 1)])))
-    expect outcome(["update job set began_at = now() where id = 2"]) == "start_is_final"
-    expect outcome(["update job set began_at = null where id = 2"]) == "start_is_final"
+    expect outcome(["update job set began_at = now() where id = 2"]) == "saved"
+    expect outcome(["update job set began_at = null where id = 2"]) == "start_is_kept"
     expect outcome(["delete from job where id = 2"]) == "job_is_kept"
   })
 }
@@ -401,5 +403,37 @@ test "the database doesn't charge the couple for a late layout if the album was 
 
     expect wedding.inspect(1, [(1, 1), (2, 1)]).status() == 200
     expect forge_remake([(2, 2)], "couple") == "saved"
+  })
+}
+
+fn set_start(began_at: Moment) -> Sql { "update job set began_at = {began_at} where id = 1" }
+
+type Changed = version | layout
+
+test "the database doesn't move a start onto a change that the couple was charged for" {
+  changed = each(Changed.all)
+  with_album(wedding => {
+    // They change the album and undo that, both before and after the change that they pay for.
+    var asked = List<Moment>()
+    begin(1)
+    for round in 0..3 {
+      asked.push(
+        if changed is :version { wedding.dated_change(1) } else { wedding.dated_change_to([2]) }
+      )
+      wait(1s)
+      if round == 1 {
+        _ = added(send([1], if changed is :version { [(1, 3), (2, 1)] } else { [(2, 1)] }))
+      }
+
+      wait(1s)
+      if changed is :version { wedding.go_back(1, version: 1) } else { wedding.change_to([1, 2]) }
+      wait(1s)
+    }
+
+    expect wedding.costs() == (12_000, 0, 0)
+    expect outcome([set_start(asked[1] - 1us)]) == "saved"
+    expect outcome([set_start(asked[1])]) == "charged_{changed}s_stay_late"
+    expect outcome([set_start(asked[2] - 1us)]) == "charged_{changed}s_stay_late"
+    expect outcome([set_start(asked[0] - 1s)]) == "saved"
   })
 }

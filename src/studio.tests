@@ -226,3 +226,19 @@ pub fn Wedding.change_to(self, photo_ids: [Int], product_id: Int = 1) {
   number = @propose(photo_ids, product_id: product_id).int_at("number")
   expect @decide(number, accept: true, product_id: product_id).status() == 204
 }
+
+// Like `change`, and returns the date of the couple's request.
+pub fn Wedding.dated_change(self, photo_id: Int) -> Moment {
+  request = @revision(photo_id)
+  @change(photo_id)
+  moment_at(@couple.get("{@path}/photos/{photo_id}"), "revisions.{request}.at")
+}
+
+// Like `change_to` for product 1, and returns the date of the proposal.
+pub fn Wedding.dated_change_to(self, photo_ids: [Int]) -> Moment {
+  @change_to(photo_ids)
+  layouts = @couple.get("{@path}/products/1/layouts")
+  moment_at(layouts, "items.{layouts.int_at("items.size") - 1}.at")
+}
+
+pub fn moment_at(reply: Reply, path: Str) -> Moment { json.decode<Moment>(reply.json_at(path)) }
