@@ -21,6 +21,7 @@ pub fn add_routes(edit router: http.Router<Text>) {
 
   router.read("GET /batches", list_batches)
   router.change("POST /batches/:id/start", start_production)
+  router.change("POST /batches/:id/start/correction", correct_start)
 }
 
 const max_jobs = 100  // in one batch
@@ -123,16 +124,10 @@ data Started is Json { began_at: Moment, job_ids: List<Int> }
 fn start_production(staff: Staff<Text>, edit tx: Tx, id: Int, start: Start) -> Started {
   batch = error.found(tx.find<Batch>(access.batches(staff), id))
   began_at = start.began_at else Clock.now()
-  if not (batch.sent_at <= began_at <= Clock.now()) {
-    fail error.bad_request("began_at has to be between the batch's sent_at and now")
-  }
-
-  order_ids = tx.all<Int>(
-    "select distinct order_id from {access.all_jobs(staff)} where batch_id = {id} order by order_id"
-  )
+  check_start_time(batch, began_at)
 
   var job_ids = List<Int>()
-  for order_id in order_ids {
+  for order_id in orders_in(staff, edit tx, id) {
     jobs = access.jobs(access.order_for_staff(staff, edit tx, order_id))
     waiting = tx.all<Int>("""
       select id from {jobs} where batch_id = {id} and state = 'current' and began_at is null
@@ -146,6 +141,51 @@ fn start_production(staff: Staff<Text>, edit tx: Tx, id: Int, start: Start) -> S
 
   if job_ids.is_empty() or (start.job_ids is some(wanted) and wanted.size != job_ids.size) {
     fail error.conflict("those jobs aren't waiting to begin in this batch", code: "not_waiting")
+  }
+
+  Started { began_at, job_ids }
+}
+
+fn check_start_time(batch: Batch, began_at: Moment) {
+  if not (batch.sent_at <= began_at <= Clock.now()) {
+    fail error.bad_request("began_at has to be between the batch's sent_at and now")
+  }
+}
+
+// By id, which is the order to lock them in.
+fn orders_in(staff: Staff<Text>, edit tx: Tx, batch_id: Int) -> List<Int> {
+  tx.all<Int>("""
+    select distinct order_id from {access.all_jobs(staff)} where batch_id = {batch_id}
+    order by order_id
+    """)
+}
+
+data Correction { began_at: Moment, job_ids: List<Int>? = none }
+Correction is Json { null_is_none = false }
+
+// Gives another time to a batch's jobs that have a start, or some of them, even if they've been
+// delivered or replaced. If any job is refused, none is corrected.
+fn correct_start(staff: Staff<Text>, edit tx: Tx, id: Int, correction: Correction) -> Started {
+  began_at = correction.began_at
+  check_start_time(error.found(tx.find<Batch>(access.batches(staff), id)), began_at)
+
+  var by_order = List<(Order, List<Int>)>()
+  for order_id in orders_in(staff, edit tx, id) {
+    order = access.order_for_staff(staff, edit tx, order_id)
+    begun = tx.all<Int>("""
+      select id from {access.jobs(order)} where batch_id = {id} and began_at is not null order by id
+      """)
+
+    by_order.push((order, begun.filter(job_id => correction.job_ids?.has(job_id) else true)))
+  }
+
+  job_ids = by_order.flat_map(((_, chosen)) => copy chosen)
+  if job_ids.is_empty() or (correction.job_ids is some(wanted) and wanted.size != job_ids.size) {
+    fail error.conflict("those jobs have no start to correct in this batch", code: "not_begun")
+  }
+
+  for (order, chosen) in by_order {
+    tx.execute("update {access.jobs(order)} set began_at = {began_at} where id = any({chosen})")
   }
 
   Started { began_at, job_ids }

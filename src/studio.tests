@@ -1,7 +1,7 @@
 // Helpers for the scenes, which run the real server beside an empty database, on a simulated
 // network and clock.
 import codec
-import json
+import json { Json }
 import keys { FakeKeys }
 import server/db { Schema }
 import server/scenarios { Reply, TestClient, as_user, wait }
@@ -242,3 +242,25 @@ pub fn Wedding.dated_change_to(self, photo_ids: [Int]) -> Moment {
 }
 
 pub fn moment_at(reply: Reply, path: Str) -> Moment { json.decode<Moment>(reply.json_at(path)) }
+
+pub fn sent_at(batch_id: Int) -> Moment { moment_at(staff().get("/batches/{batch_id}"), "sent_at") }
+
+// Corrects the start of a batch's jobs, or just of `job_ids`.
+pub fn correct(
+  batch_id: Int,
+  began_at: Moment,
+  job_ids: List<Int>? = none,
+  client: TestClient = staff(),
+) -> Reply {
+  var body = json.object().put("began_at", began_at)
+  if job_ids is some(ids) { body = body.put("job_ids", ids) }
+  client.post("/batches/{batch_id}/start/correction", body.finish())
+}
+
+data ShownJob { began_at: Moment? = none }
+data ShownJobs is Json { jobs: List<ShownJob> }
+
+// The start of each job that a batch or an item lists.
+pub fn starts(path: Str) -> List<Moment?> {
+  json.decode<ShownJobs>(staff().get(path).body).jobs.map(job => job.began_at)
+}

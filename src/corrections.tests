@@ -1,0 +1,135 @@
+// Whole stories of a batch whose start is corrected.
+import keys
+import server/scenarios { Reply, wait }
+import ./studio {
+  Wedding, added, begin, correct, new_wedding, send, sent_at, staff, starts, with_server,
+}
+
+with scenarios
+with Keys, keys.KeyChecks = studio.fake_keys()
+
+const p = 1
+const q = 2
+
+// Gives an order two photos, and an album of them that's approved. Returns a batch's line for each
+// copy.
+fn add_album(wedding: Wedding, copies: Int = 1) -> List<(Int, List<(Int, Int)>)> {
+  photo_ids = ["P", "Q"].map(name => wedding.add_photo(name))
+  body = studio.product_body("main_album", "Couple", photo_ids, copies, cost: 9000)
+  album = staff().post("{wedding.path}/products", body)
+  images = photo_ids.map(id => (id, 1))
+  wedding.approve(images)
+  List.filled_by(copies, at => (album.int_at("item_ids.{at}"), copy images))
+}
+
+// Item 1 is an album of p and q, sent as job 1 in batch 1. The scene is given when that was.
+fn with_sent_album(copies: Int = 1, scene: fn(Wedding, Moment)) {
+  with_server(() => {
+    wedding = new_wedding()
+    scene(wedding, sent_at(added(studio.send_each(add_album(wedding, copies)))))
+  })
+}
+
+// The payer and the cause of the first remake in the list at this path.
+fn bill(wedding: Wedding, path: Str = "remakes/due") -> Text {
+  reply = wedding.couple.get("{wedding.path}/{path}")
+  expect reply.int_at("items.0.mismatches.size") == 1
+  "{reply.text_at("items.0.payer")}: {reply.text_at("items.0.mismatches.0.cause")}"
+}
+
+fn refusal(reply: Reply) -> Text { "{reply.status()} {reply.text_at("code")}" }
+
+test "a corrected job shows its new start, and has still begun" {
+  with_sent_album((wedding, sent) => {
+    begin(1)
+    for _ in 0..2 {
+      reply = correct(1, sent)
+      expect reply.status() == 200 and reply.json_at("job_ids") == "[1]"
+      expect studio.moment_at(reply, "began_at") == sent
+      expect starts("/batches/1") == [sent] and starts("{wedding.path}/items/1") == [sent]
+      expect wedding.status(1) == "in_production"
+    }
+
+    expect refusal(staff().post("/batches/1/start", `{}`)) == "409 not_waiting"
+    expect refusal(wedding.recall(1)) == "409 already_begun"
+  })
+}
+
+test "a remake that's due is judged by the corrected start" {
+  with_sent_album((wedding, sent) => {
+    begin(1)
+    asked = wedding.dated_change(p)
+    expect bill(wedding) == "couple: late_change"
+    expect correct(1, asked).status() == 200 and bill(wedding) == "studio: early_change"
+    expect correct(1, sent).status() == 200 and bill(wedding) == "couple: late_change"
+    expect correct(1, asked).status() == 200 and send([1], [(p, 2), (q, 1)]).status() == 201
+    expect wedding.costs() == (0, 9000, 0)
+  })
+}
+
+test "an earlier start makes a layout change late" {
+  with_sent_album((wedding, sent) => {
+    wedding.change_to([q, p])
+    begin(1)
+    expect bill(wedding) == "studio: early_layout_change"
+    expect correct(1, sent).status() == 200 and bill(wedding) == "couple: late_layout_change"
+    expect send([1], [(q, 1), (p, 1)]).status() == 201 and wedding.costs() == (9000, 0, 0)
+  })
+}
+
+test "a correction reaches a delivered job, and leaves waiting and recalled ones alone" {
+  with_sent_album(copies: 3, (wedding, sent) => {
+    began = studio.moment_at(staff().post("/batches/1/start", `{"job_ids":[1]}`), "began_at")
+    expect wedding.inspect(1, [(p, 1), (q, 1)]).status() == 200
+    expect wedding.deliver(1).status() == 204 and wedding.recall(3).status() == 204
+
+    expect refusal(correct(1, sent, [1, each(2, 3)])) == "409 not_begun"
+    expect began > sent and starts("/batches/1") == [began, none, none]
+    expect correct(1, sent).json_at("job_ids") == "[1]"
+    expect [1, 2, 3].map(id => wedding.status(id)) == ["delivered", "at_lab", "ready_to_send"]
+    expect starts("/batches/1") == [sent, none, none]
+  })
+}
+
+test "a correction reaches every order in the batch, or just the jobs that it names" {
+  with_server(() => {
+    lines = add_album(new_wedding("ann")) + add_album(new_wedding("bo"))
+    sent = sent_at(added(studio.send_each(lines)))
+    begin(1)
+    began = starts("/batches/1")[1]
+    expect correct(1, sent, [1]).json_at("job_ids") == "[1]"
+    expect began != sent and starts("/batches/1") == [sent, began]
+    expect correct(1, sent).json_at("job_ids") == "[1,2]" and starts("/batches/1") == [sent, sent]
+  })
+}
+
+test "a remake that the studio paid for stays its own, when the replaced job is corrected" {
+  with_sent_album((wedding, sent) => {
+    wedding.change(p)
+    begin(1)
+    expect send([1], [(p, 2), (q, 1)]).status() == 201
+    expect correct(1, sent).json_at("job_ids") == "[1]"
+    expect starts("{wedding.path}/items/1") == [sent, none] and wedding.status(1) == "at_lab"
+    expect wedding.costs() == (0, 9000, 0) and bill(wedding, "remakes") == "studio: early_change"
+  })
+}
+
+test "a correction that's refused leaves the start as it was recorded" {
+  with_sent_album((wedding, sent) => {
+    expect refusal(correct(1, sent)) == "409 not_begun"
+    begin(1)
+    begin(added(studio.send_each(add_album(new_wedding("bo")))))
+    recorded = starts("/batches/1") + starts("/batches/2")
+
+    for body in [`{}`, `{"began_at":null}`, "\{\"began_at\":\"{sent}\",\"job_ids\":null\}"] {
+      expect staff().post("/batches/1/start/correction", body).status() == 400
+    }
+
+    expect correct(1, sent - 1s).status() == 400 and correct(1, Clock.now() + 24h).status() == 400
+    wrong: List<List<Int>> = [[], [1, 1], [2], [1, 2], [1, 9]]
+    for job_ids in wrong { expect refusal(correct(1, sent, job_ids)) == "409 not_begun" }
+    expect correct(1, sent, client: wedding.couple).status() == 403
+    expect correct(9, sent).status() == 404
+    expect starts("/batches/1") + starts("/batches/2") == recorded
+  })
+}
