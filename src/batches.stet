@@ -8,6 +8,7 @@ import server/row
 import server/verbs { Verbs }
 import ./access { Order }
 import ./api { Images, Name, Paging }
+import ./charges
 import ./records { JobState }
 import ./rules/approval { Image }
 import ./rules/item { Dispatch }
@@ -21,7 +22,11 @@ pub fn add_routes(edit router: http.Router<Text>) {
 
   router.read("GET /batches", list_batches)
   router.change("POST /batches/:id/start", start_production)
-  router.change("POST /batches/:id/start/correction", correct_start)
+
+  // A correction may go through as many approvals as a batch does.
+  router.with(http.Options { cpu: 1s }, group => {
+    group.change("POST /batches/:id/start/correction", correct_start)
+  })
 }
 
 const max_jobs = 100  // in one batch
@@ -185,6 +190,7 @@ fn correct_start(staff: Staff<Text>, edit tx: Tx, id: Int, correction: Correctio
   }
 
   for (order, chosen) in by_order {
+    charges.check_correction(staff, edit tx, order, chosen, began_at)
     tx.execute("update {access.jobs(order)} set began_at = {began_at} where id = any({chosen})")
   }
 

@@ -133,3 +133,117 @@ test "a correction that's refused leaves the start as it was recorded" {
     expect starts("/batches/1") + starts("/batches/2") == recorded
   })
 }
+
+// ## Once the couple has been charged
+
+type Changed = version | layout
+
+// The couple changes the album, and this returns when they asked.
+fn change(wedding: Wedding, changed: Changed) -> Moment {
+  wait(1s)
+  if changed is :version { wedding.dated_change(p) } else { wedding.dated_change_to([q, p]) }
+}
+
+fn undo(wedding: Wedding, changed: Changed) {
+  if changed is :version { wedding.go_back(p, version: 1) } else { wedding.change_to([p, q]) }
+}
+
+// Sends an item again, as it's now approved.
+fn remake(wedding: Wedding, item_id: Int = 1) {
+  images = wedding.couple.get("{wedding.path}/items/{item_id}").json_at("approved")
+  _ = added(
+    staff().post(
+      "/batches",
+      "\{\"lab\":\"Acme\",\"items\":[\{\"item_id\":{item_id},\"images\":{images}\}]\}",
+    )
+  )
+}
+
+const charged: Str = "409 couple_charged"
+
+test "a start can't move onto a change that the couple paid for, until that remake is recalled" {
+  changed = each(Changed.all)
+  with_sent_album((wedding, sent) => {
+    begin(1)
+    asked = change(wedding, changed)
+    remake(wedding)
+    for allowed in [sent, sent, asked - 1us] { expect correct(1, allowed).status() == 200 }
+    for late in [asked, Clock.now()] { expect refusal(correct(1, late)) == charged }
+    expect starts("/batches/1") == [asked - 1us] and wedding.costs() == (9000, 0, 0)
+
+    expect wedding.recall(2).status() == 204 and correct(1, asked).status() == 200
+    remake(wedding)
+    expect wedding.costs() == (0, 9000, 0)
+  })
+}
+
+test "every change that the couple paid for has to stay late" {
+  (first, second) = (each(Changed.all), each(Changed.all))
+  with_sent_album((wedding, _) => {
+    begin(1)
+    asked = change(wedding, first)
+    if second is :version { wedding.change(q) } else { wedding.change_to([p]) }
+    remake(wedding)
+    expect refusal(correct(1, asked)) == charged and correct(1, asked - 1us).status() == 200
+  })
+}
+
+test "a charge is judged by the changes that stood when its remake was sent" {
+  changed = each(Changed.all)
+  with_sent_album((wedding, _) => {
+    begin(1)
+    _ = change(wedding, changed)
+    undo(wedding, changed)
+    asked = change(wedding, changed)
+    remake(wedding)
+
+    undo(wedding, changed)
+    _ = change(wedding, changed)
+    wedding.change_to([q])
+    expect refusal(correct(1, asked)) == charged and correct(1, asked - 1us).status() == 200
+  })
+}
+
+test "a change that the couple didn't pay for doesn't stop a correction" {
+  with_sent_album((wedding, _) => {
+    begin(1)
+    expect wedding.propose([p]).status() == 201 and wedding.decide(2, accept: false).status() == 204
+    wedding.change(p)
+    wait(1s)
+
+    // The lab happened to print the first change, so they only pay for the second.
+    asked = wedding.dated_change(q)
+    expect wedding.inspect(1, [(p, 2), (q, 1)]).status() == 200
+    remake(wedding)
+    expect bill(wedding, "remakes") == "couple: late_change"
+    expect refusal(correct(1, asked)) == charged and correct(1, asked - 1us).status() == 200
+  })
+}
+
+test "a remake that the lab paid for doesn't stop a correction" {
+  with_sent_album((wedding, _) => {
+    begin(1)
+    wedding.change(p)
+    expect wedding.inspect(1, [(p, 1), (q, 1)], ["print_flaw"]).status() == 200
+    remake(wedding)
+    expect correct(1, Clock.now()).status() == 200 and wedding.costs() == (0, 0, 9000)
+  })
+}
+
+test "one couple's charge stops the whole correction, unless its job is left out" {
+  with_server(() => {
+    (ann, bo) = (new_wedding("ann"), new_wedding("bo"))
+    _ = added(studio.send_each(add_album(ann) + add_album(bo, copies: 2)))
+    begin(1)
+    recorded = starts("/batches/1")
+    asked = bo.dated_change(3)
+    remake(bo, item_id: 3)
+
+    reply = correct(1, asked)
+    expect refusal(reply) == charged and reply.text_at("error").contains("job 3")
+    expect refusal(correct(1, asked, [3, 4])) == "409 not_begun"
+    expect starts("/batches/1") == recorded
+    expect correct(1, asked, [2, 1]).json_at("job_ids") == "[1,2]"
+    expect starts("/batches/1") == [asked, asked, recorded[2]]
+  })
+}

@@ -74,18 +74,26 @@ pub fn slots(edit tx: Tx, order: Order, product_id: Int) -> List<Slot> {
     wanted = wanted.where("photo_id = any({rows.map(row => row.photo_id)})")
   }
 
-  approval_rows = tx.all<ApprovalRow>("select * from {wanted} order by id")
-  var approvals = Map<Int, List<Approval>>()
-  for row in approval_rows {
-    approval = Approval { version: row.version, revision: row.revision, asked_at: row.asked_at }
-    approvals.get_or_insert(row.photo_id, []).push(approval)
-  }
-
+  approvals = approvals_by_photo(edit tx, wanted)
   rows.map(row => Slot {
     photo_id: row.photo_id,
     revision: row.revision else panic("a photo is added with its first version"),
     approvals: approvals.get(row.photo_id) else [],
   })
+}
+
+// Each photo's are oldest first.
+pub fn approvals_by_photo(
+  edit tx: Tx,
+  wanted: sql.Rows<access.Approvals>,
+) -> Map<Int, List<Approval>> {
+  var approvals = Map<Int, List<Approval>>()
+  for row in tx.all<ApprovalRow>("select * from {wanted} order by id") {
+    approval = Approval { version: row.version, revision: row.revision, asked_at: row.asked_at }
+    approvals.get_or_insert(row.photo_id, []).push(approval)
+  }
+
+  approvals
 }
 
 // Of a product's layouts, one is current, and at most one is open.
@@ -112,9 +120,11 @@ pub fn layouts(edit tx: Tx, order: Order, product_id: Int) -> List<Layout> {
   )
 }
 
+pub fn Layout.was_accepted(self) -> Bool { @state is :current | :superseded }
+
 pub fn design(edit tx: Tx, order: Order, product_id: Int) -> Design {
   history = layouts(edit tx, order, product_id)
-  accepted = history.filter(layout => layout.state is :current | :superseded)
+  accepted = history.filter(layout => layout.was_accepted())
   Design {
     slots: slots(edit tx, order, product_id),
     changes: List.filled_by(accepted.size - 1, at => Change {
