@@ -63,6 +63,8 @@ data Try {
   sent: Images,
   bill: Bill?,  // if it's a remake
   began: Int? = none,
+  shown_start: Moment? = none,
+  paid_changes: List<Int> = [],  // If the couple pays for this remake, when they asked for each.
   arrived: Images? = none,
   defects: List<Text> = [],
   is_delivered: Bool = false,
@@ -195,6 +197,17 @@ fn Model.due(self, item: Item) -> Bill? {
   is_couples = causes.all(cause => cause.contains(" late_"))
   payer = if is_labs { "lab" } else if is_couples { "couple" } else { "studio" }
   Bill { item_id: item.id, payer, cost: @product(item).cost, causes: causes.sorted() }
+}
+
+// When the couple asked for each change that a remake of this item would now charge them for.
+fn Model.changes_to_pay(self, item: Item) -> List<Int> {
+  bill = @due(item) else return []
+  if bill.payer != "couple" { return [] }
+  last = item.tries[item.tries.size - 1]
+  last.layouts.map(each => each.at)
+    + last.changes
+      .filter(change => bill.causes.has("approval late_change {change.photo}"))
+      .filter_map(change => change.asked)
 }
 
 // In the order in which they were sent.
@@ -383,8 +396,8 @@ fn Model.send(edit self, item_id: Int, others: [Int], is_stale: Bool) {
   })
 
   for (id, sent) in lines {
-    bill = @due(@items[id - 1])
-    @items[id - 1].tries.push(Try { id: job_ids[id], batch_id, sent, bill })
+    (bill, paid_changes) = (@due(@items[id - 1]), @changes_to_pay(@items[id - 1]))
+    @items[id - 1].tries.push(Try { id: job_ids[id], batch_id, sent, bill, paid_changes })
   }
 }
 
@@ -410,6 +423,7 @@ fn Model.begin(edit self, item_id: Int, just: Bool, steps_back: Int?) {
     edit last = item.tries.last() else continue
     if last.batch_id == job.batch_id and last.began is none and (last.id == job.id or not just) {
       last.began = began
+      last.shown_start = studio.moment_at(reply, "began_at")
       begun.push(last.id)
     }
   }
@@ -417,6 +431,45 @@ fn Model.begin(edit self, item_id: Int, just: Bool, steps_back: Int?) {
   expect reply.status() == if begun.is_empty() { 409 } else { 200 }
   if begun.is_empty() { return }
   expect json.decode<List<Int>>(reply.json_at("job_ids")).sorted() == begun.sorted()
+}
+
+// Corrects the start of this job's batch, or `just` of that job, to the moment before `step`.
+fn Model.correct(edit self, job: Try, just: Bool, step: Int) {
+  (began, moment) = (2 * step - 1, @marks[step - 1])
+  reply = studio.correct(job.batch_id, moment, if just { [job.id] } else { none })
+  if began < @batches_sent[job.batch_id] {
+    expect reply.status() == 400
+    return
+  }
+
+  var chosen = List<Int>(), is_unfair = false
+  for item in @items {
+    for at, each in item.tries {
+      if each.batch_id != job.batch_id or each.began is none or (just and each.id != job.id) {
+        continue
+      }
+
+      chosen.push(each.id)
+      if item.tries.get(at + 1) is some(remake)
+          and remake.paid_changes.any(asked => asked <= began) {
+        is_unfair = true
+      }
+    }
+  }
+
+  if chosen.is_empty() or is_unfair {
+    expect reply.text_at("code") == if is_unfair { "couple_charged" } else { "not_begun" }
+    return
+  }
+
+  expect json.decode<List<Int>>(reply.json_at("job_ids")).sorted() == chosen.sorted()
+  for edit item in @items {
+    for edit each in item.tries {
+      if not chosen.has(each.id) { continue }
+      each.began = began
+      each.shown_start = moment
+    }
+  }
 }
 
 fn Model.wedding_of(self, item: Item) -> read Wedding { @weddings[@product(item).order] }
@@ -515,6 +568,13 @@ fn Model.decide_at_random(edit self, product_id: Int, edit rng: random.Rng) {
   )
 }
 
+// Corrects any of the item's jobs, to a time from just before its sending until now.
+fn Model.correct_at_random(edit self, item_id: Int, edit rng: random.Rng) {
+  job = copy rng.choice(@items[item_id - 1].tries) else return
+  first = @batches_sent[job.batch_id] / 2
+  @correct(job, just: rng.below(3) == 0, step: first + rng.below(@marks.size - first + 1))
+}
+
 type Move = approve | send | begin | recall | inspect | deliver
 
 table usual_move(status: Str) -> Move {
@@ -551,7 +611,7 @@ fn Model.step(edit self, edit rng: random.Rng) {
   (photo, item_id) = (1 + rng.below(@photos.size), 1 + rng.below(@items.size))
   (newest, product_id) = (@photos[photo - 1].newest, @items[item_id - 1].product_id)
   only: List<Int>? = if rng.below(3) == 0 { [product_id] } else { none }
-  match rng.below(44) {
+  match rng.below(50) {
     0 => @touch(photo, :couple)
     1 => @touch(photo, :studio)
     2..=6 => {
@@ -568,10 +628,13 @@ fn Model.step(edit self, edit rng: random.Rng) {
     11..=16 => @move(item_id, Move.all[rng.below(Move.all.size)], edit rng)
     17..=21 => @propose_at_random(item_id, edit rng)
     22 => @decide_at_random(product_id, edit rng)
+    23..=28 => @correct_at_random(item_id, edit rng)
     else => @move(item_id, usual_move(@status(@items[item_id - 1])), edit rng)
   }
 }
 
+data ShownJob { id: Int, began_at: Moment? = none }
+data ShownItem is Json { status: Text, jobs: List<ShownJob> }
 data ShownMismatch { step: Text, cause: Text, photo_id: Int? = none }
 data ShownBill { item_id: Int, payer: Text, cost_cents: Int, mismatches: List<ShownMismatch> }
 data ShownBills is Json { items: List<ShownBill> }
@@ -613,7 +676,10 @@ fn total(bills: [Bill], payer: Str) -> Int {
 fn Model.compare(self, order: Int) {
   (wedding, items) = (@weddings[order], @items_in(order))
   for item in items {
-    expect wedding.couple.get("{wedding.path}/items/{item.id}").text_at("status") == @status(item)
+    shown = json.decode<ShownItem>(wedding.couple.get("{wedding.path}/items/{item.id}").body)
+    expect shown.status == @status(item)
+    expect shown.jobs.filter_map(job => (job.id, try job.began_at))
+      == item.tries.filter_map(each => (each.id, try each.shown_start))
   }
 
   expect listed(wedding)
@@ -640,12 +706,12 @@ fn new_model() -> Model {
   model
 }
 
-test "the server agrees with a plain model about each status, cause and charge" {
+test "the server agrees with a plain model about each status, start, cause and charge" {
   set_time_limit(5m)
   var rng = random.new(each(0..12))
   with_server(() => {
     var model = new_model()
-    for step in 1..=150 {
+    for step in 1..=170 {
       model.now = 2 * step
       wait(1s)
       model.marks.push(Clock.now())
