@@ -3,7 +3,7 @@
 import keys
 import tasks
 import server/scenarios { set_peer, wait }
-import ./studio { Wedding, added, begin, new_wedding, send, staff, with_album, with_print }
+import ./studio { Wedding, added, begin, correct, new_wedding, send, staff, with_album, with_print }
 
 with scenarios
 with Keys, keys.KeyChecks = studio.fake_keys()
@@ -18,6 +18,14 @@ fn race(call: concurrent fn(Int) -> Int) -> List<Int> {
 fn approve_second(wedding: Wedding) -> Int {
   body = `{"images":[{"photo_id":1,"version":2,"seen_revision":2}]}`
   wedding.couple.post("{wedding.path}/approvals", body).status()
+}
+
+// Gives a second order item 2, which is a print of photo 2, whose first version is approved.
+fn second_wedding() -> Wedding {
+  other = new_wedding("bo")
+  _ = other.add_product("framed_print", "Couple", [other.add_photo("cake")])
+  other.approve([(2, 1)])
+  other
 }
 
 test "a product is never both canceled and sent" {
@@ -76,9 +84,7 @@ test "a flaw that's found as a remake is sent is either the lab's to pay for, or
 
 test "of two batches that have the same two orders' items, just one goes" {
   with_print(_ => {
-    other = new_wedding("bo")
-    _ = other.add_product("framed_print", "Couple", [other.add_photo("cake")])
-    other.approve([(2, 1)])
+    _ = second_wedding()
     lines: List<(Int, List<(Int, Int)>)> = [(1, [(1, 1)]), (2, [(2, 1)])]
     statuses = race(i => studio.send_each(if i == 0 { lines } else { lines.reversed() }).status())
     expect statuses.sorted() == [201, 409]
@@ -211,5 +217,58 @@ test "a couple can't date a request early by sending it slowly" {
     _ = tasks.map_index(2, i => if i == 0 { slow.request(1) } else { begin(batch) })
     wedding.approve([(1, wedding.retouch(1))])
     expect wedding.couple.get("{wedding.path}/remakes/due").text_at("items.0.payer") == "couple"
+  })
+}
+
+test "a correction that races a remake either spares the couple, or is refused" {
+  with_print(wedding => {
+    begin(added(send([1], [(1, 1)])))
+    (recorded, asked) = (studio.starts("/batches/1"), wedding.dated_change(1))
+    statuses =
+      race(i => if i == 0 { send([1], [(1, 2)]).status() } else { correct(1, asked).status() })
+    outcome = (statuses, wedding.costs(), studio.starts("/batches/1"))
+    expect outcome == ([201, 200], (0, 12_000, 0), [asked])
+      or outcome == ([201, 409], (12_000, 0, 0), recorded)
+  })
+}
+
+test "a correction that races a start only changes a job that had begun" {
+  with_album(_ => {
+    sent = studio.sent_at(1)
+    statuses = race(i => {
+      if i == 0 {
+        staff().post("/batches/1/start", `{}`).status()
+      } else {
+        correct(1, sent).status()
+      }
+    })
+
+    expect statuses == [200, if studio.starts("/batches/1") == [sent] { 200 } else { 409 }]
+  })
+}
+
+test "two corrections at once leave both of a batch's orders with the same start" {
+  with_print(_ => {
+    _ = second_wedding()
+    begin(added(studio.send_each([(1, [(1, 1)]), (2, [(2, 1)])])))
+    times = [studio.sent_at(1), Clock.now()]
+    expect race(i => correct(1, times[i]).status()) == [200, 200]
+    expect times.any(time => studio.starts("/batches/1") == [time, time])
+  })
+}
+
+test "a start can't move onto a change that the couple made while its remake's batch waited" {
+  with_print(wedding => {
+    other = second_wedding()
+    begin(added(send([2], [(2, 1)])))
+    while_busy(wedding, i => {
+      if i == 1 { return other.change(2) }
+      _ = added(studio.send_each([(1, [(1, 1)]), (2, [(2, 2)])]))
+    })
+
+    asked = studio.moment_at(other.couple.get("{other.path}/photos/2"), "revisions.1.at")
+    expect asked > studio.sent_at(2) and other.costs() == (12_000, 0, 0)
+    expect correct(1, asked).text_at("code") == "couple_charged"
+    expect correct(1, asked - 1us).status() == 200
   })
 }
