@@ -3,6 +3,7 @@
 
 Then it fills one album with approvals, remakes that again, and takes it past the limit.
 Last, each album's layout is changed and remade, and one album takes every proposal that it can.
+Both times that every album is remade, the start of the jobs that were replaced is corrected.
 """
 import json
 import os
@@ -11,6 +12,7 @@ import time
 import urllib.error
 import urllib.request
 from concurrent.futures import ThreadPoolExecutor
+from datetime import datetime, timedelta, timezone
 
 STAFF = "the admin's token for this script"
 PHOTOS, ALBUMS, COST = 500, 100, 100_000_000
@@ -78,6 +80,17 @@ def run():
         call("POST", f"/batches/{batch['id']}/start", {"began_at": sent_at})
         return [job["id"] for job in batch["jobs"]]
 
+    def correct_start(batch_id):
+        """Moves it later, so each of the couple's charges is checked, and then too late."""
+        path = f"/batches/{batch_id}"
+        sent_at = datetime.fromisoformat(call("GET", path)["sent_at"].replace("Z", "+00:00"))
+        later = {"began_at": (sent_at + timedelta(microseconds=1)).isoformat()}
+        reply = call("POST", f"{path}/start/correction", later)
+        assert len(reply["job_ids"]) == ALBUMS
+        too_late = {"began_at": datetime.now(timezone.utc).isoformat(), "job_ids": reply["job_ids"]}
+        call("POST", f"{path}/start/correction", too_late, refusal="couple_charged")
+        assert {job["began_at"] for job in call("GET", path)["jobs"]} == {reply["began_at"]}
+
     def change(id):
         call("POST", f"{order}/photos/{id}/requests", {"note": "Warmer"}, couple)
         call("POST", f"{order}/photos/{id}/versions", {"sha256": SECOND_FILE})
@@ -91,6 +104,7 @@ def run():
     assert [(each["payer"], len(each["mismatches"])) for each in due] == [("couple", PHOTOS)] * ALBUMS
 
     jobs = produce(2)
+    correct_start(1)
     assert len(call("GET", f"{order}/remakes", token=couple)["items"]) == ALBUMS
     assert call("GET", f"{order}/costs")["couple_cents"] == COST * ALBUMS
 
@@ -160,6 +174,7 @@ def run():
     call("POST", f"{order}/approvals", body, couple)
     lines = [{"item_id": id, "images": images(2)[::-1]} for id in items[:-1]]
     call("POST", "/batches", {"lab": "Acme", "items": lines})
+    correct_start(2)
     assert call("GET", f"{order}/costs")["couple_cents"] == COST * (2 * ALBUMS - 3)
 
 
