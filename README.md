@@ -52,6 +52,7 @@ call $couple /orders/1/remakes/due    # item 1, for a late_change, which the cou
 | `POST …/approvals` | Couple | `images`, for each product that has them, or just for `product_ids?`. To pass over a newer version or drop a request, give that image the photo's `revision` as `seen_revision` |
 | `POST /batches` | Staff | `lab`, and `items`, each with an `item_id` and the `images` that its files have. If one is refused, none goes |
 | `POST /batches/:id/start` | Staff | The lab began its waiting jobs, or just `job_ids?`, now or at `began_at?` |
+| `POST /batches/:id/start/correction` | Staff | Gives `began_at` to its jobs that have a start, or just to `job_ids?`. If one is refused, with 409 `not_begun` or `couple_charged`, none changes |
 | `POST …/jobs/:id/recall` | Staff | The lab pulled the job before beginning it |
 | `POST …/jobs/:id/inspection` | Staff | The `images` that arrived, in order, and any `defects?`: `print_flaw`, `damaged_in_transit`, `lost_in_transit` or `damaged_at_studio` |
 | `POST …/jobs/:id/delivery` | Staff | The family has it |
@@ -83,6 +84,8 @@ With several causes, the lab pays if one is its own, and otherwise the studio if
 
 A layout can change even after delivery. While a proposal is open, the product's unsent items and due remakes are held back, and its waiting jobs show `needs_recall`. Once it's accepted, each copy that the lab has begun is due a remake, unless it arrived undamaged and as now approved. Going back to a job's layout before its remake is sent is free.
 
+Staff can correct a start to any time between the batch's sending and now. A remake that's due is judged by the new time, and one that's been sent keeps its payer and cost. **So once the couple has been charged, the replaced job's start has to stay before every change that they paid for.** Otherwise the answer is 409 `couple_charged`, which names the job. Leave that job out of `job_ids`, or first recall its remake, if the lab hasn't begun it.
+
 **Couples: every request counts as a request for a change.** If yours was only a question, drop it by approving the same version again, with the photo's `revision` as `seen_revision`. Until you do, your items with that photo are held back if the lab hasn't begun them, and the studio's next retouch counts as your change.
 
 **Staff: to bring back an earlier look at the studio's own cost, upload a fresh export of it.** The same file is refused, and if the couple approves the earlier version, that's their own change. Upload it while they have no request open, or it counts as the answer to that.
@@ -100,6 +103,7 @@ If an inspection has `damaged_at_studio`, the images that it doesn't list are ta
 - An item that arrived with exactly the approved images, in order, has no mismatch but its defects.
 - In an item that was damaged at the studio, no image is reported missing, and only the images that are left can be misprints. If they are as sent and in order, and there's no other defect, the studio pays.
 - A change dates from the couple's first request since their last approval in that product, or from the approval if they went back to a version without asking. A new version gets no date, and so is never theirs to pay for, if the studio began it or retouched it with no request open. That holds even if their request was only met in another product.
+- Given a photo's approvals or a product's layouts, a corrected start is accepted just when the changes that stood at the remake's sending are all still late, whatever came afterward. This assumes that the dates show which changes came before that sending. Even if they don't, a late change that has never been undone stays late. An earlier start is always accepted. Finding the couple's charges and those histories is only tested, and checked by the database.
 - A product's new approvals are refused just when they would leave it above 10,000, and one of them isn't of the version that's approved now. Counting those that it has is only tested.
 - An item counts as ready to deliver, or delivered, just when it has arrived with no defects and with the approved images, in the current layout.
 
@@ -120,8 +124,9 @@ These proofs stop at the SQL. That a query finds the right rows, and that a stat
 - A product has one item for each copy ordered, and an item has at most one current job, or none if its product is canceled.
 - A remake replaces an earlier job of the same item. Each replaced job has just one remake, which has a cause and costs the product's price.
 - The couple is only charged if their late changes are the only cause, going by the saved dates of the approvals and the proposals.
-- A job's images and start never change, nor a remake's payer and cost, nor a product's quantity and price, nor a layout's photos, proposer and date. Versions, requests, approvals, layouts and jobs are never deleted, and a charge only when its remake is recalled.
+- A start is never removed, or moved onto or past a change that the couple was charged for.
+- A job's images never change, nor a remake's payer and cost, nor a product's quantity and price, nor a layout's photos, proposer and date. Versions, requests, approvals, layouts and jobs are never deleted, and a charge only when its remake is recalled.
 
-**Only tested:** loading and saving rows, including which layouts a product has had, who proposed them and when, the refusals of a proposal or a decline, that a busy order doesn't delay a change's date, that a valid request is accepted, the `same_file` refusal and the version that it names, the name and step that each mismatch gets, the totals, the lists, the other limits, the order's lock, and which order a caller may reach. The tests include a plain model on random histories, races, crashes, two runs that differ only in another couple's order, and the largest order on the built server.
+**Only tested:** loading and saving rows, including which layouts a product has had, who proposed them and when, the refusals of a proposal or a decline, that a correction changes just the jobs that it lists and starts no other, that a busy order doesn't delay a change's date, that a valid request is accepted, the `same_file` refusal and the version that it names, the name and step that each mismatch gets, the totals, the lists, the other limits, the order's lock, and which order a caller may reach. The tests include a plain model on random histories, races, crashes, two runs that differ only in another couple's order, and the largest order on the built server.
 
 **Taken on trust:** what staff enter, including what the files hold and when the lab began. Staff also hand out the couples' tokens, so they could sign in as a couple.
