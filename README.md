@@ -93,26 +93,34 @@ Staff can correct a start to any time between the batch's sending and now. A rem
 If an inspection has `damaged_at_studio`, the images that it doesn't list are taken as destroyed at the studio, and none is a `missing_image`. **So in such an item, a page that the lab left out goes unnoticed.** Every other fault of the lab still counts.
 
 ## What's proved, and what's tested
-**Proved of the decisions** in src/rules/ and src/approvals.stet, for any input on which they return:
+**Proved of the decisions** in src/rules/ and src/approvals.stet, whenever they give an answer.
+
+Sending and delivering:
 - An item is cleared for the lab only with exactly the versions that the couple last approved, in the current layout, and with no retouch, request or proposal undecided. A new item or a due remake that meets this is always cleared.
 - A job that's waiting at the lab shows `at_lab` just when its images are the approved ones in the current layout, none awaits approval and no proposal is open, and otherwise `needs_recall`. One that has begun shows neither.
 - A remake is due just when the lab has begun a job that isn't as approved. An item that has a job is only cleared again as that job's replacement.
-- An item has a mismatch just when something is wrong with it, so every remake has a cause.
-- The couple pays just when their late changes are the only cause: nothing was misprinted or damaged, the layout or some photo is out of date, and each change to those that wasn't undone is theirs, and dated after production began. A photo only counts if it's in both the job and the current layout. The lab pays just when the item was misprinted, flawed, or damaged or lost in transit. The studio pays for the rest.
-- The couple only pays for a job in another layout if they proposed the current one after production began. The lab never pays for an item that arrived just as it was sent, with no defect.
-- An item that arrived with exactly the approved images, in order, has no mismatch but its defects.
-- In an item that was damaged at the studio, no image is reported missing, and only the images that are left can be misprints. If they are as sent and in order, and there's no other defect, the studio pays.
-- A change dates from the couple's first request since their last approval in that product, or from the approval if they went back to a version without asking. A new version gets no date, and so is never theirs to pay for, if the studio began it or retouched it with no request open. That holds even if their request was only met in another product.
-- Given a photo's approvals or a product's layouts, a corrected start is accepted just when the changes that stood at the remake's sending are all still late, whatever came afterward. This assumes that the dates show which changes came before that sending. Even if they don't, a late change that has never been undone stays late. An earlier start is always accepted. Finding the couple's charges and those histories is only tested, and checked by the database.
-- A product's new approvals are refused just when they would leave it above 10,000, and one of them isn't of the version that's approved now. Counting those that it has is only tested.
 - An item counts as ready to deliver, or delivered, just when it has arrived with no defects and with the approved images, in the current layout.
+- A product's new approvals are refused just when they would leave it above 10,000, and one of them isn't of the version that's approved now. Counting those that it has is only tested.
 
-The proofs about mismatches and payers assume that a job has no photo twice, and has each that's still in the layout at a version that was approved at some time. The database checks that.
+Mismatches and who pays:
+- An item has a mismatch just when something is wrong with it, so every remake has a cause. One that arrived with exactly the approved images, in order, has no mismatch but its defects.
+- The lab pays just when the item was misprinted, flawed, or damaged or lost in transit. So it never pays for one that arrived just as it was sent, with no defect. A wrong version that the couple approves is no misprint, while the layout is still the job's.
+- The couple pays just when their late changes are the only cause. Nothing was misprinted or damaged, the layout or some photo is out of date, and every change to those is theirs and dated after production began. The studio pays for the rest.
+- Only going back to the version or layout that was sent undoes a change. So if the couple approves the studio's retouch, and then returns to a late change of their own, the studio still pays. A photo's changes only count if it's in both the job and the current layout.
+- In an item that was damaged at the studio, no image is reported missing, and only the images that are left can be misprints. If they are as sent and in order, and there's no other defect, the studio pays.
 
-**Proved of the routes,** for the rows that they load in the same transaction (the top of src/main.stet):
-- Every approval that's saved has a version that the couple named, and is dated as above. Staff never count as the couple, and only the couple's route can add an approval.
-- The function that makes a proposal the current layout is only called when the couple accepts.
-- A batch saves each job with its own product's layout and approved versions, with no proposal open, in the place of its own item's current job. It's given the product's price, and the couple as payer just as above.
+These assume that a job has no photo twice, and that the versions in it were approved at some time. The database checks that.
+
+Whose change it is, and when it came:
+- A change to a photo dates from the couple's first request since their last approval in that product. If they went back to a version without asking, it dates from that approval.
+- A new version is the studio's change if the studio began it, or retouched it with no request open. A request is closed in every product once the couple approves a later version in any. **But dropping a request only closes it in the products where it's dropped.** It stays open in one whose layout lacks the photo just then, so the couple can pay for the studio's retouch there (REVIEWS.md, bug 1).
+- Once the couple has been charged, a corrected start is accepted just when the changes that they paid for are all still late. So their charge never stops an earlier start. Finding those charges and changes is only tested, and checked by the database.
+- Which changes they paid for is worked out from the calls' dates, and a change that races the remake's batch can confuse that. Then all that's proved is that a late change which was never undone stays late.
+
+**Proved of the routes,** for the rows that they load in the same transaction (mostly at the top of src/main.stet):
+- Every approval that's saved has a version that the couple named, and is dated as above. Only the couple's route can add one, and a caller who's signed in as staff never counts as the couple.
+- A proposal is only made the current layout in a call by which the couple accepts.
+- A batch saves each job with its own product's layout and approved versions, with nothing undecided, in the place of its own item's current job. A remake gets the product's price, and is charged to the couple just as above.
 - The delivery route only marks a job that passed inspection, with the images that are approved, in the current layout.
 
 These proofs stop at the SQL. That a query finds the right rows, and that a statement writes what it's given, is tested or checked below.
@@ -127,6 +135,8 @@ These proofs stop at the SQL. That a query finds the right rows, and that a stat
 - A start is never removed, or moved onto or past a change that the couple was charged for.
 - A job's images never change, nor a remake's payer and cost, nor a product's quantity and price, nor a layout's photos, proposer and date. Versions, requests, approvals, layouts and jobs are never deleted, and a charge only when its remake is recalled.
 
-**Only tested:** loading and saving rows, including which layouts a product has had, who proposed them and when, the refusals of a proposal or a decline, that a correction changes just the jobs that it lists and starts no other, that a busy order doesn't delay a change's date, that a valid request is accepted, the `same_file` refusal and the version that it names, the name and step that each mismatch gets, the totals, the lists, the other limits, the order's lock, and which order a caller may reach. The tests include a plain model on random histories, races, crashes, two runs that differ only in another couple's order, and the largest order on the built server.
+**Only tested:** loading and saving rows, including which layouts a product has had, who proposed them and when, the refusals of a proposal or a decline, that a correction changes just the jobs that it lists and starts no other, that waiting for the order's lock doesn't delay a change's date, that a valid request is accepted, the `same_file` refusal and the version that it names, the name and step that each mismatch gets, the totals, the lists, the other limits, the order's lock, signing in, and which order a caller may reach. The tests include a plain model on random histories, races, crashes, two runs that differ only in another couple's order, and the largest order on the built server.
+
+**A call's date can be late.** If many calls are waiting at once, even for another order, a change can be dated seconds after it arrived. The proofs and the database's checks all go by that date (REVIEWS.md, bug 2).
 
 **Taken on trust:** what staff enter, including what the files hold and when the lab began. Staff also hand out the couples' tokens, so they could sign in as a couple.
