@@ -47,3 +47,37 @@ These look deliberate, and I saw each of them. Each could cost someone a remake 
 - **Going back to an earlier version is always the couple's change,** even if the studio wanted it.
 - **Damage at the studio hides a page that the lab left out,** so the studio pays.
 - **Staff can make a couple's token,** and then run up a charge in their name.
+
+## 2027-01-09, of 24c5bed
+One new bug, in ending a staff token. I found none in who pays. The code hasn't changed since the review above, so its two bugs still stand, and this one is number 3.
+
+**Tried,** on the running server with Postgres, where that review didn't look:
+- Upgrades from the build before layouts, to the one before corrections, to this one, and back one. Up to 300 random orders read the same after each switch. They had misprints that the couple accepted and canceled products, and about 3,300 remakes in all. No call got a 5xx.
+- Two servers on one database, with four callers on each of 120 orders, while about 400 of the database's connections were cut. Every 503 was retried under its key. Each of 909 batches was saved once, and the costs matched the replaced jobs.
+- Replacing tokens, misspelled and null fields, another order's id in the body or the query, and one couple with two orders.
+- 3,000 orders, with no slowing, and then the largest order among them. One album of 100 copies and 500 photos, remade three times, with inspections of 1,000 images (slowest call 2.4 s).
+- A board of ten of the largest orders took 4 s. With 12 such calls at once, 4 got the library's 500 for CPU time, and with 6 none did.
+- 100 products with 200,000 approvals each, which I wrote by SQL. Calls took 22 to 25 s and succeeded, as NOTES.md says.
+
+### Bugs
+**3. Giving the first staff account a new token doesn't end its last one.**
+
+Start the server with `ADMIN_TOKEN`, which is account 1's token. Say that it has leaked, or that someone who knew it has left.
+1. `POST /accounts/1/token`. That gets 201 and a new token, which works.
+2. With the old `ADMIN_TOKEN`, call `GET /batches`, and then `POST /accounts/2/token` for a couple.
+
+*Right:* 401 for both, or else a refusal in step 1. README.md says that `ADMIN_TOKEN` "is the first staff token", and that this route "gives a new token, and ends the last one". For any other account, the old token does get 401.
+
+*Got:* 200, and 201 with the couple's token. Staff are given no sign that the old token still reaches every order.
+
+Changing the setting isn't enough alone, either. On a server started with another `ADMIN_TOKEN`, the old one gets 401, but a token that it made for account 1 still gets 200.
+
+### For the owner to decide
+These follow from the rules as they're written, and I saw each of them. None is in the list above.
+- **Dropping a question can order a remake of another product.** The album has P at version 1, the print has version 2, and both have begun. The couple drops a question by approving version 1 again, and leaves out `product_ids`. That gets 200 and takes the print back to version 1, as a `late_change` at their cost. README.md's advice on dropping doesn't warn of this.
+- **An early request can lose its date.** The couple asks before the start, and we answer with version 2. They approve version 1 for a new print, again with no `product_ids`, and then version 2 for the album. That's a `late_change`. So is keeping version 1 for now, asking again and taking version 3. Declining their own early proposal, to reorder it after the start, is a `late_layout_change`.
+- **Accepting the lab's misprint can move the cost to the couple.** One of two copies arrives with a version that they had passed over, so the lab owes a remake. If they approve that version, the lab owes nothing, and the copy that was printed rightly is due at their cost.
+- **The couple can still pay for an identical print.** If one file was added as two photos, swapping one for the other after the start costs them a remake. And if they go back to the version that was delivered, once its remake has begun, they pay again for a copy of the album that they were first given.
+- **A recall can't be taken back.** If the lab's email then says that it had begun, the job can't be started or inspected. The item is `ready_to_send` as a first try, so a second copy is made and no remake is recorded.
+- **Nor can a delivery.** An item that's marked delivered, then lost in transit, then found and inspected as right, shows `delivered` at once. It's never listed as awaiting delivery again.
+- **Accounts can't be listed.** Any staff token can add staff accounts, or take a token for account 1, and those outlast it. To shut out someone who has left, staff have to guess at those accounts by id.
