@@ -1,0 +1,55 @@
+import keys
+import sql
+import server/db { Schema }
+import server/scenarios { start }
+import server/test_db
+import ./database
+import ./main
+import ./studio { added, new_wedding, staff, with_server, with_token }
+
+with scenarios
+with Keys, keys.KeyChecks = studio.fake_keys()
+
+fn status_with(token: Str) -> Int { with_token("someone", token).get("/orders").status() }
+
+fn restart_with(admin_token: Str) {
+  Keys.put("ADMIN_TOKEN", admin_token.bytes)
+  start([])
+}
+
+test "the first staff account's token is only replaced by changing the setting" {
+  with_server(() => {
+    refusal = staff().post("/accounts/1/token", "")
+    expect refusal.status() == 409 and refusal.text_at("code") == "fixed_token"
+    expect new_wedding().couple.post("/accounts/1/token", "").status() == 403
+    expect staff().get("/batches").status() == 200
+
+    restart_with("another token for the admin")
+    expect with_token("admin", "another token for the admin").get("/batches").status() == 200
+    expect staff().get("/batches").status() == 401
+  })
+}
+
+test "a second staff account's new token works, and ends its last one" {
+  with_server(() => {
+    id = added(staff().post("/accounts", `{"name":"Sam","role":"staff"}`))
+    first = staff().post("/accounts/{id}/token", "").text_at("token")
+    reply = with_token("sam", first).post("/accounts/{id}/token", "")
+    expect reply.status() == 201 and status_with(first) == 401
+    expect with_token("sam", reply.text_at("token")).get("/batches").status() == 200
+  })
+}
+
+test "a token that an older build gave the first staff account is ended, and no other is" {
+  old_steps = database.Migrations.steps[..63]  // those before admin_has_no_stored_token
+  old_rows: List<Sql> = [
+    "insert into account (name, role) values ('sam', 'staff')",
+    "update account set token_hash = sha256(convert_to('an old token for ' || name, 'utf8'))",
+  ]
+
+  test_db.run(main.main, old_steps, inserts: old_rows, scene: () => {
+    expect status_with("an old token for sam") == 200
+    expect status_with("an old token for admin") == 401
+    expect staff().get("/batches").status() == 200
+  })
+}
