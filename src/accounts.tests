@@ -1,4 +1,5 @@
 import keys
+import random
 import sql
 import server/db { Schema }
 import server/scenarios { start }
@@ -51,5 +52,35 @@ test "a token that an older build gave the first staff account is ended, and no 
     expect status_with("an old token for sam") == 200
     expect status_with("an old token for admin") == 401
     expect staff().get("/batches").status() == 200
+  })
+}
+
+test "of all the tokens that an account has had, just the newest works" {
+  var rng = random.new(each(0..3))
+  with_server(() => {
+    for role in ["staff", "couple"] {
+      _ = added(
+        staff().post("/accounts", json.object().put("name", role).put("role", role).finish())
+      )
+    }
+
+    // Each account's tokens, oldest first, whether they came from the route or the setting.
+    var admin = staff(), given: List<List<Text>> = [[studio.admin_token], [], []]
+    for step in 0..12 {
+      if rng.below(4) == 0 {
+        token = "the admin's token from step {step}"
+        restart_with(token)
+        admin = with_token("admin", token)
+        given[0].push(token)
+      } else {
+        at = rng.below(given.size)
+        reply = admin.post("/accounts/{at + 1}/token", "")
+        if reply.status() == 201 { given[at].push(reply.text_at("token")) }
+      }
+
+      for tokens in given {
+        expect tokens.filter(token => status_with(token) != 401) == tokens.last_items(1)
+      }
+    }
   })
 }
