@@ -17,6 +17,7 @@
 11. The couple pays for a layout change only if they proposed it after production began, and it never adds a copy.
 12. A correction changes the start of just the jobs that its answer lists, and a refused one changes nothing.
 13. A correction never gives a start to a job that had none, or takes one away.
+14. An account never has more than one token that works.
 
 ## Other rules
 - The lab pays for what went wrong in production or shipping, and the studio for whatever else the couple doesn't. One party pays for a whole remake: the lab if it's at fault, or else the studio, and the couple only if their late changes are the only cause.

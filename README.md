@@ -10,7 +10,7 @@ Build it with `stet build`. It needs Postgres 14 or later, and makes its own tab
     export ADMIN_TOKEN=$(openssl rand -hex 16)
     DATABASE_URL=postgres://USER:PASSWORD@localhost/albums tmp/main &
 
-It listens on 127.0.0.1:8080, unless you set HOST or PORT. `ADMIN_TOKEN` is the first staff token. On an empty database, this orders a print, which the couple changes after the lab has begun it:
+It listens on 127.0.0.1:8080, unless you set HOST or PORT. `ADMIN_TOKEN` is the only token of account 1, the first staff account. On an empty database, this orders a print, which the couple changes after the lab has begun it:
 
 ```sh
 call() { curl -s "127.0.0.1:8080$2" -H "Authorization: Bearer $1" ${3:+--json "$3"}; echo; }
@@ -33,13 +33,15 @@ call $couple /orders/1/approvals '{"images": [{"photo_id": 1, "version": 2}]}'
 call $couple /orders/1/remakes/due    # item 1, for a late_change, which the couple pays for
 ```
 
+**To replace a leaked `ADMIN_TOKEN`,** set a new one and restart every server, since each takes the one that it was started with. Whoever had it could also have added accounts, or taken a token for any other. So then add an account to learn the highest id, and call `POST /accounts/:id/token` for each id from 2 up to that. Hand the new tokens only to people you know.
+
 ## Routes
 `…` stands for `/orders/:order`, and `?` marks a field that may be left out. An image is `{photo_id, version}`. "Both" means staff and the order's own couple.
 
 | Route | Who | What it takes or shows |
 |-|-|-|
 | `POST /accounts` | Staff | `name`, and `role`, which is `couple` or `staff` |
-| `POST /accounts/:id/token` | Staff | Gives a new token, and ends the last one |
+| `POST /accounts/:id/token` | Staff | Gives a new token, and ends the last one. Account 1 gets 409 `fixed_token` |
 | `POST /orders` | Staff | `couple_id`, `title` |
 | `POST …/photos` | Staff | `name`, and the `sha256` of version 1 |
 | `POST …/photos/:id/versions` | Staff | `sha256`, `note?`. A file that the photo already has gets 409 `same_file`, which names its earliest version, for the couple to approve |
@@ -126,6 +128,7 @@ Whose change it is, and when it came:
 These proofs stop at the SQL. That a query finds the right rows, and that a statement writes what it's given, is tested or checked below.
 
 **Checked by the database at each commit,** whoever writes:
+- An account has at most one stored token, and account 1 has none.
 - A job's images are the approved ones, in the current layout, and no proposal is open when it's sent. A job is marked delivered once, and only if it's current and arrived with no defects and with the approved images, in that layout.
 - A product has one current layout, and at most one open proposal. A layout has its own order's photos, once each, and each after the first begins as a proposal.
 - A new version's file isn't one that its photo already has.

@@ -1,4 +1,5 @@
 // Staff add accounts, and hand out their tokens.
+import error
 import json { Json }
 import server/auth
 import server/db { Tx }
@@ -26,6 +27,10 @@ fn add_account(staff: Staff<Text>, edit tx: Tx, new: NewAccount) -> Created<Adde
 
 // The account's last token stops working. `must_change` fails with 404 if no row matches.
 fn replace_token(staff: Staff<Text>, edit tx: Tx, id: Int) -> http.Response {
+  if id == access.admin_id {
+    fail error.conflict("account {id}'s only token is ADMIN_TOKEN", code: "fixed_token")
+  }
+
   token = auth.new_token()
   tx.must_change(
     "update {access.accounts_for_staff(staff)} set token_hash = {token.hash} where id = {id}"

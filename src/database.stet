@@ -624,5 +624,14 @@ pub Migrations is db.Schema {
         """,
     ),
     db_rules.drop("ended_job_is_final"),
+    // Account 1's one token is ADMIN_TOKEN, and every other account's is its `token_hash`.
+    db.step(
+      "admin_has_no_stored_token",
+      """
+        update account set token_hash = null where id = 1;
+        alter table account
+          add constraint admin_has_no_stored_token check (id <> 1 or token_hash is null)
+        """,
+    ),
   ]
 }
