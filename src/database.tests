@@ -54,7 +54,8 @@ const unfair: Str = "couple_pays_only_for_late_versions"
 
 test "the database stores no token for the account that ADMIN_TOKEN signs in" {
   with_print(_ => {
-    expect outcome(["update account set token_hash = 'x' where id = 1"]) == "admin_has_no_stored_token"
+    expect outcome(["update account set token_hash = 'x' where id = 1"])
+      == "admin_has_no_stored_token"
     expect outcome(["update account set token_hash = 'x' where id = 2"]) == "saved"
   })
 }

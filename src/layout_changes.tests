@@ -1,8 +1,7 @@
 // Whole stories of an album whose layout changes after it has gone to the lab.
-import json { Json }
 import keys
 import server/scenarios { Reply }
-import ./studio { Wedding, added, begin, new_wedding, send, staff, with_server }
+import ./studio { Wedding, added, begin, causes, due, new_wedding, send, staff, with_server }
 
 with scenarios
 with Keys, keys.KeyChecks = studio.fake_keys()
@@ -24,24 +23,6 @@ fn with_sent_album(scene: fn(Wedding)) {
     _ = added(send([1], firsts([p, q])))
     scene(wedding)
   })
-}
-
-data Shown is Json { cause: Text, photo_id: Int? = none }
-
-// Each mismatch's cause and any photo, sorted.
-fn causes(reply: Reply, at: Str = "mismatches") -> Text {
-  json.decode<List<Shown>>(reply.json_at(at))
-    .map(each => "{each.cause}{each.photo_id.map(id => " {id}") else ""}")
-    .sorted()
-    .join(", ")
-}
-
-// The payer and the causes of the order's one due remake, if it has any.
-fn due(wedding: Wedding) -> Text {
-  reply = wedding.couple.get("{wedding.path}/remakes/due")
-  if reply.int_at("items.size") == 0 { return "nothing" }
-  expect reply.int_at("items.size") == 1
-  "{reply.text_at("items.0.payer")}: {causes(reply, "items.0.mismatches")}"
 }
 
 fn trail(wedding: Wedding) -> Reply { wedding.couple.get("{wedding.path}/items/1") }

@@ -167,6 +167,24 @@ pub fn with_album(scene: fn(Wedding)) {
   })
 }
 
+// Runs a scene in which item 1 is an album of photos 1 and 2 that costs 9,000 to remake, and item 2
+// is a print of photo 1 that costs 2,000. Both are approved, and the album is job 1 in batch 1.
+pub fn with_album_and_print(scene: fn(Wedding)) {
+  with_server(() => {
+    wedding = new_wedding()
+    photos = ["P", "Q"].map(name => wedding.add_photo(name))
+    bodies = [
+      product_body("main_album", "Couple", photos, quantity: 1, cost: 9000),
+      product_body("framed_print", "Couple", photos[..1], quantity: 1, cost: 2000),
+    ]
+
+    for body in bodies { _ = added(staff().post("{wedding.path}/products", body)) }
+    wedding.approve([(1, 1), (2, 1)])
+    _ = added(send([1], [(1, 1), (2, 1)]))
+    scene(wedding)
+  })
+}
+
 // Records that the lab has begun a batch. What comes before or after is at another time.
 pub fn begin(batch_id: Int) {
   wait(1s)
@@ -182,6 +200,24 @@ pub fn Wedding.status(self, item_id: Int) -> Text {
 pub fn Wedding.costs(self) -> (Int, Int, Int) {
   reply = @couple.get("{@path}/costs")
   (reply.int_at("couple_cents"), reply.int_at("studio_cents"), reply.int_at("lab_cents"))
+}
+
+data Shown is Json { cause: Text, photo_id: Int? = none }
+
+// Each mismatch's cause and any photo, sorted.
+pub fn causes(reply: Reply, at: Str = "mismatches") -> Text {
+  json.decode<List<Shown>>(reply.json_at(at))
+    .map(each => "{each.cause}{each.photo_id.map(id => " {id}") else ""}")
+    .sorted()
+    .join(", ")
+}
+
+// The payer and the causes of the order's one due remake, if it has any.
+pub fn due(wedding: Wedding) -> Text {
+  reply = wedding.couple.get("{wedding.path}/remakes/due")
+  if reply.int_at("items.size") == 0 { return "nothing" }
+  expect reply.int_at("items.size") == 1
+  "{reply.text_at("items.0.payer")}: {causes(reply, "items.0.mismatches")}"
 }
 
 pub fn Wedding.inspect(self, job_id: Int, pairs: [(Int, Int)], defects: [Str] = []) -> Reply {

@@ -1,6 +1,7 @@
 #!/usr/bin/env python3
 """Takes the largest order, 100 albums of 500 photos, through the built server and a full remake.
 
+While its first approval is under way, 50 calls wait on it, and another couple's have to be dated.
 Then it fills one album with approvals, remakes that again, and takes it past the limit.
 Last, each album's layout is changed and remade, and one album takes every proposal that it can.
 Both times that every album is remade, the start of the jobs that were replaced is corrected.
@@ -50,10 +51,48 @@ def wait_until_up():
     raise SystemExit("the server didn't start")
 
 
-def run():
-    couple_id = call("POST", "/accounts", {"name": "Ann and Bo", "role": "couple"})["id"]
+def parse_time(text):
+    return datetime.fromisoformat(text.replace("Z", "+00:00"))
+
+
+def add_order(name):
+    couple_id = call("POST", "/accounts", {"name": name, "role": "couple"})["id"]
     couple = call("POST", f"/accounts/{couple_id}/token")["token"]
-    order = "/orders/%d" % call("POST", "/orders", {"couple_id": couple_id, "title": "Big"})["id"]
+    return couple, "/orders/%d" % call("POST", "/orders", {"couple_id": couple_id, "title": name})["id"]
+
+
+def check_dates_during(long_change, waiting_call, couple, order):
+    """This couple's request and proposal are dated as they arrive, behind 50 calls that wait."""
+    photo = {"name": "photo", "sha256": FIRST_FILE}
+    p, q = (call("POST", f"{order}/photos", photo)["id"] for _ in range(2))
+    album = {"kind": "main_album", "family": "Roy", "quantity": 1, "remake_cost_cents": 9000}
+    product = call("POST", f"{order}/products", {**album, "photo_ids": [p, q]})["id"]
+    layouts = f"{order}/products/{product}/layouts"
+
+    def sent_at(path, body):
+        now = datetime.now(timezone.utc)
+        call("POST", path, body, couple)
+        return now
+
+    with ThreadPoolExecutor(53) as pool:
+        busy = [pool.submit(long_change)]
+        time.sleep(0.3)
+        busy += [pool.submit(waiting_call) for _ in range(50)]
+        time.sleep(0.5)
+        asked = pool.submit(sent_at, f"{order}/photos/{p}/requests", {"note": "Warmer"})
+        proposed = pool.submit(sent_at, layouts, {"photo_ids": [q]})
+    for each in busy:
+        each.result()
+
+    request = call("GET", f"{order}/photos/{p}")["revisions"][1]
+    for saved, sent in [(request, asked), (call("GET", layouts)["items"][1], proposed)]:
+        delay = (parse_time(saved["at"]) - sent.result()).total_seconds()
+        assert 0 <= delay < 0.5, f"{saved} is dated {delay} s after it was sent"
+
+
+def run():
+    other_couple, other_order = add_order("Cy and Di")
+    couple, order = add_order("Ann and Bo")
     photo = {"name": "photo", "sha256": FIRST_FILE}
     photos = [call("POST", f"{order}/photos", photo)["id"] for _ in range(PHOTOS)]
     album = {
@@ -83,7 +122,7 @@ def run():
     def correct_start(batch_id):
         """Moves it later, so each of the couple's charges is checked, and then too late."""
         path = f"/batches/{batch_id}"
-        sent_at = datetime.fromisoformat(call("GET", path)["sent_at"].replace("Z", "+00:00"))
+        sent_at = parse_time(call("GET", path)["sent_at"])
         later = {"began_at": (sent_at + timedelta(microseconds=1)).isoformat()}
         reply = call("POST", f"{path}/start/correction", later)
         assert len(reply["job_ids"]) == ALBUMS
@@ -95,7 +134,9 @@ def run():
         call("POST", f"{order}/photos/{id}/requests", {"note": "Warmer"}, couple)
         call("POST", f"{order}/photos/{id}/versions", {"sha256": SECOND_FILE})
 
-    approve(1)
+    check_dates_during(
+        lambda: approve(1), lambda: call("POST", f"{order}/photos", photo), other_couple, other_order
+    )
     produce(1)
     with ThreadPoolExecutor(8) as pool:
         list(pool.map(change, photos))
