@@ -9,5 +9,5 @@ limits src/main.stet
   only src/access may use server/tables
   nobody may use db.unchecked
 
-  // A change to an order is dated by `Order.reached_at`, since it may then wait for the lock.
-  only src/access, src/batches, deps/server may use Clock.now
+  // A route's code runs after a wait for a connection or a lock, so it's too late to date a call.
+  only src/main, deps/server may use Clock.now

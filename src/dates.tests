@@ -1,8 +1,10 @@
 // A call's date decides who pays, so it's when the call arrived, however long it then waits.
 import json
 import keys
+import sql
 import tasks
-import server/scenarios { set_peer, wait }
+import server/scenarios { TestClient, set_peer, wait }
+import server/test_db
 import ./studio { Wedding, due, moment_at, new_wedding, staff, with_album_and_print }
 
 with scenarios
@@ -56,5 +58,71 @@ test "a proposal isn't made late by a crowd at another order" {
     begin_at(sent + 1s)
     expect wedding.decide(2, accept: true).status() == 204
     expect due(wedding) == "studio: early_layout_change"
+  })
+}
+
+// Each kind of call whose date goes into who pays.
+type Dated = request | proposal | approval | batch | start
+
+fn Dated.call(self, wedding: Wedding, staff_client: TestClient) {
+  match self {
+    :request => wedding.request(1)
+    :proposal => expect wedding.propose([2]).status() == 201
+    :approval => {
+      body = `{"images":[{"photo_id":2,"version":2,"seen_revision":2}]}`
+      expect wedding.couple.post("{wedding.path}/approvals", body).status() == 200
+    }
+    :batch => _ = studio.added(studio.send([2], [(1, 1)], staff_client))
+    :start => expect staff_client.post("/batches/1/start", `{}`).status() == 200
+  }
+}
+
+fn Dated.saved_date(self) -> Moment {
+  query: Sql = match self {
+    :request => "select to_json(max(at)) from revision where version is null"
+    :proposal => "select to_json(max(at)) from layout"
+    :approval => "select to_json(max(asked_at)) from approval"
+    :batch => "select to_json(max(sent_at)) from batch"
+    :start => "select to_json(max(began_at)) from job"
+  }
+
+  json.decode<Moment>(test_db.rows(query)[0][0] else panic("the call was saved"))
+}
+
+type Delay = crowd_at_own_order | crowd_at_other_order | slow_sign_in | slow_body
+
+test "a call is dated when all of it has arrived, whatever holds it up" {
+  set_time_limit(5m)
+  (dated, delay) = (each(Dated.all), each(Delay.all))
+  with_album_and_print(wedding => {
+    wedding.go_back(2, version: wedding.retouch(2) - 1)
+    arrived = match delay {
+      :crowd_at_own_order => behind_crowd(wedding, crowd: 50, () => dated.call(wedding, staff()))
+      :crowd_at_other_order =>
+        behind_crowd(new_wedding("bo"), crowd: 50, () => dated.call(wedding, staff()))
+      :slow_sign_in => {
+        // After so long, the server signs the caller in again.
+        sent = Clock.now()
+        set_peer("sql", :slow(3500ms))
+        _ = tasks.all(
+          () => dated.call(wedding, staff()),
+          () => {
+            wait(1s)
+            set_peer("sql", :ok)
+          },
+        )
+
+        expect Clock.now() > sent + 3s
+        sent
+      }
+      :slow_body => {
+        sent = Clock.now()
+        slow = Wedding { ..copy wedding, couple: wedding.couple.with_slow_body(10s) }
+        dated.call(slow, staff().with_slow_body(10s))
+        sent + 10s
+      }
+    }
+
+    expect arrived - 500ms < dated.saved_date() < arrived + 500ms
   })
 }
