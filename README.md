@@ -94,6 +94,12 @@ Staff can correct a start to any time between the batch's sending and now. A rem
 
 If an inspection has `damaged_at_studio`, the images that it doesn't list are taken as destroyed at the studio, and none is a `missing_image`. **So in such an item, a page that the lab left out goes unnoticed.** Every other fault of the lab still counts.
 
+### When a call is dated
+A call is dated as soon as the server has all of it, before it waits for the database or for its order. With 50 calls waiting on the largest order, that's within half a second, and usually a few milliseconds. These limits are left:
+- The server takes up 512 calls at once, or as few as 64 on a core that's short of CPU time. Any more are only dated when their turn comes, and so is a call that arrives while its core is computing.
+- A call that has waited for 30 s fails, and its retry has a new date.
+- Time spent in a proxy isn't seen, and each server goes by its own clock.
+
 ## What's proved, and what's tested
 **Proved of the decisions** in src/rules/ and src/approvals.stet, whenever they give an answer.
 
@@ -138,8 +144,6 @@ These proofs stop at the SQL. That a query finds the right rows, and that a stat
 - A start is never removed, or moved onto or past a change that the couple was charged for.
 - A job's images never change, nor a remake's payer and cost, nor a product's quantity and price, nor a layout's photos, proposer and date. Versions, requests, approvals, layouts and jobs are never deleted, and a charge only when its remake is recalled.
 
-**Only tested:** loading and saving rows, including which layouts a product has had, who proposed them and when, the refusals of a proposal or a decline, that a correction changes just the jobs that it lists and starts no other, that waiting for the order's lock doesn't delay a change's date, that a valid request is accepted, the `same_file` refusal and the version that it names, the name and step that each mismatch gets, the totals, the lists, the other limits, the order's lock, signing in, and which order a caller may reach. The tests include a plain model on random histories, races, crashes, two runs that differ only in another couple's order, and the largest order on the built server.
-
-**A call's date can be late.** If many calls are waiting at once, even for another order, a change can be dated seconds after it arrived. The proofs and the database's checks all go by that date (REVIEWS.md, bug 2).
+**Only tested:** loading and saving rows, including which layouts a product has had, who proposed them and when, the refusals of a proposal or a decline, that a correction changes just the jobs that it lists and starts no other, that waiting doesn't delay a call's date, that a valid request is accepted, the `same_file` refusal and the version that it names, the name and step that each mismatch gets, the totals, the lists, the other limits, the order's lock, signing in, and which order a caller may reach. The tests include a plain model on random histories, races, crashes, two runs that differ only in another couple's order, and the largest order on the built server.
 
 **Taken on trust:** what staff enter, including what the files hold and when the lab began. Staff also hand out the couples' tokens, so they could sign in as a couple.

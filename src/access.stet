@@ -25,29 +25,43 @@ pub const admin_id = 1
 
 data TokenOwner is Row { id: Int, role: Role }
 
+// Who made a call, and when it arrived. That's the date of whatever it saves, so that a busy server
+// can't make a couple's change late.
+pub type Call { account_id: Int, pub readonly arrived_at: Moment }
+
 // The admin's token is a setting. Every other is stored, as its hash.
-pub fn sign_in(request: http.SignInRequest, admin_token: keys.Key) -> auth.SignIn<Text> {
+pub fn sign_in(
+  request: http.SignInRequest,
+  now: Moment,
+  admin_token: keys.Key,
+) -> auth.SignIn<Call> {
+  // The server calls this again once it has the body, so a call can't be dated early by sending
+  // that slowly.
+  if request.with_body() is none { return :down }
+
   proof = auth.verify_key("ADMIN_TOKEN", request.bearer(), admin_token) catch e {
     return auth.key_unavailable(e)
   }
 
   if proof is not none {
-    return auth.by_proof_lookup(proof, _ => :found("{admin_id}", Int(Role.staff)))
+    admin = Call { account_id: admin_id, arrived_at: now }
+    return auth.by_proof_lookup_with_id(proof, _ => :found(admin, Int(Role.staff)), id_of)
   }
 
-  auth.by_hash(request.bearer(), hash => {
+  auth.by_hash_with_id(request.bearer(), hash => {
     owner = Accounts.whole().find_by_token<TokenOwner>("token_hash", hash) else return :unknown
-    :found("{owner.id}", Int(owner.role))
-  })
+    :found(Call { account_id: owner.id, arrived_at: now }, Int(owner.role))
+  }, id_of)
 }
+
+fn id_of(call: Call) -> Text { "{call.account_id}" }
 
 // An order that the caller may reach. Only this module makes one, and a statement needs one to name
 // any of the order's tables. A change holds the order's lock from then on, so an order's changes
-// take turns, and what a handler has checked is still true when it commits. `reached_at` is
-// from before the wait for that lock, so that a busy order can't make a couple's change late.
+// take turns, and what a handler has checked is still true when it commits.
 pub type Order {
   pub readonly id: Int,
-  pub readonly reached_at: Moment,
+  pub readonly reached_at: Moment,  // When the call arrived.
   tenant: owned.TenantOf<Wedding>,
 }
 
@@ -55,20 +69,17 @@ pub type Wedding {}
 pub Wedding is auth.TenantKind { name = "order" }
 
 // Fails with 404 for an order that isn't among `visible`, as if it didn't exist.
-fn find_order(edit tx: Tx, visible: sql.Rows<Orders>, id: Int) -> Order {
-  // The clock is read just once, and before the lock.
-  claim Clock.now.calls.size == 1
-  claim before Tx.lock(_, _) { Clock.now called }
+fn find_order(edit tx: Tx, call: Call, visible: sql.Rows<Orders>, id: Int) -> Order {
+  claim if succeeds { result.reached_at == call.arrived_at }
 
-  reached_at = Clock.now()
   found = error.found(tx.one<Int>("select id from {visible} where id = {id}"))
   tenant = owned.any_tenant<Wedding>("{found}")
   tx.lock(tenant)
-  Order { id: found, reached_at, tenant }
+  Order { id: found, reached_at: call.arrived_at, tenant }
 }
 
-pub fn order_for_staff(staff: Staff<Text>, edit tx: Tx, id: Int) -> Order {
-  find_order(edit tx, orders_for_staff(staff).read_only(), id)
+pub fn order_for_staff(staff: Staff<Call>, edit tx: Tx, id: Int) -> Order {
+  find_order(edit tx, staff.id, orders_for_staff(staff).read_only(), id)
 }
 
 data InOrder { order: Int }
@@ -76,22 +87,22 @@ data InOrder { order: Int }
 // Staff, or the couple whose order is in the path.
 pub check Viewer { pub order: Order, pub readonly party: Party }
 
-pub Viewer is verbs.Caller<Text> {
+pub Viewer is verbs.Caller<Call> {
   checks = ["sees order"]
-  fn admit(take by: MaybeStaff<Text>, given: InOrder, edit tx: Tx) -> Viewer {
+  fn admit(take by: MaybeStaff<Call>, given: InOrder, edit tx: Tx) -> Viewer {
     claim if succeeds { (result.party is :couple) == (by.staff is none) }
 
     party: Party = if by.staff is none { :couple } else { :studio }
-    Viewer { order: find_order(edit tx, visible_orders(by), given.order), party }
+    Viewer { order: find_order(edit tx, by.caller.id, visible_orders(by), given.order), party }
   }
 }
 
 // Staff, at work on the order in the path.
 pub check Studio { pub order: Order }
 
-pub Studio is verbs.Caller<Text> {
+pub Studio is verbs.Caller<Call> {
   checks = ["staff"]
-  fn admit(take by: Staff<Text>, given: InOrder, edit tx: Tx) -> Studio {
+  fn admit(take by: Staff<Call>, given: InOrder, edit tx: Tx) -> Studio {
     Studio { order: order_for_staff(by, edit tx, given.order) }
   }
 }
@@ -100,13 +111,13 @@ pub Studio is verbs.Caller<Text> {
 // approves decides what they pay.
 pub check Couple { pub order: Order }
 
-pub Couple is verbs.Caller<Text> {
+pub Couple is verbs.Caller<Call> {
   checks = ["sees order", "couple"]
-  fn admit(take by: MaybeStaff<Text>, given: InOrder, edit tx: Tx) -> Couple {
+  fn admit(take by: MaybeStaff<Call>, given: InOrder, edit tx: Tx) -> Couple {
     claim if succeeds { by.staff is none }
 
     if by.staff is not none { fail error.forbidden("only the couple may do this") }
-    Couple { order: find_order(edit tx, visible_orders(by), given.order) }
+    Couple { order: find_order(edit tx, by.caller.id, visible_orders(by), given.order) }
   }
 }
 
@@ -145,16 +156,16 @@ Orders is tables.OfTenant {
 
 Orders is tables.Admits { member_column = "couple_id" }
 
-pub fn accounts_for_staff(staff: Staff<Text>) -> sql.Writable<Accounts, sql.Everyone> {
+pub fn accounts_for_staff(staff: Staff<Call>) -> sql.Writable<Accounts, sql.Everyone> {
   Accounts.whole().for_staff(staff)
 }
 
-pub fn orders_for_staff(staff: Staff<Text>) -> sql.Writable<Orders, sql.Everyone> {
+pub fn orders_for_staff(staff: Staff<Call>) -> sql.Writable<Orders, sql.Everyone> {
   Orders.whole().for_staff(staff)
 }
 
 // Staff see every order, and a couple only their own.
-pub fn visible_orders(user: MaybeStaff<Text>) -> sql.Rows<Orders> {
+pub fn visible_orders(user: MaybeStaff<Call>) -> sql.Rows<Orders> {
   if user.staff is some(staff) { return orders_for_staff(staff).read_only() }
   Orders.readable_in(Orders.tenants_of(user.caller.owner()))
 }
@@ -297,13 +308,13 @@ pub fn remakes(order: Order) -> sql.Writable<Remakes> { Remakes.writable(order.t
 pub type Batches {}
 Batches is tables.Unowned { name = "batch" }
 
-pub fn batches(staff: Staff<Text>) -> sql.Writable<Batches, sql.Everyone> {
+pub fn batches(staff: Staff<Call>) -> sql.Writable<Batches, sql.Everyone> {
   Batches.whole().for_staff(staff)
 }
 
 // These are only for reading, since a change has to hold its order's lock.
-pub fn all_items(staff: Staff<Text>) -> sql.Rows<Items> {
+pub fn all_items(staff: Staff<Call>) -> sql.Rows<Items> {
   Items.whole().for_staff(staff).read_only()
 }
 
-pub fn all_jobs(staff: Staff<Text>) -> sql.Rows<Jobs> { Jobs.whole().for_staff(staff).read_only() }
+pub fn all_jobs(staff: Staff<Call>) -> sql.Rows<Jobs> { Jobs.whole().for_staff(staff).read_only() }

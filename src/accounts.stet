@@ -6,10 +6,10 @@ import server/db { Tx }
 import server/http { Created, Staff }
 import server/row
 import server/verbs { Verbs }
-import ./access { Role }
+import ./access { Call, Role }
 import ./api { Added, Name }
 
-pub fn add_routes(edit router: http.Router<Text>) {
+pub fn add_routes(edit router: http.Router<Call>) {
   router.change("POST /accounts", add_account)
 
   // A token is never stored, so a retry can't be sent the same one. It gets a new one.
@@ -18,7 +18,7 @@ pub fn add_routes(edit router: http.Router<Text>) {
 
 data NewAccount is Json { name: Name, role: Role }
 
-fn add_account(staff: Staff<Text>, edit tx: Tx, new: NewAccount) -> Created<Added> {
+fn add_account(staff: Staff<Call>, edit tx: Tx, new: NewAccount) -> Created<Added> {
   Created(row.required(tx.execute_one<Added>("""
     insert into {access.accounts_for_staff(staff)} (name, role) values ({new.name}, {new.role})
     returning *
@@ -26,7 +26,7 @@ fn add_account(staff: Staff<Text>, edit tx: Tx, new: NewAccount) -> Created<Adde
 }
 
 // The account's last token stops working. `must_change` fails with 404 if no row matches.
-fn replace_token(staff: Staff<Text>, edit tx: Tx, id: Int) -> http.Response {
+fn replace_token(staff: Staff<Call>, edit tx: Tx, id: Int) -> http.Response {
   if id == access.admin_id {
     fail error.conflict("account {id}'s only token is ADMIN_TOKEN", code: "fixed_token")
   }

@@ -6,12 +6,12 @@ import server/db { Tx }
 import server/http
 import server/row { required }
 import server/verbs { Verbs }
-import ./access { Couple, Order, Viewer }
+import ./access { Call, Couple, Order, Viewer }
 import ./api { max_images }
 import ./records
 import ./rules/approval { History, Revision, Slot, is_dated }
 
-pub fn add_routes(edit router: http.Router<Text>) {
+pub fn add_routes(edit router: http.Router<Call>) {
   router.change("POST /orders/:order/approvals", approve)
   router.query("GET /orders/:order/products/:id/approvals", show_approvals)
 }

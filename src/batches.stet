@@ -6,14 +6,14 @@ import server/db { Page, Tx }
 import server/http { Created, Staff }
 import server/row
 import server/verbs { Verbs }
-import ./access { Order }
+import ./access { Call, Order }
 import ./api { Images, Name, Paging }
 import ./charges
 import ./records { JobState }
 import ./rules/approval { Image }
 import ./rules/item { Dispatch }
 
-pub fn add_routes(edit router: http.Router<Text>) {
+pub fn add_routes(edit router: http.Router<Call>) {
   // The largest batch lists 50,000 images.
   router.with(http.Options { max_body: 4 << 20, cpu: 1s }, group => {
     group.change("POST /batches", send_batch)
@@ -41,12 +41,12 @@ data Sent is Json { id: Int, jobs: List<SentJob> }
 data Place is Row { order_id: Int, product_id: Int }
 
 // If any item is refused, none is sent.
-fn send_batch(staff: Staff<Text>, edit tx: Tx, new: NewBatch) -> Created<Sent> {
+fn send_batch(staff: Staff<Call>, edit tx: Tx, new: NewBatch) -> Created<Sent> {
   lines = Map.of(new.items, line => (line.item_id, line.images[..]))
   if lines.size != new.items.size { fail error.bad_request("an item is listed twice") }
 
   batch_id = row.required(tx.execute_one<Int>("""
-    insert into {access.batches(staff)} (lab, sent_at) values ({new.lab}, {Clock.now()})
+    insert into {access.batches(staff)} (lab, sent_at) values ({new.lab}, {staff.id.arrived_at})
     returning id
     """))
 
@@ -126,10 +126,10 @@ data Started is Json { began_at: Moment, job_ids: List<Int> }
 
 // Records that the lab has begun a batch's waiting jobs, or some of them. Staff may hear of that
 // later, so they can give the time.
-fn start_production(staff: Staff<Text>, edit tx: Tx, id: Int, start: Start) -> Started {
+fn start_production(staff: Staff<Call>, edit tx: Tx, id: Int, start: Start) -> Started {
   batch = error.found(tx.find<Batch>(access.batches(staff), id))
-  began_at = start.began_at else Clock.now()
-  check_start_time(batch, began_at)
+  began_at = start.began_at else staff.id.arrived_at
+  check_start_time(batch, began_at, now: staff.id.arrived_at)
 
   var job_ids = List<Int>()
   for order_id in orders_in(staff, edit tx, id) {
@@ -151,14 +151,14 @@ fn start_production(staff: Staff<Text>, edit tx: Tx, id: Int, start: Start) -> S
   Started { began_at, job_ids }
 }
 
-fn check_start_time(batch: Batch, began_at: Moment) {
-  if not (batch.sent_at <= began_at <= Clock.now()) {
+fn check_start_time(batch: Batch, began_at: Moment, now: Moment) {
+  if not (batch.sent_at <= began_at <= now) {
     fail error.bad_request("began_at has to be between the batch's sent_at and now")
   }
 }
 
 // By id, which is the order to lock them in.
-fn orders_in(staff: Staff<Text>, edit tx: Tx, batch_id: Int) -> List<Int> {
+fn orders_in(staff: Staff<Call>, edit tx: Tx, batch_id: Int) -> List<Int> {
   tx.all<Int>("""
     select distinct order_id from {access.all_jobs(staff)} where batch_id = {batch_id}
     order by order_id
@@ -170,9 +170,10 @@ Correction is Json { null_is_none = false }
 
 // Gives another time to a batch's jobs that have a start, or some of them, even if they've been
 // delivered or replaced. If any job is refused, none is corrected.
-fn correct_start(staff: Staff<Text>, edit tx: Tx, id: Int, correction: Correction) -> Started {
+fn correct_start(staff: Staff<Call>, edit tx: Tx, id: Int, correction: Correction) -> Started {
   began_at = correction.began_at
-  check_start_time(error.found(tx.find<Batch>(access.batches(staff), id)), began_at)
+  batch = error.found(tx.find<Batch>(access.batches(staff), id))
+  check_start_time(batch, began_at, now: staff.id.arrived_at)
 
   var by_order = List<(Order, List<Int>)>()
   for order_id in orders_in(staff, edit tx, id) {
@@ -199,7 +200,7 @@ fn correct_start(staff: Staff<Text>, edit tx: Tx, id: Int, correction: Correctio
 
 data Batch is Json, Row { id: Int, lab: Text, sent_at: Moment }
 
-fn list_batches(staff: Staff<Text>, paging: Paging) -> Page<Batch> {
+fn list_batches(staff: Staff<Call>, paging: Paging) -> Page<Batch> {
   db.page<Batch>(access.batches(staff), "id desc", paging.page())
 }
 
@@ -214,7 +215,7 @@ data BatchJob is Json, Row {
 
 data Manifest is Json { id: Int, lab: Text, sent_at: Moment, jobs: List<BatchJob> }
 
-fn show_batch(staff: Staff<Text>, edit tx: Tx, id: Int) -> Manifest {
+fn show_batch(staff: Staff<Call>, edit tx: Tx, id: Int) -> Manifest {
   batch = error.found(tx.find<Batch>(access.batches(staff), id))
   jobs =
     tx.all<BatchJob>("select * from {access.all_jobs(staff)} where batch_id = {id} order by id")

@@ -4,7 +4,7 @@ import json { AsText }
 import sql { Row }
 import server/db { Tx }
 import server/http { Staff }
-import ./access { Order }
+import ./access { Call, Order }
 import ./records { Layout }
 import ./rules/approval { Approval, Image }
 import ./rules/charge { Choice }
@@ -22,7 +22,7 @@ data Charge is Row {
 
 // Fails with 409 if one of these jobs can't have its start moved to `began_at`.
 pub fn check_correction(
-  staff: Staff<Text>,
+  staff: Staff<Call>,
   edit tx: Tx,
   order: Order,
   job_ids: [Int],

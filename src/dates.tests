@@ -101,7 +101,6 @@ test "a call is dated when all of it has arrived, whatever holds it up" {
       :crowd_at_other_order =>
         behind_crowd(new_wedding("bo"), crowd: 50, () => dated.call(wedding, staff()))
       :slow_sign_in => {
-        // After so long, the server signs the caller in again.
         sent = Clock.now()
         set_peer("sql", :slow(3500ms))
         _ = tasks.all(

@@ -6,7 +6,7 @@ import sql { Row }
 import server/db { Tx }
 import server/http
 import server/verbs { Verbs }
-import ./access { Order, Studio }
+import ./access { Call, Order, Studio }
 import ./api { Finding }
 import ./records { JobState }
 import ./rules/approval { Image }
@@ -14,7 +14,7 @@ import ./rules/item { Status }
 import ./rules/layout { Design }
 import ./rules/trace { Defect, Job }
 
-pub fn add_routes(edit router: http.Router<Text>) {
+pub fn add_routes(edit router: http.Router<Call>) {
   router.change("POST /orders/:order/jobs/:id/recall", recall)
   router.change("POST /orders/:order/jobs/:id/inspection", inspect)
   router.change("POST /orders/:order/jobs/:id/delivery", deliver)

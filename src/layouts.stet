@@ -5,11 +5,11 @@ import json { Json }
 import server/db { Tx }
 import server/http { Created }
 import server/verbs { Verbs }
-import ./access { Couple, Order, Studio, Viewer }
+import ./access { Call, Couple, Order, Studio, Viewer }
 import ./api { max_images }
 import ./records { Layout }
 
-pub fn add_routes(edit router: http.Router<Text>) {
+pub fn add_routes(edit router: http.Router<Call>) {
   router.query("GET /orders/:order/products/:id/layouts", list_layouts)
   router.change("POST /orders/:order/products/:id/layouts", propose)
   router.change("POST /orders/:order/products/:id/layouts/:number/decision", decide)

@@ -8,7 +8,7 @@ import system
 import server/config
 import server/db { Db }
 import server/http
-import ./access { Role }
+import ./access { Call, Role }
 import ./accounts
 import ./approvals
 import ./batches
@@ -79,7 +79,7 @@ claim before jobs.mark_delivered(_, order, id) inside db.change {
   }
 }
 
-fn add_routes(edit router: http.Router<Text>) {
+fn add_routes(edit router: http.Router<Call>) {
   accounts.add_routes(edit router)
   orders.add_routes(edit router)
   photos.add_routes(edit router)
@@ -120,7 +120,7 @@ pub fn main() {
         host,
         port,
         http_config,
-        request => access.sign_in(request, admin_token),
+        request => access.sign_in(request, Clock.now(), admin_token),
         http.json_errors,
         add_routes,
       )

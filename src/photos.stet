@@ -7,10 +7,10 @@ import server/db { Page, Tx }
 import server/http { Created }
 import server/row
 import server/verbs { Verbs }
-import ./access { Couple, Order, Studio, Viewer }
+import ./access { Call, Couple, Order, Studio, Viewer }
 import ./api { Added, Name, Note, Paging }
 
-pub fn add_routes(edit router: http.Router<Text>) {
+pub fn add_routes(edit router: http.Router<Call>) {
   router.change("POST /orders/:order/photos", add_photo)
   router.query("GET /orders/:order/photos", list_photos)
   router.query("GET /orders/:order/photos/:id", show_photo)

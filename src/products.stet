@@ -6,12 +6,12 @@ import server/db { Tx }
 import server/http { Created }
 import server/row
 import server/verbs { Verbs }
-import ./access { Studio, Viewer }
+import ./access { Call, Studio, Viewer }
 import ./api { Cents, Name }
 import ./layouts { PhotoIds }
 import ./records
 
-pub fn add_routes(edit router: http.Router<Text>) {
+pub fn add_routes(edit router: http.Router<Call>) {
   router.change("POST /orders/:order/products", add_product)
   router.query("GET /orders/:order/products", list_products)
   router.change("DELETE /orders/:order/products/:id", cancel_product)

@@ -6,7 +6,7 @@ import server/db { Page, Tx }
 import server/http { Staff }
 import server/owned
 import server/verbs { Verbs }
-import ./access { Order, Viewer }
+import ./access { Call, Order, Viewer }
 import ./api { Finding }
 import ./products { Kind }
 import ./records { JobState }
@@ -14,7 +14,7 @@ import ./rules/approval { Image }
 import ./rules/item { Status }
 import ./rules/trace { Defect }
 
-pub fn add_routes(edit router: http.Router<Text>) {
+pub fn add_routes(edit router: http.Router<Call>) {
   router.query("GET /orders/:order/families", show_families)
   router.query("GET /orders/:order/items/:id", show_item)
   router.query("GET /board", show_board)
@@ -76,7 +76,7 @@ data OrderRow is Row { id: Int, title: Text }
 data BoardOrder is Json { id: Int, title: Text, families: List<Family> }
 
 // Every order's families, newest first. Its pages are short, since it loads each order whole.
-fn show_board(staff: Staff<Text>, edit tx: Tx, paging: owned.Wanted<10>) -> Page<BoardOrder> {
+fn show_board(staff: Staff<Call>, edit tx: Tx, paging: owned.Wanted<10>) -> Page<BoardOrder> {
   page = tx.page<OrderRow>(access.orders_for_staff(staff), "id desc", paging.page())
   var items = List<BoardOrder>()
   for row in page.items {

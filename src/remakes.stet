@@ -5,14 +5,14 @@ import sql { Row }
 import server/db { Page, Tx }
 import server/http
 import server/verbs { Verbs }
-import ./access { Viewer }
+import ./access { Call, Viewer }
 import ./api { Finding, Paging }
 import ./products { Kind }
 import ./records
 import ./rules/item { Status }
 import ./rules/trace { Mismatch, Payer }
 
-pub fn add_routes(edit router: http.Router<Text>) {
+pub fn add_routes(edit router: http.Router<Call>) {
   // The largest of these replies lists over 100,000 mismatches.
   router.with(http.Options { cpu: 2s }, group => {
     group.query("GET /orders/:order/remakes/due", list_due)
