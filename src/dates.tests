@@ -125,3 +125,24 @@ test "a call is dated when all of it has arrived, whatever holds it up" {
     expect arrived - 500ms < dated.saved_date() < arrived + 500ms
   })
 }
+
+test "a change dates from the request that arrived first, though another was saved before it" {
+  with_album_and_print(wedding => {
+    sent = Clock.now()
+    set_peer("sql", :slow(5s))
+    _ = tasks.all(
+      () => wedding.request(1),
+      () => {
+        wait(1s)
+        set_peer("sql", :ok)
+        studio.begin(1)
+        wedding.request(1)
+      },
+    )
+
+    saved_second = moment_at(wedding.couple.get("{wedding.path}/photos/1"), "revisions.2.at")
+    expect saved_second < sent + 500ms
+    wedding.approve([(1, wedding.retouch(1))])
+    expect due(wedding) == "studio: early_change 1"
+  })
+}
