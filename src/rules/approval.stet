@@ -143,6 +143,15 @@ pub fn next(history: History, previous: Approval?, version: Int, now: Moment) ->
     }
   }
 
+  // A change is never dated after a request for it, in whatever order the requests were saved.
+  claim if previous is some(before) and before.version != version {
+    every at in before.revision..history.entries.size {
+      if history.entries[at] is :requested(asked) and result.asked_at is some(dated) {
+        dated <= asked
+      }
+    }
+  }
+
   // Approving the same version again doesn't make it a later change.
   claim if previous is some(before) and before.version == version {
     result.asked_at == before.asked_at
