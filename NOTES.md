@@ -32,6 +32,7 @@
 - A request is met once the couple approves a later version, for any product. A version that's uploaded with no request open is the studio's, as are those after it, in each product that has yet to decide on it.
 - Any other new version belongs to whoever first touched the photo after its last approval in that product: the couple by a request, or the studio by an upload. Going back to a version that the couple had passed over is their own change.
 - A call is dated when the server has all of it, however long it then waits. That's also a batch's `sent_at`, and "now" for a start. A batch of over 64 KB, or of no stated size, is dated when its headers arrive.
+- Calls that wait at once may be saved in any order. A change dates from the earliest of its requests, but an upload that's saved after a request counts as its answer, even if it arrived first.
 - The server reads a body of up to 64 KB before it looks at the token, so a 401 waits for that.
 - A change at the very moment that production began isn't late. Nor is any change to a job whose start hasn't been recorded.
 - A job that's out of date before the lab begins it is recalled and sent again, which is no remake and costs nothing.

@@ -120,7 +120,7 @@ Mismatches and who pays:
 These assume that a job has no photo twice, and that the versions in it were approved at some time. The database checks that.
 
 Whose change it is, and when it came:
-- A change to a photo dates from the couple's first request since their last approval in that product. If they went back to a version without asking, it dates from that approval.
+- A change to a photo dates from the couple's earliest request since their last approval in that product. If they went back to a version without asking, it dates from that approval.
 - A new version is the studio's change if the studio began it, or retouched it with no request open. A request is closed in every product once the couple approves a later version in any. **But dropping a request only closes it in the products where it's dropped.** It stays open in one whose layout lacks the photo just then, so the couple can pay for the studio's retouch there (REVIEWS.md, bug 1).
 - Once the couple has been charged, a corrected start is accepted just when the changes that they paid for are all still late. So their charge never stops an earlier start. Finding those charges and changes is only tested, and checked by the database.
 - Which changes they paid for is worked out from the calls' dates, and a change that races the remake's batch can confuse that. Then all that's proved is that a late change which was never undone stays late.

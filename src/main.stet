@@ -29,7 +29,7 @@ import ./rules/trace { is_couples_doing, were_sent_for }
 // These cover each call of the function that saves, even from a route that's added later. They're
 // about the values that a transaction loads and saves. database.stet has the rules about the rows.
 
-// Each approval that's saved has the date of the couple's own first request, going by that photo's
+// Each approval that's saved has the date of the couple's earliest request, going by that photo's
 // history and its last approval in that product. If they made none, it's the time of this call.
 claim before approvals.save(_, couple, rows) inside db.change {
   any records.histories(_, order, _) returned histories {

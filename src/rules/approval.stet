@@ -94,8 +94,8 @@ spec fn has_unasked_work(history: History, seen: Size, version: Int) -> Bool {
 
 // Whether `asked_at` is the right date for an approval of `version`, given at `now`. A first
 // approval is no change, and a repeated one keeps its date. A new version has none if the studio
-// began it, or if it has work that nobody asked for. Any other change dates from the couple's first
-// request since their last approval, or from now if they made none.
+// began it, or if it has work that nobody asked for. Any other change dates from the couple's
+// earliest request since their last approval, or from now if they made none.
 pub spec fn is_dated(
   asked_at: Moment?,
   history: History,
@@ -114,10 +114,8 @@ pub spec fn is_dated(
   }
 
   if every entry in since { entry is :uploaded(_) } { return asked_at == now }
-  any first in 0..since.size {
-    since[first] is :requested(at)
-      and asked_at == at
-      and every earlier in 0..first { since[earlier] is :uploaded(_) }
+  asked_at is some(asked) and since.has(:requested(asked)) and every entry in since {
+    if entry is :requested(at) { asked <= at }
   }
 }
 
@@ -135,8 +133,8 @@ pub fn next(history: History, previous: Approval?, version: Int, now: Moment) ->
   // Otherwise, what first happened after the last approval decides whose change this is.
   claim if previous is some(before) and before.version != version {
     match history.entries.get(before.revision) {
-      some(:requested(at)) =>
-        result.asked_at == at or has_unasked_work(history, before.revision, version)
+      some(:requested(_)) =>
+        result.asked_at is not none or has_unasked_work(history, before.revision, version)
       some(:uploaded(_)) =>
         history.entries[..before.revision].has(:uploaded(version)) or result.asked_at is none
       none => true
@@ -204,7 +202,7 @@ fn when_asked(seen: [Revision], since: [Revision], version: Int, now: Moment) ->
   }
 
   // A slow retouch, a slow approval or a second request never makes the change later than it was.
-  claim if since.first() is some(:requested(at)) { result == at }
+  claim if since.first() is some(:requested(at)) { result is some(asked) and asked <= at }
 
   // The time is that of something that the couple did.
   claim if result is some(at) {
@@ -214,8 +212,8 @@ fn when_asked(seen: [Revision], since: [Revision], version: Int, now: Moment) ->
   // Going back to a version that they had passed over is their own change.
   claim if seen.has(:uploaded(version)) { result is not none }
 
-  if since.first() is some(:requested(at)) { return at }
-  if not seen.has(:uploaded(version)) { return none }
-  if since.first_where(entry => entry is :requested(_)) is some(:requested(at)) { return at }
-  now
+  if not seen.has(:uploaded(version)) and since.first() is not some(:requested(_)) { return none }
+
+  // Calls that wait at once can be saved in any order.
+  since.filter_map(entry => if entry is :requested(at) { at } else { none }).min() else now
 }
