@@ -126,12 +126,20 @@ pub fn Wedding.change(self, photo_id: Int) {
   @approve([(photo_id, @retouch(photo_id))])
 }
 
-// The couple approves a version that needn't be the photo's latest.
-pub fn Wedding.go_back(self, photo_id: Int, version: Int) {
-  seen = @revision(photo_id)
-  choice =
-    json.object().put("photo_id", photo_id).put("version", version).put("seen_revision", seen)
-  expect @couple.post("{@path}/approvals", "\{\"images\":[{choice.finish()}]\}").status() == 200
+// The couple approves versions that needn't be the latest, for every product or just for `only`.
+pub fn Wedding.keep(self, pairs: [(Int, Int)], only: List<Int>? = none) -> Reply {
+  choices = pairs.map(((id, version)) => {
+    seen = @revision(id)
+    json.object().put("photo_id", id).put("version", version).put("seen_revision", seen).finish()
+  })
+
+  scope = if only is some(ids) { ",\"product_ids\":{json.encode(ids)}" } else { "" }
+  @couple.post("{@path}/approvals", "\{\"images\":[{choices.join(",")}]{scope}\}")
+}
+
+// Like `keep` for one photo, and expects that to work.
+pub fn Wedding.go_back(self, photo_id: Int, version: Int, only: List<Int>? = none) {
+  expect @keep([(photo_id, version)], only).status() == 200
 }
 
 // Sends a batch of these items, each with its own images.
