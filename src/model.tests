@@ -20,7 +20,7 @@ type Images = List<(Int, Int)>  // Each is a photo's id and a version.
 data Photo {
   order: Int,
   newest: Int = 1,
-  revision: Int = 1,
+  last_touch: Origin = :studio,
   awaited: Int? = none,     // The couple is waiting for this version or a later one.
   unasked: List<Int> = [],  // The versions that came while they were waiting for none.
 }
@@ -236,7 +236,7 @@ fn Model.cancel(edit self, product_id: Int) {
 
 fn Model.touch(edit self, id: Int, by: Origin) {
   edit photo = @photos[id - 1]
-  photo.revision += 1
+  photo.last_touch = by
   match by {
     :couple => {
       @weddings[photo.order].request(id)
@@ -313,19 +313,27 @@ fn Model.decide(edit self, product_id: Int, accept: Bool, by: Origin) {
   }
 }
 
+// In each product that has the photo now.
+fn Model.pages_of(self, photo: Int) -> List<Page> {
+  @products
+    .filter(product => not product.is_canceled)
+    .flat_map(product => product.pages.filter(page => page.photo == photo))
+}
+
+// The couple may only mean to keep this version where they have it, but it would replace another.
+fn Model.is_unclear(self, photo: Int, version: Int) -> Bool {
+  if @photos[photo - 1].last_touch is :studio and @photos[photo - 1].newest == version {
+    return false
+  }
+
+  approved = Set.of(@pages_of(photo).filter_map(page => page.approved))
+  approved.has(version) and approved.size > 1
+}
+
 // Approves these images of one order, for the products in `only`, or else for all of them.
 fn Model.approve(edit self, images: Images, only: List<Int>? = none) {
   order = @photos[images[0].0 - 1].order
-  choices = images.map(((id, version)) => {
-    seen = @photos[id - 1].revision
-    json.object().put("photo_id", id).put("version", version).put("seen_revision", seen).finish()
-  })
-
-  scope = if only is some(ids) { ",\"product_ids\":{json.encode(ids)}" } else { "" }
-  wedding = @weddings[order]
-  reply =
-    wedding.couple.post("{wedding.path}/approvals", "\{\"images\":[{choices.join(",")}]{scope}\}")
-
+  reply = @weddings[order].keep(images, only)
   ours = List
     .filled_by(@products.size, at => at + 1)
     .filter(id => @products[id - 1].order == order and not @products[id - 1].is_canceled)
@@ -334,6 +342,11 @@ fn Model.approve(edit self, images: Images, only: List<Int>? = none) {
   is_valid = chosen.all(id => ours.has(id)) and images.all(((photo, _)) => {
     chosen.any(id => @products[id - 1].pages.any(page => page.photo == photo))
   })
+
+  if is_valid and only is none and images.any(((photo, version)) => @is_unclear(photo, version)) {
+    expect reply.text_at("code") == "products_differ"
+    return
+  }
 
   expect reply.status() == if is_valid { 200 } else { 400 }
   if not is_valid { return }
@@ -633,8 +646,30 @@ fn Model.step(edit self, edit rng: random.Rng) {
   }
 }
 
+// These steps are all about photo 1, which the couple asks about, keeps, takes out and puts back.
+fn Model.question_step(edit self, edit rng: random.Rng) {
+  item = copy rng.choice(@items_in(0)) else return
+  (product_id, newest) = (item.product_id, @photos[0].newest)
+  only: List<Int>? = if rng.below(3) == 0 { [product_id] } else { none }
+  match rng.below(20) {
+    0..=2 => @touch(1, :couple)
+    3..=5 => @touch(1, :studio)
+    6..=9 => @approve([(1, rng.choice(@pages_of(1))?.approved else 1)], only)
+    10 => @approve([(1, 1 + rng.below(newest))], only)
+    11..=12 => @approve([(1, newest)], only)
+    13..=16 => {
+      has_photo = @product(item).pages.any(page => page.photo == 1)
+      photos: List<Int> = if has_photo { [2] } else if product_id == 1 { [2, 1, 3] } else { [1] }
+      if @propose(product_id, photos, :couple) { @decide(product_id, accept: true, by: :couple) }
+    }
+    17 => @correct_at_random(item.id, edit rng)
+    else => @move(item.id, usual_move(@status(item)), edit rng)
+  }
+}
+
 data ShownJob { id: Int, began_at: Moment? = none }
-data ShownItem is Json { status: Text, jobs: List<ShownJob> }
+data ShownImage { photo_id: Int, version: Int }
+data ShownItem is Json { status: Text, approved: List<ShownImage>, jobs: List<ShownJob> }
 data ShownMismatch { step: Text, cause: Text, photo_id: Int? = none }
 data ShownBill { item_id: Int, payer: Text, cost_cents: Int, mismatches: List<ShownMismatch> }
 data ShownBills is Json { items: List<ShownBill> }
@@ -678,6 +713,8 @@ fn Model.compare(self, order: Int) {
   for item in items {
     shown = json.decode<ShownItem>(wedding.couple.get("{wedding.path}/items/{item.id}").body)
     expect shown.status == @status(item)
+    expect shown.approved.map(image => (image.photo_id, image.version))
+      == @product(item).pages.filter_map(page => (page.photo, try page.approved))
     expect shown.jobs.filter_map(job => (job.id, try job.began_at))
       == item.tries.filter_map(each => (each.id, try each.shown_start))
   }
@@ -706,18 +743,40 @@ fn new_model() -> Model {
   model
 }
 
+fn Model.tick(edit self) {
+  @now += 2
+  wait(1s)
+  @marks.push(Clock.now())
+  wait(1s)
+}
+
 test "the server agrees with a plain model about each status, start, cause and charge" {
   set_time_limit(5m)
   var rng = random.new(each(0..12))
   with_server(() => {
     var model = new_model()
-    for step in 1..=170 {
-      model.now = 2 * step
-      wait(1s)
-      model.marks.push(Clock.now())
-      wait(1s)
+    for _ in 0..170 {
+      model.tick()
       model.step(edit rng)
       for order in 0..2 { model.compare(order) }
+    }
+  })
+}
+
+test "the server agrees with the model about questions, whichever products have the photo" {
+  set_time_limit(5m)
+  var rng = random.new(each(0..10))
+  with_server(() => {
+    var model = new_model()
+    model.add_product(0, [1], quantity: 1)
+    model.approve([(1, 1)])
+    model.tick()
+    model.send(1, [2, 3, 5], is_stale: false)
+    model.begin(1, just: false, steps_back: none)
+    for _ in 0..80 {
+      model.tick()
+      model.question_step(edit rng)
+      model.compare(0)
     }
   })
 }
