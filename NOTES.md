@@ -25,6 +25,7 @@
 - If the studio wants an earlier version back and the couple approves it, that's their own change, so they pay if the lab had begun. A fresh export of it is a new version, like any other.
 - A family is the household that a product is for, such as the couple or one set of parents. Parents have no accounts, and the couple and the studio see every family of an order.
 - Approval is for a photo in a product, so a product that's added later needs its own.
+- Only the products that have a photo now, and aren't canceled, count toward `products_differ`. One with no version approved doesn't differ. Any image's 400 or `newer_revision` comes before it, and `over_quota` after.
 - Different photos may share a file. A photo that was saved with one file twice keeps both versions, and they count as different images, so the couple has to approve the one that was sent to be spared a remake.
 - A new version or a request holds back each unsent item with that photo, until the couple approves some version of it again. It doesn't stop a job that the lab has begun, or its delivery.
 - A job whose start isn't recorded, even a remake's, shows `needs_recall` while any photo awaits approval in its product. It's `at_lab` again once none does and the approved versions are those sent. Its start can still be recorded.

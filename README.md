@@ -51,7 +51,7 @@ call $couple /orders/1/remakes/due    # item 1, for a late_change, which the cou
 | `POST …/products/:id/layouts` | Both | Proposes other `photo_ids`, and gives their `number`. It's refused with 409 `proposal_open`, `same_layout` or `over_quota`, in that order |
 | `POST …/products/:id/layouts/:number/decision` | Both | `accept`, true or false. Staff may only decline the studio's proposals. One that isn't open gets 409 `not_open` |
 | `GET …/products/:id/layouts` | Both | Each layout's `number`, `photo_ids` and `state` (`open`, `current`, `superseded` or `declined`), and after layout 1, `proposed_by` (`couple` or `studio`) and `at` |
-| `POST …/approvals` | Couple | `images`, for each product that has them, or just for `product_ids?`. To pass over a newer version or drop a request, give that image the photo's `revision` as `seen_revision` |
+| `POST …/approvals` | Couple | `images`, for each product that has them, or just for `product_ids?`. To pass over a newer version or drop a request, give that image the photo's `revision` as `seen_revision`. With no `product_ids`, such an image gets 409 `products_differ` if it's the approved version in one product, and another has a different one. Nothing is then saved |
 | `POST /batches` | Staff | `lab`, and `items`, each with an `item_id` and the `images` that its files have. If one is refused, none goes |
 | `POST /batches/:id/start` | Staff | The lab began its waiting jobs, or just `job_ids?`, now or at `began_at?` |
 | `POST /batches/:id/start/correction` | Staff | Gives `began_at` to its jobs that have a start, or just to `job_ids?`. If one is refused, with 409 `not_begun` or `couple_charged`, none changes |
@@ -88,7 +88,7 @@ A layout can change even after delivery. While a proposal is open, the product's
 
 Staff can correct a start to any time between the batch's sending and now. A remake that's due is judged by the new time, and one that's been sent keeps its payer and cost. **So once the couple has been charged, the replaced job's start has to stay before every change that they paid for.** Otherwise the answer is 409 `couple_charged`, which names the job. Leave that job out of `job_ids`, or first recall its remake, if the lab hasn't begun it.
 
-**Couples: every request counts as a request for a change.** If yours was only a question, drop it by approving the same version again, with the photo's `revision` as `seen_revision`. Until you do, your items with that photo are held back if the lab hasn't begun them, and the studio's next retouch counts as your change.
+**Couples: every request counts as a request for a change.** If yours was only a question, drop it by approving the same version again, with the photo's `revision` as `seen_revision`. If your products have different versions of it, that gets 409 `products_differ`. So make one call for each version, and list the products that have it in `product_ids`. Until you drop it, your items with that photo are held back if the lab hasn't begun them, and the studio's next retouch counts as your change.
 
 **Staff: to bring back an earlier look at the studio's own cost, upload a fresh export of it.** The same file is refused, and if the couple approves the earlier version, that's their own change. Upload it while they have no request open, or it counts as the answer to that.
 

@@ -58,6 +58,12 @@ fn approve(couple: Couple, edit tx: Tx, new: NewApprovals) -> Approved {
     check_choice(histories[choice.photo_id].entries, choice)
   }
 
+  keeping = new.images.filter(choice => {
+    approval.passes_over(histories[choice.photo_id].entries, choice.version)
+  })
+
+  if new.product_ids is none { check_products_agree(edit tx, order, keeping) }
+
   var recorded = 0
   for id in product_ids {
     recorded += approve_in(edit tx, couple, id, versions, histories)
@@ -84,6 +90,19 @@ fn check_choice(history: [Revision], choice: Choice) {
       :newer_revision => error.conflict(
         "photo {choice.photo_id} has a newer version or request, so send seen_revision {history.size}",
         code: "newer_revision",
+      )
+    }
+  }
+}
+
+// A couple who only means to keep what they have mustn't change another product by accident.
+fn check_products_agree(edit tx: Tx, order: Order, keeping: [Choice]) {
+  standing = records.standing(edit tx, order, keeping.map(choice => choice.photo_id))
+  for choice in keeping {
+    if approval.products_differ(standing[choice.photo_id], choice.version) {
+      fail error.conflict(
+        "photo {choice.photo_id} is approved at different versions in its products, so send product_ids",
+        code: "products_differ",
       )
     }
   }

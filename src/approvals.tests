@@ -124,11 +124,12 @@ test "each product's limit only stops a call that changes a version in it" {
     expect post(wedding, elsewhere).int_at("recorded") == 1
 
     // Product 3 is full. This keeps one version there, but changes the other.
-    expect choose(wedding, [(1, 1), (2, 2)], seen: 2).text_at("code") == "over_quota"
+    expect choose(wedding, [(1, 1), (2, 2)], seen: 2).text_at("code") == "products_differ"
+    expect wedding.keep([(1, 1), (2, 2)], only: [1, 2, 3]).text_at("code") == "over_quota"
     expect first_slot(wedding, 3).contains(`"awaits_approval":true`)
 
     // This is only a change in product 1, and it takes product 3 above its limit.
-    expect choose(wedding, [(1, 1), (2, 1)], seen: 2).int_at("recorded") == 4
+    expect wedding.keep([(1, 1), (2, 1)], only: [1, 2, 3]).int_at("recorded") == 4
     expect choose(wedding, [(1, 1), (2, 1)], seen: 2).int_at("recorded") == 0
     expect choose(wedding, [(2, 2)], seen: 2).text_at("code") == "over_quota"
 

@@ -96,6 +96,37 @@ pub fn approvals_by_photo(
   approvals
 }
 
+data StandingRow is Row { photo_id: Int, version: Int?, revision: Size?, asked_at: Moment? }
+
+// By photo id, its last approval in each product that has it now, or none where it has had none.
+// Those that are alike are listed once.
+pub fn standing(edit tx: Tx, order: Order, photo_ids: [Int]) -> Map<Int, List<Approval?>> {
+  var found = Map<Int, List<Approval?>>()
+  if photo_ids.is_empty() { return found }
+
+  rows = tx.all<StandingRow>("""
+    select distinct page.photo_id, latest.version, latest.revision, latest.asked_at
+    from {access.products(order)}
+    join {access.layouts(order)} on layout.product_id = product.id and layout.state = 'current'
+    cross join unnest(layout.photo_ids) page (photo_id)
+    left join lateral (
+      select version, revision, asked_at from {access.approvals(order)}
+      where approval.product_id = product.id and approval.photo_id = page.photo_id
+      order by approval.id desc limit 1) latest on true
+    where page.photo_id = any({photo_ids})
+    """)
+
+  for row in rows {
+    found.get_or_insert(row.photo_id, []).push(row.approval())
+  }
+
+  found
+}
+
+fn StandingRow.approval(self) -> Approval? {
+  Approval { version: try @version, revision: try @revision, asked_at: @asked_at }
+}
+
 // Of a product's layouts, one is current, and at most one is open.
 pub type LayoutState = open | current | superseded | declined
 pub LayoutState is Json

@@ -61,9 +61,21 @@ pub fn check_choice(history: [Revision], version: Int, seen_revision: Int?) {
       and (history.last() == :uploaded(version) or seen_revision == history.size))
 
   if not history.has(:uploaded(version)) { fail Refusal.no_such_version }
-  if history.last() != :uploaded(version) and seen_revision != history.size {
+  if passes_over(history, version) and seen_revision != history.size {
     fail Refusal.newer_revision
   }
+}
+
+// Approving this version passes over a newer one, or a request.
+pub fn passes_over(history: [Revision], version: Int) -> Bool {
+  history.last() != :uploaded(version)
+}
+
+// Approving `version` everywhere would keep it in one product, and replace another version in
+// another. `standing` is the photo's last approval in each product that has it.
+pub fn products_differ(standing: [Approval?], version: Int) -> Bool {
+  approved = standing.filter_map(latest => latest?.version)
+  approved.has(version) and approved.any(other => other != version)
 }
 
 // Among the first `count` entries, each request is followed by a version that the couple had
