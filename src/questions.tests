@@ -99,3 +99,119 @@ test "a product that no longer has the photo doesn't differ" {
     expect wedding.keep([(p, 1)]).int_at("recorded") == 1
   })
 }
+
+// The couple puts P back in the album, and approves this version of it there.
+fn put_back(wedding: Wedding, version: Int) {
+  wedding.change_to([p, q])
+  expect due(wedding) == "nothing"
+  wedding.go_back(p, version, only: [album])
+}
+
+type Dropping = everywhere | naming_the_print | after_an_answer
+
+test "the studio pays for its retouch, if the question was dropped while the album lacked the photo" {
+  dropping = each(Dropping.all)
+  with_begun_album(wedding => {
+    wedding.change_to([q])
+    wedding.request(p)
+    if dropping is :after_an_answer { _ = wedding.retouch(p) }
+    only: List<Int>? = if dropping is :naming_the_print { [print] } else { none }
+    expect wedding.keep([(p, 1)], only).int_at("recorded") == 1
+
+    version = wedding.retouch(p)
+    wedding.change_to([p, q])
+    wedding.approve([(p, version)])
+    expect due(wedding) == "studio: studio_retouch 1"
+    _ = added(send([album], [(p, version), (q, 1)]))
+    expect wedding.costs() == (0, 9000, 0)
+  })
+}
+
+type Open = never_dropped | asked_again | dropped_for_the_print
+
+test "the couple pays for a retouch that came while a request was open" {
+  open = each(Open.all)
+  with_begun_album(wedding => {
+    if open is not :dropped_for_the_print { wedding.change_to([q]) }
+    wedding.request(p)
+    if open is not :never_dropped { wedding.go_back(p, version: 1, only: [print]) }
+    if open is :asked_again { wedding.request(p) }
+
+    version = wedding.retouch(p)
+    if open is not :dropped_for_the_print { wedding.change_to([p, q]) }
+    wedding.approve([(p, version)])
+    expect due(wedding) == "couple: late_change 1"
+  })
+}
+
+test "a request stays open while a product that has the photo has yet to drop it" {
+  keeps_again = each(false, true)
+  with_begun_album(wedding => {
+    other = wedding.add_product("framed_print", "Lee", [p])
+    wedding.change_to([q])
+    wedding.request(p)
+    wedding.go_back(p, version: 1, only: [print])
+
+    // Only an approval closes it, even one that has nothing new to save.
+    expect staff().delete("{wedding.path}/products/{other.id}").status() == 204
+    if keeps_again { expect wedding.keep([(p, 1)]).int_at("recorded") == 0 }
+    put_back(wedding, wedding.retouch(p))
+    expect due(wedding)
+      == if keeps_again { "studio: studio_retouch 1" } else { "couple: late_change 1" }
+  })
+}
+
+test "a request can't be dropped while no product has the photo" {
+  with_begun_album(wedding => {
+    for product_id in [album, print] { wedding.change_to([q], product_id) }
+    wedding.request(p)
+    expect wedding.keep([(p, 1)]).status() == 400
+    put_back(wedding, wedding.retouch(p))
+    expect due(wedding) == "couple: late_change 1"
+  })
+}
+
+test "dropping a question doesn't make the studio's earlier retouch the couple's" {
+  with_begun_album(wedding => {
+    wedding.change_to([q])
+    version = wedding.retouch(p)
+    wedding.request(p)
+    wedding.go_back(p, version: 1)
+    put_back(wedding, version)
+    expect due(wedding) == "studio: studio_retouch 1"
+  })
+}
+
+type Later = takes_the_answer | asks_again
+
+test "a question that was dropped before production doesn't make a later change early" {
+  later = each(Later.all)
+  with_album_and_print(wedding => {
+    wedding.change_to([q])
+    wedding.request(p)
+    if later is :takes_the_answer { _ = wedding.retouch(p) }
+    wedding.go_back(p, version: 1)
+    begin(1)
+    if later is :asks_again {
+      wedding.request(p)
+      _ = wedding.retouch(p)
+    }
+
+    put_back(wedding, version: 2)
+    expect due(wedding) == "couple: late_change 1"
+  })
+}
+
+test "a request for an earlier version keeps its date in an album that lacked the photo" {
+  with_album_and_print(wedding => {
+    expect wedding.recall(1).status() == 204
+    wedding.approve([(p, wedding.retouch(p))])
+    batch = added(send([album], [(p, 2), (q, 1)]))
+    wedding.change_to([q])
+    wedding.request(p)
+    wedding.go_back(p, version: 1)
+    begin(batch)
+    put_back(wedding, version: 1)
+    expect due(wedding) == "studio: early_change 1"
+  })
+}
