@@ -17,12 +17,16 @@ with Keys, keys.KeyChecks = studio.fake_keys()
 
 type Images = List<(Int, Int)>  // Each is a photo's id and a version.
 
+// It's met once the couple approves `awaited`, or a later version.
+data Request { at: Int, awaited: Int }
+
 data Photo {
   order: Int,
   newest: Int = 1,
   last_touch: Origin = :studio,
-  awaited: Int? = none,     // The couple is waiting for this version or a later one.
-  unasked: List<Int> = [],  // The versions that came while they were waiting for none.
+  open: List<Request> = [],
+  dropped: Map<Int, List<Int>> = Map(),  // By each one's time, the versions that were kept instead.
+  unasked: List<Int> = [],               // The versions that came with no request open.
 }
 
 // Who began a change.
@@ -34,7 +38,7 @@ data Page {
   approved: Int? = none,
   newest_when_approved: Int = 0,
   first_touch: Origin? = none,  // since the last approval
-  first_request: Int? = none,   // since the last approval
+  requests: List<Int> = [],     // since the last approval
 }
 
 data Proposal { photos: List<Int>, by: Origin, at: Int }
@@ -240,11 +244,11 @@ fn Model.touch(edit self, id: Int, by: Origin) {
   match by {
     :couple => {
       @weddings[photo.order].request(id)
-      photo.awaited = photo.newest + 1
+      photo.open.push(Request { at: @now, awaited: photo.newest + 1 })
     }
     :studio => {
       photo.newest = @weddings[photo.order].retouch(id)
-      if photo.awaited is none { photo.unasked.push(photo.newest) }
+      if photo.open.is_empty() { photo.unasked.push(photo.newest) }
     }
   }
 
@@ -257,7 +261,7 @@ fn Model.touch(edit self, id: Int, by: Origin) {
 fn Page.touch(edit self, photo: Int, by: Origin, now: Int) {
   if @photo != photo { return }
   if @first_touch is none { @first_touch = by }
-  if by is :couple and @first_request is none { @first_request = now }
+  if by is :couple { @requests.push(now) }
 }
 
 // Returns whether the proposal was taken. No history is long enough to reach the limit.
@@ -353,6 +357,21 @@ fn Model.approve(edit self, images: Images, only: List<Int>? = none) {
   for product_id in chosen {
     for (photo, version) in images { @accept(product_id, photo, version) }
   }
+
+  for (photo, _) in images { @close_dropped(photo) }
+}
+
+// A request that every product with the photo has dropped is closed in the others too.
+fn Model.close_dropped(edit self, id: Int) {
+  pages = @pages_of(id)
+  edit photo = @photos[id - 1]
+  for request in photo.open {
+    if pages.all(page => page.approved is not none and not page.requests.has(request.at)) {
+      photo.dropped[request.at] = pages.filter_map(page => page.approved)
+    }
+  }
+
+  photo.open = photo.open.filter(request => not photo.dropped.has(request.at))
 }
 
 fn Model.accept(edit self, product_id: Int, photo: Int, version: Int) {
@@ -364,12 +383,13 @@ fn Model.accept(edit self, product_id: Int, photo: Int, version: Int) {
   })
 
   edit shown = @photos[photo - 1]
-  if shown.awaited is some(awaited) and version >= awaited { shown.awaited = none }
+  shown.open.retain(request => version < request.awaited)
   if before.approved == version { return }
   is_studios = (version > before.newest_when_approved and before.first_touch is some(:studio))
     or shown.unasked.any(each => before.newest_when_approved < each <= version)
 
-  asked: Int? = if is_studios { none } else { before.first_request else @now }
+  request = before.requests.first_where(at => shown.dropped.get(at)?.has(version) else true)
+  asked: Int? = if is_studios { none } else { request else @now }
   for edit item in @items {
     if item.product_id != product_id { continue }
     for edit each_try in item.tries {
