@@ -5,7 +5,7 @@
 
 ## Rules that must always hold
 1. Nothing goes to the lab unless the couple has approved the exact image versions in it.
-2. The couple pays for a remake only when their own change came after production began.
+2. The couple pays for a remake only when their own change came after production began, however busy the server is, and whichever products had the photo.
 3. A remake replaces its original. We never get more copies than we ordered, and no remake is charged twice.
 4. What's delivered is what the couple approved, and it has passed inspection.
 5. Only the couple approves a version or asks for a retouch, and no couple sees or changes another's order.
@@ -31,6 +31,8 @@
 - A job whose start isn't recorded, even a remake's, shows `needs_recall` while any photo awaits approval in its product. It's `at_lab` again once none does and the approved versions are those sent. Its start can still be recorded.
 - Every request is a request for a change, and versions answer requests by their order. The studio pays if the couple drops a request and then takes the retouch, or approves one answer before a second is uploaded.
 - A request is met once the couple approves a later version, for any product. A version that's uploaded with no request open is the studio's, as are those after it, in each product that has yet to decide on it.
+- A request that isn't met is dropped in a product by any approval of that photo there. Only an approval of the photo closes it everywhere, even one that saves nothing new. Canceling the last product where it's open doesn't, nor does taking the photo out of that. One that an older build dropped is closed by approving again.
+- A request that's closed as dropped still dates a change to a version that the couple kept then. If they later take an answer that they had passed over, that's their own change, and dates from a new request or from that approval.
 - Any other new version belongs to whoever first touched the photo after its last approval in that product: the couple by a request, or the studio by an upload. Going back to a version that the couple had passed over is their own change.
 - A call is dated when the server has all of it, however long it then waits. That's also a batch's `sent_at`, and "now" for a start. A batch of over 64 KB, or of no stated size, is dated when its headers arrive.
 - Calls that wait at once may be saved in any order. A change dates from the earliest of its requests, but an upload that's saved after a request counts as its answer, even if it arrived first.
@@ -46,7 +48,7 @@
 - If the lab prints a version that it wasn't sent, and the couple approves that one, nothing is remade. If it's remade later with that photo changed, or in another layout, the lab pays, even for their late change. The couple pays if their late change is to another photo, in the same layout.
 - An inspection only lists the order's own images. A stranger's picture is recorded as a `print_flaw`.
 - An open proposal holds items back as an open request does, whoever made it. Its new photos can't be approved until it's accepted.
-- A photo that's new to a product needs its own approval. A removed one holds nothing back, and can't be approved there. One that returns keeps its last approval, but awaits another if it has had a version or a request since.
+- A photo that's new to a product needs its own approval. A removed one holds nothing back, and can't be approved there. One that returns keeps its last approval, but awaits another if it has had a version or a request since, even a request that was dropped elsewhere.
 - Layouts with the same photos in the same order count as one, so returning to a job's layout before its remake is sent is free. A layout change dates from its proposal, and not from its acceptance.
 - Version changes count only for photos in both the job and the current layout. The lab's faults are judged against what it was sent, but an item that arrived with exactly the approved images, in order, has no mismatch except its defects.
 - Staff get 403 for a decision that isn't theirs to make, even if that layout isn't open. Declined proposals count toward the limit.

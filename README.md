@@ -90,6 +90,8 @@ Staff can correct a start to any time between the batch's sending and now. A rem
 
 **Couples: every request counts as a request for a change.** If yours was only a question, drop it by approving the same version again, with the photo's `revision` as `seen_revision`. If your products have different versions of it, that gets 409 `products_differ`. So make one call for each version, and list the products that have it in `product_ids`. Until you drop it, your items with that photo are held back if the lab hasn't begun them, and the studio's next retouch counts as your change.
 
+Once a request is dropped in every product that has the photo, it's closed in those that lack the photo too. If it's dropped in only some, it stays open in the rest. **While no product has the photo, a request can't be dropped.** So put the photo back in one and drop it there, before the studio uploads another version.
+
 **Staff: to bring back an earlier look at the studio's own cost, upload a fresh export of it.** The same file is refused, and if the couple approves the earlier version, that's their own change. Upload it while they have no request open, or it counts as the answer to that.
 
 If an inspection has `damaged_at_studio`, the images that it doesn't list are taken as destroyed at the studio, and none is a `missing_image`. **So in such an item, a page that the lab left out goes unnoticed.** Every other fault of the lab still counts.
@@ -120,8 +122,9 @@ Mismatches and who pays:
 These assume that a job has no photo twice, and that the versions in it were approved at some time. The database checks that.
 
 Whose change it is, and when it came:
-- A change to a photo dates from the couple's earliest request since their last approval in that product. If they went back to a version without asking, it dates from that approval.
-- A new version is the studio's change if the studio began it, or retouched it with no request open. A request is closed in every product once the couple approves a later version in any. **But dropping a request only closes it in the products where it's dropped.** It stays open in one whose layout lacks the photo just then, so the couple can pay for the studio's retouch there (REVIEWS.md, bug 1).
+- A change to a photo dates from the couple's earliest request since their last approval in that product. One that was dropped everywhere only counts toward a version that they kept then. With no such request, a change of their own dates from its approval.
+- A new version is the studio's change if the studio began it, or retouched it with no request open. A request is closed in every product once the couple approves a later version in any, or once it's recorded as dropped.
+- An open request is picked to be recorded as dropped just when every product that has the photo has been approved since, and no later version has. Finding those products' approvals, and recording the drop after each approval, is only tested.
 - Once the couple has been charged, a corrected start is accepted just when the changes that they paid for are all still late. So their charge never stops an earlier start. Finding those charges and changes is only tested, and checked by the database.
 - Which changes they paid for is worked out from the calls' dates, and a change that races the remake's batch can confuse that. Then all that's proved is that a late change which was never undone stays late.
 
@@ -142,7 +145,7 @@ These proofs stop at the SQL. That a query finds the right rows, and that a stat
 - A remake replaces an earlier job of the same item. Each replaced job has just one remake, which has a cause and costs the product's price.
 - The couple is only charged if their late changes are the only cause, going by the saved dates of the approvals and the proposals.
 - A start is never removed, or moved onto or past a change that the couple was charged for.
-- A job's images never change, nor a remake's payer and cost, nor a product's quantity and price, nor a layout's photos, proposer and date. Versions, requests, approvals, layouts and jobs are never deleted, and a charge only when its remake is recalled.
+- A job's images never change, nor a remake's payer and cost, nor a product's quantity and price, nor a layout's photos, proposer and date. Versions, requests, drops, approvals, layouts and jobs are never deleted, and a charge only when its remake is recalled.
 
 **Only tested:** loading and saving rows, including which layouts a product has had, who proposed them and when, the refusals of a proposal or a decline, that a correction changes just the jobs that it lists and starts no other, that waiting doesn't delay a call's date, that a valid request is accepted, the `same_file` refusal and the version that it names, the name and step that each mismatch gets, the totals, the lists, the other limits, the order's lock, signing in, and which order a caller may reach. The tests include a plain model on random histories, races, crashes, two runs that differ only in another couple's order, and the largest order on the built server.
 

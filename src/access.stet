@@ -201,6 +201,23 @@ pub fn new_requests(couple: Couple) -> sql.Writable<Revisions> {
   Revisions.writable(couple.order.tenant).restrict_to("version is null")
 }
 
+pub type DroppedRequests {}
+
+DroppedRequests is tables.OfTenant {
+  Tenant = Wedding
+  name = "dropped_request"
+  tenant_column = "order_id"
+}
+
+pub fn dropped_requests(order: Order) -> sql.Rows<DroppedRequests> {
+  DroppedRequests.readable(order.tenant)
+}
+
+// Only the order's own couple can drop one.
+pub fn new_drops(couple: Couple) -> sql.Writable<DroppedRequests> {
+  DroppedRequests.writable(couple.order.tenant)
+}
+
 pub type Products {}
 
 Products is tables.OfTenant {

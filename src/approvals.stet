@@ -69,6 +69,7 @@ fn approve(couple: Couple, edit tx: Tx, new: NewApprovals) -> Approved {
     recorded += approve_in(edit tx, couple, id, versions, histories)
   }
 
+  close_dropped(edit tx, couple, keeping.map(choice => choice.photo_id), histories)
   Approved { recorded }
 }
 
@@ -224,6 +225,21 @@ fn new_rows(
 
 fn save(edit tx: Tx, couple: Couple, rows: [NewRow]) -> Int {
   tx.insert_all(access.new_approvals(couple), rows)
+}
+
+// A request that's now dropped in every product that has its photo is closed in the others too.
+fn close_dropped(edit tx: Tx, couple: Couple, photo_ids: [Int], histories: Map<Int, History>) {
+  for photo_id, standing in records.standing(edit tx, couple.order, photo_ids) {
+    history = histories[photo_id]
+    numbers = approval.newly_dropped(history, standing).map(at => at + 1)
+    if numbers.is_empty() { continue }
+
+    kept = Set.of(standing.filter_map(latest => latest?.version)).keys()
+    tx.execute("""
+      insert into {access.new_drops(couple)} (photo_id, number, revision, kept)
+      select {photo_id}, unnest({numbers}::int8[]), {history.entries.size}, {kept}::int8[]
+      """)
+  }
 }
 
 data SlotView { photo_id: Int, approved_version: Int?, revision: Int, awaits_approval: Bool }

@@ -633,5 +633,22 @@ pub Migrations is db.Schema {
           add constraint admin_has_no_stored_token check (id <> 1 or token_hash is null)
         """,
     ),
+    // A request that the couple dropped in every product that had its photo, when that had had
+    // `revision` entries. `kept` is the versions that those products were left with.
+    db.step(
+      "create_dropped_request",
+      """
+        create table dropped_request (
+          order_id bigint not null,
+          photo_id bigint not null,
+          number bigint not null,
+          revision bigint not null,
+          kept bigint[] not null,
+          primary key (order_id, photo_id, number),
+          foreign key (order_id, photo_id, number) references revision (order_id, photo_id, number))
+        """,
+    ),
+    db_rules.on_update("drop_is_final", "dropped_request", "false"),
+    db_rules.on_delete("drop_is_kept", "dropped_request", "false"),
   ]
 }

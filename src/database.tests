@@ -149,6 +149,15 @@ test "the database never lets a charge change, or what it rests on" {
   })
 }
 
+test "the database never opens a dropped request again" {
+  with_print(wedding => {
+    wedding.request(1)
+    wedding.go_back(1, version: 1)
+    expect outcome(["update dropped_request set revision = 9"]) == "drop_is_final"
+    expect outcome(["delete from dropped_request"]) == "drop_is_kept"
+  })
+}
+
 fn new_version(photo_id: Int, version: Int, file: Str) -> Sql {
   """
     insert into revision (order_id, photo_id, number, version, sha256, note, at)

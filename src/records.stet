@@ -5,7 +5,7 @@ import sql { Row }
 import server/db { Tx }
 import ./access { Order }
 import ./products { Kind }
-import ./rules/approval { Approval, History, Image, Revision, Slot }
+import ./rules/approval { Approval, Drop, History, Image, Revision, Slot }
 import ./rules/layout { Change, Design, Party }
 import ./rules/trace { Defect, Inspection, Job }
 
@@ -33,9 +33,10 @@ pub fn revisions(edit tx: Tx, order: Order, photo_ids: [Int]) -> Map<Int, List<R
 }
 
 data FirstApproval is Row { photo_id: Int, version: Int, revision: Size }
+data DropRow is Row { photo_id: Int, number: Int, revision: Size, kept: List<Int> }
 
-// Like `revisions`, with when each version was first approved. That counts a product that has since
-// been canceled.
+// Like `revisions`, with the requests that were dropped, and when each version was first approved.
+// That counts a product that has since been canceled.
 pub fn histories(edit tx: Tx, order: Order, photo_ids: [Int]) -> Map<Int, History> {
   var found = Map<Int, History>()
   for photo_id, entries in revisions(edit tx, order, photo_ids) {
@@ -49,6 +50,14 @@ pub fn histories(edit tx: Tx, order: Order, photo_ids: [Int]) -> Map<Int, Histor
 
   for row in rows {
     found[row.photo_id].first_approved[row.version] = row.revision
+  }
+
+  drops = tx.all<DropRow>(
+    "select * from {access.dropped_requests(order)} where photo_id = any({photo_ids})"
+  )
+
+  for row in drops {
+    found[row.photo_id].dropped[row.number - 1] = Drop { revision: row.revision, kept: row.kept }
   }
 
   found

@@ -5,8 +5,18 @@ import json { Json }
 pub type Revision = uploaded(version: Int) | requested(at: Moment)
 
 // A photo's entries, oldest first. `first_approved` has each version that the couple has approved
-// for any product, with how many entries there were when they first did.
-pub data History { entries: List<Revision>, first_approved: Map<Int, Size> }
+// for any product, with how many entries there were when they first did. `dropped` has each request
+// that they dropped in every product that had the photo, by its place among the entries.
+pub data History {
+  entries: List<Revision>,
+  first_approved: Map<Int, Size>,
+  dropped: Map<Int, Drop> = Map(),
+}
+
+pub data Drop {
+  revision: Size,   // How many entries there were then.
+  kept: List<Int>,  // The versions that those products were left with.
+}
 
 // One exact version of one photo.
 pub data Image { photo_id: Int, version: Int }
@@ -61,9 +71,7 @@ pub fn check_choice(history: [Revision], version: Int, seen_revision: Int?) {
       and (history.last() == :uploaded(version) or seen_revision == history.size))
 
   if not history.has(:uploaded(version)) { fail Refusal.no_such_version }
-  if passes_over(history, version) and seen_revision != history.size {
-    fail Refusal.newer_revision
-  }
+  if passes_over(history, version) and seen_revision != history.size { fail Refusal.newer_revision }
 }
 
 // Approving this version passes over a newer one, or a request.
@@ -78,11 +86,44 @@ pub fn products_differ(standing: [Approval?], version: Int) -> Bool {
   approved.has(version) and approved.any(other => other != version)
 }
 
-// Among the first `count` entries, each request is followed by a version that the couple had
-// approved, for one product or another, by the time that there were `then` entries.
-spec fn were_met(history: History, count: Int, then: Int) -> Bool {
+// The places of the requests that are to be closed as dropped, after an approval. `standing` is the
+// photo's last approval in each product that has it.
+pub fn newly_dropped(history: History, standing: [Approval?]) -> List<Int> {
+  // That's each open request that every one of those products has been approved since.
+  claim every at in 0..history.entries.size {
+    result.has(at)
+      == (history.entries[at] is :requested(_)
+        and not history.dropped.has(at)
+        and (every latest in standing { latest is some(approval) and approval.revision > at })
+        and every later in at..history.entries.size {
+          if history.entries[later] is :uploaded(version) {
+            not history.first_approved.has(version)
+              and every latest in standing { latest?.version != version }
+          }
+        })
+  }
+
+  // The requests before a version that's been approved were met, and not dropped.
+  last_answer = history.entries.find_last_where(entry => {
+    entry is :uploaded(version)
+      and (history.first_approved.has(version)
+        or standing.any(latest => latest?.version == version))
+  }) else 0
+
+  List.filled_by(history.entries.size, at => at).filter(at => {
+    at >= last_answer
+      and history.entries[at] is :requested(_)
+      and not history.dropped.has(at)
+      and standing.all(latest => latest is some(approval) and approval.revision > at)
+  })
+}
+
+// By the time that there were `then` entries, each request among the first `count` had been dropped
+// everywhere, or followed by a version that the couple had approved for one product or another.
+spec fn were_closed(history: History, count: Int, then: Int) -> Bool {
   count <= history.entries.size and every request in 0..count {
-    if history.entries[request] is :requested(_) {
+    was_dropped = history.dropped.get(request) is some(drop) and drop.revision <= then
+    if history.entries[request] is :requested(_) and not was_dropped {
       any answer in request..count {
         history.entries[answer] is :uploaded(version)
           and history.first_approved.get(version) is some(size)
@@ -94,7 +135,7 @@ spec fn were_met(history: History, count: Int, then: Int) -> Bool {
 
 // The entry at this place is a version that nobody was waiting for.
 spec fn is_unasked(history: History, at: Int) -> Bool {
-  history.entries.get(at) is some(:uploaded(_)) and were_met(history, at, at)
+  history.entries.get(at) is some(:uploaded(_)) and were_closed(history, at, at)
 }
 
 // `version` is, or comes after, such a version that isn't among the first `seen` entries.
@@ -104,10 +145,25 @@ spec fn has_unasked_work(history: History, seen: Size, version: Int) -> Bool {
   }
 }
 
+// The date of the entry at this place, if it's a request that may have been for `version`. One that
+// was dropped can only have been for a version that was kept.
+spec fn request_for(history: History, at: Int, version: Int) -> Moment? {
+  some(:requested(asked)) = history.entries.get(at) else return none
+  if history.dropped.get(at) is some(drop) and not drop.kept.has(version) { none } else { asked }
+}
+
+// `date` is that of the earliest such request among these places, or none if there's none.
+spec fn is_earliest(date: Moment?, history: History, from: Int, to: Int, version: Int) -> Bool {
+  (date is none or any at in from..to { request_for(history, at, version) == date })
+    and every at in from..to {
+      if request_for(history, at, version) is some(asked) { date is some(first) and first <= asked }
+    }
+}
+
 // Whether `asked_at` is the right date for an approval of `version`, given at `now`. A first
 // approval is no change, and a repeated one keeps its date. A new version has none if the studio
 // began it, or if it has work that nobody asked for. Any other change dates from the couple's
-// earliest request since their last approval, or from now if they made none.
+// earliest request for it since their last approval, or from now if they made none.
 pub spec fn is_dated(
   asked_at: Moment?,
   history: History,
@@ -125,10 +181,9 @@ pub spec fn is_dated(
     return asked_at is none
   }
 
-  if every entry in since { entry is :uploaded(_) } { return asked_at == now }
-  asked_at is some(asked) and since.has(:requested(asked)) and every entry in since {
-    if entry is :requested(at) { asked <= at }
-  }
+  (from, to) = (before.revision, history.entries.size)
+  if is_earliest(none, history, from, to, version) { return asked_at == now }
+  is_earliest(asked_at, history, from, to, version)
 }
 
 // Returns the approval of `version` that follows `previous`.
@@ -137,7 +192,7 @@ pub fn next(history: History, previous: Approval?, version: Int, now: Moment) ->
   claim is_dated(result.asked_at, history, previous, version, now)
 
   // The couple is never made to answer for a retouch that they weren't waiting for, whichever
-  // products they approved the earlier versions for.
+  // products they approved the earlier versions for, or dropped their requests in.
   claim if previous is some(before) and before.version != version {
     if has_unasked_work(history, before.revision, version) { result.asked_at is none }
   }
@@ -156,7 +211,7 @@ pub fn next(history: History, previous: Approval?, version: Int, now: Moment) ->
   // A change is never dated after a request for it, in whatever order the requests were saved.
   claim if previous is some(before) and before.version != version {
     every at in before.revision..history.entries.size {
-      if history.entries[at] is :requested(asked) and result.asked_at is some(dated) {
+      if request_for(history, at, version) is some(asked) and result.asked_at is some(dated) {
         dated <= asked
       }
     }
@@ -167,15 +222,14 @@ pub fn next(history: History, previous: Approval?, version: Int, now: Moment) ->
     result.asked_at == before.asked_at
   }
 
-  entries = history.entries
   asked_at = match previous {
     none => none
     some(before) if before.version == version => before.asked_at
     some(before) if follows_own_retouch(history, before.revision, version) => none
-    some(before) => when_asked(entries[..before.revision], entries[before.revision..], version, now)
+    some(before) => when_asked(history, before.revision, version, now)
   }
 
-  Approval { version, revision: entries.size, asked_at }
+  Approval { version, revision: history.entries.size, asked_at }
 }
 
 // Whether the studio retouched the photo with no request open, after the first `seen` entries and
@@ -183,20 +237,23 @@ pub fn next(history: History, previous: Approval?, version: Int, now: Moment) ->
 fn follows_own_retouch(history: History, seen: Size, version: Int) -> Bool {
   claim result == has_unasked_work(history, seen, version)
 
-  // How many entries there were when the latest request was met.
-  var met: Size? = 0
+  // How many entries there were once every request so far had been met or dropped.
+  var closed: Size? = 0
   for at, entry in history.entries {
     invariant not history.entries[..at].has(:uploaded(version))
     invariant every then in at..history.entries.size {
-      (met is some(size) and size <= then) == were_met(history, at, then)
+      (closed is some(size) and size <= then) == were_closed(history, at, then)
     }
 
     match entry {
-      :requested(_) => met = none
+      :requested(_) => {
+        drop = history.dropped.get(at)
+        closed = if closed is some(size) { drop.map(it => max(size, it.revision)) } else { none }
+      }
       :uploaded(number) => {
-        if at >= seen and met is some(size) and size <= at { return true }
+        if at >= seen and closed is some(size) and size <= at { return true }
         if number == version { return false }
-        if history.first_approved.get(number) is some(size) { met = min(size, met else size) }
+        if history.first_approved.get(number) is some(size) { closed = min(size, closed else size) }
       }
     }
   }
@@ -204,28 +261,43 @@ fn follows_own_retouch(history: History, seen: Size, version: Int) -> Bool {
   false
 }
 
-// When the couple asked to change to `version`, or none if the change is the studio's. `seen` is
-// the history up to their last approval, and `since` is the rest. A new version belongs to whoever
-// touched the photo first, however many rounds it then took.
-fn when_asked(seen: [Revision], since: [Revision], version: Int, now: Moment) -> Moment? {
+// When the couple asked to change to `version`, or none if the change is the studio's. The first
+// `seen` entries came before their last approval. A new version belongs to whoever touched the
+// photo first, however many rounds it then took.
+fn when_asked(history: History, seen: Size, version: Int, now: Moment) -> Moment? {
   // A retouch that the studio began is never put down to the couple.
-  claim if not seen.has(:uploaded(version)) and since.first() is some(:uploaded(_)) {
+  claim if not history.entries[..seen].has(:uploaded(version))
+      and history.entries.get(seen) is some(:uploaded(_)) {
     result is none
   }
 
   // A slow retouch, a slow approval or a second request never makes the change later than it was.
-  claim if since.first() is some(:requested(at)) { result is some(asked) and asked <= at }
+  claim if request_for(history, seen, version) is some(at) { result is some(asked) and asked <= at }
 
   // The time is that of something that the couple did.
   claim if result is some(at) {
-    since.has(:requested(at)) or (at == now and seen.has(:uploaded(version)))
+    history.entries[seen..].has(:requested(at))
+      or (at == now
+        and (history.entries[..seen].has(:uploaded(version)) or history.dropped.has(seen)))
   }
 
   // Going back to a version that they had passed over is their own change.
-  claim if seen.has(:uploaded(version)) { result is not none }
+  claim if history.entries[..seen].has(:uploaded(version)) { result is not none }
 
-  if not seen.has(:uploaded(version)) and since.first() is not some(:requested(_)) { return none }
+  (earlier, since) = (history.entries[..seen], history.entries[seen..])
+  if not earlier.has(:uploaded(version)) and since.first() is not some(:requested(_)) {
+    return none
+  }
 
   // Calls that wait at once can be saved in any order.
-  since.filter_map(entry => if entry is :requested(at) { at } else { none }).min() else now
+  var earliest: Moment? = none
+  for at in seen..history.entries.size {
+    invariant is_earliest(earliest, history, seen, at, version)
+
+    :requested(asked) = history.entries[at] else continue
+    if history.dropped.get(at) is some(drop) and not drop.kept.has(version) { continue }
+    earliest = min(asked, earliest else asked)
+  }
+
+  earliest else now
 }
