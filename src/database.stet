@@ -650,5 +650,13 @@ pub Migrations is db.Schema {
     ),
     db_rules.on_update("drop_is_final", "dropped_request", "false"),
     db_rules.on_delete("drop_is_kept", "dropped_request", "false"),
+    // So a job that's marked delivered has been delivered since a defect was last found in it.
+    db.step(
+      "delivered_job_has_no_defect",
+      """
+        alter table job add constraint delivered_job_has_no_defect
+          check (delivered_at is null or cardinality(defects) = 0) not valid
+        """,
+    ),
   ]
 }

@@ -523,6 +523,7 @@ fn Model.inspect(edit self, item_id: Int, arrived: Images, defects: [Str]) {
   if last.began is none { return }
   last.arrived = arrived
   last.defects = defects.map(defect => copy defect)
+  if not defects.is_empty() { last.is_delivered = false }
 }
 
 fn Model.deliver(edit self, item_id: Int) {
@@ -796,6 +797,27 @@ test "the server agrees with the model about questions, whichever products have 
     for _ in 0..80 {
       model.tick()
       model.question_step(edit rng)
+      model.compare(0)
+    }
+  })
+}
+
+test "the server agrees with the model about deliveries, however inspections come between them" {
+  set_time_limit(5m)
+  var rng = random.new(each(0..3))
+  with_server(() => {
+    var model = new_model()
+    model.tick()
+    model.send(1, [], is_stale: false)
+    model.begin(1, just: false, steps_back: none)
+    for _ in 0..40 {
+      model.tick()
+      match rng.below(8) {
+        0..=1 => model.inspect(1, [(2, 1), (1, 1), (3, 1)], [])
+        2..=4 => model.inspect_at_random(1, edit rng)
+        else => model.deliver(1)
+      }
+
       model.compare(0)
     }
   })
