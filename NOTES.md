@@ -18,6 +18,7 @@
 12. A correction changes the start of just the jobs that its answer lists, and a refused one changes nothing.
 13. A correction never gives a start to a job that had none, or takes one away.
 14. An account never has more than one token that works.
+15. An item only shows `delivered` if it's been delivered since the last inspection that found a defect.
 
 ## Other rules
 - The lab pays for what went wrong in production or shipping, and the studio for whatever else the couple doesn't. One party pays for a whole remake: the lab if it's at fault, or else the studio, and the couple only if their late changes are the only cause.
@@ -44,7 +45,8 @@
 - A job's start has to be recorded before its inspection. It lies between the batch's sending and now, and staff can correct it any number of times, even after delivery or a remake. The old time isn't kept.
 - A remake that's due is judged by the corrected start. One that's been sent keeps its payer, cost and causes, so the studio's charge never passes to the couple.
 - A correction gets 409 `couple_charged` if a change that the couple was charged for would no longer be late. Those are the changes that stood when the remake was sent, going by the calls' dates, whatever was undone or changed afterward. `not_begun` comes first.
-- A later inspection replaces an earlier one, even after delivery. A delivered item that needs a remake no longer counts as delivered, and the lab pays for a loss that's recorded after delivery.
+- A later inspection replaces an earlier one, even after delivery. The lab pays for a loss that's recorded after delivery.
+- Only a defect takes a delivery back, and the old `delivered_at` isn't kept. An item that's out of date or has the wrong images isn't shown as delivered, but is again once it's right.
 - If the lab prints a version that it wasn't sent, and the couple approves that one, nothing is remade. If it's remade later with that photo changed, or in another layout, the lab pays, even for their late change. The couple pays if their late change is to another photo, in the same layout.
 - An inspection only lists the order's own images. A stranger's picture is recorded as a `print_flaw`.
 - An open proposal holds items back as an open request does, whoever made it. Its new photos can't be approved until it's accepted.

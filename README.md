@@ -56,8 +56,8 @@ call $couple /orders/1/remakes/due    # item 1, for a late_change, which the cou
 | `POST /batches/:id/start` | Staff | The lab began its waiting jobs, or just `job_ids?`, now or at `began_at?` |
 | `POST /batches/:id/start/correction` | Staff | Gives `began_at` to its jobs that have a start, or just to `job_ids?`. If one is refused, with 409 `not_begun` or `couple_charged`, none changes |
 | `POST …/jobs/:id/recall` | Staff | The lab pulled the job before beginning it |
-| `POST …/jobs/:id/inspection` | Staff | The `images` that arrived, in order, and any `defects?`: `print_flaw`, `damaged_in_transit`, `lost_in_transit` or `damaged_at_studio` |
-| `POST …/jobs/:id/delivery` | Staff | The family has it |
+| `POST …/jobs/:id/inspection` | Staff | The `images` that arrived, in order, and any `defects?`: `print_flaw`, `damaged_in_transit`, `lost_in_transit` or `damaged_at_studio`. Any defect takes back the job's delivery |
+| `POST …/jobs/:id/delivery` | Staff | The family has it. After a defect, it can be delivered again once an inspection finds it right |
 | `GET …/families` | Both | Each family's items: awaiting approval, production or delivery, or delivered |
 | `GET /board` | Staff | The same, for every order (paged) |
 | `GET …/items/:id` | Both | What was approved, sent and arrived, and each mismatch |
@@ -93,6 +93,8 @@ Staff can correct a start to any time between the batch's sending and now. A rem
 Once a request is dropped in every product that has the photo, it's closed in those that lack the photo too. If it's dropped in only some, it stays open in the rest. **While no product has the photo, a request can't be dropped.** So put the photo back in one and drop it there, before the studio uploads another version.
 
 **Staff: to bring back an earlier look at the studio's own cost, upload a fresh export of it.** The same file is refused, and if the couple approves the earlier version, that's their own change. Upload it while they have no request open, or it counts as the answer to that.
+
+**Staff: an item that an older build recorded as lost and then as right still shows `delivered`,** since that build kept no trace of the loss. Record the loss again and then inspect it as right, and it's ready to deliver.
 
 If an inspection has `damaged_at_studio`, the images that it doesn't list are taken as destroyed at the studio, and none is a `missing_image`. **So in such an item, a page that the lab left out goes unnoticed.** Every other fault of the lab still counts.
 
@@ -138,7 +140,8 @@ These proofs stop at the SQL. That a query finds the right rows, and that a stat
 
 **Checked by the database at each commit,** whoever writes:
 - An account has at most one stored token, and account 1 has none.
-- A job's images are the approved ones, in the current layout, and no proposal is open when it's sent. A job is marked delivered once, and only if it's current and arrived with no defects and with the approved images, in that layout.
+- A job's images are the approved ones, in the current layout, and no proposal is open when it's sent. A job is only marked delivered if it's current and arrived with no defects and with the approved images, in that layout.
+- A job with a defect is never left marked delivered, and nothing else removes or changes a delivery.
 - A product has one current layout, and at most one open proposal. A layout has its own order's photos, once each, and each after the first begins as a proposal.
 - A new version's file isn't one that its photo already has.
 - A product has one item for each copy ordered, and an item has at most one current job, or none if its product is canceled.

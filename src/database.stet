@@ -658,5 +658,40 @@ pub Migrations is db.Schema {
           check (delivered_at is null or cardinality(defects) = 0) not valid
         """,
     ),
+    db_rules.on_update(
+      "only_a_defect_takes_a_delivery_back",
+      "job",
+      "old.delivered_at is null or new.delivered_at is not null or cardinality(new.defects) > 0",
+    ),
+    // Like delivery_is_in_approved_layout, but it leaves taking one back to the rule above.
+    db_rules.on_update(
+      "each_delivery_is_as_approved",
+      "job",
+      """
+        new.delivered_at is null or new.delivered_at is not distinct from old.delivered_at or (
+          old.delivered_at is null and new.state = 'current' and cardinality(new.defects) = 0
+          and new.arrived = (
+            select jsonb_agg(
+              jsonb_build_object('photo_id', page.photo_id, 'version', (
+                select approval.version from approval
+                where approval.order_id = layout.order_id
+                  and approval.product_id = layout.product_id
+                  and approval.photo_id = page.photo_id
+                order by approval.id desc limit 1))
+              order by page.position)
+            from item
+            join layout on layout.order_id = item.order_id and layout.product_id = item.product_id
+            cross join unnest(layout.photo_ids) with ordinality page (photo_id, position)
+            where item.order_id = new.order_id and item.id = new.item_id
+              and layout.state = 'current'))
+        """,
+    ),
+    db_rules.drop("delivery_is_in_approved_layout"),
+    // This includes a replaced job, which comes back if its remake is recalled.
+    db.step(
+      "take_back_deliveries",
+      "update job set delivered_at = null where delivered_at is not null and cardinality(defects) > 0",
+    ),
+    db.step("check_deliveries", "alter table job validate constraint delivered_job_has_no_defect"),
   ]
 }

@@ -261,7 +261,7 @@ test "the database doesn't charge the couple for an album that was badly made" {
   })
 }
 
-test "the database only lets a job be delivered once, and if it passed with the approved images" {
+test "the database only lets a job be delivered if it passed as approved, and until it has a defect" {
   with_album(wedding => {
     deliver: Sql = "update job set delivered_at = now()"
     (first, second) = ([(1, 1), (2, 1)], [(1, 2), (2, 1)])
@@ -269,17 +269,22 @@ test "the database only lets a job be delivered once, and if it passed with the 
     expect outcome([deliver]) == "job_check2"  // It hasn't been inspected.
 
     expect wedding.inspect(1, first, ["print_flaw"]).status() == 200
-    expect outcome([deliver]) == "delivery_is_in_approved_layout"
+    expect outcome([deliver]) == "delivered_job_has_no_defect"
     expect wedding.inspect(1, first.reversed()).status() == 200
-    expect outcome([deliver]) == "delivery_is_in_approved_layout"
+    expect outcome([deliver]) == "each_delivery_is_as_approved"
 
     expect wedding.inspect(1, first).status() == 200
     wedding.change(1)
-    expect outcome([deliver]) == "delivery_is_in_approved_layout"
+    expect outcome([deliver]) == "each_delivery_is_as_approved"
 
     expect wedding.inspect(1, second).status() == 200
     expect outcome([deliver]) == "saved"
-    expect outcome(["update job set delivered_at = null"]) == "delivery_is_in_approved_layout"
+    expect outcome(["update job set delivered_at = 'epoch'"]) == "each_delivery_is_as_approved"
+    expect outcome(["update job set delivered_at = null"]) == "only_a_defect_takes_a_delivery_back"
+
+    expect outcome(["update job set defects = array['print_flaw']"])
+      == "delivered_job_has_no_defect"
+    expect outcome(["update job set defects = array['print_flaw'], delivered_at = null"]) == "saved"
   })
 }
 
@@ -340,7 +345,7 @@ test "the database only lets a job be sent or delivered in the current layout" {
     expect outcome([new_layout(2, [2, 1]), set_layout(1, "superseded"), set_layout(2, "current")])
       == "saved"
 
-    expect outcome([deliver]) == "delivery_is_in_approved_layout"
+    expect outcome([deliver]) == "each_delivery_is_as_approved"
     expect outcome(["update job set arrived = {studio.images(second)}::text::jsonb", deliver])
       == "saved"
 

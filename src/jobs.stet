@@ -62,7 +62,8 @@ type Arrived = List<Image> where it.size <= 2 * api.max_images
 data NewInspection is Json { images: Arrived, defects: List<Defect> = [] }
 data Inspected is Json { status: Status, mismatches: List<Finding> }
 
-// A later inspection takes an earlier one's place, as when a flaw is found after delivery.
+// A later inspection takes an earlier one's place, as when a flaw is found after delivery. Any
+// defect takes the delivery back.
 fn inspect(studio: Studio, edit tx: Tx, id: Int, new: NewInspection) -> Inspected {
   order = studio.order
   if current(edit tx, order, id).job.began_at is none {
@@ -76,7 +77,8 @@ fn inspect(studio: Studio, edit tx: Tx, id: Int, new: NewInspection) -> Inspecte
   check_images_exist(edit tx, order, new.images)
   defects = Defect.all.filter(defect => new.defects.has(defect))
   tx.must_change("""
-    update {access.jobs(order)} set arrived = {AsText(copy new.images[..])}, defects = {defects}::text[]
+    update {access.jobs(order)} set arrived = {AsText(copy new.images[..])}, defects = {defects}::text[],
+      delivered_at = case when {defects.is_empty()} then delivered_at end
     where id = {id}
     """)
 

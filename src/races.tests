@@ -65,6 +65,23 @@ test "a delivery that races a new approval is only recorded if it came first" {
   })
 }
 
+test "a delivery that races a defect never stands" {
+  with_print(wedding => {
+    begin(added(send([1], [(1, 1)])))
+    expect wedding.inspect(1, [(1, 1)]).status() == 200
+    statuses = race(i => {
+      if i == 0 {
+        wedding.deliver(1).status()
+      } else {
+        wedding.inspect(1, [(1, 1)], ["print_flaw"]).status()
+      }
+    })
+
+    expect statuses == [204, 200] or statuses == [409, 200]
+    expect wedding.inspect(1, [(1, 1)]).text_at("status") == "ready_to_deliver"
+  })
+}
+
 test "a flaw that's found as a remake is sent is either the lab's to pay for, or too late" {
   with_print(wedding => {
     begin(added(send([1], [(1, 1)])))
