@@ -1,7 +1,7 @@
 # Notes
 
 ## Open questions about the spec
-- **Should a correction be able to refund the couple?** A remake that's been sent keeps its payer, but the couple only pays for a change that came after production began (rules 2 and 11). So a correction is refused if it would put the start at or after any change that they were charged for, even if another of those would still be late. The wrong time then stays, unless that remake can still be recalled. The other way is to take the correction, and move the charge to the studio.
+- **Should a photo that returns to a product await approval, if all that it has had since is a request that was dropped elsewhere?** Such a request is closed for who pays. The photo still awaits approval there, as it did before requests were closed this way, so the couple has to approve it once more before the item is sent.
 
 ## Rules that must always hold
 1. Nothing goes to the lab unless the couple has approved the exact image versions in it.
@@ -44,7 +44,7 @@
 - A remake is for one copy. A job that was replaced can't be inspected or delivered, so a flaw that's found in it afterward doesn't change who paid.
 - A job's start has to be recorded before its inspection. It lies between the batch's sending and now, and staff can correct it any number of times, even after delivery or a remake. The old time isn't kept.
 - A remake that's due is judged by the corrected start. One that's been sent keeps its payer, cost and causes, so the studio's charge never passes to the couple.
-- A correction gets 409 `couple_charged` if a change that the couple was charged for would no longer be late. Those are the changes that stood when the remake was sent, going by the calls' dates, whatever was undone or changed afterward. `not_begun` comes first.
+- A correction never refunds the couple. It gets 409 `couple_charged` if any change that they were charged for would no longer be late, and the wrong time then stays, unless that remake can still be recalled. Those are the changes that stood when the remake was sent, going by the calls' dates, whatever was undone or changed afterward. `not_begun` comes first.
 - A later inspection replaces an earlier one, even after delivery. The lab pays for a loss that's recorded after delivery.
 - Only a defect takes a delivery back, and the old `delivered_at` isn't kept. An item that's out of date or has the wrong images isn't shown as delivered, but is again once it's right.
 - If the lab prints a version that it wasn't sent, and the couple approves that one, nothing is remade. If it's remade later with that photo changed, or in another layout, the lab pays, even for their late change. The couple pays if their late change is to another photo, in the same layout.

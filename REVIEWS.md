@@ -81,3 +81,6 @@ These follow from the rules as they're written, and I saw each of them. None is 
 - **A recall can't be taken back.** If the lab's email then says that it had begun, the job can't be started or inspected. The item is `ready_to_send` as a first try, so a second copy is made and no remake is recorded.
 - **Nor can a delivery.** An item that's marked delivered, then lost in transit, then found and inspected as right, shows `delivered` at once. It's never listed as awaiting delivery again.
 - **Accounts can't be listed.** Any staff token can add staff accounts, or take a token for account 1, and those outlast it. To shut out someone who has left, staff have to guess at those accounts by id.
+
+## Since these reviews
+Bugs 1 to 3 are fixed. So are two of the points for the owner: dropping a question can no longer order another product's remake, and a defect takes a delivery back. The owner has decided that the rest stay as they are, and that a correction doesn't refund the couple.
