@@ -125,9 +125,7 @@ pub fn standing(edit tx: Tx, order: Order, photo_ids: [Int]) -> Map<Int, List<Ap
     where page.photo_id = any({photo_ids})
     """)
 
-  for row in rows {
-    found.get_or_insert(row.photo_id, []).push(row.approval())
-  }
+  for row in rows { found.get_or_insert(row.photo_id, []).push(row.approval()) }
 
   found
 }

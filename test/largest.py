@@ -153,6 +153,10 @@ def run():
     assert len(wrong["mismatches"]) == 2 * PHOTOS
     call("POST", f"{order}/jobs/{jobs[1]}/inspection", {"images": images(2)})
     call("POST", f"{order}/jobs/{jobs[1]}/delivery")
+    flawed = {"images": images(2), "defects": ["print_flaw"]}
+    call("POST", f"{order}/jobs/{jobs[1]}/inspection", flawed)
+    call("POST", f"{order}/jobs/{jobs[1]}/inspection", {"images": images(2)})
+    call("POST", f"{order}/jobs/{jobs[1]}/delivery")
     family = call("GET", "/board")["items"][0]["families"][0]
     assert (len(family["awaiting_production"]), len(family["delivered"])) == (ALBUMS - 1, 1)
 
@@ -209,8 +213,9 @@ def run():
     payers = [each["payer"] for each in call("GET", f"{order}/remakes/due")["items"]]
     assert payers == ["lab", "couple", "studio", "studio"] + ["couple"] * (ALBUMS - 5)
 
-    # The requests are still open in these albums.
+    # The requests are still open in these albums, and the last has other versions.
     kept = [{**image, "seen_revision": 4} for image in images(2)]
+    call("POST", f"{order}/approvals", {"images": kept}, couple, refusal="products_differ")
     body = {"images": kept, "product_ids": [product["id"] for product in products[:-1]]}
     call("POST", f"{order}/approvals", body, couple)
     lines = [{"item_id": id, "images": images(2)[::-1]} for id in items[:-1]]
