@@ -207,6 +207,7 @@ DroppedRequests is tables.OfTenant {
   Tenant = Wedding
   name = "dropped_request"
   tenant_column = "order_id"
+  mentions = ["number"]
 }
 
 pub fn dropped_requests(order: Order) -> sql.Rows<DroppedRequests> {
