@@ -5,7 +5,7 @@ A photography studio's HTTP service, on Postgres. It compares what a couple appr
 An *order* has *photos*, which keep gaining *versions*, and *products*, which share those photos. A product's *layout* is its photos in page order, and each copy of it is an *item*. Sending an item to the lab in a *batch* makes a *job*. Sending it again makes a *remake*, which takes that job's place. The service keeps each version's SHA-256, and not its file.
 
 ## Running it
-Build it with `stet build`. It needs Postgres 14 or later, and makes its own tables. To upgrade from a build that had no layouts, stop that one first. It won't start on that database again.
+Build it with `stet build`. It needs Postgres 14 or later, and makes its own tables. To upgrade from a build that had no layouts, stop that one first. It won't start on that database again. Stop any other older build too, since it can't record a defect in a delivered job on an upgraded database.
 
     export ADMIN_TOKEN=$(openssl rand -hex 16)
     DATABASE_URL=postgres://USER:PASSWORD@localhost/albums tmp/main &
@@ -33,7 +33,7 @@ call $couple /orders/1/approvals '{"images": [{"photo_id": 1, "version": 2}]}'
 call $couple /orders/1/remakes/due    # item 1, for a late_change, which the couple pays for
 ```
 
-**To replace a leaked `ADMIN_TOKEN`,** set a new one and restart every server, since each takes the one that it was started with. Whoever had it could also have added accounts, or taken a token for any other. So then add an account to learn the highest id, and call `POST /accounts/:id/token` for each id from 2 up to that. Hand the new tokens only to people you know.
+**To replace a leaked `ADMIN_TOKEN`,** set a new one and restart every server, since each takes the one that it was started with. Whoever had it could also have added accounts, or taken a token for any other. So then, while nobody else can reach the service, add an account to learn the highest id, and call `POST /accounts/:id/token` for each id from 2 up to that. Hand the new tokens only to people you know.
 
 ## Routes
 `…` stands for `/orders/:order`, and `?` marks a field that may be left out. An image is `{photo_id, version}`. "Both" means staff and the order's own couple.
@@ -150,6 +150,6 @@ These proofs stop at the SQL. That a query finds the right rows, and that a stat
 - A start is never removed, or moved onto or past a change that the couple was charged for.
 - A job's images never change, nor a remake's payer and cost, nor a product's quantity and price, nor a layout's photos, proposer and date. Versions, requests, drops, approvals, layouts and jobs are never deleted, and a charge only when its remake is recalled.
 
-**Only tested:** loading and saving rows, including which layouts a product has had, who proposed them and when, the refusals of a proposal or a decline, that a correction changes just the jobs that it lists and starts no other, that waiting doesn't delay a call's date, that a valid request is accepted, the `same_file` refusal and the version that it names, the name and step that each mismatch gets, the totals, the lists, the other limits, the order's lock, signing in, and which order a caller may reach. The tests include a plain model on random histories, races, crashes, two runs that differ only in another couple's order, and the largest order on the built server.
+**Only tested:** loading and saving rows, including which layouts a product has had, who proposed them and when, the refusals of a proposal or a decline, that a correction changes just the jobs that it lists and starts no other, that a call is dated as it arrives (the proofs and the database's checks all go by that date), that a valid request is accepted, the `fixed_token` and `products_differ` refusals, the `same_file` refusal and the version that it names, the name and step that each mismatch gets, the totals, the lists, the other limits, the order's lock, signing in, and which order a caller may reach. The tests include a plain model on random histories, races, crowds of waiting calls, crashes, two runs that differ only in another couple's order, and the largest order on the built server.
 
 **Taken on trust:** what staff enter, including what the files hold and when the lab began. Staff also hand out the couples' tokens, so they could sign in as a couple.
