@@ -23,6 +23,7 @@ data Request { at: Int, awaited: Int }
 data Photo {
   order: Int,
   newest: Int = 1,
+  revision: Int = 1,
   last_touch: Origin = :studio,
   open: List<Request> = [],
   dropped: Map<Int, List<Int>> = Map(),  // By each one's time, the versions that were kept instead.
@@ -240,6 +241,7 @@ fn Model.cancel(edit self, product_id: Int) {
 
 fn Model.touch(edit self, id: Int, by: Origin) {
   edit photo = @photos[id - 1]
+  photo.revision += 1
   photo.last_touch = by
   match by {
     :couple => {
@@ -252,6 +254,7 @@ fn Model.touch(edit self, id: Int, by: Origin) {
     }
   }
 
+  expect @weddings[photo.order].revision(id) == photo.revision
   for edit product in @products {
     for edit page in product.pages { page.touch(id, by, @now) }
     for edit page in product.removed { page.touch(id, by, @now) }
