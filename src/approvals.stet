@@ -189,6 +189,10 @@ fn new_rows(
 
   claim if succeeds { result.size == count_new(slots, versions, histories) }
   claim if succeeds {
+    every row in result { versions.get(row.photo_id) == row.version }
+  }
+
+  claim if succeeds {
     every row in result {
       row.at == now and is_true_to(row, product_id, slots, histories)
     }
