@@ -146,8 +146,7 @@ test "a lost album is remade, though its product has used all of its approvals" 
     wedding = new_wedding()
     photos = List.filled_by(500, _ => wedding.add_photo("page"))
     for id in photos { _ = wedding.retouch(id) }
-    album = studio.product_body("main_album", "Couple", photos, quantity: 1, cost: 9000)
-    _ = added(staff().post("{wedding.path}/products", album))
+    _ = wedding.add_product("main_album", "Couple", photos)
     for turn in 0..20 {
       expect choose(wedding, photos.map(id => (id, 2 - turn % 2)), seen: 2).int_at("recorded")
         == 500

@@ -53,8 +53,7 @@ test "when staff send an item at once, it only goes once" {
 
 test "production begins once for each job, between its sending and now" {
   with_print(wedding => {
-    _ = wedding.add_product("framed_print", "Lee", [1])
-    wedding.approve([(1, 1)])
+    wedding.add_print(1)
     path = "/batches/{studio.added(send([1, 2], [(1, 1)]))}/start"
     expect staff().post(path, `{"began_at":"2020-01-01T00:00:00Z"}`).status() == 400
     expect staff().post(path, `{"began_at":"2099-01-01T00:00:00Z"}`).status() == 400

@@ -2,33 +2,12 @@
 import keys
 import server/scenarios { Reply, wait }
 import ./studio {
-  Wedding, added, begin, correct, new_wedding, send, sent_at, staff, starts, with_server,
+  Wedding, added, begin, correct, new_wedding, p, q, send, sent_at, staff, starts, with_album,
+  with_server,
 }
 
 with scenarios
 with Keys, keys.KeyChecks = studio.fake_keys()
-
-const p = 1
-const q = 2
-
-// Gives an order two photos, and an album of them that's approved. Returns a batch's line for each
-// copy.
-fn add_album(wedding: Wedding, copies: Int = 1) -> List<(Int, List<(Int, Int)>)> {
-  photo_ids = ["P", "Q"].map(name => wedding.add_photo(name))
-  body = studio.product_body("main_album", "Couple", photo_ids, copies, cost: 9000)
-  album = staff().post("{wedding.path}/products", body)
-  images = photo_ids.map(id => (id, 1))
-  wedding.approve(images)
-  List.filled_by(copies, at => (album.int_at("item_ids.{at}"), copy images))
-}
-
-// Item 1 is an album of p and q, sent as job 1 in batch 1. The scene is given when that was.
-fn with_sent_album(copies: Int = 1, scene: fn(Wedding, Moment)) {
-  with_server(() => {
-    wedding = new_wedding()
-    scene(wedding, sent_at(added(studio.send_each(add_album(wedding, copies)))))
-  })
-}
 
 // The payer and the cause of the first remake in the list at this path.
 fn bill(wedding: Wedding, path: Str = "remakes/due") -> Text {
@@ -40,7 +19,8 @@ fn bill(wedding: Wedding, path: Str = "remakes/due") -> Text {
 fn refusal(reply: Reply) -> Text { "{reply.status()} {reply.text_at("code")}" }
 
 test "a corrected job shows its new start, and has still begun" {
-  with_sent_album((wedding, sent) => {
+  with_album(wedding => {
+    sent = sent_at(1)
     begin(1)
     for _ in 0..2 {
       reply = correct(1, sent)
@@ -56,7 +36,8 @@ test "a corrected job shows its new start, and has still begun" {
 }
 
 test "a remake that's due is judged by the corrected start" {
-  with_sent_album((wedding, sent) => {
+  with_album(wedding => {
+    sent = sent_at(1)
     begin(1)
     asked = wedding.dated_change(p)
     expect bill(wedding) == "couple: late_change"
@@ -68,7 +49,8 @@ test "a remake that's due is judged by the corrected start" {
 }
 
 test "an earlier start makes a layout change late" {
-  with_sent_album((wedding, sent) => {
+  with_album(wedding => {
+    sent = sent_at(1)
     wedding.change_to([q, p])
     begin(1)
     expect bill(wedding) == "studio: early_layout_change"
@@ -78,7 +60,8 @@ test "an earlier start makes a layout change late" {
 }
 
 test "a correction reaches a delivered job, and leaves waiting and recalled ones alone" {
-  with_sent_album(copies: 3, (wedding, sent) => {
+  with_album(copies: 3, wedding => {
+    sent = sent_at(1)
     began = studio.moment_at(staff().post("/batches/1/start", `{"job_ids":[1]}`), "began_at")
     expect wedding.inspect(1, [(p, 1), (q, 1)]).status() == 200
     expect wedding.deliver(1).status() == 204 and wedding.recall(3).status() == 204
@@ -93,7 +76,7 @@ test "a correction reaches a delivered job, and leaves waiting and recalled ones
 
 test "a correction reaches every order in the batch, or just the jobs that it names" {
   with_server(() => {
-    lines = add_album(new_wedding("ann")) + add_album(new_wedding("bo"))
+    lines = new_wedding("ann").add_album() + new_wedding("bo").add_album()
     sent = sent_at(added(studio.send_each(lines)))
     begin(1)
     began = starts("/batches/1")[1]
@@ -104,7 +87,8 @@ test "a correction reaches every order in the batch, or just the jobs that it na
 }
 
 test "a remake that the studio paid for stays its own, when the replaced job is corrected" {
-  with_sent_album((wedding, sent) => {
+  with_album(wedding => {
+    sent = sent_at(1)
     wedding.change(p)
     begin(1)
     expect send([1], [(p, 2), (q, 1)]).status() == 201
@@ -115,10 +99,11 @@ test "a remake that the studio paid for stays its own, when the replaced job is 
 }
 
 test "a correction that's refused leaves the start as it was recorded" {
-  with_sent_album((wedding, sent) => {
+  with_album(wedding => {
+    sent = sent_at(1)
     expect refusal(correct(1, sent)) == "409 not_begun"
     begin(1)
-    begin(added(studio.send_each(add_album(new_wedding("bo")))))
+    begin(added(studio.send_each(new_wedding("bo").add_album())))
     recorded = starts("/batches/1") + starts("/batches/2")
 
     for body in [`{}`, `{"began_at":null}`, "\{\"began_at\":\"{sent}\",\"job_ids\":null\}"] {
@@ -163,7 +148,8 @@ const charged: Str = "409 couple_charged"
 
 test "a start can't move onto a change that the couple paid for, until that remake is recalled" {
   changed = each(Changed.all)
-  with_sent_album((wedding, sent) => {
+  with_album(wedding => {
+    sent = sent_at(1)
     begin(1)
     asked = change(wedding, changed)
     remake(wedding)
@@ -179,7 +165,7 @@ test "a start can't move onto a change that the couple paid for, until that rema
 
 test "every change that the couple paid for has to stay late" {
   (first, second) = (each(Changed.all), each(Changed.all))
-  with_sent_album((wedding, _) => {
+  with_album(wedding => {
     begin(1)
     asked = change(wedding, first)
     if second is :version { wedding.change(q) } else { wedding.change_to([p]) }
@@ -190,7 +176,7 @@ test "every change that the couple paid for has to stay late" {
 
 test "a charge is judged by the changes that stood when its remake was sent" {
   changed = each(Changed.all)
-  with_sent_album((wedding, _) => {
+  with_album(wedding => {
     begin(1)
     _ = change(wedding, changed)
     undo(wedding, changed)
@@ -205,7 +191,7 @@ test "a charge is judged by the changes that stood when its remake was sent" {
 }
 
 test "a change that the couple didn't pay for doesn't stop a correction" {
-  with_sent_album((wedding, _) => {
+  with_album(wedding => {
     begin(1)
     expect wedding.propose([p]).status() == 201 and wedding.decide(2, accept: false).status() == 204
     wedding.change(p)
@@ -221,7 +207,7 @@ test "a change that the couple didn't pay for doesn't stop a correction" {
 }
 
 test "a remake that the lab paid for doesn't stop a correction" {
-  with_sent_album((wedding, _) => {
+  with_album(wedding => {
     begin(1)
     wedding.change(p)
     expect wedding.inspect(1, [(p, 1), (q, 1)], ["print_flaw"]).status() == 200
@@ -233,7 +219,7 @@ test "a remake that the lab paid for doesn't stop a correction" {
 test "one couple's charge stops the whole correction, unless its job is left out" {
   with_server(() => {
     (ann, bo) = (new_wedding("ann"), new_wedding("bo"))
-    _ = added(studio.send_each(add_album(ann) + add_album(bo, copies: 2)))
+    _ = added(studio.send_each(ann.add_album() + bo.add_album(copies: 2)))
     begin(1)
     recorded = starts("/batches/1")
     asked = bo.dated_change(3)

@@ -80,8 +80,7 @@ test "the database refuses an unapproved job, a second copy and an unfair charge
 
 test "the database only lets a remake take the place of its own item's job" {
   with_print(wedding => {
-    _ = wedding.add_product("framed_print", "Lee", [1])
-    wedding.approve([(1, 1)])
+    wedding.add_print(1)
     begin(added(send([1], [(1, 1)])))
     (replace, again) = (set_state(1, "replaced"), new_job([(1, 1)]))
     wrong: List<List<Sql>> = [
@@ -93,7 +92,7 @@ test "the database only lets a remake take the place of its own item's job" {
     for statements in wrong { expect outcome(statements) == "remake_replaces_its_own_item" }
     expect outcome([replace, again]) == "replaced_job_has_a_remake"
     expect outcome([replace, again, new_remake(mismatches: "[]")]) == "remake_has_a_cause"
-    expect outcome([replace, again, new_remake(cost: 12_001)]) == "remake_costs_the_agreed_price"
+    expect outcome([replace, again, new_remake(cost: 9001)]) == "remake_costs_the_agreed_price"
     expect outcome([replace, again, new_remake()]) == "saved"
   })
 }
@@ -452,7 +451,7 @@ test "the database doesn't move a start onto a change that the couple was charge
       wait(1s)
     }
 
-    expect wedding.costs() == (12_000, 0, 0)
+    expect wedding.costs() == (9000, 0, 0)
     expect outcome([set_start(asked[1] - 1us)]) == "saved"
     expect outcome([set_start(asked[1])]) == "charged_{changed}s_stay_late"
     expect outcome([set_start(asked[2] - 1us)]) == "charged_{changed}s_stay_late"

@@ -5,7 +5,7 @@ import sql
 import tasks
 import server/scenarios { TestClient, set_peer, wait }
 import server/test_db
-import ./studio { Wedding, due, moment_at, new_wedding, staff, with_album_and_print }
+import ./studio { Wedding, due, moment_at, new_wedding, staff, with_album }
 
 with scenarios
 with Keys, keys.KeyChecks = studio.fake_keys()
@@ -39,7 +39,7 @@ fn begin_at(began_at: Moment) {
 }
 
 test "a request isn't made late by a crowd at another order" {
-  with_album_and_print(wedding => {
+  with_album(wedding => {
     sent = behind_crowd(new_wedding("bo"), crowd: 20, () => wedding.request(1))
     begin_at(sent + 1s)
     wedding.approve([(1, wedding.retouch(1))])
@@ -50,7 +50,7 @@ test "a request isn't made late by a crowd at another order" {
 }
 
 test "a proposal isn't made late by a crowd at another order" {
-  with_album_and_print(wedding => {
+  with_album(wedding => {
     sent = behind_crowd(new_wedding("bo"), crowd: 20, () => {
       expect wedding.propose([2]).status() == 201
     })
@@ -94,7 +94,8 @@ type Delay = crowd_at_own_order | crowd_at_other_order | slow_sign_in | slow_bod
 test "a call is dated when all of it has arrived, whatever holds it up" {
   set_time_limit(5m)
   (dated, delay) = (each(Dated.all), each(Delay.all))
-  with_album_and_print(wedding => {
+  with_album(wedding => {
+    wedding.add_print(1)
     wedding.go_back(2, version: wedding.retouch(2) - 1)
     arrived = match delay {
       :crowd_at_own_order => behind_crowd(wedding, crowd: 50, () => dated.call(wedding, staff()))
@@ -127,7 +128,7 @@ test "a call is dated when all of it has arrived, whatever holds it up" {
 }
 
 test "a change dates from the request that arrived first, though another was saved before it" {
-  with_album_and_print(wedding => {
+  with_album(wedding => {
     sent = Clock.now()
     set_peer("sql", :slow(5s))
     _ = tasks.all(

@@ -37,7 +37,7 @@ test "the lab pays for its misprint, and the remake takes the original's place" 
     expect wedding.deliver(1).text_at("code") == "replaced"
 
     expect wedding.inspect(2, [(1, 2)]).status() == 200 and wedding.deliver(2).status() == 204
-    expect wedding.costs() == (0, 0, 12_000)
+    expect wedding.costs() == (0, 0, 9000)
   })
 }
 
@@ -63,7 +63,7 @@ test "the studio pays for an album that it ruined, however few of its images are
     expect verdict(wedding, [(1, 1)], ["damaged_at_studio"]) == "studio: damaged_at_studio"
 
     _ = added(send([1], [(1, 1), (2, 1)]))
-    expect wedding.costs() == (0, 12_000, 0)
+    expect wedding.costs() == (0, 9000, 0)
   })
 }
 
@@ -155,13 +155,13 @@ test "a remake that's recalled and sent again is charged once" {
     expect wedding.recall(2).status() == 204 and wedding.costs() == (0, 0, 0)
 
     _ = added(send([1], [(1, 2)]))
-    expect wedding.costs() == (12_000, 0, 0)
+    expect wedding.costs() == (9000, 0, 0)
   })
 }
 
 // Takes the album as far as its delivery.
 fn with_delivered_album(scene: fn(Wedding)) {
-  studio.with_album_and_print(wedding => {
+  with_album(wedding => {
     begin(1)
     expect wedding.inspect(1, [(1, 1), (2, 1)]).status() == 200
     expect wedding.deliver(1).status() == 204

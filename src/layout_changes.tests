@@ -1,34 +1,18 @@
 // Whole stories of an album whose layout changes after it has gone to the lab.
 import keys
 import server/scenarios { Reply }
-import ./studio { Wedding, added, begin, causes, due, new_wedding, send, staff, with_server }
+import ./studio { Wedding, added, begin, causes, due, new_wedding, p, q, send, staff, with_album }
 
 with scenarios
 with Keys, keys.KeyChecks = studio.fake_keys()
 
-const p = 1
-const q = 2
-const r = 3
-
 fn firsts(photo_ids: [Int]) -> List<(Int, Int)> { photo_ids.map(id => (id, 1)) }
-
-// The order has photos p, q and r. Item 1 is an album of p and q, sent as job 1 in batch 1.
-fn with_sent_album(scene: fn(Wedding)) {
-  with_server(() => {
-    wedding = new_wedding()
-    for name in ["P", "Q", "R"] { _ = wedding.add_photo(name) }
-    album = studio.product_body("main_album", "Couple", [p, q], quantity: 1, cost: 9000)
-    _ = added(staff().post("{wedding.path}/products", album))
-    wedding.approve(firsts([p, q]))
-    _ = added(send([1], firsts([p, q])))
-    scene(wedding)
-  })
-}
 
 fn trail(wedding: Wedding) -> Reply { wedding.couple.get("{wedding.path}/items/1") }
 
 test "the couple pays to swap a photo after the lab has begun" {
-  with_sent_album(wedding => {
+  with_album(wedding => {
+    r = wedding.add_photo("R")
     begin(1)
     proposed = wedding.propose([p, r])
     expect proposed.status() == 201 and proposed.int_at("number") == 2
@@ -56,7 +40,7 @@ test "the couple pays to swap a photo after the lab has begun" {
 }
 
 test "the studio pays for a layout that was proposed before the start, and accepted after it" {
-  with_sent_album(wedding => {
+  with_album(wedding => {
     expect wedding.propose([q, p]).status() == 201 and wedding.status(1) == "needs_recall"
     expect wedding.decide(2, accept: false).status() == 204 and wedding.status(1) == "at_lab"
 
@@ -72,7 +56,7 @@ test "the studio pays for a layout that was proposed before the start, and accep
 }
 
 test "the studio pays for its own proposal, until the job's layout is current again" {
-  with_sent_album(wedding => {
+  with_album(wedding => {
     begin(1)
     expect wedding.propose([q, p], by: staff()).status() == 201
     expect wedding.decide(2, accept: true, by: staff()).status() == 403
@@ -95,7 +79,8 @@ test "the studio pays for its own proposal, until the job's layout is current ag
 }
 
 test "the lab pays for a photo that it left out, though the couple has since dropped it" {
-  with_sent_album(wedding => {
+  with_album(wedding => {
+    r = wedding.add_photo("R")
     begin(1)
     wedding.change_to([p, r])
     wedding.approve(firsts([r]))
@@ -105,7 +90,7 @@ test "the lab pays for a photo that it left out, though the couple has since dro
 }
 
 test "the couple can accept the layout that arrived, and nothing is remade" {
-  with_sent_album(wedding => {
+  with_album(wedding => {
     begin(1)
     expect causes(wedding.inspect(1, firsts([p]))) == "missing_image {q}"
     expect wedding.propose([p], by: staff()).status() == 201
@@ -116,7 +101,7 @@ test "the couple can accept the layout that arrived, and nothing is remade" {
 }
 
 test "a retouch only counts while its photo is in the layout" {
-  with_sent_album(wedding => {
+  with_album(wedding => {
     begin(1)
     wedding.approve([(q, wedding.retouch(q))])
     wedding.change_to([q, p])
@@ -136,9 +121,8 @@ test "a retouch only counts while its photo is in the layout" {
 }
 
 test "a layout is for each copy of its own product, even one that was delivered" {
-  with_sent_album(wedding => {
-    parents = studio.product_body("parent_album", "Lee", [p, q], quantity: 2, cost: 4000)
-    _ = added(staff().post("{wedding.path}/products", parents))
+  with_album(wedding => {
+    _ = wedding.add_product("parent_album", "Lee", [p, q], quantity: 2, cost: 4000)
     wedding.approve(firsts([p, q]))
     begin(added(send([2], firsts([p, q]))))
     expect wedding.inspect(2, firsts([p, q])).status() == 200 and wedding.deliver(2).status() == 204
@@ -155,7 +139,7 @@ test "a layout is for each copy of its own product, even one that was delivered"
 }
 
 test "a couple's proposals run out without using up the studio's, and a recall is free" {
-  with_sent_album(wedding => {
+  with_album(wedding => {
     for number in 2..=51 {
       expect wedding.propose([q, p]).int_at("number") == number
       expect wedding.decide(number, accept: false).status() == 204

@@ -30,7 +30,7 @@ test "a remake is sent and charged once, whatever fails while staff retry" {
     kill()
     start([])
     expect send([1], [(1, 2)], client).status() == 201
-    expect wedding.costs() == (12_000, 0, 0)
+    expect wedding.costs() == (9000, 0, 0)
     expect staff().get("{wedding.path}/items/1").int_at("jobs.size") == 2
   })
 }

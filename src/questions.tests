@@ -1,22 +1,16 @@
 // Whole stories of a couple who asks about a photo that's in several products, and drops that.
 import keys
 import server/scenarios
-import ./studio { Wedding, added, begin, due, send, staff, with_album_and_print }
+import ./studio { Wedding, added, begin, due, p, q, send, staff, with_album }
 
 with scenarios
 with Keys, keys.KeyChecks = studio.fake_keys()
 
-const p = 1
-const q = 2
 const album = 1
 const print = 2
 
-fn with_begun_album(scene: fn(Wedding)) {
-  with_album_and_print(wedding => {
-    begin(1)
-    scene(wedding)
-  })
-}
+// The print has another price, so that a charge shows which product it's for.
+const print_cost = 2000
 
 fn slots(wedding: Wedding, product_id: Int) -> Text {
   wedding.couple.get("{wedding.path}/products/{product_id}/approvals").json_at("items")
@@ -29,7 +23,9 @@ fn split_versions(wedding: Wedding) {
 }
 
 test "where products differ, a question has to be dropped for each by name" {
-  with_begun_album(wedding => {
+  with_album(wedding => {
+    wedding.add_print(p, print_cost)
+    begin(1)
     split_versions(wedding)
     begin(added(send([print], [(p, 2)])))
     wedding.request(p)
@@ -54,7 +50,9 @@ test "where products differ, a question has to be dropped for each by name" {
 }
 
 test "products that differ can all take the newest version, or one that none of them has" {
-  with_begun_album(wedding => {
+  with_album(wedding => {
+    wedding.add_print(p, print_cost)
+    begin(1)
     wedding.go_back(p, wedding.retouch(p), only: [print])
     wedding.approve([(p, 2)])
     expect due(wedding) == "studio: studio_retouch 1"
@@ -69,7 +67,9 @@ test "products that differ can all take the newest version, or one that none of 
 }
 
 test "where products differ in one photo, another's refusal comes first, and nothing is saved" {
-  with_begun_album(wedding => {
+  with_album(wedding => {
+    wedding.add_print(p, print_cost)
+    begin(1)
     split_versions(wedding)
     expect wedding.retouch(q) == 2
     before = slots(wedding, album)
@@ -88,7 +88,9 @@ type Gone = removed | canceled
 
 test "a product that no longer has the photo doesn't differ" {
   gone = each(Gone.all)
-  with_begun_album(wedding => {
+  with_album(wedding => {
+    wedding.add_print(p, print_cost)
+    begin(1)
     split_versions(wedding)
     match gone {
       :removed => wedding.change_to([q], print)
@@ -111,7 +113,9 @@ type Dropping = everywhere | naming_the_print | after_an_answer
 
 test "the studio pays for its retouch, if the question was dropped while the album lacked the photo" {
   dropping = each(Dropping.all)
-  with_begun_album(wedding => {
+  with_album(wedding => {
+    wedding.add_print(p, print_cost)
+    begin(1)
     wedding.change_to([q])
     wedding.request(p)
     if dropping is :after_an_answer { _ = wedding.retouch(p) }
@@ -131,7 +135,9 @@ type Open = never_dropped | asked_again | dropped_for_the_print
 
 test "the couple pays for a retouch that came while a request was open" {
   open = each(Open.all)
-  with_begun_album(wedding => {
+  with_album(wedding => {
+    wedding.add_print(p, print_cost)
+    begin(1)
     if open is not :dropped_for_the_print { wedding.change_to([q]) }
     wedding.request(p)
     if open is not :never_dropped { wedding.go_back(p, version: 1, only: [print]) }
@@ -146,7 +152,9 @@ test "the couple pays for a retouch that came while a request was open" {
 
 test "a request stays open while a product that has the photo has yet to drop it" {
   keeps_again = each(false, true)
-  with_begun_album(wedding => {
+  with_album(wedding => {
+    wedding.add_print(p, print_cost)
+    begin(1)
     other = wedding.add_product("framed_print", "Lee", [p])
     wedding.change_to([q])
     wedding.request(p)
@@ -162,7 +170,9 @@ test "a request stays open while a product that has the photo has yet to drop it
 }
 
 test "a request can't be dropped while no product has the photo" {
-  with_begun_album(wedding => {
+  with_album(wedding => {
+    wedding.add_print(p, print_cost)
+    begin(1)
     for product_id in [album, print] { wedding.change_to([q], product_id) }
     wedding.request(p)
     expect wedding.keep([(p, 1)]).status() == 400
@@ -172,7 +182,9 @@ test "a request can't be dropped while no product has the photo" {
 }
 
 test "dropping a question doesn't make the studio's earlier retouch the couple's" {
-  with_begun_album(wedding => {
+  with_album(wedding => {
+    wedding.add_print(p, print_cost)
+    begin(1)
     wedding.change_to([q])
     version = wedding.retouch(p)
     wedding.request(p)
@@ -186,7 +198,8 @@ type Later = takes_the_answer | asks_again
 
 test "a question that was dropped before production doesn't make a later change early" {
   later = each(Later.all)
-  with_album_and_print(wedding => {
+  with_album(wedding => {
+    wedding.add_print(p, print_cost)
     wedding.change_to([q])
     wedding.request(p)
     if later is :takes_the_answer { _ = wedding.retouch(p) }
@@ -203,7 +216,8 @@ test "a question that was dropped before production doesn't make a later change 
 }
 
 test "a request for an earlier version keeps its date in an album that lacked the photo" {
-  with_album_and_print(wedding => {
+  with_album(wedding => {
+    wedding.add_print(p, print_cost)
     expect wedding.recall(1).status() == 204
     wedding.approve([(p, wedding.retouch(p))])
     batch = added(send([album], [(p, 2), (q, 1)]))

@@ -23,8 +23,7 @@ fn approve_second(wedding: Wedding) -> Int {
 // Gives a second order item 2, which is a print of photo 2, whose first version is approved.
 fn second_wedding() -> Wedding {
   other = new_wedding("bo")
-  _ = other.add_product("framed_print", "Couple", [other.add_photo("cake")])
-  other.approve([(2, 1)])
+  other.add_print(other.add_photo("cake"))
   other
 }
 
@@ -94,15 +93,15 @@ test "a flaw that's found as a remake is sent is either the lab's to pay for, or
       }
     })
 
-    expect (statuses == [201, 200] and wedding.costs() == (0, 0, 12_000))
-      or (statuses == [201, 409] and wedding.costs() == (12_000, 0, 0))
+    expect (statuses == [201, 200] and wedding.costs() == (0, 0, 9000))
+      or (statuses == [201, 409] and wedding.costs() == (9000, 0, 0))
   })
 }
 
 test "of two batches that have the same two orders' items, just one goes" {
   with_print(_ => {
     _ = second_wedding()
-    lines: List<(Int, List<(Int, Int)>)> = [(1, [(1, 1)]), (2, [(2, 1)])]
+    lines: List<studio.Line> = [(1, [(1, 1)]), (2, [(2, 1)])]
     statuses = race(i => studio.send_each(if i == 0 { lines } else { lines.reversed() }).status())
     expect statuses.sorted() == [201, 409]
   })
@@ -184,7 +183,7 @@ test "a request isn't made late by waiting for a busy order" {
 
     wedding.approve([(1, wedding.retouch(1))])
     _ = added(send([1], [(1, 2)]))
-    expect wedding.costs() == (0, 12_000, 0)
+    expect wedding.costs() == (0, 9000, 0)
   })
 }
 
@@ -223,7 +222,7 @@ test "on a busy order, who pays for a layout goes by whether it or the start cam
     })
 
     expect wedding.decide(2, accept: true).status() == 204 and send([1], [(1, 1)]).status() == 201
-    expect wedding.costs() == if couples_turn == 0 { (0, 12_000, 0) } else { (12_000, 0, 0) }
+    expect wedding.costs() == if couples_turn == 0 { (0, 9000, 0) } else { (9000, 0, 0) }
   })
 }
 
@@ -244,8 +243,8 @@ test "a correction that races a remake either spares the couple, or is refused" 
     statuses =
       race(i => if i == 0 { send([1], [(1, 2)]).status() } else { correct(1, asked).status() })
     outcome = (statuses, wedding.costs(), studio.starts("/batches/1"))
-    expect outcome == ([201, 200], (0, 12_000, 0), [asked])
-      or outcome == ([201, 409], (12_000, 0, 0), recorded)
+    expect outcome == ([201, 200], (0, 9000, 0), [asked])
+      or outcome == ([201, 409], (9000, 0, 0), recorded)
   })
 }
 
@@ -284,7 +283,7 @@ test "a start can't move onto a change that the couple made while its remake's b
     })
 
     asked = studio.moment_at(other.couple.get("{other.path}/photos/2"), "revisions.1.at")
-    expect asked > studio.sent_at(2) and other.costs() == (12_000, 0, 0)
+    expect asked > studio.sent_at(2) and other.costs() == (9000, 0, 0)
     expect correct(1, asked).text_at("code") == "couple_charged"
     expect correct(1, asked - 1us).status() == 200
   })

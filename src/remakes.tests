@@ -38,7 +38,7 @@ test "a change to a shared photo reaches just the items that have it, each by it
 
     _ = added(send([1], [(kiss, 2), (cake, 1)]))
     _ = added(send([2, 3], [(kiss, 2)]))
-    expect due(wedding) == "" and wedding.costs() == (12_000, 24_000, 0)
+    expect due(wedding) == "" and wedding.costs() == (9000, 18_000, 0)
 
     sent = wedding.couple.get("{wedding.path}/remakes")
     expect sent.int_at("items.size") == 3 and sent.int_at("items.0.replaces_job_id") == 1
@@ -131,6 +131,6 @@ test "a remake that staff send at once is made and charged once" {
     wedding.request(1)
     wedding.approve([(1, wedding.retouch(1))])
     expect tasks.map_index(3, _ => send([1], [(1, 2)]).status()).sorted() == [201, 409, 409]
-    expect wedding.costs() == (12_000, 0, 0) and new_wedding("bo").costs() == (0, 0, 0)
+    expect wedding.costs() == (9000, 0, 0) and new_wedding("bo").costs() == (0, 0, 0)
   })
 }

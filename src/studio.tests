@@ -72,7 +72,7 @@ pub fn Wedding.request(self, photo_id: Int) {
   _ = added(@couple.post("{@path}/photos/{photo_id}/requests", `{"note":"Warmer, please"}`))
 }
 
-pub const remake_cost = 12_000
+pub const remake_cost = 9000
 
 pub fn product_body(
   kind: Str,
@@ -98,8 +98,9 @@ pub fn Wedding.add_product(
   family: Str,
   photo_ids: [Int],
   quantity: Int = 1,
+  cost: Int = remake_cost,
 ) -> Ordered {
-  reply = staff().post("{@path}/products", product_body(kind, family, photo_ids, quantity))
+  reply = staff().post("{@path}/products", product_body(kind, family, photo_ids, quantity, cost))
   id = added(reply)
   Ordered {
     id,
@@ -142,8 +143,10 @@ pub fn Wedding.go_back(self, photo_id: Int, version: Int, only: List<Int>? = non
   expect @keep([(photo_id, version)], only).status() == 200
 }
 
-// Sends a batch of these items, each with its own images.
-pub fn send_each(items: [(Int, List<(Int, Int)>)], client: TestClient = staff()) -> Reply {
+// An item's id, and the images to send for it.
+pub type Line = (Int, List<(Int, Int)>)
+
+pub fn send_each(items: [Line], client: TestClient = staff()) -> Reply {
   lines = items.map(((id, pairs)) => "\{\"item_id\":{id},\"images\":{images(pairs)}\}")
   client.post("/batches", "\{\"lab\":\"Acme\",\"items\":[{lines.join(",")}]\}")
 }
@@ -153,42 +156,41 @@ pub fn send(item_ids: [Int], pairs: [(Int, Int)], client: TestClient = staff()) 
   send_each(item_ids.map(id => (id, copy pairs)), client)
 }
 
+// Adds a print of this photo, and approves its first version.
+pub fn Wedding.add_print(self, photo_id: Int, cost: Int = remake_cost) {
+  _ = @add_product("framed_print", "Couple", [photo_id], cost: cost)
+  @approve([(photo_id, 1)])
+}
+
+// Adds two photos and an album of them, and approves their first versions. Returns a line for each
+// copy.
+pub fn Wedding.add_album(self, copies: Int = 1) -> List<Line> {
+  photo_ids = ["P", "Q"].map(name => @add_photo(name))
+  album = @add_product("main_album", "Couple", photo_ids, copies)
+  firsts = photo_ids.map(id => (id, 1))
+  @approve(firsts)
+  album.item_ids.map(id => (id, copy firsts))
+}
+
 // Runs a scene in which item 1 is a print of photo 1, whose first version is approved.
 pub fn with_print(scene: fn(Wedding)) {
   with_server(() => {
     wedding = new_wedding()
-    _ = wedding.add_product("framed_print", "Couple", [wedding.add_photo("kiss")])
-    wedding.approve([(1, 1)])
+    wedding.add_print(wedding.add_photo("kiss"))
     scene(wedding)
   })
 }
 
-// Runs a scene in which item 1 is an album of photos 1 and 2. It has been sent as job 1 in batch 1,
-// with their first versions.
-pub fn with_album(scene: fn(Wedding)) {
+// The photos of `with_album`.
+pub const p = 1
+pub const q = 2
+
+// Runs a scene in which item 1 is an album of p and q. It has been sent as job 1 in batch 1, with
+// their first versions, and so have any other copies.
+pub fn with_album(copies: Int = 1, scene: fn(Wedding)) {
   with_server(() => {
     wedding = new_wedding()
-    _ = wedding.add_product("main_album", "Couple", ["kiss", "cake"].map(n => wedding.add_photo(n)))
-    wedding.approve([(1, 1), (2, 1)])
-    _ = added(send([1], [(1, 1), (2, 1)]))
-    scene(wedding)
-  })
-}
-
-// Runs a scene in which item 1 is an album of photos 1 and 2 that costs 9,000 to remake, and item 2
-// is a print of photo 1 that costs 2,000. Both are approved, and the album is job 1 in batch 1.
-pub fn with_album_and_print(scene: fn(Wedding)) {
-  with_server(() => {
-    wedding = new_wedding()
-    photos = ["P", "Q"].map(name => wedding.add_photo(name))
-    bodies = [
-      product_body("main_album", "Couple", photos, quantity: 1, cost: 9000),
-      product_body("framed_print", "Couple", photos[..1], quantity: 1, cost: 2000),
-    ]
-
-    for body in bodies { _ = added(staff().post("{wedding.path}/products", body)) }
-    wedding.approve([(1, 1), (2, 1)])
-    _ = added(send([1], [(1, 1), (2, 1)]))
+    _ = added(send_each(wedding.add_album(copies)))
     scene(wedding)
   })
 }
