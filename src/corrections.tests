@@ -9,13 +9,6 @@ import ./studio {
 with scenarios
 with Keys, keys.KeyChecks = studio.fake_keys()
 
-// The payer and the cause of the first remake in the list at this path.
-fn bill(wedding: Wedding, path: Str = "remakes/due") -> Text {
-  reply = wedding.couple.get("{wedding.path}/{path}")
-  expect reply.int_at("items.0.mismatches.size") == 1
-  "{reply.text_at("items.0.payer")}: {reply.text_at("items.0.mismatches.0.cause")}"
-}
-
 fn refusal(reply: Reply) -> Text { "{reply.status()} {reply.text_at("code")}" }
 
 test "a corrected job shows its new start, and has still begun" {
@@ -40,9 +33,11 @@ test "a remake that's due is judged by the corrected start" {
     sent = sent_at(1)
     begin(1)
     asked = wedding.dated_change(p)
-    expect bill(wedding) == "couple: late_change"
-    expect correct(1, asked).status() == 200 and bill(wedding) == "studio: early_change"
-    expect correct(1, sent).status() == 200 and bill(wedding) == "couple: late_change"
+    expect wedding.due() == ["item 1: couple pays for late_change {p}"]
+    expect correct(1, asked).status() == 200
+      and wedding.due() == ["item 1: studio pays for early_change {p}"]
+    expect correct(1, sent).status() == 200
+      and wedding.due() == ["item 1: couple pays for late_change {p}"]
     expect correct(1, asked).status() == 200 and send([1], [(p, 2), (q, 1)]).status() == 201
     expect wedding.costs() == (0, 9000, 0)
   })
@@ -53,8 +48,9 @@ test "an earlier start makes a layout change late" {
     sent = sent_at(1)
     wedding.change_to([q, p])
     begin(1)
-    expect bill(wedding) == "studio: early_layout_change"
-    expect correct(1, sent).status() == 200 and bill(wedding) == "couple: late_layout_change"
+    expect wedding.due() == ["item 1: studio pays for early_layout_change"]
+    expect correct(1, sent).status() == 200
+      and wedding.due() == ["item 1: couple pays for late_layout_change"]
     expect send([1], [(q, 1), (p, 1)]).status() == 201 and wedding.costs() == (9000, 0, 0)
   })
 }
@@ -94,7 +90,8 @@ test "a remake that the studio paid for stays its own, when the replaced job is 
     expect send([1], [(p, 2), (q, 1)]).status() == 201
     expect correct(1, sent).json_at("job_ids") == "[1]"
     expect starts("{wedding.path}/items/1") == [sent, none] and wedding.status(1) == "at_lab"
-    expect wedding.costs() == (0, 9000, 0) and bill(wedding, "remakes") == "studio: early_change"
+    expect wedding.costs() == (0, 9000, 0)
+      and wedding.remade() == ["item 1: studio pays for early_change {p}"]
   })
 }
 
@@ -201,7 +198,7 @@ test "a change that the couple didn't pay for doesn't stop a correction" {
     asked = wedding.dated_change(q)
     expect wedding.inspect(1, [(p, 2), (q, 1)]).status() == 200
     remake(wedding)
-    expect bill(wedding, "remakes") == "couple: late_change"
+    expect wedding.remade() == ["item 1: couple pays for late_change {q}"]
     expect refusal(correct(1, asked)) == charged and correct(1, asked - 1us).status() == 200
   })
 }

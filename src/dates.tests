@@ -5,7 +5,7 @@ import sql
 import tasks
 import server/scenarios { TestClient, set_peer, wait }
 import server/test_db
-import ./studio { Wedding, due, moment_at, new_wedding, staff, with_album }
+import ./studio { Wedding, moment_at, new_wedding, staff, with_album }
 
 with scenarios
 with Keys, keys.KeyChecks = studio.fake_keys()
@@ -43,7 +43,7 @@ test "a request isn't made late by a crowd at another order" {
     sent = behind_crowd(new_wedding("bo"), crowd: 20, () => wedding.request(1))
     begin_at(sent + 1s)
     wedding.approve([(1, wedding.retouch(1))])
-    expect due(wedding) == "studio: early_change 1"
+    expect wedding.due() == ["item 1: studio pays for early_change 1"]
     dated = moment_at(wedding.couple.get("{wedding.path}/photos/1"), "revisions.1.at")
     expect sent <= dated < sent + 500ms
   })
@@ -57,7 +57,7 @@ test "a proposal isn't made late by a crowd at another order" {
 
     begin_at(sent + 1s)
     expect wedding.decide(2, accept: true).status() == 204
-    expect due(wedding) == "studio: early_layout_change"
+    expect wedding.due() == ["item 1: studio pays for early_layout_change"]
   })
 }
 
@@ -144,6 +144,6 @@ test "a change dates from the request that arrived first, though another was sav
     saved_second = moment_at(wedding.couple.get("{wedding.path}/photos/1"), "revisions.2.at")
     expect saved_second < sent + 500ms
     wedding.approve([(1, wedding.retouch(1))])
-    expect due(wedding) == "studio: early_change 1"
+    expect wedding.due() == ["item 1: studio pays for early_change 1"]
   })
 }

@@ -1,4 +1,3 @@
-import json
 import keys
 import tasks
 import server/db { Schema }
@@ -6,7 +5,7 @@ import server/scenarios
 import server/test_db
 import ./database
 import ./main
-import ./studio { Wedding, added, begin, due, send, staff, with_album, with_print }
+import ./studio { Wedding, added, begin, causes, send, staff, with_album, with_print }
 
 with scenarios
 with Keys, keys.KeyChecks = studio.fake_keys()
@@ -41,26 +40,17 @@ test "the lab pays for its misprint, and the remake takes the original's place" 
   })
 }
 
-// Inspects an album's job, and returns who would pay, with each cause and any photo.
-fn verdict(wedding: Wedding, arrived: [(Int, Int)], defects: [Str]) -> Text {
-  reply = json.parse(wedding.inspect(1, arrived, defects).body)
-  var causes = List<Text>()
-  for found in reply.at("mismatches").items() {
-    causes.push(
-      "{found.at("cause").text()}{found.at("photo_id").opt_int().map(id => " {id}") else ""}"
-    )
-  }
-
-  payer = wedding.couple.get("{wedding.path}/remakes/due").text_at("items.0.payer")
-  "{payer}: {causes.join(", ")}"
-}
-
 test "the studio pays for an album that it ruined, however few of its images are left" {
   with_album(wedding => {
     begin(1)
-    expect verdict(wedding, [(1, 1)], []) == "lab: missing_image 2"
-    expect verdict(wedding, [], ["damaged_at_studio"]) == "studio: damaged_at_studio"
-    expect verdict(wedding, [(1, 1)], ["damaged_at_studio"]) == "studio: damaged_at_studio"
+    expect causes(wedding.inspect(1, [(1, 1)])) == "missing_image 2"
+    expect wedding.due() == ["item 1: lab pays for missing_image 2"]
+
+    remains: List<List<(Int, Int)>> = [[], [(1, 1)]]
+    for arrived in remains {
+      expect causes(wedding.inspect(1, arrived, ["damaged_at_studio"])) == "damaged_at_studio"
+      expect wedding.due() == ["item 1: studio pays for damaged_at_studio"]
+    }
 
     _ = added(send([1], [(1, 1), (2, 1)]))
     expect wedding.costs() == (0, 9000, 0)
@@ -71,8 +61,9 @@ test "the lab pays for a misprint in what's left of an album that the studio rui
   with_album(wedding => {
     begin(1)
     wedding.go_back(2, version: wedding.retouch(2) - 1)
-    expect verdict(wedding, [(2, 2)], ["damaged_at_studio"])
-      == "lab: wrong_version 2, damaged_at_studio"
+    found = wedding.inspect(1, [(2, 2)], ["damaged_at_studio"])
+    expect causes(found) == "wrong_version 2, damaged_at_studio"
+    expect wedding.due() == ["item 1: lab pays for wrong_version 2, damaged_at_studio"]
   })
 }
 
@@ -114,7 +105,7 @@ test "a job that's waiting at the lab needs a recall while a photo awaits approv
     families = wedding.couple.get("{wedding.path}/families")
     expect families.text_at("items.0.awaiting_production.0.status") == "needs_recall"
     expect staff().get("/board").json_at("items.0.families") == families.json_at("items")
-    expect wedding.couple.get("{wedding.path}/remakes/due").int_at("items.size") == 0
+    expect wedding.due().is_empty()
 
     wedding.go_back(1, version: 1)
     expect wedding.status(1) == "at_lab"
@@ -140,9 +131,7 @@ test "a job that needs a recall can still be begun, and the studio then pays" {
     begin(1)
     expect wedding.status(1) == "in_production"
     wedding.approve([(1, wedding.retouch(1))])
-    due = wedding.couple.get("{wedding.path}/remakes/due")
-    expect due.text_at("items.0.payer") == "studio" and due.int_at("items.0.mismatches.size") == 1
-    expect due.text_at("items.0.mismatches.0.cause") == "early_change"
+    expect wedding.due() == ["item 1: studio pays for early_change 1"]
   })
 }
 
@@ -171,7 +160,7 @@ fn with_delivered_album(scene: fn(Wedding)) {
 
 fn deliver_again(wedding: Wedding) {
   expect wedding.inspect(1, [(1, 1), (2, 1)]).text_at("status") == "ready_to_deliver"
-  expect due(wedding) == "nothing"
+  expect wedding.due().is_empty()
   families = wedding.couple.get("{wedding.path}/families")
   expect families.int_at("items.0.awaiting_delivery.0.item_id") == 1
   expect wedding.deliver(1).status() == 204 and wedding.status(1) == "delivered"
@@ -183,8 +172,8 @@ test "a defect takes a delivery back, so an album that turns out right is delive
   with_delivered_album(wedding => {
     arrived: List<(Int, Int)> = if defect == "lost_in_transit" { [] } else { [(1, 1), (2, 1)] }
     expect wedding.inspect(1, arrived, [defect]).text_at("status") == "ready_to_remake"
-    expect due(wedding)
-      == "{if defect == "damaged_at_studio" { "studio" } else { "lab" }}: {defect}"
+    payer = if defect == "damaged_at_studio" { "studio" } else { "lab" }
+    expect wedding.due() == ["item 1: {payer} pays for {defect}"]
     expect wedding.deliver(1).status() == 409
     deliver_again(wedding)
   })
@@ -249,7 +238,8 @@ test "a loss that an older build recorded takes the delivery back, and no other 
       expect wedding.costs() == (0, 0, 9000) and wedding.recall(3).status() == 204
     }
 
-    expect wedding.status(2) == "delivered" and due(wedding) == "lab: lost_in_transit"
+    expect wedding.status(2) == "delivered"
+      and wedding.due() == ["item 1: lab pays for lost_in_transit"]
     deliver_again(wedding)
   })
 }

@@ -1,7 +1,7 @@
 // Whole stories of an album whose layout changes after it has gone to the lab.
 import keys
 import server/scenarios { Reply }
-import ./studio { Wedding, added, begin, causes, due, new_wedding, p, q, send, staff, with_album }
+import ./studio { Wedding, added, begin, causes, new_wedding, p, q, send, staff, with_album }
 
 with scenarios
 with Keys, keys.KeyChecks = studio.fake_keys()
@@ -20,7 +20,8 @@ test "the couple pays to swap a photo after the lab has begun" {
 
     late = `[{"step":"layout","cause":"late_layout_change"}]`
     expect wedding.decide(2, accept: true).status() == 204
-    expect wedding.status(1) == "needs_approval" and due(wedding) == "couple: late_layout_change"
+    expect wedding.status(1) == "needs_approval"
+      and wedding.due() == ["item 1: couple pays for late_layout_change"]
     expect trail(wedding).json_at("mismatches") == late
 
     wedding.approve(firsts([r]))
@@ -47,7 +48,8 @@ test "the studio pays for a layout that was proposed before the start, and accep
     expect wedding.propose([q, p]).status() == 201
     begin(1)
     expect wedding.decide(3, accept: true).status() == 204
-    expect wedding.status(1) == "ready_to_remake" and due(wedding) == "studio: early_layout_change"
+    expect wedding.status(1) == "ready_to_remake"
+      and wedding.due() == ["item 1: studio pays for early_layout_change"]
 
     listed = wedding.couple.get("{wedding.path}/products/1/layouts")
     expect [0, 1, 2].map(at => listed.text_at("items.{at}.state")).join(" ")
@@ -70,11 +72,11 @@ test "the studio pays for its own proposal, until the job's layout is current ag
     expect wedding.propose([p, p]).status() == 400 and wedding.propose([]).status() == 400
 
     wedding.change_to([q])
-    expect due(wedding) == "studio: studio_layout_change"
+    expect wedding.due() == ["item 1: studio pays for studio_layout_change"]
     wedding.change_to([p, q])
-    expect wedding.status(1) == "in_production" and due(wedding) == "nothing"
+    expect wedding.status(1) == "in_production" and wedding.due().is_empty()
     wedding.change_to([p])
-    expect due(wedding) == "couple: late_layout_change"
+    expect wedding.due() == ["item 1: couple pays for late_layout_change"]
   })
 }
 
@@ -85,7 +87,7 @@ test "the lab pays for a photo that it left out, though the couple has since dro
     wedding.change_to([p, r])
     wedding.approve(firsts([r]))
     expect causes(wedding.inspect(1, firsts([p]))) == "late_layout_change, missing_image {q}"
-    expect due(wedding) == "lab: late_layout_change, missing_image {q}"
+    expect wedding.due() == ["item 1: lab pays for late_layout_change, missing_image {q}"]
   })
 }
 
@@ -105,9 +107,9 @@ test "a retouch only counts while its photo is in the layout" {
     begin(1)
     wedding.approve([(q, wedding.retouch(q))])
     wedding.change_to([q, p])
-    expect due(wedding) == "studio: late_layout_change, studio_retouch {q}"
+    expect wedding.due() == ["item 1: studio pays for studio_retouch {q}, late_layout_change"]
     wedding.change_to([p])
-    expect due(wedding) == "couple: late_layout_change"
+    expect wedding.due() == ["item 1: couple pays for late_layout_change"]
 
     expect wedding.retouch(q) == 3 and wedding.status(1) == "ready_to_remake"
     third = `{"images":[{"photo_id":2,"version":3}]}`

@@ -1,7 +1,7 @@
 // Whole stories of a couple who asks about a photo that's in several products, and drops that.
 import keys
 import server/scenarios
-import ./studio { Wedding, added, begin, due, p, q, send, staff, with_album }
+import ./studio { Wedding, added, begin, p, q, send, staff, with_album }
 
 with scenarios
 with Keys, keys.KeyChecks = studio.fake_keys()
@@ -45,7 +45,7 @@ test "where products differ, a question has to be dropped for each by name" {
 
     wedding.go_back(p, version: 1, only: [album])
     wedding.go_back(p, version: 2, only: [print])
-    expect due(wedding) == "nothing"
+    expect wedding.due().is_empty()
   })
 }
 
@@ -55,9 +55,9 @@ test "products that differ can all take the newest version, or one that none of 
     begin(1)
     wedding.go_back(p, wedding.retouch(p), only: [print])
     wedding.approve([(p, 2)])
-    expect due(wedding) == "studio: studio_retouch 1"
+    expect wedding.due() == ["item 1: studio pays for studio_retouch 1"]
     wedding.go_back(p, version: 1)
-    expect due(wedding) == "nothing"
+    expect wedding.due().is_empty()
 
     // A product that has no version approved doesn't differ.
     _ = wedding.add_product("framed_print", "Lee", [p])
@@ -105,7 +105,7 @@ test "a product that no longer has the photo doesn't differ" {
 // The couple puts P back in the album, and approves this version of it there.
 fn put_back(wedding: Wedding, version: Int) {
   wedding.change_to([p, q])
-  expect due(wedding) == "nothing"
+  expect wedding.due().is_empty()
   wedding.go_back(p, version, only: [album])
 }
 
@@ -125,7 +125,7 @@ test "the studio pays for its retouch, if the question was dropped while the alb
     version = wedding.retouch(p)
     wedding.change_to([p, q])
     wedding.approve([(p, version)])
-    expect due(wedding) == "studio: studio_retouch 1"
+    expect wedding.due() == ["item 1: studio pays for studio_retouch 1"]
     _ = added(send([album], [(p, version), (q, 1)]))
     expect wedding.costs() == (0, 9000, 0)
   })
@@ -146,7 +146,7 @@ test "the couple pays for a retouch that came while a request was open" {
     version = wedding.retouch(p)
     if open is not :dropped_for_the_print { wedding.change_to([p, q]) }
     wedding.approve([(p, version)])
-    expect due(wedding) == "couple: late_change 1"
+    expect wedding.due() == ["item 1: couple pays for late_change 1"]
   })
 }
 
@@ -164,8 +164,13 @@ test "a request stays open while a product that has the photo has yet to drop it
     expect staff().delete("{wedding.path}/products/{other.id}").status() == 204
     if keeps_again { expect wedding.keep([(p, 1)]).int_at("recorded") == 0 }
     put_back(wedding, wedding.retouch(p))
-    expect due(wedding)
-      == if keeps_again { "studio: studio_retouch 1" } else { "couple: late_change 1" }
+    bill = if keeps_again {
+      "studio pays for studio_retouch"
+    } else {
+      "couple pays for late_change"
+    }
+
+    expect wedding.due() == ["item 1: {bill} 1"]
   })
 }
 
@@ -177,7 +182,7 @@ test "a request can't be dropped while no product has the photo" {
     wedding.request(p)
     expect wedding.keep([(p, 1)]).status() == 400
     put_back(wedding, wedding.retouch(p))
-    expect due(wedding) == "couple: late_change 1"
+    expect wedding.due() == ["item 1: couple pays for late_change 1"]
   })
 }
 
@@ -190,7 +195,7 @@ test "dropping a question doesn't make the studio's earlier retouch the couple's
     wedding.request(p)
     wedding.go_back(p, version: 1)
     put_back(wedding, version)
-    expect due(wedding) == "studio: studio_retouch 1"
+    expect wedding.due() == ["item 1: studio pays for studio_retouch 1"]
   })
 }
 
@@ -211,7 +216,7 @@ test "a question that was dropped before production doesn't make a later change 
     }
 
     put_back(wedding, version: 2)
-    expect due(wedding) == "couple: late_change 1"
+    expect wedding.due() == ["item 1: couple pays for late_change 1"]
   })
 }
 
@@ -226,6 +231,6 @@ test "a request for an earlier version keeps its date in an album that lacked th
     wedding.go_back(p, version: 1)
     begin(batch)
     put_back(wedding, version: 1)
-    expect due(wedding) == "studio: early_change 1"
+    expect wedding.due() == ["item 1: studio pays for early_change 1"]
   })
 }

@@ -205,8 +205,8 @@ test "on a busy order, who pays goes by whether the couple or the start called f
     })
 
     if way is :asking { wedding.approve([(1, wedding.retouch(1))]) }
-    payer = wedding.couple.get("{wedding.path}/remakes/due").text_at("items.0.payer")
-    expect payer == if couples_turn == 0 { "studio" } else { "couple" }
+    bill = if couples_turn == 0 { "studio pays for early" } else { "couple pays for late" }
+    expect wedding.due() == ["item 1: {bill}_change 1"]
   })
 }
 
@@ -232,7 +232,7 @@ test "a couple can't date a request early by sending it slowly" {
     slow = Wedding { ..copy wedding, couple: wedding.couple.with_slow_body(10s) }
     _ = tasks.map_index(2, i => if i == 0 { slow.request(1) } else { begin(batch) })
     wedding.approve([(1, wedding.retouch(1))])
-    expect wedding.couple.get("{wedding.path}/remakes/due").text_at("items.0.payer") == "couple"
+    expect wedding.due() == ["item 1: couple pays for late_change 1"]
   })
 }
 

@@ -8,16 +8,6 @@ import ./studio {
 with scenarios
 with Keys, keys.KeyChecks = studio.fake_keys()
 
-// Each item that needs a remake, with its payer.
-fn due(wedding: Wedding) -> Text {
-  reply = wedding.couple.get("{wedding.path}/remakes/due")
-  lines = List.filled_by(reply.int_at("items.size"), i => {
-    "{reply.int_at("items.{i}.item_id")}:{reply.text_at("items.{i}.payer")}"
-  })
-
-  lines.join(" ")
-}
-
 test "a change to a shared photo reaches just the items that have it, each by its own start" {
   with_server(() => {
     wedding = new_wedding()
@@ -33,12 +23,17 @@ test "a change to a shared photo reaches just the items that have it, each by it
     wedding.request(kiss)
     begin(parents)
     wedding.approve([(kiss, wedding.retouch(kiss))])
-    expect due(wedding) == "1:couple 2:studio 3:studio"
+    expect wedding.due() == [
+      "item 1: couple pays for late_change 1",
+      "item 2: studio pays for early_change 1",
+      "item 3: studio pays for early_change 1",
+    ]
+
     expect wedding.costs() == (0, 0, 0)
 
     _ = added(send([1], [(kiss, 2), (cake, 1)]))
     _ = added(send([2, 3], [(kiss, 2)]))
-    expect due(wedding) == "" and wedding.costs() == (9000, 18_000, 0)
+    expect wedding.due().is_empty() and wedding.costs() == (9000, 18_000, 0)
 
     sent = wedding.couple.get("{wedding.path}/remakes")
     expect sent.int_at("items.size") == 3 and sent.int_at("items.0.replaces_job_id") == 1
@@ -51,7 +46,7 @@ test "the studio pays for its own retouch, though the couple approves it late" {
   with_print(wedding => {
     begin(added(send([1], [(1, 1)])))
     wedding.approve([(1, wedding.retouch(1))])
-    expect due(wedding) == "1:studio"
+    expect wedding.due() == ["item 1: studio pays for studio_retouch 1"]
   })
 }
 
@@ -65,10 +60,10 @@ test "the studio pays for its own retouch, after a request that was only met for
     second = studio.images([(1, wedding.retouch(1))])
     just_other = "\{\"images\":{second},\"product_ids\":[{other.id}]\}"
     expect wedding.couple.post("{wedding.path}/approvals", just_other).status() == 200
-    expect due(wedding) == "2:couple"
+    expect wedding.due() == ["item 2: couple pays for late_change 1"]
 
     wedding.approve([(1, wedding.retouch(1))])
-    expect due(wedding) == "1:studio 2:studio"
+    expect wedding.due() == [1, 2].map(id => "item {id}: studio pays for studio_retouch 1")
   })
 }
 
@@ -79,9 +74,9 @@ test "what counts is when production began, and not when staff recorded that" {
     wait(1m)
     wedding.request(1)
     wedding.approve([(1, wedding.retouch(1))])
-    expect due(wedding) == ""
+    expect wedding.due().is_empty()
     expect staff().post("/batches/{batch}/start", "\{\"began_at\":{sent_at}\}").status() == 200
-    expect due(wedding) == "1:couple"
+    expect wedding.due() == ["item 1: couple pays for late_change 1"]
   })
 }
 
@@ -94,7 +89,7 @@ test "a request at the very moment that production began isn't late" {
     wait(1m)
     wedding.approve([(1, wedding.retouch(1))])
     expect staff().post("/batches/{batch}/start", "\{\"began_at\":{asked_at}\}").status() == 200
-    expect due(wedding) == "1:studio"
+    expect wedding.due() == ["item 1: studio pays for early_change 1"]
   })
 }
 
@@ -105,7 +100,7 @@ test "a change that's undone before the remake is sent costs nothing" {
     wedding.approve([(1, wedding.retouch(1))])
     back = `{"images":[{"photo_id":1,"version":1,"seen_revision":3}]}`
     expect wedding.couple.post("{wedding.path}/approvals", back).status() == 200
-    expect due(wedding) == "" and send([1], [(1, 1)]).text_at("code") == "in_production"
+    expect wedding.due().is_empty() and send([1], [(1, 1)]).text_at("code") == "in_production"
   })
 }
 
@@ -121,7 +116,7 @@ test "a photo is put back by approving its first version, and not by uploading t
 
     wedding.go_back(1, version: 1)
     expect wedding.status(1) == "in_production"
-    expect due(wedding) == "" and wedding.costs() == (0, 0, 0)
+    expect wedding.due().is_empty() and wedding.costs() == (0, 0, 0)
   })
 }
 

@@ -212,23 +212,29 @@ pub fn Wedding.costs(self) -> (Int, Int, Int) {
   (reply.int_at("couple_cents"), reply.int_at("studio_cents"), reply.int_at("lab_cents"))
 }
 
-data Shown is Json { cause: Text, photo_id: Int? = none }
+data ShownMismatch { cause: Text, photo_id: Int? = none }
+data ShownMismatches is Json { mismatches: List<ShownMismatch> }
+data ShownRemake { item_id: Int, payer: Text, mismatches: List<ShownMismatch> }
+data ShownRemakes is Json { items: List<ShownRemake> }
 
-// Each mismatch's cause and any photo, sorted.
-pub fn causes(reply: Reply, at: Str = "mismatches") -> Text {
-  json.decode<List<Shown>>(reply.json_at(at))
-    .map(each => "{each.cause}{each.photo_id.map(id => " {id}") else ""}")
-    .sorted()
-    .join(", ")
+fn describe(mismatches: [ShownMismatch]) -> Text {
+  mismatches.map(each => "{each.cause}{each.photo_id.map(id => " {id}") else ""}").join(", ")
 }
 
-// The payer and the causes of the order's one due remake, if it has any.
-pub fn due(wedding: Wedding) -> Text {
-  reply = wedding.couple.get("{wedding.path}/remakes/due")
-  if reply.int_at("items.size") == 0 { return "nothing" }
-  expect reply.int_at("items.size") == 1
-  "{reply.text_at("items.0.payer")}: {causes(reply, "items.0.mismatches")}"
+// The cause and any photo of each mismatch that an inspection or an item shows.
+pub fn causes(reply: Reply) -> Text {
+  describe(json.decode<ShownMismatches>(reply.body).mismatches)
 }
+
+// Each reads like "item 1: couple pays for late_change 2", where 2 is the photo.
+fn Wedding.remakes_at(self, path: Str) -> List<Text> {
+  json.decode<ShownRemakes>(@couple.get("{@path}/{path}").body).items.map(remake => {
+    "item {remake.item_id}: {remake.payer} pays for {describe(remake.mismatches)}"
+  })
+}
+
+pub fn Wedding.due(self) -> List<Text> { @remakes_at("remakes/due") }
+pub fn Wedding.remade(self) -> List<Text> { @remakes_at("remakes") }
 
 pub fn Wedding.inspect(self, job_id: Int, pairs: [(Int, Int)], defects: [Str] = []) -> Reply {
   names = defects.map(defect => json.quote(defect)).join(",")
