@@ -1,4 +1,3 @@
-import json
 import keys
 import server/db
 import server/scenarios { Reply }
@@ -10,15 +9,6 @@ with Keys, keys.KeyChecks = studio.fake_keys()
 
 fn post(wedding: Wedding, body: Str) -> Reply {
   wedding.couple.post("{wedding.path}/approvals", body)
-}
-
-// Approves these photos' versions for every product. Each photo has had `seen` revisions.
-fn choose(wedding: Wedding, pairs: [(Int, Int)], seen: Int) -> Reply {
-  choices = pairs.map(((id, version)) => {
-    json.object().put("photo_id", id).put("version", version).put("seen_revision", seen).finish()
-  })
-
-  post(wedding, "\{\"images\":[{choices.join(",")}]\}")
 }
 
 fn first_slot(wedding: Wedding, product_id: Int) -> Text {
@@ -124,19 +114,19 @@ test "each product's limit only stops a call that changes a version in it" {
     expect post(wedding, elsewhere).int_at("recorded") == 1
 
     // Product 3 is full. This keeps one version there, but changes the other.
-    expect choose(wedding, [(1, 1), (2, 2)], seen: 2).text_at("code") == "products_differ"
-    expect wedding.keep([(1, 1), (2, 2)], only: [1, 2, 3]).text_at("code") == "over_quota"
+    expect wedding.try_keep([(1, 1), (2, 2)], seen: 2).text_at("code") == "products_differ"
+    expect wedding.try_keep([(1, 1), (2, 2)], only: [1, 2, 3]).text_at("code") == "over_quota"
     expect first_slot(wedding, 3).contains(`"awaits_approval":true`)
 
     // This is only a change in product 1, and it takes product 3 above its limit.
-    expect wedding.keep([(1, 1), (2, 1)], only: [1, 2, 3]).int_at("recorded") == 4
-    expect choose(wedding, [(1, 1), (2, 1)], seen: 2).int_at("recorded") == 0
-    expect choose(wedding, [(2, 2)], seen: 2).text_at("code") == "over_quota"
+    expect wedding.try_keep([(1, 1), (2, 1)], only: [1, 2, 3]).int_at("recorded") == 4
+    expect wedding.try_keep([(1, 1), (2, 1)], seen: 2).int_at("recorded") == 0
+    expect wedding.try_keep([(2, 2)], seen: 2).text_at("code") == "over_quota"
 
     // Nor does product 3 stop a call that names none of its photos.
     rings = wedding.add_photo("rings")
     _ = wedding.add_product("framed_print", "Lee", [rings])
-    expect choose(wedding, [(rings, 1)], seen: 1).int_at("recorded") == 1
+    expect wedding.try_keep([(rings, 1)], seen: 1).int_at("recorded") == 1
   })
 }
 
@@ -148,7 +138,7 @@ test "a lost album is remade, though its product has used all of its approvals" 
     for id in photos { _ = wedding.retouch(id) }
     _ = wedding.add_product("main_album", "Couple", photos)
     for turn in 0..20 {
-      expect choose(wedding, photos.map(id => (id, 2 - turn % 2)), seen: 2).int_at("recorded")
+      expect wedding.try_keep(photos.map(id => (id, 2 - turn % 2)), seen: 2).int_at("recorded")
         == 500
     }
 
@@ -157,9 +147,9 @@ test "a lost album is remade, though its product has used all of its approvals" 
     expect wedding.inspect(1, [], ["lost_in_transit"]).status() == 200
     wedding.request(1)
 
-    refusal = choose(wedding, [(1, 2)], seen: 3)
+    refusal = wedding.try_keep([(1, 2)], seen: 3)
     expect refusal.status() == 409 and refusal.text_at("code") == "over_quota"
-    again = choose(wedding, [(1, 1)], seen: 3)
+    again = wedding.try_keep([(1, 1)], seen: 3)
     expect again.status() == 200 and again.int_at("recorded") == 1
     expect wedding.status(1) == "ready_to_remake"
     expect send([1], firsts).status() == 201 and wedding.costs() == (0, 0, 9000)
@@ -171,8 +161,8 @@ test "the approvals of a photo that was removed still count toward its product's
     wedding.approve([(1, 1)])
     repeat_approvals(2, times: 9998)
     wedding.change_to([2], product_id: 2)
-    expect choose(wedding, [(2, 1)], seen: 1).int_at("recorded") == 1
-    expect choose(wedding, [(2, wedding.retouch(2))], seen: 2).text_at("code") == "over_quota"
-    expect choose(wedding, [(2, 1)], seen: 2).int_at("recorded") == 1
+    expect wedding.try_keep([(2, 1)], seen: 1).int_at("recorded") == 1
+    expect wedding.try_keep([(2, wedding.retouch(2))], seen: 2).text_at("code") == "over_quota"
+    expect wedding.try_keep([(2, 1)], seen: 2).int_at("recorded") == 1
   })
 }

@@ -127,7 +127,7 @@ fn change(wedding: Wedding, changed: Changed) -> Moment {
 }
 
 fn undo(wedding: Wedding, changed: Changed) {
-  if changed is :version { wedding.go_back(p, version: 1) } else { wedding.change_to([p, q]) }
+  if changed is :version { wedding.keep(p, version: 1) } else { wedding.change_to([p, q]) }
 }
 
 // Sends an item again, as it's now approved.

@@ -151,7 +151,7 @@ test "the database never lets a charge change, or what it rests on" {
 test "the database never opens a dropped request again" {
   with_print(wedding => {
     wedding.request(1)
-    wedding.go_back(1, version: 1)
+    wedding.keep(1, version: 1)
     expect outcome(["update dropped_request set revision = 9"]) == "drop_is_final"
     expect outcome(["delete from dropped_request"]) == "drop_is_kept"
   })
@@ -200,7 +200,7 @@ test "the database doesn't charge the couple for a late change that they undid" 
   with_album(wedding => {
     begin(1)
     wedding.change(1)
-    wedding.go_back(1, version: 1)
+    wedding.keep(1, version: 1)
     expect forge_remake([(1, 1), (2, 1)], "couple") == unfair
 
     wedding.approve([(2, wedding.retouch(2))])
@@ -228,7 +228,7 @@ test "the database doesn't charge the couple if the album was out of date anyway
     expect forge_remake(wanted, "couple") == unfair
 
     // Once that's undone, a late change is the only cause.
-    wedding.go_back(photo, version: 1)
+    wedding.keep(photo, version: 1)
     wedding.change(1)
     expect forge_remake([(1, if photo == 1 { 4 } else { 3 }), (2, 1)], "couple") == "saved"
   })
@@ -237,8 +237,7 @@ test "the database doesn't charge the couple if the album was out of date anyway
 test "the database doesn't charge the couple for an album that was badly made" {
   with_album(wedding => {
     begin(1)
-    _ = wedding.retouch(2)
-    wedding.go_back(2, version: 1)
+    wedding.decline_retouch(2)
     wedding.change(1)
     bad: List<(List<(Int, Int)>, List<Str>)> = [
       ([(1, 1), (2, 2)], []),
@@ -447,7 +446,7 @@ test "the database doesn't move a start onto a change that the couple was charge
       }
 
       wait(1s)
-      if changed is :version { wedding.go_back(1, version: 1) } else { wedding.change_to([1, 2]) }
+      if changed is :version { wedding.keep(1, version: 1) } else { wedding.change_to([1, 2]) }
       wait(1s)
     }
 

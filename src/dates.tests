@@ -68,10 +68,7 @@ fn Dated.call(self, wedding: Wedding, staff_client: TestClient) {
   match self {
     :request => wedding.request(1)
     :proposal => expect wedding.propose([2]).status() == 201
-    :approval => {
-      body = `{"images":[{"photo_id":2,"version":2,"seen_revision":2}]}`
-      expect wedding.couple.post("{wedding.path}/approvals", body).status() == 200
-    }
+    :approval => expect wedding.try_keep([(2, 2)], seen: 2).status() == 200
     :batch => _ = studio.added(studio.send([2], [(1, 1)], staff_client))
     :start => expect staff_client.post("/batches/1/start", `{}`).status() == 200
   }
@@ -96,7 +93,7 @@ test "a call is dated when all of it has arrived, whatever holds it up" {
   (dated, delay) = (each(Dated.all), each(Delay.all))
   with_album(wedding => {
     wedding.add_print(1)
-    wedding.go_back(2, version: wedding.retouch(2) - 1)
+    wedding.decline_retouch(2)
     arrived = match delay {
       :crowd_at_own_order => behind_crowd(wedding, crowd: 50, () => dated.call(wedding, staff()))
       :crowd_at_other_order =>

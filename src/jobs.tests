@@ -60,7 +60,7 @@ test "the studio pays for an album that it ruined, however few of its images are
 test "the lab pays for a misprint in what's left of an album that the studio ruined" {
   with_album(wedding => {
     begin(1)
-    wedding.go_back(2, version: wedding.retouch(2) - 1)
+    wedding.decline_retouch(2)
     found = wedding.inspect(1, [(2, 2)], ["damaged_at_studio"])
     expect causes(found) == "wrong_version 2, damaged_at_studio"
     expect wedding.due() == ["item 1: lab pays for wrong_version 2, damaged_at_studio"]
@@ -107,7 +107,7 @@ test "a job that's waiting at the lab needs a recall while a photo awaits approv
     expect staff().get("/board").json_at("items.0.families") == families.json_at("items")
     expect wedding.due().is_empty()
 
-    wedding.go_back(1, version: 1)
+    wedding.keep(1, version: 1)
     expect wedding.status(1) == "at_lab"
     expect wedding.retouch(2) == 2 and wedding.status(1) == "needs_recall"
     expect wedding.recall(1).status() == 204 and wedding.status(1) == "needs_approval"
@@ -184,7 +184,7 @@ test "nothing but a defect takes a delivery back" {
     expect wedding.inspect(1, [(1, 1), (2, 1)]).text_at("status") == "delivered"
     wedding.change(1)
     expect wedding.status(1) == "ready_to_remake"
-    wedding.go_back(1, version: 1)
+    wedding.keep(1, version: 1)
     expect wedding.status(1) == "delivered" and wedding.deliver(1).status() == 409
 
     expect wedding.inspect(1, [(1, 1)]).text_at("status") == "ready_to_remake"

@@ -340,7 +340,7 @@ fn Model.is_unclear(self, photo: Int, version: Int) -> Bool {
 // Approves these images of one order, for the products in `only`, or else for all of them.
 fn Model.approve(edit self, images: Images, only: List<Int>? = none) {
   order = @photos[images[0].0 - 1].order
-  reply = @weddings[order].keep(images, only)
+  reply = @weddings[order].try_keep(images, only)
   ours = List
     .filled_by(@products.size, at => at + 1)
     .filter(id => @products[id - 1].order == order and not @products[id - 1].is_canceled)

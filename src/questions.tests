@@ -18,8 +18,8 @@ fn slots(wedding: Wedding, product_id: Int) -> Text {
 
 // The album keeps version 1 of P, and the print takes version 2.
 fn split_versions(wedding: Wedding) {
-  wedding.go_back(p, wedding.retouch(p), only: [print])
-  wedding.go_back(p, version: 1, only: [album])
+  wedding.approve([(p, wedding.retouch(p))], only: [print])
+  wedding.keep(p, version: 1, only: [album])
 }
 
 test "where products differ, a question has to be dropped for each by name" {
@@ -33,7 +33,7 @@ test "where products differ, a question has to be dropped for each by name" {
     expect wedding.couple.post("{wedding.path}/approvals", unseen).text_at("code")
       == "newer_revision"
     for version in [1, 2] {
-      refusal = wedding.keep([(p, version)])
+      refusal = wedding.try_keep([(p, version)])
       expect refusal.status() == 409 and refusal.text_at("code") == "products_differ"
       expect refusal.text_at("error").contains("photo 1 ")
     }
@@ -43,8 +43,8 @@ test "where products differ, a question has to be dropped for each by name" {
     expect slots(wedding, print)
       .contains(`"approved_version":2,"revision":3,"awaits_approval":true`)
 
-    wedding.go_back(p, version: 1, only: [album])
-    wedding.go_back(p, version: 2, only: [print])
+    wedding.keep(p, version: 1, only: [album])
+    wedding.keep(p, version: 2, only: [print])
     expect wedding.due().is_empty()
   })
 }
@@ -53,16 +53,16 @@ test "products that differ can all take the newest version, or one that none of 
   with_album(wedding => {
     wedding.add_print(p, print_cost)
     begin(1)
-    wedding.go_back(p, wedding.retouch(p), only: [print])
+    wedding.approve([(p, wedding.retouch(p))], only: [print])
     wedding.approve([(p, 2)])
     expect wedding.due() == ["item 1: studio pays for studio_retouch 1"]
-    wedding.go_back(p, version: 1)
+    wedding.keep(p, version: 1)
     expect wedding.due().is_empty()
 
     // A product that has no version approved doesn't differ.
     _ = wedding.add_product("framed_print", "Lee", [p])
     wedding.request(p)
-    wedding.go_back(p, version: 1)
+    wedding.keep(p, version: 1)
   })
 }
 
@@ -73,12 +73,12 @@ test "where products differ in one photo, another's refusal comes first, and not
     split_versions(wedding)
     expect wedding.retouch(q) == 2
     before = slots(wedding, album)
-    expect wedding.keep([(p, 1), (q, 3)]).status() == 400
+    expect wedding.try_keep([(p, 1), (q, 3)]).status() == 400
     stale = `{"images":[{"photo_id":1,"version":1,"seen_revision":2},{"photo_id":2,"version":1}]}`
     expect wedding.couple.post("{wedding.path}/approvals", stale).text_at("code")
       == "newer_revision"
 
-    refusal = wedding.keep([(q, 2), (p, 1)])
+    refusal = wedding.try_keep([(q, 2), (p, 1)])
     expect refusal.text_at("code") == "products_differ"
     expect refusal.text_at("error").contains("photo 1 ") and slots(wedding, album) == before
   })
@@ -98,7 +98,7 @@ test "a product that no longer has the photo doesn't differ" {
     }
 
     wedding.request(p)
-    expect wedding.keep([(p, 1)]).int_at("recorded") == 1
+    expect wedding.try_keep([(p, 1)]).int_at("recorded") == 1
   })
 }
 
@@ -106,7 +106,7 @@ test "a product that no longer has the photo doesn't differ" {
 fn put_back(wedding: Wedding, version: Int) {
   wedding.change_to([p, q])
   expect wedding.due().is_empty()
-  wedding.go_back(p, version, only: [album])
+  wedding.keep(p, version, only: [album])
 }
 
 type Dropping = everywhere | naming_the_print | after_an_answer
@@ -120,7 +120,7 @@ test "the studio pays for its retouch, if the question was dropped while the alb
     wedding.request(p)
     if dropping is :after_an_answer { _ = wedding.retouch(p) }
     only: List<Int>? = if dropping is :naming_the_print { [print] } else { none }
-    expect wedding.keep([(p, 1)], only).int_at("recorded") == 1
+    expect wedding.try_keep([(p, 1)], only).int_at("recorded") == 1
 
     version = wedding.retouch(p)
     wedding.change_to([p, q])
@@ -140,7 +140,7 @@ test "the couple pays for a retouch that came while a request was open" {
     begin(1)
     if open is not :dropped_for_the_print { wedding.change_to([q]) }
     wedding.request(p)
-    if open is not :never_dropped { wedding.go_back(p, version: 1, only: [print]) }
+    if open is not :never_dropped { wedding.keep(p, version: 1, only: [print]) }
     if open is :asked_again { wedding.request(p) }
 
     version = wedding.retouch(p)
@@ -158,11 +158,11 @@ test "a request stays open while a product that has the photo has yet to drop it
     other = wedding.add_product("framed_print", "Lee", [p])
     wedding.change_to([q])
     wedding.request(p)
-    wedding.go_back(p, version: 1, only: [print])
+    wedding.keep(p, version: 1, only: [print])
 
     // Only an approval closes it, even one that has nothing new to save.
     expect staff().delete("{wedding.path}/products/{other.id}").status() == 204
-    if keeps_again { expect wedding.keep([(p, 1)]).int_at("recorded") == 0 }
+    if keeps_again { expect wedding.try_keep([(p, 1)]).int_at("recorded") == 0 }
     put_back(wedding, wedding.retouch(p))
     bill = if keeps_again {
       "studio pays for studio_retouch"
@@ -180,7 +180,7 @@ test "a request can't be dropped while no product has the photo" {
     begin(1)
     for product_id in [album, print] { wedding.change_to([q], product_id) }
     wedding.request(p)
-    expect wedding.keep([(p, 1)]).status() == 400
+    expect wedding.try_keep([(p, 1)]).status() == 400
     put_back(wedding, wedding.retouch(p))
     expect wedding.due() == ["item 1: couple pays for late_change 1"]
   })
@@ -193,7 +193,7 @@ test "dropping a question doesn't make the studio's earlier retouch the couple's
     wedding.change_to([q])
     version = wedding.retouch(p)
     wedding.request(p)
-    wedding.go_back(p, version: 1)
+    wedding.keep(p, version: 1)
     put_back(wedding, version)
     expect wedding.due() == ["item 1: studio pays for studio_retouch 1"]
   })
@@ -208,7 +208,7 @@ test "a question that was dropped before production doesn't make a later change 
     wedding.change_to([q])
     wedding.request(p)
     if later is :takes_the_answer { _ = wedding.retouch(p) }
-    wedding.go_back(p, version: 1)
+    wedding.keep(p, version: 1)
     begin(1)
     if later is :asks_again {
       wedding.request(p)
@@ -228,7 +228,7 @@ test "a request for an earlier version keeps its date in an album that lacked th
     batch = added(send([album], [(p, 2), (q, 1)]))
     wedding.change_to([q])
     wedding.request(p)
-    wedding.go_back(p, version: 1)
+    wedding.keep(p, version: 1)
     begin(batch)
     put_back(wedding, version: 1)
     expect wedding.due() == ["item 1: studio pays for early_change 1"]

@@ -15,10 +15,7 @@ fn race(call: concurrent fn(Int) -> Int) -> List<Int> {
   if lead == 0 { statuses } else { statuses.reversed() }
 }
 
-fn approve_second(wedding: Wedding) -> Int {
-  body = `{"images":[{"photo_id":1,"version":2,"seen_revision":2}]}`
-  wedding.couple.post("{wedding.path}/approvals", body).status()
-}
+fn approve_second(wedding: Wedding) -> Int { wedding.try_keep([(1, 2)], seen: 2).status() }
 
 // Gives a second order item 2, which is a print of photo 2, whose first version is approved.
 fn second_wedding() -> Wedding {
@@ -43,7 +40,7 @@ test "a product is never both canceled and sent" {
 
 test "a batch that races a new approval is refused, or has to be recalled" {
   with_print(wedding => {
-    wedding.go_back(1, wedding.retouch(1) - 1)
+    wedding.decline_retouch(1)
     statuses =
       race(i => if i == 0 { send([1], [(1, 1)]).status() } else { approve_second(wedding) })
     expect (statuses == [201, 200] and wedding.status(1) == "needs_recall")
@@ -200,7 +197,7 @@ test "on a busy order, who pays goes by whether the couple or the start called f
       } else if way is :asking {
         wedding.request(1)
       } else {
-        wedding.go_back(1, version: 1)
+        wedding.keep(1, version: 1)
       }
     })
 

@@ -57,9 +57,7 @@ test "the studio pays for its own retouch, after a request that was only met for
     begin(added(send([1, 2], [(1, 1)])))
 
     wedding.request(1)
-    second = studio.images([(1, wedding.retouch(1))])
-    just_other = "\{\"images\":{second},\"product_ids\":[{other.id}]\}"
-    expect wedding.couple.post("{wedding.path}/approvals", just_other).status() == 200
+    wedding.approve([(1, wedding.retouch(1))], only: [other.id])
     expect wedding.due() == ["item 2: couple pays for late_change 1"]
 
     wedding.approve([(1, wedding.retouch(1))])
@@ -98,8 +96,7 @@ test "a change that's undone before the remake is sent costs nothing" {
     begin(added(send([1], [(1, 1)])))
     wedding.request(1)
     wedding.approve([(1, wedding.retouch(1))])
-    back = `{"images":[{"photo_id":1,"version":1,"seen_revision":3}]}`
-    expect wedding.couple.post("{wedding.path}/approvals", back).status() == 200
+    wedding.keep(1, version: 1)
     expect wedding.due().is_empty() and send([1], [(1, 1)]).text_at("code") == "in_production"
   })
 }
@@ -114,7 +111,7 @@ test "a photo is put back by approving its first version, and not by uploading t
     expect refusal.text_at("error") == "photo 1 already has that file, as version 1"
     expect wedding.revision(1) == 4
 
-    wedding.go_back(1, version: 1)
+    wedding.keep(1, version: 1)
     expect wedding.status(1) == "in_production"
     expect wedding.due().is_empty() and wedding.costs() == (0, 0, 0)
   })

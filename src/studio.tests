@@ -117,8 +117,15 @@ pub fn images(pairs: [(Int, Int)]) -> Text {
   "[{objects.join(",")}]"
 }
 
-pub fn Wedding.approve(self, pairs: [(Int, Int)]) {
-  expect @couple.post("{@path}/approvals", "\{\"images\":{images(pairs)}\}").status() == 200
+// Posts these images for every product, or just for `only`.
+fn Wedding.post_approval(self, images_json: Str, only: List<Int>?) -> Reply {
+  scope = if only is some(ids) { ",\"product_ids\":{json.encode(ids)}" } else { "" }
+  @couple.post("{@path}/approvals", "\{\"images\":{images_json}{scope}\}")
+}
+
+// The couple approves each photo's newest version.
+pub fn Wedding.approve(self, pairs: [(Int, Int)], only: List<Int>? = none) {
+  expect @post_approval(images(pairs), only).status() == 200
 }
 
 // The couple asks for a change, and approves the version that the studio makes.
@@ -127,20 +134,34 @@ pub fn Wedding.change(self, photo_id: Int) {
   @approve([(photo_id, @retouch(photo_id))])
 }
 
-// The couple approves versions that needn't be the latest, for every product or just for `only`.
-pub fn Wedding.keep(self, pairs: [(Int, Int)], only: List<Int>? = none) -> Reply {
+// To keep a version is to approve it with the photo's revision as `seen_revision`, which passes
+// over any newer version and drops any request. This asks the server for that, unless it's given
+// `seen`.
+pub fn Wedding.try_keep(
+  self,
+  pairs: [(Int, Int)],
+  only: List<Int>? = none,
+  seen: Int? = none,
+) -> Reply {
   choices = pairs.map(((id, version)) => {
-    seen = @revision(id)
-    json.object().put("photo_id", id).put("version", version).put("seen_revision", seen).finish()
+    json.object()
+      .put("photo_id", id)
+      .put("version", version)
+      .put("seen_revision", seen else @revision(id))
+      .finish()
   })
 
-  scope = if only is some(ids) { ",\"product_ids\":{json.encode(ids)}" } else { "" }
-  @couple.post("{@path}/approvals", "\{\"images\":[{choices.join(",")}]{scope}\}")
+  @post_approval("[{choices.join(",")}]", only)
 }
 
-// Like `keep` for one photo, and expects that to work.
-pub fn Wedding.go_back(self, photo_id: Int, version: Int, only: List<Int>? = none) {
-  expect @keep([(photo_id, version)], only).status() == 200
+pub fn Wedding.keep(self, photo_id: Int, version: Int, only: List<Int>? = none) {
+  expect @try_keep([(photo_id, version)], only).status() == 200
+}
+
+// The studio retouches a photo, and the couple keeps its first version.
+pub fn Wedding.decline_retouch(self, photo_id: Int) {
+  _ = @retouch(photo_id)
+  @keep(photo_id, version: 1)
 }
 
 // An item's id, and the images to send for it.
