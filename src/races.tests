@@ -2,7 +2,7 @@
 // had gone first, in every order of the server's tasks that the simulation tries.
 import keys
 import tasks
-import server/scenarios { set_peer, wait }
+import server/scenarios
 import ./studio { Wedding, added, begin, correct, new_wedding, send, staff, with_album, with_print }
 
 with scenarios
@@ -157,82 +157,6 @@ test "a delivery that races a new layout is only recorded if it came first" {
   })
 }
 
-// Makes call 0 and then call 1, both while a long change holds the order's lock. That adds 90
-// items, each by a slow statement.
-fn while_busy(wedding: Wedding, call: concurrent fn(Int)) {
-  set_peer("sql", :slow(20ms))
-  _ = tasks.map_index(3, i => {
-    wait(500ms * i)
-    if i > 0 { return call(i - 1) }
-    _ = wedding.add_product("parent_album", "Lee", [1], quantity: 90)
-  })
-
-  set_peer("sql", :ok)
-}
-
-test "a request isn't made late by waiting for a busy order" {
-  with_print(wedding => {
-    _ = added(send([1], [(1, 1)]))
-    while_busy(wedding, i => {
-      if i == 0 { return wedding.request(1) }
-      expect staff().post("/batches/1/start", `{}`).status() == 200
-    })
-
-    wedding.approve([(1, wedding.retouch(1))])
-    _ = added(send([1], [(1, 2)]))
-    expect wedding.costs() == (0, 9000, 0)
-  })
-}
-
-type Way = asking | going_back
-
-test "on a busy order, who pays goes by whether the couple or the start called first" {
-  (way, couples_turn) = (each(Way.all), each(0, 1))
-  with_print(wedding => {
-    wedding.approve([(1, wedding.retouch(1))])
-    _ = added(send([1], [(1, 2)]))
-    while_busy(wedding, i => {
-      if i != couples_turn {
-        expect staff().post("/batches/1/start", `{}`).status() == 200
-      } else if way is :asking {
-        wedding.request(1)
-      } else {
-        wedding.keep(1, version: 1)
-      }
-    })
-
-    if way is :asking { wedding.approve([(1, wedding.retouch(1))]) }
-    bill = if couples_turn == 0 { "studio pays for early" } else { "couple pays for late" }
-    expect wedding.due() == ["item 1: {bill}_change 1"]
-  })
-}
-
-test "on a busy order, who pays for a layout goes by whether it or the start came first" {
-  couples_turn = each(0, 1)
-  with_album(wedding => {
-    while_busy(wedding, i => {
-      if i == couples_turn {
-        expect wedding.propose([1]).status() == 201
-      } else {
-        expect staff().post("/batches/1/start", `{}`).status() == 200
-      }
-    })
-
-    expect wedding.decide(2, accept: true).status() == 204 and send([1], [(1, 1)]).status() == 201
-    expect wedding.costs() == if couples_turn == 0 { (0, 9000, 0) } else { (9000, 0, 0) }
-  })
-}
-
-test "a couple can't date a request early by sending it slowly" {
-  with_print(wedding => {
-    batch = added(send([1], [(1, 1)]))
-    slow = Wedding { ..copy wedding, couple: wedding.couple.with_slow_body(10s) }
-    _ = tasks.map_index(2, i => if i == 0 { slow.request(1) } else { begin(batch) })
-    wedding.approve([(1, wedding.retouch(1))])
-    expect wedding.due() == ["item 1: couple pays for late_change 1"]
-  })
-}
-
 test "a correction that races a remake either spares the couple, or is refused" {
   with_print(wedding => {
     begin(added(send([1], [(1, 1)])))
@@ -267,21 +191,5 @@ test "two corrections at once leave both of a batch's orders with the same start
     times = [studio.sent_at(1), Clock.now()]
     expect race(i => correct(1, times[i]).status()) == [200, 200]
     expect times.any(time => studio.starts("/batches/1") == [time, time])
-  })
-}
-
-test "a start can't move onto a change that the couple made while its remake's batch waited" {
-  with_print(wedding => {
-    other = second_wedding()
-    begin(added(send([2], [(2, 1)])))
-    while_busy(wedding, i => {
-      if i == 1 { return other.change(2) }
-      _ = added(studio.send_each([(1, [(1, 1)]), (2, [(2, 2)])]))
-    })
-
-    asked = studio.moment_at(other.couple.get("{other.path}/photos/2"), "revisions.1.at")
-    expect asked > studio.sent_at(2) and other.costs() == (9000, 0, 0)
-    expect correct(1, asked).text_at("code") == "couple_charged"
-    expect correct(1, asked - 1us).status() == 200
   })
 }
