@@ -1,10 +1,7 @@
 #!/usr/bin/env python3
-"""Takes the largest order, 100 albums of 500 photos, through the built server and a full remake.
+"""Takes the largest order, 100 albums of 500 photos, through the built server.
 
-While its first approval is under way, 50 calls wait on it, and another couple's have to be dated.
-Then it fills one album with approvals, remakes that again, and takes it past the limit.
-Last, each album's layout is changed and remade, and one album takes every proposal that it can.
-Both times that every album is remade, the start of the jobs that were replaced is corrected.
+`run` lists the scenes. Each goes on from where the last one left the order.
 """
 import json
 import os
@@ -55,173 +52,224 @@ def parse_time(text):
     return datetime.fromisoformat(text.replace("Z", "+00:00"))
 
 
-def add_order(name):
-    couple_id = call("POST", "/accounts", {"name": name, "role": "couple"})["id"]
-    couple = call("POST", f"/accounts/{couple_id}/token")["token"]
-    return couple, "/orders/%d" % call("POST", "/orders", {"couple_id": couple_id, "title": name})["id"]
+class Order:
+    """A new couple's order, with some photos, and albums that each have all of them."""
+
+    def __init__(self, name, photos, albums):
+        couple_id = call("POST", "/accounts", {"name": name, "role": "couple"})["id"]
+        self.couple = call("POST", f"/accounts/{couple_id}/token")["token"]
+        order_id = call("POST", "/orders", {"couple_id": couple_id, "title": name})["id"]
+        self.path = f"/orders/{order_id}"
+        self.photos = [self.add_photo() for _ in range(photos)]
+        album = {
+            "kind": "parent_album",
+            "family": "Lee",
+            "quantity": 1,
+            "remake_cost_cents": COST,
+            "photo_ids": self.photos,
+        }
+        added = [self.post("products", album) for _ in range(albums)]
+        self.products = [product["id"] for product in added]
+        self.items = [product["item_ids"][0] for product in added]
+
+    def get(self, path, token=STAFF):
+        return call("GET", f"{self.path}/{path}", token=token)
+
+    def post(self, path, body=None, token=STAFF, refusal=None):
+        return call("POST", f"{self.path}/{path}", body, token, refusal)
+
+    def add_photo(self):
+        return self.post("photos", {"name": "photo", "sha256": FIRST_FILE})["id"]
+
+    def images(self, version):
+        return [{"photo_id": id, "version": version} for id in self.photos]
+
+    def request(self, photo_id):
+        self.post(f"photos/{photo_id}/requests", {"note": "Warmer"}, self.couple)
+
+    def approve_all(self, version):
+        reply = self.post("approvals", {"images": self.images(version)}, self.couple)
+        assert reply == {"recorded": PHOTOS * ALBUMS}
+
+    def keep(self, images, seen, only=None, refusal=None):
+        """Approves these images, whose photos are at revision `seen`."""
+        body = {"images": [{**image, "seen_revision": seen} for image in images]}
+        if only is not None:
+            body["product_ids"] = only
+        return self.post("approvals", body, self.couple, refusal)
+
+    def propose(self, product_id, photo_ids, token, refusal=None):
+        return self.post(f"products/{product_id}/layouts", {"photo_ids": photo_ids}, token, refusal)
+
+    def change_layout(self, product_id, photo_ids, token):
+        number = self.propose(product_id, photo_ids, token)["number"]
+        self.post(f"products/{product_id}/layouts/{number}/decision", {"accept": True}, self.couple)
+
+    def inspect(self, job_id, images, defects=()):
+        body = {"images": images, "defects": defects}
+        return self.post(f"jobs/{job_id}/inspection", body)["mismatches"]
+
+    def couple_cents(self):
+        return self.get("costs")["couple_cents"]
 
 
-def check_dates_during(long_change, waiting_call, couple, order):
-    """This couple's request and proposal are dated as they arrive, behind 50 calls that wait."""
-    photo = {"name": "photo", "sha256": FIRST_FILE}
-    p, q = (call("POST", f"{order}/photos", photo)["id"] for _ in range(2))
-    album = {"kind": "main_album", "family": "Roy", "quantity": 1, "remake_cost_cents": 9000}
-    product = call("POST", f"{order}/products", {**album, "photo_ids": [p, q]})["id"]
-    layouts = f"{order}/products/{product}/layouts"
+def send(item_ids, images):
+    lines = [{"item_id": id, "images": images} for id in item_ids]
+    return call("POST", "/batches", {"lab": "Acme", "items": lines})
 
-    def sent_at(path, body):
+
+def produce(order, version):
+    """Sends every album, and has the lab begin at once. Returns the batch."""
+    batch = send(order.items, order.images(version))
+    sent_at = call("GET", f"/batches/{batch['id']}")["sent_at"]
+    call("POST", f"/batches/{batch['id']}/start", {"began_at": sent_at})
+    return batch
+
+
+# ## Scenes
+
+
+def approve_behind_a_crowd(order, other):
+    """While 50 calls wait on the first approval, another couple's are dated as they arrive."""
+    (p, q), [product] = other.photos, other.products
+
+    def sent_at(send_call):
         now = datetime.now(timezone.utc)
-        call("POST", path, body, couple)
+        send_call()
         return now
 
     with ThreadPoolExecutor(53) as pool:
-        busy = [pool.submit(long_change)]
+        busy = [pool.submit(order.approve_all, 1)]
         time.sleep(0.3)
-        busy += [pool.submit(waiting_call) for _ in range(50)]
+        busy += [pool.submit(order.add_photo) for _ in range(50)]
         time.sleep(0.5)
-        asked = pool.submit(sent_at, f"{order}/photos/{p}/requests", {"note": "Warmer"})
-        proposed = pool.submit(sent_at, layouts, {"photo_ids": [q]})
+        asked = pool.submit(sent_at, lambda: other.request(p))
+        proposed = pool.submit(sent_at, lambda: other.propose(product, [q], other.couple))
     for each in busy:
         each.result()
 
-    request = call("GET", f"{order}/photos/{p}")["revisions"][1]
-    for saved, sent in [(request, asked), (call("GET", layouts)["items"][1], proposed)]:
+    request = other.get(f"photos/{p}")["revisions"][1]
+    proposal = other.get(f"products/{product}/layouts")["items"][1]
+    for saved, sent in [(request, asked), (proposal, proposed)]:
         delay = (parse_time(saved["at"]) - sent.result()).total_seconds()
         assert 0 <= delay < 0.5, f"{saved} is dated {delay} s after it was sent"
 
 
-def run():
-    other_couple, other_order = add_order("Cy and Di")
-    couple, order = add_order("Ann and Bo")
-    photo = {"name": "photo", "sha256": FIRST_FILE}
-    photos = [call("POST", f"{order}/photos", photo)["id"] for _ in range(PHOTOS)]
-    album = {
-        "kind": "parent_album",
-        "family": "Lee",
-        "quantity": 1,
-        "remake_cost_cents": COST,
-        "photo_ids": photos,
-    }
-    products = [call("POST", f"{order}/products", album) for _ in range(ALBUMS)]
-    items = [product["item_ids"][0] for product in products]
-
-    def images(version):
-        return [{"photo_id": id, "version": version} for id in photos]
-
-    def approve(version):
-        reply = call("POST", f"{order}/approvals", {"images": images(version)}, couple)
-        assert reply == {"recorded": PHOTOS * ALBUMS}
-
-    def produce(version):
-        lines = [{"item_id": id, "images": images(version)} for id in items]
-        batch = call("POST", "/batches", {"lab": "Acme", "items": lines})
-        sent_at = call("GET", f"/batches/{batch['id']}")["sent_at"]
-        call("POST", f"/batches/{batch['id']}/start", {"began_at": sent_at})
-        return [job["id"] for job in batch["jobs"]]
-
-    def correct_start(batch_id):
-        """Moves it later, so each of the couple's charges is checked, and then too late."""
-        path = f"/batches/{batch_id}"
-        sent_at = parse_time(call("GET", path)["sent_at"])
-        later = {"began_at": (sent_at + timedelta(microseconds=1)).isoformat()}
-        reply = call("POST", f"{path}/start/correction", later)
-        assert len(reply["job_ids"]) == ALBUMS
-        too_late = {"began_at": datetime.now(timezone.utc).isoformat(), "job_ids": reply["job_ids"]}
-        call("POST", f"{path}/start/correction", too_late, refusal="couple_charged")
-        assert {job["began_at"] for job in call("GET", path)["jobs"]} == {reply["began_at"]}
+def remake_for_every_photo(order):
+    """The couple changes every photo late, and pays for every album. Returns the remakes' batch."""
 
     def change(id):
-        call("POST", f"{order}/photos/{id}/requests", {"note": "Warmer"}, couple)
-        call("POST", f"{order}/photos/{id}/versions", {"sha256": SECOND_FILE})
+        order.request(id)
+        order.post(f"photos/{id}/versions", {"sha256": SECOND_FILE})
 
-    check_dates_during(
-        lambda: approve(1), lambda: call("POST", f"{order}/photos", photo), other_couple, other_order
-    )
-    produce(1)
     with ThreadPoolExecutor(8) as pool:
-        list(pool.map(change, photos))
-    approve(2)
-    due = call("GET", f"{order}/remakes/due", token=couple)["items"]
+        list(pool.map(change, order.photos))
+    order.approve_all(2)
+    due = order.get("remakes/due", order.couple)["items"]
     assert [(each["payer"], len(each["mismatches"])) for each in due] == [("couple", PHOTOS)] * ALBUMS
 
-    jobs = produce(2)
-    correct_start(1)
-    assert len(call("GET", f"{order}/remakes", token=couple)["items"]) == ALBUMS
-    assert call("GET", f"{order}/costs")["couple_cents"] == COST * ALBUMS
+    batch = produce(order, 2)
+    assert len(order.get("remakes", order.couple)["items"]) == ALBUMS
+    return batch
 
-    wrong = call("POST", f"{order}/jobs/{jobs[0]}/inspection", {"images": images(1) * 2})
-    assert len(wrong["mismatches"]) == 2 * PHOTOS
-    call("POST", f"{order}/jobs/{jobs[1]}/inspection", {"images": images(2)})
-    call("POST", f"{order}/jobs/{jobs[1]}/delivery")
-    flawed = {"images": images(2), "defects": ["print_flaw"]}
-    call("POST", f"{order}/jobs/{jobs[1]}/inspection", flawed)
-    call("POST", f"{order}/jobs/{jobs[1]}/inspection", {"images": images(2)})
-    call("POST", f"{order}/jobs/{jobs[1]}/delivery")
+
+def correct_start(order, batch, remakes_charged):
+    """Moves it later, so each of the couple's charges is checked, and then too late."""
+    path = f"/batches/{batch['id']}"
+    sent_at = parse_time(call("GET", path)["sent_at"])
+    later = {"began_at": (sent_at + timedelta(microseconds=1)).isoformat()}
+    reply = call("POST", f"{path}/start/correction", later)
+    assert len(reply["job_ids"]) == ALBUMS
+    too_late = {"began_at": datetime.now(timezone.utc).isoformat(), "job_ids": reply["job_ids"]}
+    call("POST", f"{path}/start/correction", too_late, refusal="couple_charged")
+    assert {job["began_at"] for job in call("GET", path)["jobs"]} == {reply["began_at"]}
+    assert order.couple_cents() == COST * remakes_charged
+
+
+def inspect_three_albums(order, batch):
+    """The first is misprinted, the second is delivered twice, and the studio ruins the third."""
+    misprinted, delivered, ruined = (job["id"] for job in batch["jobs"][:3])
+    assert len(order.inspect(misprinted, order.images(1) * 2)) == 2 * PHOTOS
+
+    order.inspect(delivered, order.images(2))
+    order.post(f"jobs/{delivered}/delivery")
+    order.inspect(delivered, order.images(2), ["print_flaw"])
+    order.inspect(delivered, order.images(2))
+    order.post(f"jobs/{delivered}/delivery")
     family = call("GET", "/board")["items"][0]["families"][0]
     assert (len(family["awaiting_production"]), len(family["delivered"])) == (ALBUMS - 1, 1)
 
-    def change_mind(chosen, refusal=None):
-        seen = [{**image, "seen_revision": 3} for image in chosen]
-        body = {"images": seen, "product_ids": [products[-1]["id"]]}
-        call("POST", f"{order}/approvals", body, couple, refusal)
-
-    # The last album has 1,000 approvals. These make 9,999, which leaves room for one more.
-    for version in [1, 2] * 8:
-        change_mind(images(version))
-    change_mind(images(1))
-    change_mind(images(2)[1:])
-    change_mind(images(2)[:2] + images(1)[2:3], refusal="over_quota")
-    change_mind(images(1)[1:2])
-    change_mind(images(2)[:1], refusal="over_quota")
-
-    wanted = images(1)[:2] + images(2)[2:]
-    call("POST", "/batches", {"lab": "Acme", "items": [{"item_id": items[-1], "images": wanted}]})
-    assert call("GET", f"{order}/costs")["couple_cents"] == COST * (ALBUMS + 1)
-
-    # A request about each photo holds that remake up. Dropping them takes it above its limit.
-    def last_status():
-        return call("GET", f"{order}/items/{items[-1]}")["status"]
-
-    for id in photos:
-        call("POST", f"{order}/photos/{id}/requests", {"note": "Who is that?"}, couple)
-    assert last_status() == "needs_recall"
-    kept = [{**image, "seen_revision": 4} for image in wanted]
-    body = {"images": kept, "product_ids": [products[-1]["id"]]}
-    assert call("POST", f"{order}/approvals", body, couple) == {"recorded": PHOTOS}
-    assert last_status() == "at_lab"
-
-    ruined = {"images": images(2)[::2], "defects": ["damaged_at_studio"]}
-    found = call("POST", f"{order}/jobs/{jobs[2]}/inspection", ruined)["mismatches"]
+    found = order.inspect(ruined, order.images(2)[::2], ["damaged_at_studio"])
     assert [each["cause"] for each in found] == ["damaged_at_studio"]
 
-    def change_layout(product, photo_ids, token):
-        path = f"{order}/products/{product['id']}/layouts"
-        number = call("POST", path, {"photo_ids": photo_ids}, token)["number"]
-        call("POST", f"{path}/{number}/decision", {"accept": True}, couple)
 
-    # The last album's remake hasn't begun. One other gets 100 proposals, and all end up reversed.
-    full = products[3]
+def use_up_approvals(order):
+    """Fills the last album with approvals, and sends its remake. Returns the images in that."""
+    first, second = order.images(1), order.images(2)
+
+    def change_mind(images, refusal=None):
+        order.keep(images, seen=3, only=order.products[-1:], refusal=refusal)
+
+    # It has 1,000 approvals. These make 9,999, which leaves room for one more.
+    for images in [first, second] * 8 + [first, second[1:]]:
+        change_mind(images)
+    change_mind(second[:2] + first[2:3], refusal="over_quota")
+    change_mind(first[1:2])
+    change_mind(second[:1], refusal="over_quota")
+
+    wanted = first[:2] + second[2:]
+    send(order.items[-1:], wanted)
+    assert order.couple_cents() == COST * (ALBUMS + 1)
+    return wanted
+
+
+def drop_requests_past_the_limit(order, images):
+    """A request about each photo holds that remake up. Dropping them takes it above its limit."""
+    last_item = f"items/{order.items[-1]}"
+    for id in order.photos:
+        order.request(id)
+    assert order.get(last_item)["status"] == "needs_recall"
+    assert order.keep(images, seen=4, only=order.products[-1:]) == {"recorded": PHOTOS}
+    assert order.get(last_item)["status"] == "at_lab"
+
+
+def reverse_layouts(order):
+    """Reverses every album but the last. The fourth gets there by all 100 of its proposals."""
+    photos, full = order.photos, order.products[3]
     for turn in range(1, 100):
-        change_layout(full, photos[turn:] + photos[:turn], STAFF if turn <= 50 else couple)
-    for product in products[:-1]:
-        change_layout(product, photos[::-1], couple)
-    path = f"{order}/products/{full['id']}/layouts"
-    for token in [couple, STAFF]:
-        call("POST", path, {"photo_ids": photos}, token, refusal="over_quota")
-    assert [len(each["photo_ids"]) for each in call("GET", path)["items"]] == [PHOTOS] * 101
+        proposer = STAFF if turn <= 50 else order.couple
+        order.change_layout(full, photos[turn:] + photos[:turn], proposer)
+    for product in order.products[:-1]:
+        order.change_layout(product, photos[::-1], order.couple)
+    for token in [order.couple, STAFF]:
+        order.propose(full, photos, token, refusal="over_quota")
+    layouts = order.get(f"products/{full}/layouts")["items"]
+    assert [len(each["photo_ids"]) for each in layouts] == [PHOTOS] * 101
 
-    payers = [each["payer"] for each in call("GET", f"{order}/remakes/due")["items"]]
+    payers = [each["payer"] for each in order.get("remakes/due")["items"]]
     assert payers == ["lab", "couple", "studio", "studio"] + ["couple"] * (ALBUMS - 5)
 
-    # The requests are still open in these albums, and the last has other versions.
-    kept = [{**image, "seen_revision": 4} for image in images(2)]
-    call("POST", f"{order}/approvals", {"images": kept}, couple, refusal="products_differ")
-    body = {"images": kept, "product_ids": [product["id"] for product in products[:-1]]}
-    call("POST", f"{order}/approvals", body, couple)
-    lines = [{"item_id": id, "images": images(2)[::-1]} for id in items[:-1]]
-    call("POST", "/batches", {"lab": "Acme", "items": lines})
-    correct_start(2)
-    assert call("GET", f"{order}/costs")["couple_cents"] == COST * (2 * ALBUMS - 3)
+
+def remake_reversed_albums(order):
+    """Their requests are dropped first, by name, since the last album has other versions."""
+    order.keep(order.images(2), seen=4, refusal="products_differ")
+    order.keep(order.images(2), seen=4, only=order.products[:-1])
+    send(order.items[:-1], order.images(2)[::-1])
+
+
+def run():
+    other = Order("Cy and Di", photos=2, albums=1)
+    order = Order("Ann and Bo", PHOTOS, ALBUMS)
+    approve_behind_a_crowd(order, other)
+    originals = produce(order, 1)
+    remakes = remake_for_every_photo(order)
+    correct_start(order, originals, remakes_charged=ALBUMS)
+    inspect_three_albums(order, remakes)
+    last_images = use_up_approvals(order)
+    drop_requests_past_the_limit(order, last_images)
+    reverse_layouts(order)
+    remake_reversed_albums(order)
+    correct_start(order, remakes, remakes_charged=2 * ALBUMS - 3)
 
 
 server = subprocess.Popen(
