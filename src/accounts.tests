@@ -2,7 +2,7 @@ import keys
 import random
 import sql
 import server/db { Schema }
-import server/scenarios { start }
+import server/scenarios { run_command, start }
 import server/test_db
 import ./database
 import ./main
@@ -28,6 +28,16 @@ test "the first staff account's token is only replaced by changing the setting" 
     restart_with("another token for the admin")
     expect with_token("admin", "another token for the admin").get("/batches").status() == 200
     expect staff().get("/batches").status() == 401
+  })
+}
+
+test "the server doesn't start without an ADMIN_TOKEN of 16 bytes"
+    with Keys, keys.KeyChecks = keys.FakeKeys.with_keys([("DATABASE_URL", "".bytes)]) {
+  is_set = each(false, true)
+  if is_set { Keys.put("ADMIN_TOKEN", "x".repeat(15).bytes) }
+  test_db.run(main.main, database.Migrations.steps, autostart: false, scene: () => {
+    ended = run_command("")
+    expect ended.exit_code == 2 and ended.stderr.contains("ADMIN_TOKEN")
   })
 }
 

@@ -1,15 +1,13 @@
 // Whole stories of a batch whose start is corrected.
 import keys
-import server/scenarios { Reply, wait }
+import server/scenarios { wait }
 import ./studio {
-  Wedding, added, begin, correct, new_wedding, p, q, send, sent_at, staff, starts, with_album,
-  with_server,
+  Wedding, added, begin, correct, new_wedding, p, q, refusal, send, sent_at, staff, starts,
+  with_album, with_server,
 }
 
 with scenarios
 with Keys, keys.KeyChecks = studio.fake_keys()
-
-fn refusal(reply: Reply) -> Text { "{reply.status()} {reply.text_at("code")}" }
 
 test "a corrected job shows its new start, and has still begun" {
   with_album(wedding => {

@@ -67,6 +67,18 @@ test "the lab pays for a misprint in what's left of an album that the studio rui
   })
 }
 
+test "an inspection's defects are listed once each, in a fixed order" {
+  with_album(wedding => {
+    wedding.add_print(1)
+    begin(1)
+    found = wedding.inspect(1, [(1, 1), (2, 1)], ["damaged_at_studio", "print_flaw", "print_flaw"])
+    expect causes(found) == "print_flaw, damaged_at_studio"
+    expect staff().get("{wedding.path}/items/1").json_at("defects")
+      == `["print_flaw","damaged_at_studio"]`
+    expect wedding.due() == ["item 1: lab pays for print_flaw, damaged_at_studio"]
+  })
+}
+
 test "a flaw that's found after delivery is remade too" {
   with_print(wedding => {
     begin(added(send([1], [(1, 1)])))

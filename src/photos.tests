@@ -39,6 +39,15 @@ test "only the couple asks for a change, and only staff upload" {
   })
 }
 
+test "a request's note has at most 2,000 characters" {
+  with_album(wedding => {
+    for (length, status) in [(2000, 201), (2001, 400)] {
+      body = json.object().put("note", "é".repeat(length)).finish()
+      expect wedding.couple.post("{wedding.path}/photos/1/requests", body).status() == status
+    }
+  })
+}
+
 test "versions that are uploaded at once get different numbers" {
   with_server(() => {
     wedding = new_wedding()

@@ -1,6 +1,8 @@
 import keys
 import server/scenarios
-import ./studio { added, new_wedding, product_body, send, staff, with_print, with_server }
+import ./studio {
+  added, new_wedding, p, product_body, refusal, send, staff, with_album, with_print, with_server,
+}
 
 with scenarios
 with Keys, keys.KeyChecks = studio.fake_keys()
@@ -35,6 +37,46 @@ test "an order has at most 100 items" {
     _ = wedding.add_product("framed_print", "Couple", [kiss], quantity: 100)
     body = product_body("framed_print", "Couple", [kiss], 1)
     expect staff().post("{wedding.path}/products", body).status() == 409
+  })
+}
+
+test "a canceled product's copies leave room, and a family's name is taken as it's spelled" {
+  with_album(wedding => {
+    wedding.add_print(p)
+    studio.begin(1)
+    many = wedding.add_product("framed_print", "Roy", [p], quantity: 98)
+    one_more = product_body("framed_print", "Roy", [p], quantity: 1)
+    expect refusal(staff().post("{wedding.path}/products", one_more)) == "409 over_quota"
+
+    expect staff().delete("{wedding.path}/products/{many.id}").status() == 204
+    for family in ["Lee", "lee"] {
+      _ = wedding.add_product("framed_print", family, [p], quantity: 49)
+    }
+
+    shown = staff().get("{wedding.path}/families")
+    expect List.filled_by(shown.int_at("items.size"), i => shown.text_at("items.{i}.name"))
+      == ["Couple", "Lee", "lee"]
+  })
+}
+
+fn status_of(
+  wedding: studio.Wedding,
+  family: Str = "Lee",
+  quantity: Int = 1,
+  cost: Int = 1,
+) -> Int {
+  body = product_body("framed_print", family, [p], quantity, cost)
+  staff().post("{wedding.path}/products", body).status()
+}
+
+test "a product's family, cost and quantity have limits, and a name's is in characters" {
+  with_album(wedding => {
+    expect status_of(wedding, family: "é".repeat(200)) == 201
+    expect status_of(wedding, family: "é".repeat(201)) == 400
+    expect status_of(wedding, family: "   ") == 400
+    expect [-1, 0, 100_000_000, 100_000_001].map(cost => status_of(wedding, cost: cost))
+      == [400, 201, 201, 400]
+    expect status_of(wedding, quantity: 0) == 400
   })
 }
 

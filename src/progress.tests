@@ -1,6 +1,9 @@
+import json { Json }
 import keys
 import server/scenarios
-import ./studio { added, begin, images, new_wedding, send, staff, with_print, with_server }
+import ./studio {
+  added, begin, images, new_wedding, p, q, send, staff, with_album, with_print, with_server,
+}
 
 with scenarios
 with Keys, keys.KeyChecks = studio.fake_keys()
@@ -42,5 +45,32 @@ test "an item's trail sets what was approved beside what was sent and what arriv
       and trail.json_at("arrived") == images([(1, 2)])
     expect trail.text_at("mismatches.0.step") == "retouching"
     expect trail.text_at("mismatches.1.step") == "production"
+  })
+}
+
+data Shown { id: Int }
+data ShownPage is Json { items: List<Shown>, next: Text? = none }
+
+// The ids on each page of a list.
+fn pages(path: Str, limit: Int) -> List<List<Int>> {
+  var found = List<List<Int>>(), after = ""
+  loop {
+    page = json.decode<ShownPage>(staff().get("{path}?limit={limit}{after}").body)
+    found.push(page.items.map(item => item.id))
+    next = page.next else return found
+    after = "&after={next.percent_encode()}"
+  }
+}
+
+test "photos are paged oldest first, and batches and the board newest first" {
+  with_album(wedding => {
+    wedding.add_print(p)
+    begin(1)
+    r = wedding.add_photo("R")
+    expect pages("{wedding.path}/photos", limit: 2) == [[p, q], [r]]
+
+    (prints_batch, other) = (added(send([2], [(p, 1)])), new_wedding("bo"))
+    expect pages("/batches", limit: 1) == [[prints_batch], [1]]
+    expect pages("/board", limit: 1) == [[other.id], [wedding.id]]
   })
 }

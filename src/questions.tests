@@ -234,3 +234,30 @@ test "a request for an earlier version keeps its date in an album that lacked th
     expect wedding.due() == ["item 1: studio pays for early_change 1"]
   })
 }
+
+test "a photo that returns awaits approval, even after a request that was dropped elsewhere" {
+  with_album(wedding => {
+    wedding.add_print(p)
+    wedding.change_to([q])
+    wedding.request(p)
+    wedding.keep(p, version: 1)
+    wedding.change_to([p, q])
+    expect wedding.status(album) == "needs_recall" and wedding.status(print) == "ready_to_send"
+
+    again = wedding.try_keep([(p, 1)])
+    expect again.status() == 200 and again.int_at("recorded") == 1
+    expect wedding.status(album) == "at_lab"
+  })
+}
+
+test "a request stays met, though the one product that took its answer is canceled" {
+  with_album(wedding => {
+    wedding.add_print(p)
+    begin(1)
+    wedding.request(p)
+    wedding.approve([(p, wedding.retouch(p))], only: [print])
+    expect staff().delete("{wedding.path}/products/{print}").status() == 204
+    wedding.approve([(p, wedding.retouch(p))])
+    expect wedding.due() == ["item 1: studio pays for studio_retouch 1"]
+  })
+}

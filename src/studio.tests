@@ -30,6 +30,9 @@ pub fn added(reply: Reply) -> Int {
   reply.int_at("id")
 }
 
+// A refusal's status and code, such as "409 not_begun".
+pub fn refusal(reply: Reply) -> Text { "{reply.status()} {reply.text_at("code")}" }
+
 pub data Wedding { couple: TestClient, id: Int, path: Text }
 
 // Adds a couple's account, and an order for them.
