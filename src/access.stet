@@ -182,6 +182,7 @@ Photos is tables.OfTenant {
 
 pub fn photos(order: Order) -> sql.Writable<Photos> { Photos.writable(order.tenant) }
 
+// Each row is an entry in a photo's history. Its `number` is the revision that it gave the photo.
 pub type Revisions {}
 
 Revisions is tables.OfTenant {

@@ -9,7 +9,7 @@ import server/verbs { Verbs }
 import ./access { Call, Couple, Order, Viewer }
 import ./api { max_images }
 import ./records
-import ./rules/approval { History, Revision, Slot, is_dated }
+import ./rules/approval { History, Entry, Slot, is_dated }
 
 pub fn add_routes(edit router: http.Router<Call>) {
   router.change("POST /orders/:order/approvals", approve)
@@ -83,13 +83,13 @@ fn chosen_products(edit tx: Tx, order: Order, wanted: List<Int>?) -> List<Int> {
   ids.filter(id => chosen.has(id))
 }
 
-fn check_choice(history: [Revision], choice: Choice) {
-  approval.check_choice(history, choice.version, choice.seen_revision) catch refusal {
+fn check_choice(entries: [Entry], choice: Choice) {
+  approval.check_choice(entries, choice.version, choice.seen_revision) catch refusal {
     fail match refusal {
       :no_such_version =>
         error.bad_request("photo {choice.photo_id} has no version {choice.version}")
       :newer_revision => error.conflict(
-        "photo {choice.photo_id} has a newer version or request, so send seen_revision {history.size}",
+        "photo {choice.photo_id} has a newer version or request, so send seen_revision {entries.size}",
         code: "newer_revision",
       )
     }
@@ -199,9 +199,9 @@ fn new_rows(
   }
 
   var rows = List<NewRow>(), has_change = false
-  for at, slot in slots {
-    invariant rows.size == count_new(slots[..at], versions, histories)
-    invariant has_change == any done in slots[..at] { is_changed(done, versions) }
+  for index, slot in slots {
+    invariant rows.size == count_new(slots[..index], versions, histories)
+    invariant has_change == any done in slots[..index] { is_changed(done, versions) }
     invariant every row in rows {
       row.at == now and is_true_to(row, product_id, slots, histories)
     }
@@ -235,7 +235,7 @@ fn save(edit tx: Tx, couple: Couple, rows: [NewRow]) -> Int {
 fn close_dropped(edit tx: Tx, couple: Couple, photo_ids: [Int], histories: Map<Int, History>) {
   for photo_id, standing in records.standing(edit tx, couple.order, photo_ids) {
     history = histories[photo_id]
-    numbers = approval.newly_dropped(history, standing).map(at => at + 1)
+    numbers = approval.newly_dropped(history, standing).map(index => index + 1)
     if numbers.is_empty() { continue }
 
     kept = Set.of(standing.filter_map(latest => latest?.version)).keys()

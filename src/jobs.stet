@@ -91,9 +91,9 @@ fn inspect(studio: Studio, edit tx: Tx, id: Int, new: NewInspection) -> Inspecte
 
 // So that a slip of the keyboard isn't blamed on the lab.
 fn check_images_exist(edit tx: Tx, order: Order, images: [Image]) {
-  revisions = records.revisions(edit tx, order, images.map(image => image.photo_id))
+  entries = records.entries(edit tx, order, images.map(image => image.photo_id))
   for image in images {
-    if not (revisions.get(image.photo_id)?.has(:uploaded(image.version)) else false) {
+    if not (entries.get(image.photo_id)?.has(:uploaded(image.version)) else false) {
       fail error.bad_request("this order has no version {image.version} of photo {image.photo_id}")
     }
   }

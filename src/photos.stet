@@ -60,16 +60,16 @@ fn list_photos(viewer: Viewer, edit tx: Tx, paging: Paging) -> Page<Photo> {
 }
 
 // An entry with no version is a request from the couple.
-data Entry is Json, Row { number: Int, version: Int?, sha256: Text?, note: Text, at: Moment }
-data History is Json { id: Int, name: Text, revisions: List<Entry> }
+data ShownEntry is Json, Row { number: Int, version: Int?, sha256: Text?, note: Text, at: Moment }
+data ShownPhoto is Json { id: Int, name: Text, revisions: List<ShownEntry> }
 
-fn show_photo(viewer: Viewer, edit tx: Tx, id: Int) -> History {
+fn show_photo(viewer: Viewer, edit tx: Tx, id: Int) -> ShownPhoto {
   photo = error.found(tx.find<Photo>(photos(viewer.order), id))
-  revisions = tx.all<Entry>(
+  entries = tx.all<ShownEntry>(
     "select * from {access.revisions(viewer.order)} where photo_id = {id} order by number"
   )
 
-  History { id, name: photo.name, revisions }
+  ShownPhoto { id, name: photo.name, revisions: entries }
 }
 
 data NewVersion is Json { sha256: Sha256, note: Note = "" }

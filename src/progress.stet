@@ -20,7 +20,7 @@ pub fn add_routes(edit router: http.Router<Call>) {
   router.query("GET /board", show_board)
 }
 
-data Entry {
+data ListedItem {
   item_id: Int,
   product_id: Int,
   kind: Kind,
@@ -31,18 +31,18 @@ data Entry {
 
 data Family {
   name: Text,
-  awaiting_approval: List<Entry> = [],
-  awaiting_production: List<Entry> = [],
-  awaiting_delivery: List<Entry> = [],
-  delivered: List<Entry> = [],
+  awaiting_approval: List<ListedItem> = [],
+  awaiting_production: List<ListedItem> = [],
+  awaiting_delivery: List<ListedItem> = [],
+  delivered: List<ListedItem> = [],
 }
 
-fn Family.add(edit self, take entry: Entry) {
-  match entry.status.stage {
-    :awaiting_approval => @awaiting_approval.push(entry)
-    :awaiting_production => @awaiting_production.push(entry)
-    :awaiting_delivery => @awaiting_delivery.push(entry)
-    :delivered => @delivered.push(entry)
+fn Family.add(edit self, take listed: ListedItem) {
+  match listed.status.stage {
+    :awaiting_approval => @awaiting_approval.push(listed)
+    :awaiting_production => @awaiting_production.push(listed)
+    :awaiting_delivery => @awaiting_delivery.push(listed)
+    :delivered => @delivered.push(listed)
   }
 }
 
@@ -52,7 +52,7 @@ fn families(edit tx: Tx, order: Order) -> List<Family> {
     product = records.product(edit tx, order, id)
     edit family = by_name.get_or_insert(product.family, Family { name: product.family })
     for each_item in product.items {
-      family.add(Entry {
+      family.add(ListedItem {
         item_id: each_item.id,
         product_id: id,
         kind: product.kind,

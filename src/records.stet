@@ -5,28 +5,28 @@ import sql { Row }
 import server/db { Tx }
 import ./access { Order }
 import ./products { Kind }
-import ./rules/approval { Approval, Drop, History, Image, Revision, Slot }
+import ./rules/approval { Approval, Drop, Entry, History, Image, Slot }
 import ./rules/layout { Change, Design, Party }
 import ./rules/trace { Defect, Inspection, Job }
 
-data RevisionRow is Row { photo_id: Int, version: Int?, at: Moment }
+data EntryRow is Row { photo_id: Int, version: Int?, at: Moment }
 
 // By photo id. An id that isn't one of the order's photos is left out.
-pub fn revisions(edit tx: Tx, order: Order, photo_ids: [Int]) -> Map<Int, List<Revision>> {
-  rows = tx.all<RevisionRow>("""
+pub fn entries(edit tx: Tx, order: Order, photo_ids: [Int]) -> Map<Int, List<Entry>> {
+  rows = tx.all<EntryRow>("""
     select * from {access.revisions(order)} where photo_id = any({photo_ids})
     order by photo_id, number
     """)
 
-  var found = Map<Int, List<Revision>>()
+  var found = Map<Int, List<Entry>>()
   for row in rows {
-    revision: Revision = if row.version is some(version) {
+    entry: Entry = if row.version is some(version) {
       :uploaded(version)
     } else {
       :requested(row.at)
     }
 
-    found.get_or_insert(row.photo_id, []).push(revision)
+    found.get_or_insert(row.photo_id, []).push(entry)
   }
 
   found
@@ -35,12 +35,12 @@ pub fn revisions(edit tx: Tx, order: Order, photo_ids: [Int]) -> Map<Int, List<R
 data FirstApproval is Row { photo_id: Int, version: Int, revision: Size }
 data DropRow is Row { photo_id: Int, number: Int, revision: Size, kept: List<Int> }
 
-// Like `revisions`, with the requests that were dropped, and when each version was first approved.
+// Like `entries`, with the requests that were dropped, and when each version was first approved.
 // That counts a product that has since been canceled.
 pub fn histories(edit tx: Tx, order: Order, photo_ids: [Int]) -> Map<Int, History> {
   var found = Map<Int, History>()
-  for photo_id, entries in revisions(edit tx, order, photo_ids) {
-    found[photo_id] = History { entries, first_approved: Map() }
+  for photo_id, its_entries in entries(edit tx, order, photo_ids) {
+    found[photo_id] = History { entries: its_entries, first_approved: Map() }
   }
 
   rows = tx.all<FirstApproval>("""

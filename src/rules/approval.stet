@@ -1,20 +1,23 @@
 // What a couple has approved, and whose change each approval accepts.
+//
+// A photo's history is a list of entries. Its *revision* is how many entries it has, so a revision
+// also marks a point in that history.
 import json { Json }
 
-// An entry in a photo's history: a version from the studio, or a request from the couple.
-pub type Revision = uploaded(version: Int) | requested(at: Moment)
+// A version from the studio, or a request from the couple.
+pub type Entry = uploaded(version: Int) | requested(asked_at: Moment)
 
 // A photo's entries, oldest first. `first_approved` has each version that the couple has approved
-// for any product, with how many entries there were when they first did. `dropped` has each request
-// that they dropped in every product that had the photo, by its place among the entries.
+// for any product, with the revision when they first did. `dropped` has each request that they
+// dropped in every product that had the photo, by its index among the entries.
 pub data History {
-  entries: List<Revision>,
+  entries: List<Entry>,
   first_approved: Map<Int, Size>,
   dropped: Map<Int, Drop> = Map(),
 }
 
 pub data Drop {
-  revision: Size,   // How many entries there were then.
+  revision: Size,   // The photo's revision then.
   kept: List<Int>,  // The versions that those products were left with.
 }
 
@@ -24,7 +27,7 @@ pub Image is Json
 
 pub data Approval {
   version: Int,
-  revision: Size,     // How many entries the photo's history had then.
+  revision: Size,     // The photo's revision then.
   asked_at: Moment?,  // When the couple asked for this version. It's none if they didn't.
 }
 
@@ -40,10 +43,10 @@ pub fn Slot.is_settled(self) -> Bool {
 
 // The images are the product's photos, in order, each at the version that the couple last approved.
 pub spec fn are_approved(images: [Image], slots: [Slot]) -> Bool {
-  images.size == slots.size and every at in 0..slots.size {
-    images[at].photo_id == slots[at].photo_id
-      and slots[at].approvals.last() is some(latest)
-      and images[at].version == latest.version
+  images.size == slots.size and every index in 0..slots.size {
+    images[index].photo_id == slots[index].photo_id
+      and slots[index].approvals.last() is some(latest)
+      and images[index].version == latest.version
   }
 }
 
@@ -51,11 +54,11 @@ pub spec fn are_approved(images: [Image], slots: [Slot]) -> Bool {
 pub fn first_unapproved(images: [Image], slots: [Slot]) -> Int? {
   claim (result is none) == are_approved(images, slots)
 
-  for at, slot in slots {
-    invariant at <= images.size and are_approved(images[..at], slots[..at])
+  for index, slot in slots {
+    invariant index <= images.size and are_approved(images[..index], slots[..index])
 
-    image = images.get(at) else return at
-    if image.photo_id != slot.photo_id or slot.approved_version() != image.version { return at }
+    image = images.get(index) else return index
+    if image.photo_id != slot.photo_id or slot.approved_version() != image.version { return index }
   }
 
   if images.size > slots.size { slots.size } else { none }
@@ -65,19 +68,17 @@ pub type Refusal = no_such_version | newer_revision
 
 // The couple may pass over a newer version, or drop a request. But they have to show that they've
 // seen it, or an approval from a stale page would do that by accident.
-pub fn check_choice(history: [Revision], version: Int, seen_revision: Int?) {
+pub fn check_choice(entries: [Entry], version: Int, seen_revision: Int?) {
   claim succeeds
-    == (history.has(:uploaded(version))
-      and (history.last() == :uploaded(version) or seen_revision == history.size))
+    == (entries.has(:uploaded(version))
+      and (entries.last() == :uploaded(version) or seen_revision == entries.size))
 
-  if not history.has(:uploaded(version)) { fail Refusal.no_such_version }
-  if passes_over(history, version) and seen_revision != history.size { fail Refusal.newer_revision }
+  if not entries.has(:uploaded(version)) { fail Refusal.no_such_version }
+  if passes_over(entries, version) and seen_revision != entries.size { fail Refusal.newer_revision }
 }
 
 // Approving this version passes over a newer one, or a request.
-pub fn passes_over(history: [Revision], version: Int) -> Bool {
-  history.last() != :uploaded(version)
-}
+pub fn passes_over(entries: [Entry], version: Int) -> Bool { entries.last() != :uploaded(version) }
 
 // Approving `version` everywhere would keep it in one product, and replace another version in
 // another. `standing` is the photo's last approval in each product that has it.
@@ -90,12 +91,12 @@ pub fn products_differ(standing: [Approval?], version: Int) -> Bool {
 // photo's last approval in each product that has it.
 pub fn newly_dropped(history: History, standing: [Approval?]) -> List<Int> {
   // That's each open request that every one of those products has been approved since.
-  claim every at in 0..history.entries.size {
-    result.has(at)
-      == (history.entries[at] is :requested(_)
-        and not history.dropped.has(at)
-        and (every latest in standing { latest is some(approval) and approval.revision > at })
-        and every later in at..history.entries.size {
+  claim every index in 0..history.entries.size {
+    result.has(index)
+      == (history.entries[index] is :requested(_)
+        and not history.dropped.has(index)
+        and (every latest in standing { latest is some(approval) and approval.revision > index })
+        and every later in index..history.entries.size {
           if history.entries[later] is :uploaded(version) {
             not history.first_approved.has(version)
               and every latest in standing { latest?.version != version }
@@ -110,53 +111,55 @@ pub fn newly_dropped(history: History, standing: [Approval?]) -> List<Int> {
         or standing.any(latest => latest?.version == version))
   }) else 0
 
-  List.filled_by(history.entries.size, at => at).filter(at => {
-    at >= last_answer
-      and history.entries[at] is :requested(_)
-      and not history.dropped.has(at)
-      and standing.all(latest => latest is some(approval) and approval.revision > at)
+  List.filled_by(history.entries.size, index => index).filter(index => {
+    index >= last_answer
+      and history.entries[index] is :requested(_)
+      and not history.dropped.has(index)
+      and standing.all(latest => latest is some(approval) and approval.revision > index)
   })
 }
 
-// By the time that there were `then` entries, each request among the first `count` had been dropped
-// everywhere, or followed by a version that the couple had approved for one product or another.
+// By revision `then`, each request among the first `count` entries had been dropped everywhere, or
+// followed by a version that the couple had approved for one product or another.
 spec fn were_closed(history: History, count: Int, then: Int) -> Bool {
   count <= history.entries.size and every request in 0..count {
     was_dropped = history.dropped.get(request) is some(drop) and drop.revision <= then
     if history.entries[request] is :requested(_) and not was_dropped {
       any answer in request..count {
         history.entries[answer] is :uploaded(version)
-          and history.first_approved.get(version) is some(size)
-          and size <= then
+          and history.first_approved.get(version) is some(revision)
+          and revision <= then
       }
     }
   }
 }
 
-// The entry at this place is a version that nobody was waiting for.
-spec fn is_unasked(history: History, at: Int) -> Bool {
-  history.entries.get(at) is some(:uploaded(_)) and were_closed(history, at, at)
+// The entry at this index is a version that nobody was waiting for.
+spec fn is_unasked(history: History, index: Int) -> Bool {
+  history.entries.get(index) is some(:uploaded(_)) and were_closed(history, index, index)
 }
 
 // `version` is, or comes after, such a version that isn't among the first `seen` entries.
 spec fn has_unasked_work(history: History, seen: Size, version: Int) -> Bool {
-  any at in seen..history.entries.size {
-    is_unasked(history, at) and not history.entries[..at].has(:uploaded(version))
+  any index in seen..history.entries.size {
+    is_unasked(history, index) and not history.entries[..index].has(:uploaded(version))
   }
 }
 
-// The date of the entry at this place, if it's a request that may have been for `version`. One that
+// The date of the entry at this index, if it's a request that may have been for `version`. One that
 // was dropped can only have been for a version that was kept.
-spec fn request_for(history: History, at: Int, version: Int) -> Moment? {
-  some(:requested(asked)) = history.entries.get(at) else return none
-  if history.dropped.get(at) is some(drop) and not drop.kept.has(version) { none } else { asked }
+spec fn request_for(history: History, index: Int, version: Int) -> Moment? {
+  some(:requested(asked)) = history.entries.get(index) else return none
+  if history.dropped.get(index) is some(drop) and not drop.kept.has(version) { none } else { asked }
 }
 
-// `date` is that of the earliest such request among these places, or none if there's none.
+// `date` is that of the earliest such request among these indexes, or none if there's none.
 spec fn is_earliest(date: Moment?, history: History, from: Int, to: Int, version: Int) -> Bool {
-  (date is none or any at in from..to { request_for(history, at, version) == date })
-    and every at in from..to {
-      if request_for(history, at, version) is some(asked) { date is some(first) and first <= asked }
+  (date is none or any index in from..to { request_for(history, index, version) == date })
+    and every index in from..to {
+      if request_for(history, index, version) is some(asked) {
+        date is some(first) and first <= asked
+      }
     }
 }
 
@@ -210,8 +213,8 @@ pub fn next(history: History, previous: Approval?, version: Int, now: Moment) ->
 
   // A change is never dated after a request for it, in whatever order the requests were saved.
   claim if previous is some(before) and before.version != version {
-    every at in before.revision..history.entries.size {
-      if request_for(history, at, version) is some(asked) and result.asked_at is some(dated) {
+    every index in before.revision..history.entries.size {
+      if request_for(history, index, version) is some(asked) and result.asked_at is some(dated) {
         dated <= asked
       }
     }
@@ -237,23 +240,29 @@ pub fn next(history: History, previous: Approval?, version: Int, now: Moment) ->
 fn follows_own_retouch(history: History, seen: Size, version: Int) -> Bool {
   claim result == has_unasked_work(history, seen, version)
 
-  // How many entries there were once every request so far had been met or dropped.
+  // The revision by which every request so far had been met or dropped.
   var closed: Size? = 0
-  for at, entry in history.entries {
-    invariant not history.entries[..at].has(:uploaded(version))
-    invariant every then in at..history.entries.size {
-      (closed is some(size) and size <= then) == were_closed(history, at, then)
+  for index, entry in history.entries {
+    invariant not history.entries[..index].has(:uploaded(version))
+    invariant every then in index..history.entries.size {
+      (closed is some(revision) and revision <= then) == were_closed(history, index, then)
     }
 
     match entry {
       :requested(_) => {
-        drop = history.dropped.get(at)
-        closed = if closed is some(size) { drop.map(it => max(size, it.revision)) } else { none }
+        drop = history.dropped.get(index)
+        closed = if closed is some(revision) {
+          drop.map(it => max(revision, it.revision))
+        } else {
+          none
+        }
       }
       :uploaded(number) => {
-        if at >= seen and closed is some(size) and size <= at { return true }
+        if index >= seen and closed is some(revision) and revision <= index { return true }
         if number == version { return false }
-        if history.first_approved.get(number) is some(size) { closed = min(size, closed else size) }
+        if history.first_approved.get(number) is some(revision) {
+          closed = min(revision, closed else revision)
+        }
       }
     }
   }
@@ -272,12 +281,14 @@ fn when_asked(history: History, seen: Size, version: Int, now: Moment) -> Moment
   }
 
   // A slow retouch, a slow approval or a second request never makes the change later than it was.
-  claim if request_for(history, seen, version) is some(at) { result is some(asked) and asked <= at }
+  claim if request_for(history, seen, version) is some(asked) {
+    result is some(dated) and dated <= asked
+  }
 
   // The time is that of something that the couple did.
-  claim if result is some(at) {
-    history.entries[seen..].has(:requested(at))
-      or (at == now
+  claim if result is some(dated) {
+    history.entries[seen..].has(:requested(dated))
+      or (dated == now
         and (history.entries[..seen].has(:uploaded(version)) or history.dropped.has(seen)))
   }
 
@@ -291,11 +302,11 @@ fn when_asked(history: History, seen: Size, version: Int, now: Moment) -> Moment
 
   // Calls that wait at once can be saved in any order.
   var earliest: Moment? = none
-  for at in seen..history.entries.size {
-    invariant is_earliest(earliest, history, seen, at, version)
+  for index in seen..history.entries.size {
+    invariant is_earliest(earliest, history, seen, index, version)
 
-    :requested(asked) = history.entries[at] else continue
-    if history.dropped.get(at) is some(drop) and not drop.kept.has(version) { continue }
+    :requested(asked) = history.entries[index] else continue
+    if history.dropped.get(index) is some(drop) and not drop.kept.has(version) { continue }
     earliest = min(asked, earliest else asked)
   }
 

@@ -2,7 +2,7 @@ fn at(second: Int) -> Moment { Moment.from_seconds(second) }
 
 // When the change from version 1, which was approved after `seen` entries, to `version` was asked
 // for. It's approved at 99 s. `approved` has the versions that other products took, and when.
-fn asked(entries: [Revision], seen: Size, version: Int, approved: [(Int, Size)] = []) -> Moment? {
+fn asked(entries: [Entry], seen: Size, version: Int, approved: [(Int, Size)] = []) -> Moment? {
   history = History { entries: copy entries, first_approved: Map.of_pairs(approved) }
   next(history, Approval { version: 1, revision: seen, asked_at: none }, version, at(99)).asked_at
 }
@@ -13,7 +13,7 @@ test "a retouch that nobody asked for is the studio's, even if the couple then r
 }
 
 test "a change dates from the first request, however many rounds it takes" {
-  history: List<Revision> = [
+  entries: List<Entry> = [
     :uploaded(1),
     :requested(at(5)),
     :uploaded(2),
@@ -21,7 +21,7 @@ test "a change dates from the first request, however many rounds it takes" {
     :uploaded(3),
   ]
 
-  expect asked(history, 1, 3) == at(5)
+  expect asked(entries, 1, 3) == at(5)
 }
 
 test "a request from before the last approval doesn't count" {
@@ -29,7 +29,7 @@ test "a request from before the last approval doesn't count" {
 }
 
 test "a request is met by a later version that's approved for any product" {
-  entries: List<Revision> = [
+  entries: List<Entry> = [
     :uploaded(1),
     :requested(at(5)),
     :uploaded(2),
@@ -60,9 +60,9 @@ test "approving the same version again keeps its date" {
 }
 
 test "passing over a newer entry needs its number" {
-  history: List<Revision> = [:uploaded(1), :uploaded(2)]
-  check_choice(history, 2, none)
-  check_choice(history, 1, 2)
-  expect check_choice(history, 1, 1) fails :newer_revision
-  expect check_choice(history, 3, 2) fails :no_such_version
+  entries: List<Entry> = [:uploaded(1), :uploaded(2)]
+  check_choice(entries, 2, none)
+  check_choice(entries, 1, 2)
+  expect check_choice(entries, 1, 1) fails :newer_revision
+  expect check_choice(entries, 3, 2) fails :no_such_version
 }
