@@ -235,7 +235,7 @@ fn save(edit tx: Tx, couple: Couple, rows: [NewRow]) -> Int {
 fn close_dropped(edit tx: Tx, couple: Couple, photo_ids: [Int], histories: Map<Int, History>) {
   for photo_id, standing in records.standing(edit tx, couple.order, photo_ids) {
     history = histories[photo_id]
-    numbers = approval.newly_dropped(history, standing).map(index => index + 1)
+    numbers = approval.newly_dropped(history, standing)
     if numbers.is_empty() { continue }
 
     kept = Set.of(standing.filter_map(latest => latest?.version)).keys()

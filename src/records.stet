@@ -9,7 +9,7 @@ import ./rules/approval { Approval, Drop, Entry, History, Image, Slot }
 import ./rules/layout { Change, Design, Party }
 import ./rules/trace { Defect, Inspection, Job }
 
-data EntryRow is Row { photo_id: Int, version: Int?, at: Moment }
+data EntryRow is Row { photo_id: Int, number: Int, version: Int?, at: Moment }
 
 // By photo id. An id that isn't one of the order's photos is left out.
 pub fn entries(edit tx: Tx, order: Order, photo_ids: [Int]) -> Map<Int, List<Entry>> {
@@ -23,7 +23,7 @@ pub fn entries(edit tx: Tx, order: Order, photo_ids: [Int]) -> Map<Int, List<Ent
     entry: Entry = if row.version is some(version) {
       :uploaded(version)
     } else {
-      :requested(row.at)
+      :requested(row.number, row.at)
     }
 
     found.get_or_insert(row.photo_id, []).push(entry)
@@ -57,7 +57,7 @@ pub fn histories(edit tx: Tx, order: Order, photo_ids: [Int]) -> Map<Int, Histor
   )
 
   for row in drops {
-    found[row.photo_id].dropped[row.number - 1] = Drop { revision: row.revision, kept: row.kept }
+    found[row.photo_id].dropped[row.number] = Drop { revision: row.revision, kept: row.kept }
   }
 
   found

@@ -4,12 +4,13 @@
 // also marks a point in that history.
 import json { Json }
 
-// A version from the studio, or a request from the couple.
-pub type Entry = uploaded(version: Int) | requested(asked_at: Moment)
+// A version from the studio, or a request from the couple. A request is known by its `number`, both
+// here and in the database.
+pub type Entry = uploaded(version: Int) | requested(number: Int, asked_at: Moment)
 
 // A photo's entries, oldest first. `first_approved` has each version that the couple has approved
 // for any product, with the revision when they first did. `dropped` has each request that they
-// dropped in every product that had the photo, by its index among the entries.
+// dropped in every product that had the photo, by its number.
 pub data History {
   entries: List<Entry>,
   first_approved: Map<Int, Size>,
@@ -87,21 +88,23 @@ pub fn products_differ(standing: [Approval?], version: Int) -> Bool {
   approved.has(version) and approved.any(other => other != version)
 }
 
-// The places of the requests that are to be closed as dropped, after an approval. `standing` is the
-// photo's last approval in each product that has it.
+// The numbers of the requests that are to be closed as dropped, after an approval. `standing` is
+// the photo's last approval in each product that has it.
 pub fn newly_dropped(history: History, standing: [Approval?]) -> List<Int> {
   // That's each open request that every one of those products has been approved since.
-  claim every index in 0..history.entries.size {
-    result.has(index)
-      == (history.entries[index] is :requested(_)
-        and not history.dropped.has(index)
+  claim every number: Int {
+    result.has(number) == any index in 0..history.entries.size {
+      history.entries[index] is :requested(request, _)
+        and request == number
+        and not history.dropped.has(number)
         and (every latest in standing { latest is some(approval) and approval.revision > index })
         and every later in index..history.entries.size {
           if history.entries[later] is :uploaded(version) {
             not history.first_approved.has(version)
               and every latest in standing { latest?.version != version }
           }
-        })
+        }
+    }
   }
 
   // The requests before a version that's been approved were met, and not dropped.
@@ -111,20 +114,22 @@ pub fn newly_dropped(history: History, standing: [Approval?]) -> List<Int> {
         or standing.any(latest => latest?.version == version))
   }) else 0
 
-  List.filled_by(history.entries.size, index => index).filter(index => {
-    index >= last_answer
-      and history.entries[index] is :requested(_)
-      and not history.dropped.has(index)
-      and standing.all(latest => latest is some(approval) and approval.revision > index)
-  })
+  var numbers = List<Int>()
+  for index in last_answer..history.entries.size {
+    :requested(number, _) = history.entries[index] else continue
+    is_seen = standing.all(latest => latest is some(approval) and approval.revision > index)
+    if is_seen and not history.dropped.has(number) { numbers.push(number) }
+  }
+
+  numbers
 }
 
 // By revision `then`, each request among the first `count` entries had been dropped everywhere, or
 // followed by a version that the couple had approved for one product or another.
 spec fn were_closed(history: History, count: Int, then: Int) -> Bool {
   count <= history.entries.size and every request in 0..count {
-    was_dropped = history.dropped.get(request) is some(drop) and drop.revision <= then
-    if history.entries[request] is :requested(_) and not was_dropped {
+    if history.entries[request] is :requested(number, _)
+        and not (history.dropped.get(number) is some(drop) and drop.revision <= then) {
       any answer in request..count {
         history.entries[answer] is :uploaded(version)
           and history.first_approved.get(version) is some(revision)
@@ -149,8 +154,12 @@ spec fn has_unasked_work(history: History, seen: Size, version: Int) -> Bool {
 // The date of the entry at this index, if it's a request that may have been for `version`. One that
 // was dropped can only have been for a version that was kept.
 spec fn request_for(history: History, index: Int, version: Int) -> Moment? {
-  some(:requested(asked)) = history.entries.get(index) else return none
-  if history.dropped.get(index) is some(drop) and not drop.kept.has(version) { none } else { asked }
+  some(:requested(number, asked)) = history.entries.get(index) else return none
+  if history.dropped.get(number) is some(drop) and not drop.kept.has(version) {
+    none
+  } else {
+    asked
+  }
 }
 
 // `date` is that of the earliest such request among these indexes, or none if there's none.
@@ -180,7 +189,7 @@ pub spec fn is_dated(
   if has_unasked_work(history, before.revision, version) { return asked_at is none }
 
   (seen, since) = (history.entries[..before.revision], history.entries[before.revision..])
-  if not seen.has(:uploaded(version)) and since.first() is not some(:requested(_)) {
+  if not seen.has(:uploaded(version)) and since.first() is not some(:requested(_, _)) {
     return asked_at is none
   }
 
@@ -203,7 +212,7 @@ pub fn next(history: History, previous: Approval?, version: Int, now: Moment) ->
   // Otherwise, what first happened after the last approval decides whose change this is.
   claim if previous is some(before) and before.version != version {
     match history.entries.get(before.revision) {
-      some(:requested(_)) =>
+      some(:requested(_, _)) =>
         result.asked_at is not none or has_unasked_work(history, before.revision, version)
       some(:uploaded(_)) =>
         history.entries[..before.revision].has(:uploaded(version)) or result.asked_at is none
@@ -249,20 +258,18 @@ fn follows_own_retouch(history: History, seen: Size, version: Int) -> Bool {
     }
 
     match entry {
-      :requested(_) => {
-        drop = history.dropped.get(index)
-        closed = if closed is some(revision) {
-          drop.map(it => max(revision, it.revision))
+      :requested(number, _) => {
+        drop = history.dropped.get(number)
+        closed = if closed is some(so_far) {
+          drop.map(it => max(so_far, it.revision))
         } else {
           none
         }
       }
-      :uploaded(number) => {
+      :uploaded(each) => {
         if index >= seen and closed is some(revision) and revision <= index { return true }
-        if number == version { return false }
-        if history.first_approved.get(number) is some(revision) {
-          closed = min(revision, closed else revision)
-        }
+        if each == version { return false }
+        if history.first_approved.get(each) is some(met) { closed = min(met, closed else met) }
       }
     }
   }
@@ -287,16 +294,21 @@ fn when_asked(history: History, seen: Size, version: Int, now: Moment) -> Moment
 
   // The time is that of something that the couple did.
   claim if result is some(dated) {
-    history.entries[seen..].has(:requested(dated))
-      or (dated == now
-        and (history.entries[..seen].has(:uploaded(version)) or history.dropped.has(seen)))
+    was_requested = any entry in history.entries[seen..] {
+      entry is :requested(_, asked) and asked == dated
+    }
+
+    is_going_back = history.entries[..seen].has(:uploaded(version))
+    had_dropped =
+      history.entries.get(seen) is some(:requested(number, _)) and history.dropped.has(number)
+    was_requested or (dated == now and (is_going_back or had_dropped))
   }
 
   // Going back to a version that they had passed over is their own change.
   claim if history.entries[..seen].has(:uploaded(version)) { result is not none }
 
   (earlier, since) = (history.entries[..seen], history.entries[seen..])
-  if not earlier.has(:uploaded(version)) and since.first() is not some(:requested(_)) {
+  if not earlier.has(:uploaded(version)) and since.first() is not some(:requested(_, _)) {
     return none
   }
 
@@ -305,8 +317,8 @@ fn when_asked(history: History, seen: Size, version: Int, now: Moment) -> Moment
   for index in seen..history.entries.size {
     invariant is_earliest(earliest, history, seen, index, version)
 
-    :requested(asked) = history.entries[index] else continue
-    if history.dropped.get(index) is some(drop) and not drop.kept.has(version) { continue }
+    :requested(number, asked) = history.entries[index] else continue
+    if history.dropped.get(number) is some(drop) and not drop.kept.has(version) { continue }
     earliest = min(asked, earliest else asked)
   }
 

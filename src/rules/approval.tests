@@ -9,15 +9,15 @@ fn asked(entries: [Entry], seen: Size, version: Int, approved: [(Int, Size)] = [
 
 test "a retouch that nobody asked for is the studio's, even if the couple then refines it" {
   expect asked([:uploaded(1), :uploaded(2)], 1, 2) is none
-  expect asked([:uploaded(1), :uploaded(2), :requested(at(5)), :uploaded(3)], 1, 3) is none
+  expect asked([:uploaded(1), :uploaded(2), :requested(3, at(5)), :uploaded(3)], 1, 3) is none
 }
 
 test "a change dates from the first request, however many rounds it takes" {
   entries: List<Entry> = [
     :uploaded(1),
-    :requested(at(5)),
+    :requested(2, at(5)),
     :uploaded(2),
-    :requested(at(50)),
+    :requested(4, at(50)),
     :uploaded(3),
   ]
 
@@ -25,16 +25,16 @@ test "a change dates from the first request, however many rounds it takes" {
 }
 
 test "a request from before the last approval doesn't count" {
-  expect asked([:uploaded(1), :requested(at(5)), :uploaded(2)], 2, 2) is none
+  expect asked([:uploaded(1), :requested(2, at(5)), :uploaded(2)], 2, 2) is none
 }
 
 test "a request is met by a later version that's approved for any product" {
   entries: List<Entry> = [
     :uploaded(1),
-    :requested(at(5)),
+    :requested(2, at(5)),
     :uploaded(2),
     :uploaded(3),
-    :requested(at(9)),
+    :requested(5, at(9)),
     :uploaded(4),
   ]
 
@@ -49,12 +49,12 @@ test "a request is met by a later version that's approved for any product" {
 
 test "a change of mind dates from the approval, or from an earlier request" {
   expect asked([:uploaded(1), :uploaded(2)], 2, 2) == at(99)
-  expect asked([:uploaded(1), :uploaded(2), :uploaded(3), :requested(at(7))], 2, 2) == at(7)
+  expect asked([:uploaded(1), :uploaded(2), :uploaded(3), :requested(4, at(7))], 2, 2) == at(7)
 }
 
 test "approving the same version again keeps its date" {
   before = Approval { version: 1, revision: 1, asked_at: at(3) }
-  history = History { entries: [:uploaded(1), :requested(at(5))], first_approved: Map() }
+  history = History { entries: [:uploaded(1), :requested(2, at(5))], first_approved: Map() }
   after = next(history, before, 1, at(99))
   expect after == Approval { version: 1, revision: 2, asked_at: at(3) }
 }
