@@ -8,6 +8,7 @@ import server/row { required }
 import server/verbs { Verbs }
 import ./access { Call, Couple, Order, Viewer }
 import ./api { max_images }
+import ./drops
 import ./records
 import ./rules/approval { History, Entry, Slot, is_dated }
 
@@ -44,32 +45,18 @@ fn approve(couple: Couple, edit tx: Tx, new: NewApprovals) -> Approved {
   if versions.size != new.images.size { fail error.bad_request("a photo is listed twice") }
 
   product_ids = chosen_products(edit tx, order, new.product_ids)
-  used = Set.of(tx.all<Int>("""
-    select distinct unnest(photo_ids) from {access.layouts(order)}
-    where product_id = any({product_ids}) and state = 'current'
-    """))
-
   histories = records.histories(edit tx, order, versions.keys())
-  for choice in new.images {
-    if not used.has(choice.photo_id) {
-      fail error.bad_request("photo {choice.photo_id} isn't in any of those products")
-    }
-
-    check_choice(histories[choice.photo_id].entries, choice)
+  check_choices(edit tx, order, product_ids, new.images, histories)
+  if new.product_ids is none {
+    drops.check_products_agree(edit tx, order, versions, histories)
   }
-
-  keeping = new.images.filter(choice => {
-    approval.passes_over(histories[choice.photo_id].entries, choice.version)
-  })
-
-  if new.product_ids is none { check_products_agree(edit tx, order, keeping) }
 
   var recorded = 0
   for id in product_ids {
     recorded += approve_in(edit tx, couple, id, versions, histories)
   }
 
-  close_dropped(edit tx, couple, keeping.map(choice => choice.photo_id), histories)
+  drops.close_requests(edit tx, couple, versions, histories)
   Approved { recorded }
 }
 
@@ -83,6 +70,27 @@ fn chosen_products(edit tx: Tx, order: Order, wanted: List<Int>?) -> List<Int> {
   ids.filter(id => chosen.has(id))
 }
 
+fn check_choices(
+  edit tx: Tx,
+  order: Order,
+  product_ids: [Int],
+  choices: [Choice],
+  histories: Map<Int, History>,
+) {
+  used = Set.of(tx.all<Int>("""
+    select distinct unnest(photo_ids) from {access.layouts(order)}
+    where product_id = any({product_ids}) and state = 'current'
+    """))
+
+  for choice in choices {
+    if not used.has(choice.photo_id) {
+      fail error.bad_request("photo {choice.photo_id} isn't in any of those products")
+    }
+
+    check_choice(histories[choice.photo_id].entries, choice)
+  }
+}
+
 fn check_choice(entries: [Entry], choice: Choice) {
   approval.check_choice(entries, choice.version, choice.seen_revision) catch refusal {
     fail match refusal {
@@ -91,19 +99,6 @@ fn check_choice(entries: [Entry], choice: Choice) {
       :newer_revision => error.conflict(
         "photo {choice.photo_id} has a newer version or request, so send seen_revision {entries.size}",
         code: "newer_revision",
-      )
-    }
-  }
-}
-
-// A couple who only means to keep what they have mustn't change another product by accident.
-fn check_products_agree(edit tx: Tx, order: Order, keeping: [Choice]) {
-  standing = records.standing(edit tx, order, keeping.map(choice => choice.photo_id))
-  for choice in keeping {
-    if approval.products_differ(standing[choice.photo_id], choice.version) {
-      fail error.conflict(
-        "photo {choice.photo_id} is approved at different versions in its products, so send product_ids",
-        code: "products_differ",
       )
     }
   }
@@ -229,21 +224,6 @@ fn new_rows(
 
 fn save(edit tx: Tx, couple: Couple, rows: [NewRow]) -> Int {
   tx.insert_all(access.new_approvals(couple), rows)
-}
-
-// A request that's now dropped in every product that has its photo is closed in the others too.
-fn close_dropped(edit tx: Tx, couple: Couple, photo_ids: [Int], histories: Map<Int, History>) {
-  for photo_id, standing in records.standing(edit tx, couple.order, photo_ids) {
-    history = histories[photo_id]
-    numbers = approval.newly_dropped(history, standing)
-    if numbers.is_empty() { continue }
-
-    kept = Set.of(standing.filter_map(latest => latest?.version)).keys()
-    tx.execute("""
-      insert into {access.new_drops(couple)} (photo_id, number, revision, kept)
-      select {photo_id}, unnest({numbers}::int8[]), {history.entries.size}, {kept}::int8[]
-      """)
-  }
 }
 
 data SlotView { photo_id: Int, approved_version: Int?, revision: Int, awaits_approval: Bool }

@@ -6,6 +6,7 @@ import server/db { Tx }
 import ./access { Order }
 import ./products { Kind }
 import ./rules/approval { Approval, Drop, Entry, History, Image, Slot }
+import ./rules/drop { Latest, Standing }
 import ./rules/layout { Change, Design, Party }
 import ./rules/trace { Defect, Inspection, Job }
 
@@ -105,34 +106,31 @@ pub fn approvals_by_photo(
   approvals
 }
 
-data StandingRow is Row { photo_id: Int, version: Int?, revision: Size?, asked_at: Moment? }
+data StandingRow is Row { photo_id: Int, version: Int?, revision: Size? }
 
-// By photo id, its last approval in each product that has it now, or none where it has had none.
-// Those that are alike are listed once.
-pub fn standing(edit tx: Tx, order: Order, photo_ids: [Int]) -> Map<Int, List<Approval?>> {
-  var found = Map<Int, List<Approval?>>()
+// By photo id. Products that stand alike are listed once.
+pub fn standing(edit tx: Tx, order: Order, photo_ids: [Int]) -> Map<Int, Standing> {
+  var found = Map<Int, Standing>()
   if photo_ids.is_empty() { return found }
 
   rows = tx.all<StandingRow>("""
-    select distinct page.photo_id, latest.version, latest.revision, latest.asked_at
+    select distinct page.photo_id, latest.version, latest.revision
     from {access.products(order)}
     join {access.layouts(order)} on layout.product_id = product.id and layout.state = 'current'
     cross join unnest(layout.photo_ids) page (photo_id)
     left join lateral (
-      select version, revision, asked_at from {access.approvals(order)}
+      select version, revision from {access.approvals(order)}
       where approval.product_id = product.id and approval.photo_id = page.photo_id
       order by approval.id desc limit 1) latest on true
     where page.photo_id = any({photo_ids})
     """)
 
-  for row in rows { found.get_or_insert(row.photo_id, []).push(row.approval()) }
+  for row in rows { found.get_or_insert(row.photo_id, []).push(row.latest()) }
 
   found
 }
 
-fn StandingRow.approval(self) -> Approval? {
-  Approval { version: try @version, revision: try @revision, asked_at: @asked_at }
-}
+fn StandingRow.latest(self) -> Latest? { Latest { version: try @version, revision: try @revision } }
 
 // Of a product's layouts, one is current, and at most one is open.
 pub type LayoutState = open | current | superseded | declined

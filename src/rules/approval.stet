@@ -81,49 +81,6 @@ pub fn check_choice(entries: [Entry], version: Int, seen_revision: Int?) {
 // Approving this version passes over a newer one, or a request.
 pub fn passes_over(entries: [Entry], version: Int) -> Bool { entries.last() != :uploaded(version) }
 
-// Approving `version` everywhere would keep it in one product, and replace another version in
-// another. `standing` is the photo's last approval in each product that has it.
-pub fn products_differ(standing: [Approval?], version: Int) -> Bool {
-  approved = standing.filter_map(latest => latest?.version)
-  approved.has(version) and approved.any(other => other != version)
-}
-
-// The numbers of the requests that are to be closed as dropped, after an approval. `standing` is
-// the photo's last approval in each product that has it.
-pub fn newly_dropped(history: History, standing: [Approval?]) -> List<Int> {
-  // That's each open request that every one of those products has been approved since.
-  claim every number: Int {
-    result.has(number) == any index in 0..history.entries.size {
-      history.entries[index] is :requested(request, _)
-        and request == number
-        and not history.dropped.has(number)
-        and (every latest in standing { latest is some(approval) and approval.revision > index })
-        and every later in index..history.entries.size {
-          if history.entries[later] is :uploaded(version) {
-            not history.first_approved.has(version)
-              and every latest in standing { latest?.version != version }
-          }
-        }
-    }
-  }
-
-  // The requests before a version that's been approved were met, and not dropped.
-  last_answer = history.entries.find_last_where(entry => {
-    entry is :uploaded(version)
-      and (history.first_approved.has(version)
-        or standing.any(latest => latest?.version == version))
-  }) else 0
-
-  var numbers = List<Int>()
-  for index in last_answer..history.entries.size {
-    :requested(number, _) = history.entries[index] else continue
-    is_seen = standing.all(latest => latest is some(approval) and approval.revision > index)
-    if is_seen and not history.dropped.has(number) { numbers.push(number) }
-  }
-
-  numbers
-}
-
 // By revision `then`, each request among the first `count` entries had been dropped everywhere, or
 // followed by a version that the couple had approved for one product or another.
 spec fn were_closed(history: History, count: Int, then: Int) -> Bool {
