@@ -22,6 +22,7 @@ import ./progress
 import ./records
 import ./remakes
 import ./rules/approval { are_approved }
+import ./rules/approving { is_true_to }
 import ./rules/item { is_decided }
 import ./rules/trace { is_couples_doing, were_sent_for }
 
@@ -35,8 +36,7 @@ claim before approvals.save(_, couple, rows) inside db.change {
   any records.histories(_, order, _) returned histories {
     order.id == couple.order.id and any records.slots(_, from, product_id) returned slots {
       from.id == order.id and every row in rows {
-        row.at == couple.order.reached_at
-          and approvals.is_true_to(row, product_id, slots, histories)
+        row.at == couple.order.reached_at and is_true_to(row, product_id, slots, histories)
       }
     }
   }
