@@ -8,7 +8,6 @@ import server/row
 import server/verbs { Verbs }
 import ./access { Call, Order }
 import ./api { Images, Name, Paging }
-import ./charges
 import ./records { JobState }
 import ./rules/approval { Image }
 import ./rules/item { Dispatch }
@@ -21,12 +20,6 @@ pub fn add_routes(edit router: http.Router<Call>) {
   })
 
   router.read("GET /batches", list_batches)
-  router.change("POST /batches/:id/start", start_production)
-
-  // A correction may go through as many approvals as a batch does.
-  router.with(http.Options { cpu: 1s }, group => {
-    group.change("POST /batches/:id/start/correction", correct_start)
-  })
 }
 
 const max_jobs = 100  // in one batch
@@ -120,85 +113,12 @@ fn save_job(
   id
 }
 
-data Start { began_at: Moment? = none, job_ids: List<Int>? = none }
-Start is Json { null_is_none = false }
-data Started is Json { began_at: Moment, job_ids: List<Int> }
+pub data Batch is Json, Row { id: Int, lab: Text, sent_at: Moment }
 
-// Records that the lab has begun a batch's waiting jobs, or some of them. Staff may hear of that
-// later, so they can give the time.
-fn start_production(staff: Staff<Call>, edit tx: Tx, id: Int, start: Start) -> Started {
-  batch = error.found(tx.find<Batch>(access.batches(staff), id))
-  began_at = start.began_at else staff.id.arrived_at
-  check_start_time(batch, began_at, now: staff.id.arrived_at)
-
-  var job_ids = List<Int>()
-  for order_id in orders_in(staff, edit tx, id) {
-    jobs = access.jobs(access.order_for_staff(staff, edit tx, order_id))
-    waiting = tx.all<Int>("""
-      select id from {jobs} where batch_id = {id} and state = 'current' and began_at is null
-      order by id
-      """)
-
-    chosen = waiting.filter(job_id => start.job_ids?.has(job_id) else true)
-    tx.execute("update {jobs} set began_at = {began_at} where id = any({chosen})")
-    job_ids.extend(chosen)
-  }
-
-  if job_ids.is_empty() or (start.job_ids is some(wanted) and wanted.size != job_ids.size) {
-    fail error.conflict("those jobs aren't waiting to begin in this batch", code: "not_waiting")
-  }
-
-  Started { began_at, job_ids }
+// Fails with 404 if there's no such batch.
+pub fn find(staff: Staff<Call>, edit tx: Tx, id: Int) -> Batch {
+  error.found(tx.find<Batch>(access.batches(staff), id))
 }
-
-fn check_start_time(batch: Batch, began_at: Moment, now: Moment) {
-  if not (batch.sent_at <= began_at <= now) {
-    fail error.bad_request("began_at has to be between the batch's sent_at and now")
-  }
-}
-
-// By id, which is the order to lock them in.
-fn orders_in(staff: Staff<Call>, edit tx: Tx, batch_id: Int) -> List<Int> {
-  tx.all<Int>("""
-    select distinct order_id from {access.all_jobs(staff)} where batch_id = {batch_id}
-    order by order_id
-    """)
-}
-
-data Correction { began_at: Moment, job_ids: List<Int>? = none }
-Correction is Json { null_is_none = false }
-
-// Gives another time to a batch's jobs that have a start, or some of them, even if they've been
-// delivered or replaced. If any job is refused, none is corrected.
-fn correct_start(staff: Staff<Call>, edit tx: Tx, id: Int, correction: Correction) -> Started {
-  began_at = correction.began_at
-  batch = error.found(tx.find<Batch>(access.batches(staff), id))
-  check_start_time(batch, began_at, now: staff.id.arrived_at)
-
-  var by_order = List<(Order, List<Int>)>()
-  for order_id in orders_in(staff, edit tx, id) {
-    order = access.order_for_staff(staff, edit tx, order_id)
-    begun = tx.all<Int>("""
-      select id from {access.jobs(order)} where batch_id = {id} and began_at is not null order by id
-      """)
-
-    by_order.push((order, begun.filter(job_id => correction.job_ids?.has(job_id) else true)))
-  }
-
-  job_ids = by_order.flat_map(((_, chosen)) => copy chosen)
-  if job_ids.is_empty() or (correction.job_ids is some(wanted) and wanted.size != job_ids.size) {
-    fail error.conflict("those jobs have no start to correct in this batch", code: "not_begun")
-  }
-
-  for (order, chosen) in by_order {
-    charges.check_correction(staff, edit tx, order, chosen, began_at)
-    tx.execute("update {access.jobs(order)} set began_at = {began_at} where id = any({chosen})")
-  }
-
-  Started { began_at, job_ids }
-}
-
-data Batch is Json, Row { id: Int, lab: Text, sent_at: Moment }
 
 fn list_batches(staff: Staff<Call>, paging: Paging) -> Page<Batch> {
   db.page<Batch>(access.batches(staff), "id desc", paging.page())
@@ -216,7 +136,7 @@ data BatchJob is Json, Row {
 data Manifest is Json { id: Int, lab: Text, sent_at: Moment, jobs: List<BatchJob> }
 
 fn show_batch(staff: Staff<Call>, edit tx: Tx, id: Int) -> Manifest {
-  batch = error.found(tx.find<Batch>(access.batches(staff), id))
+  batch = find(staff, edit tx, id)
   jobs =
     tx.all<BatchJob>("select * from {access.all_jobs(staff)} where batch_id = {id} order by id")
   Manifest { id, lab: batch.lab, sent_at: batch.sent_at, jobs }

@@ -25,6 +25,7 @@ import ./rules/approval { are_approved }
 import ./rules/approving { is_true_to }
 import ./rules/item { is_decided }
 import ./rules/trace { is_couples_doing, were_sent_for }
+import ./starts
 
 // ## What every route keeps to
 // These cover each call of the function that saves, even from a route that's added later. They're
@@ -87,6 +88,7 @@ fn add_routes(edit router: http.Router<Call>) {
   layouts.add_routes(edit router)
   approvals.add_routes(edit router)
   batches.add_routes(edit router)
+  starts.add_routes(edit router)
   remakes.add_routes(edit router)
   jobs.add_routes(edit router)
   progress.add_routes(edit router)

@@ -1,12 +1,12 @@
 fn at(second: Int) -> Moment { Moment.from_seconds(second) }
 
-const original = Choice { is_as_sent: true, asked_at: none }
+const original = Acceptance { is_as_sent: true, asked_at: none }
 
-fn change(second: Int) -> Choice { Choice { is_as_sent: false, asked_at: at(second) } }
-fn undo(second: Int) -> Choice { Choice { is_as_sent: true, asked_at: at(second) } }
+fn change(second: Int) -> Acceptance { Acceptance { is_as_sent: false, asked_at: at(second) } }
+fn undo(second: Int) -> Acceptance { Acceptance { is_as_sent: true, asked_at: at(second) } }
 
 // The first second that's refused, for a job that began at 10 and was remade at 50.
-fn limit(history: [Choice]) -> Int? {
+fn limit(history: [Acceptance]) -> Int? {
   List
     .filled_by(100, second => second)
     .find_where(second => not stays_late(history, at(50), at(10), at(second)))

@@ -1,13 +1,45 @@
-// Whole stories of a batch whose start is corrected.
 import keys
 import server/scenarios { wait }
 import ./studio {
   Wedding, added, begin, correct, new_wedding, p, q, refusal, send, sent_at, staff, starts,
-  with_album, with_server,
+  with_album, with_print, with_server,
 }
 
 with scenarios
 with Keys, keys.KeyChecks = studio.fake_keys()
+
+test "production begins once for each job, between its sending and now" {
+  with_print(wedding => {
+    wedding.add_print(1)
+    path = "/batches/{added(send([1, 2], [(1, 1)]))}/start"
+    expect staff().post(path, `{"began_at":"2020-01-01T00:00:00Z"}`).status() == 400
+    expect staff().post(path, `{"began_at":"2099-01-01T00:00:00Z"}`).status() == 400
+    expect staff().post(path, `{"job_ids":[2,3]}`).status() == 409
+    expect staff().post(path, `{"job_ids":[2]}`).json_at("job_ids") == "[2]"
+    expect staff().post(path, `{}`).json_at("job_ids") == "[1]"
+    expect staff().post(path, `{}`).status() == 409
+  })
+}
+
+test "a start that's refused begins no job" {
+  with_album(wedding => {
+    wedding.add_print(p)
+    _ = added(send([2], [(p, 1)]))
+    for body in [`{"job_ids":[]}`, `{"job_ids":[1,1]}`, `{"job_ids":[1,2]}`] {
+      expect refusal(staff().post("/batches/1/start", body)) == "409 not_waiting"
+    }
+
+    too_early = `{"job_ids":[],"began_at":"2020-01-01T00:00:00Z"}`
+    for body in [`{"job_ids":null}`, `{"began_at":null}`, too_early] {
+      expect staff().post("/batches/1/start", body).status() == 400
+    }
+
+    expect staff().post("/batches/9/start", `{}`).status() == 404
+    expect wedding.status(1) == "at_lab" and wedding.status(2) == "at_lab"
+  })
+}
+
+// ## Corrections
 
 test "a corrected job shows its new start, and has still begun" {
   with_album(wedding => {
