@@ -5,7 +5,7 @@ import sql { Row }
 import server/owned
 import ./rules/approval { Image }
 import ./rules/item { Status }
-import ./rules/trace { Cause, Mismatch, Step }
+import ./rules/mismatch { Cause, Mismatch, Step }
 
 pub type Name = Text where not it.is_blank() and it.char_count() <= 200
 pub type Note = Text where it.char_count() <= 2000

@@ -11,8 +11,9 @@ import ./api { Finding }
 import ./records { JobState }
 import ./rules/approval { Image }
 import ./rules/item { Status }
+import ./rules/job { Defect, Job }
 import ./rules/layout { Design }
-import ./rules/trace { Defect, Job }
+import ./rules/trace
 
 pub fn add_routes(edit router: http.Router<Call>) {
   router.change("POST /orders/:order/jobs/:id/recall", recall)

@@ -24,7 +24,8 @@ import ./remakes
 import ./rules/approval { are_approved }
 import ./rules/approving { is_true_to }
 import ./rules/item { is_decided }
-import ./rules/trace { is_couples_doing, were_sent_for }
+import ./rules/job { were_sent_for }
+import ./rules/trace { is_couples_doing }
 import ./starts
 
 // ## What every route keeps to

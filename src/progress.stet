@@ -12,7 +12,8 @@ import ./products { Kind }
 import ./records { JobState }
 import ./rules/approval { Image }
 import ./rules/item { Status }
-import ./rules/trace { Defect }
+import ./rules/job { Defect }
+import ./rules/trace
 
 pub fn add_routes(edit router: http.Router<Call>) {
   router.query("GET /orders/:order/families", show_families)

@@ -7,8 +7,8 @@ import ./access { Order }
 import ./products { Kind }
 import ./rules/approval { Approval, Drop, Entry, History, Image, Slot }
 import ./rules/drop { Latest, Standing }
+import ./rules/job { Defect, Inspection, Job }
 import ./rules/layout { Change, Design, Party }
-import ./rules/trace { Defect, Inspection, Job }
 
 data EntryRow is Row { photo_id: Int, number: Int, version: Int?, at: Moment }
 

@@ -10,7 +10,7 @@ import ./api { Finding, Paging }
 import ./products { Kind }
 import ./records
 import ./rules/item { Status }
-import ./rules/trace { Mismatch, Payer }
+import ./rules/mismatch { Mismatch, Payer }
 
 pub fn add_routes(edit router: http.Router<Call>) {
   // The largest of these replies lists over 100,000 mismatches.

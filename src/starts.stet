@@ -11,7 +11,7 @@ import ./batches
 import ./records { Layout }
 import ./rules/approval { Approval, Image }
 import ./rules/correction { Acceptance }
-import ./rules/trace { Mismatch }
+import ./rules/mismatch { Mismatch }
 
 pub fn add_routes(edit router: http.Router<Call>) {
   router.change("POST /batches/:id/start", start_production)

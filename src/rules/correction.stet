@@ -2,7 +2,7 @@
 //
 // A remake keeps its payer once it's sent, and the couple only pays for changes that came after
 // production began. So once they're charged, the original's start can't move past those changes.
-import ./trace { is_late }
+import ./outdated { is_late }
 
 // An approval of one photo, or a layout that was accepted. It `is_as_sent` if the original job has
 // that version or layout. `asked_at` is when the couple asked for it, if they did.

@@ -3,8 +3,10 @@
 // every item that has that photo.
 import json { Json }
 import ./approval { Image, Slot, are_approved, first_unapproved }
+import ./job { Job, is_as_approved, were_sent_for }
 import ./layout { Design }
-import ./trace { Job, Mismatch, Payer, is_as_approved, were_sent_for }
+import ./mismatch { Mismatch, Payer }
+import ./trace
 
 pub type Stage = awaiting_approval | awaiting_production | awaiting_delivery | delivered
 pub Stage is Json

@@ -1,5 +1,5 @@
 import ./approval { Approval }
-import ./trace { Inspection }
+import ./job { Inspection }
 
 fn at(second: Int) -> Moment { Moment.from_seconds(second) }
 

@@ -1,3 +1,5 @@
+import ./approval { Approval, Image }
+import ./job { Defect, Inspection }
 import ./layout { Change, Party }
 
 fn at(second: Int) -> Moment { Moment.from_seconds(second) }
