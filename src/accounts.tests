@@ -1,6 +1,5 @@
 import keys
 import random
-import sql
 import server/db { Schema }
 import server/scenarios { run_command, start }
 import server/test_db
@@ -48,20 +47,6 @@ test "a second staff account's new token works, and ends its last one" {
     reply = with_token("sam", first).post("/accounts/{id}/token", "")
     expect reply.status() == 201 and status_with(first) == 401
     expect with_token("sam", reply.text_at("token")).get("/batches").status() == 200
-  })
-}
-
-test "a token that an older build gave the first staff account is ended, and no other is" {
-  old_steps = database.Migrations.steps[..63]  // those before admin_has_no_stored_token
-  old_rows: List<Sql> = [
-    "insert into account (name, role) values ('sam', 'staff')",
-    "update account set token_hash = sha256(convert_to('an old token for ' || name, 'utf8'))",
-  ]
-
-  test_db.run(main.main, old_steps, inserts: old_rows, scene: () => {
-    expect status_with("an old token for sam") == 200
-    expect status_with("an old token for admin") == 401
-    expect staff().get("/batches").status() == 200
   })
 }
 

@@ -1,10 +1,6 @@
 import keys
 import tasks
-import server/db { Schema }
 import server/scenarios
-import server/test_db
-import ./database
-import ./main
 import ./studio { Wedding, added, begin, causes, send, staff, with_album, with_print }
 
 with scenarios
@@ -170,15 +166,6 @@ fn with_delivered_album(scene: fn(Wedding)) {
   })
 }
 
-fn deliver_again(wedding: Wedding) {
-  expect wedding.inspect(1, [(1, 1), (2, 1)]).text_at("status") == "ready_to_deliver"
-  expect wedding.due().is_empty()
-  families = wedding.couple.get("{wedding.path}/families")
-  expect families.int_at("items.0.awaiting_delivery.0.item_id") == 1
-  expect wedding.deliver(1).status() == 204 and wedding.status(1) == "delivered"
-  expect wedding.deliver(1).status() == 409
-}
-
 test "a defect takes a delivery back, so an album that turns out right is delivered again" {
   defect = each("lost_in_transit", "print_flaw", "damaged_in_transit", "damaged_at_studio")
   with_delivered_album(wedding => {
@@ -187,7 +174,7 @@ test "a defect takes a delivery back, so an album that turns out right is delive
     payer = if defect == "damaged_at_studio" { "studio" } else { "lab" }
     expect wedding.due() == ["item 1: {payer} pays for {defect}"]
     expect wedding.deliver(1).status() == 409
-    deliver_again(wedding)
+    wedding.deliver_again([(1, 1), (2, 1)])
   })
 }
 
@@ -201,57 +188,5 @@ test "nothing but a defect takes a delivery back" {
 
     expect wedding.inspect(1, [(1, 1)]).text_at("status") == "ready_to_remake"
     expect wedding.inspect(1, [(1, 1), (2, 1)]).text_at("status") == "delivered"
-  })
-}
-
-type Loss = still_due | remade
-
-test "a loss that an older build recorded takes the delivery back, and no other is taken back" {
-  loss = each(Loss.all)
-  old_steps = database.Migrations.steps[..63]  // those of the last build that kept such a delivery
-
-  // Jobs 1 and 2 were delivered, and job 1 was then lost. Each block is one transaction.
-  var old_rows: List<Sql> = [
-    """
-      do $$ begin
-      insert into account (name, role) values ('ann', 'couple');
-      insert into wedding_order (couple_id, title) values (2, 'June');
-      insert into photo (order_id, name) values (1, 'P'), (1, 'Q');
-      insert into revision select 1, id, 1, 1, repeat('ab', 32), '', now() from photo;
-      insert into product values (1, 1, 'main_album', 'Couple', 2, 9000);
-      insert into item values (1, 1, 1, 1), (2, 1, 1, 2);
-      insert into layout values (1, 1, 1, array[1, 2], 'current');
-      insert into slot (order_id, product_id, photo_id) select 1, 1, id from photo;
-      insert into approval (order_id, product_id, photo_id, version, revision, at)
-        select 1, 1, id, 1, 1, now() from photo;
-      insert into batch (lab, sent_at) values ('Acme', now());
-      insert into job (order_id, item_id, batch_id, images)
-        select 1, id, 1, '[\{"photo_id":1,"version":1\},\{"photo_id":2,"version":1\}]'
-        from item order by id;
-      end $$
-      """,
-    "update job set began_at = now(), arrived = images, delivered_at = now()",
-    "update job set arrived = '[]', defects = array['lost_in_transit'] where id = 1",
-  ]
-
-  if loss is :remade {
-    old_rows.push("""
-      do $$ begin
-      update job set state = 'replaced' where id = 1;
-      insert into job (order_id, item_id, batch_id, images) select 1, 1, 1, images from job limit 1;
-      insert into remake values (1, 3, 1, 'lab', 9000, '[\{"cause":"lost_in_transit"\}]');
-      end $$
-      """)
-  }
-
-  test_db.run(main.main, old_steps, inserts: old_rows, scene: () => {
-    wedding = Wedding { couple: staff(), id: 1, path: "/orders/1" }
-    if loss is :remade {
-      expect wedding.costs() == (0, 0, 9000) and wedding.recall(3).status() == 204
-    }
-
-    expect wedding.status(2) == "delivered"
-      and wedding.due() == ["item 1: lab pays for lost_in_transit"]
-    deliver_again(wedding)
   })
 }

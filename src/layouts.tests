@@ -1,10 +1,6 @@
 import keys
-import sql
 import time
 import server/scenarios { TestClient }
-import server/test_db
-import ./database
-import ./main
 import ./studio { Wedding, added, begin, new_wedding, send, staff, with_album }
 
 with scenarios
@@ -18,40 +14,6 @@ test "layout 1 is the one that a product was added with" {
 
     expect staff().delete("{wedding.path}/products/2").status() == 204
     expect staff().get("{wedding.path}/products/2/layouts").status() == 404
-  })
-}
-
-test "a product that was saved before there were layouts has its photos as layout 1" {
-  old_steps = database.Migrations.steps[..40]  // those before create_layout
-  old_rows: List<Sql> = [
-    "insert into account (name, role) values ('ann', 'couple')",
-    "insert into wedding_order (couple_id, title) values (2, 'June')",
-    "insert into photo (order_id, name) values (1, 'kiss'), (1, 'cake')",
-    """
-      insert into revision (order_id, photo_id, number, version, sha256, note, at)
-      select 1, id, 1, 1, repeat('ab', 32), '', now() from photo
-      """,
-    """
-      with album as (
-        insert into product (order_id, kind, family, quantity, remake_cost_cents)
-        values (1, 'main_album', 'Couple', 1, 9000) returning id)
-      insert into item (order_id, product_id, copy_number) select 1, id, 1 from album
-      """,
-    "insert into slot (order_id, product_id, position, photo_id) values (1, 1, 2, 1), (1, 1, 1, 2)",
-    """
-      insert into approval (order_id, product_id, photo_id, version, revision, at)
-      select 1, 1, id, 1, 1, now() from photo
-      """,
-  ]
-
-  test_db.run(main.main, old_steps, inserts: old_rows, scene: () => {
-    wedding = Wedding { couple: staff(), id: 1, path: "/orders/1" }
-    expect staff().get("/orders/1/products/1/layouts").json_at("items")
-      == `[{"number":1,"photo_ids":[2,1],"state":"current"}]`
-
-    begin(added(send([1], [(2, 1), (1, 1)])))
-    expect wedding.inspect(1, [(2, 1), (1, 1)]).status() == 200
-    expect wedding.deliver(1).status() == 204
   })
 }
 

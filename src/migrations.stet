@@ -1,77 +1,86 @@
 // How the database came to be as it is. For what's in it today, see tables.sql and database.stet.
 part of database
 
+// These are the steps of the older builds that the tests upgrade from. Each is named for what the
+// next build added.
+const before_same_file: List<db.Step> = [
+  // Another app has another id, so neither starts on the other's database. Only change it if you
+  // copy this project to begin a new app.
+  db.app_id("40b46b185c33d09a"),
+  idempotency_sql.create_table,
+  create_account,
+  create_order,
+  create_photo,
+  revision_is_final,
+  create_product,
+  one_item_for_each_copy,
+  quantity_is_final,
+  create_approval,
+  approval_is_final,
+  create_job,
+  job_is_approved,
+  sent_is_final,
+  create_remake,
+  couple_pays_only_if_late,
+  add_inspection,
+  add_cancellation,
+  couple_pays_only_for_late_changes,
+  db_rules.drop("couple_pays_only_if_late"),
+  remake_replaces_its_own_item,
+  replaced_job_has_a_remake,
+  remake_has_a_cause,
+  remake_costs_the_agreed_price,
+  canceled_product_is_not_made,
+  charge_is_final,
+  charge_only_goes_with_a_recall,
+  start_is_final,
+  ended_job_is_final,
+  price_is_final,
+  item_is_final,
+  slot_is_final,
+  sent_product_gains_no_photo,
+  slot_is_kept,
+  revision_is_kept,
+  approval_is_kept,
+  job_is_kept,
+  job_is_added_unbegun,
+  delivery_is_as_approved,
+]
+
+const before_layouts = before_same_file + [version_is_a_new_file]
+
+const before_fixed_token = before_layouts + [
+  create_layout,
+  product_has_a_layout,
+  layout_has_own_photos_once,
+  later_layout_is_added_open,
+  layout_is_final,
+  layout_is_kept,
+  job_is_in_approved_layout,
+  db_rules.drop("job_is_approved"),
+  delivery_is_in_approved_layout,
+  db_rules.drop("delivery_is_as_approved"),
+  retire_slot_position,
+  job_waits_for_a_decision,
+  couple_pays_only_for_late_versions,
+  couple_pays_only_for_late_layouts,
+  db_rules.drop("couple_pays_only_for_late_changes"),
+  slot_is_for_the_current_layout,
+  db_rules.drop("sent_product_gains_no_photo"),
+  charged_versions_stay_late,
+  charged_layouts_stay_late,
+  start_is_kept,
+  db_rules.drop("start_is_final"),
+  ended_job_keeps_its_record,
+  db_rules.drop("ended_job_is_final"),
+]
+
 pub type Migrations {}
 
 // At startup the server runs any of these that it hasn't run before. Add a step at the end, and
 // never edit one that has run. If it changes a table, bring tables.sql up to date.
 pub Migrations is db.Schema {
-  steps = [
-    // Another app has another id, so neither starts on the other's database. Only change it if you
-    // copy this project to begin a new app.
-    db.app_id("40b46b185c33d09a"),
-    idempotency_sql.create_table,
-    create_account,
-    create_order,
-    create_photo,
-    revision_is_final,
-    create_product,
-    one_item_for_each_copy,
-    quantity_is_final,
-    create_approval,
-    approval_is_final,
-    create_job,
-    job_is_approved,
-    sent_is_final,
-    create_remake,
-    couple_pays_only_if_late,
-    add_inspection,
-    add_cancellation,
-    couple_pays_only_for_late_changes,
-    db_rules.drop("couple_pays_only_if_late"),
-    remake_replaces_its_own_item,
-    replaced_job_has_a_remake,
-    remake_has_a_cause,
-    remake_costs_the_agreed_price,
-    canceled_product_is_not_made,
-    charge_is_final,
-    charge_only_goes_with_a_recall,
-    start_is_final,
-    ended_job_is_final,
-    price_is_final,
-    item_is_final,
-    slot_is_final,
-    sent_product_gains_no_photo,
-    slot_is_kept,
-    revision_is_kept,
-    approval_is_kept,
-    job_is_kept,
-    job_is_added_unbegun,
-    delivery_is_as_approved,
-    version_is_a_new_file,
-    create_layout,
-    product_has_a_layout,
-    layout_has_own_photos_once,
-    later_layout_is_added_open,
-    layout_is_final,
-    layout_is_kept,
-    job_is_in_approved_layout,
-    db_rules.drop("job_is_approved"),
-    delivery_is_in_approved_layout,
-    db_rules.drop("delivery_is_as_approved"),
-    retire_slot_position,
-    job_waits_for_a_decision,
-    couple_pays_only_for_late_versions,
-    couple_pays_only_for_late_layouts,
-    db_rules.drop("couple_pays_only_for_late_changes"),
-    slot_is_for_the_current_layout,
-    db_rules.drop("sent_product_gains_no_photo"),
-    charged_versions_stay_late,
-    charged_layouts_stay_late,
-    start_is_kept,
-    db_rules.drop("start_is_final"),
-    ended_job_keeps_its_record,
-    db_rules.drop("ended_job_is_final"),
+  steps = before_fixed_token + [
     admin_has_no_stored_token,
     create_dropped_request,
     drop_is_final,

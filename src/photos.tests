@@ -2,9 +2,6 @@ import keys
 import random
 import tasks
 import server/scenarios
-import server/test_db
-import ./database
-import ./main
 import ./studio { Wedding, new_wedding, staff, with_album, with_server }
 
 with scenarios
@@ -89,27 +86,6 @@ test "a photo takes just the files that it doesn't have, whatever came in betwee
         expect reply.int_at("newest_version") == kept[id - 1].size
       }
     }
-  })
-}
-
-test "a file that was saved twice before that was refused stays, and its earliest version is named" {
-  old_steps = database.Migrations.steps[..39]  // those before version_is_a_new_file
-  file = "ab".repeat(32)
-  old_rows: List<Sql> = [
-    "insert into account (name, role) values ('ann', 'couple')",
-    "insert into wedding_order (couple_id, title) values (2, 'June')",
-    "insert into photo (order_id, name) values (1, 'kiss')",
-    """
-      insert into revision (order_id, photo_id, number, version, sha256, note, at)
-      select 1, 1, n, n, repeat(case when n = 1 then 'cd' else 'ab' end, 32), '', now()
-      from generate_series(3, 1, -1) n
-      """,
-  ]
-
-  test_db.run(main.main, old_steps, inserts: old_rows, scene: () => {
-    wedding = Wedding { couple: staff(), id: 1, path: "/orders/1" }
-    expect wedding.upload(1, file).text_at("error").ends_with("version 2")
-    expect wedding.revision(1) == 3 and wedding.retouch(1) == 4
   })
 }
 

@@ -270,6 +270,17 @@ pub fn Wedding.deliver(self, job_id: Int) -> Reply {
   staff().post("{@path}/jobs/{job_id}/delivery", "")
 }
 
+// Inspects job 1 with these images, which are right, and checks that it can then be delivered just
+// once.
+pub fn Wedding.deliver_again(self, pairs: [(Int, Int)]) {
+  expect @inspect(1, pairs).text_at("status") == "ready_to_deliver"
+  expect @due().is_empty()
+  families = @couple.get("{@path}/families")
+  expect families.int_at("items.0.awaiting_delivery.0.item_id") == 1
+  expect @deliver(1).status() == 204 and @status(1) == "delivered"
+  expect @deliver(1).status() == 409
+}
+
 pub fn Wedding.recall(self, job_id: Int) -> Reply {
   staff().post("{@path}/jobs/{job_id}/recall", "")
 }
