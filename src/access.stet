@@ -29,15 +29,18 @@ data TokenOwner is Row { id: Int, role: Role }
 // can't make a couple's change late.
 pub type Call { account_id: Int, pub readonly arrived_at: Moment }
 
+// The server's library takes `:down`, for a call whose body hasn't come, to mean that it should
+// read the body and then ask again. It's no outage, and the caller never sees it.
+fn ask_again_with_body() -> auth.SignIn<Call> { :down }
+
 // The admin's token is a setting. Every other is stored, as its hash.
 pub fn sign_in(
   request: http.SignInRequest,
   now: Moment,
   admin_token: keys.Key,
 ) -> auth.SignIn<Call> {
-  // The server calls this again once it has the body, so a call can't be dated early by sending
-  // that slowly.
-  if request.with_body() is none { return :down }
+  // A call is dated once all of it has come, so it can't be dated early by sending its body slowly.
+  if request.with_body() is none { return ask_again_with_body() }
 
   proof = auth.verify_key("ADMIN_TOKEN", request.bearer(), admin_token) catch e {
     return auth.key_unavailable(e)
@@ -61,7 +64,7 @@ fn id_of(call: Call) -> Text { "{call.account_id}" }
 // take turns, and what a handler has checked is still true when it commits.
 pub type Order {
   pub readonly id: Int,
-  pub readonly reached_at: Moment,  // When the call arrived.
+  pub readonly call: Call,  // The one that reached it.
   tenant: owned.TenantOf<Wedding>,
 }
 
@@ -70,12 +73,12 @@ pub Wedding is auth.TenantKind { name = "order" }
 
 // Fails with 404 for an order that isn't among `visible`, as if it didn't exist.
 fn find_order(edit tx: Tx, call: Call, visible: sql.Rows<Orders>, id: Int) -> Order {
-  claim if succeeds { result.reached_at == call.arrived_at }
+  claim if succeeds { result.call == call }
 
   found = error.found(tx.one<Int>("select id from {visible} where id = {id}"))
   tenant = owned.any_tenant<Wedding>("{found}")
   tx.lock(tenant)
-  Order { id: found, reached_at: call.arrived_at, tenant }
+  Order { id: found, call, tenant }
 }
 
 pub fn order_for_staff(staff: Staff<Call>, edit tx: Tx, id: Int) -> Order {

@@ -115,7 +115,7 @@ fn approve_in(
     )
   )
 
-  now = couple.order.reached_at
+  now = couple.order.call.arrived_at
   rows = approving.new_rows(product_id, saved, slots, versions, histories, now) catch OverQuota(_) {
     fail error.conflict("a product has at most {max_approvals} approvals", code: "over_quota")
   }

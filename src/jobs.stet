@@ -111,6 +111,6 @@ fn deliver(studio: Studio, edit tx: Tx, id: Int) {
 
 fn mark_delivered(edit tx: Tx, order: Order, id: Int) {
   tx.must_change(
-    "update {access.jobs(order)} set delivered_at = {order.reached_at} where id = {id}"
+    "update {access.jobs(order)} set delivered_at = {order.call.arrived_at} where id = {id}"
   )
 }

@@ -80,7 +80,7 @@ fn propose(viewer: Viewer, edit tx: Tx, id: Int, new: Proposal) -> Created<Propo
   number = history.size + 1
   tx.execute("""
     insert into {access.new_proposals(viewer)} (product_id, number, photo_ids, state, proposed_by, at)
-    values ({id}, {number}, {new.photo_ids}::int8[], 'open', {viewer.party}, {order.reached_at})
+    values ({id}, {number}, {new.photo_ids}::int8[], 'open', {viewer.party}, {order.call.arrived_at})
     """)
 
   Created(Proposed { number })

@@ -38,7 +38,7 @@ claim before approvals.save(_, couple, rows) inside db.change {
   any records.histories(_, order, _) returned histories {
     order.id == couple.order.id and any records.slots(_, from, product_id) returned slots {
       from.id == order.id and every row in rows {
-        row.at == couple.order.reached_at and is_true_to(row, product_id, slots, histories)
+        row.at == couple.order.call.arrived_at and is_true_to(row, product_id, slots, histories)
       }
     }
   }

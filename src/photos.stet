@@ -97,7 +97,7 @@ fn upload(edit tx: Tx, studio: Studio, photo: Counts, sha256: Str, note: Str) ->
   (revision, version) = (photo.revision + 1, photo.newest_version + 1)
   tx.execute("""
     insert into {access.new_versions(studio)} (photo_id, number, version, sha256, note, at)
-    values ({photo.id}, {revision}, {version}, {sha256}, {note}, {studio.order.reached_at})
+    values ({photo.id}, {revision}, {version}, {sha256}, {note}, {studio.order.call.arrived_at})
     """)
 
   Counts { id: photo.id, revision, newest_version: version }
@@ -115,7 +115,7 @@ fn request_change(couple: Couple, edit tx: Tx, id: Int, new: NewRequest) -> Crea
   revision = photo.revision + 1
   tx.execute("""
     insert into {access.new_requests(couple)} (photo_id, number, note, at)
-    values ({id}, {revision}, {new.note}, {couple.order.reached_at})
+    values ({id}, {revision}, {new.note}, {couple.order.call.arrived_at})
     """)
 
   Created(Counts { ..photo, revision })

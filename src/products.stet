@@ -84,6 +84,6 @@ fn cancel_product(studio: Studio, edit tx: Tx, id: Int) {
   }
 
   tx.must_change(
-    "update {access.products(order)} set canceled_at = {order.reached_at} where id = {id}"
+    "update {access.products(order)} set canceled_at = {order.call.arrived_at} where id = {id}"
   )
 }
