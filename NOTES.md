@@ -30,7 +30,7 @@
 ### Requests, and whose change it is
 - A request is open until it's met or dropped. It's **met** everywhere once the couple approves a later version for any product. Any other approval of the photo **drops** it in that product.
 - Once a request is dropped in every product that has the photo, it's **closed** in those that lack the photo too. Only an approval of the photo closes it, even one that saves nothing new, so canceling a product or changing its layout doesn't.
-- A new version is the studio's change in a product if an upload came before any request since the last approval there. It's also the studio's if it, or an earlier version since that approval, was uploaded with no request open. So the studio pays if the couple drops a request and then takes the retouch, or approves one answer before a second is uploaded.
+- A new version is the studio's change in a product if an upload came before any request since the last approval there. It's also the studio's if it, or an earlier version since that approval, was uploaded with no request open. So the studio pays if the couple drops a request and then takes a later retouch, or approves one answer before a second is uploaded.
 - Any other change of version is the couple's, including taking a version that they had passed over, or going back to one at the studio's wish.
 - The couple's change dates from their earliest request since their last approval of the photo in that product, or else from the approval itself. A closed request only counts toward a version that they kept then. So an early request loses its date if they keep the old version for now, and change later.
 - A layout change dates from the proposal that was accepted, so an early one that was declined doesn't count. Layouts with the same photos in the same order count as one.
